@@ -1,0 +1,80 @@
+// Positions and directions. x grows to the east, y to the south, and z upward.
+
+// The range is the same on both sides of 0, so any position can be turned.
+pub type Coordinate = Int where -(1 << 60) <= it <= 1 << 60
+
+pub data Position { x: Coordinate, y: Coordinate, z: Coordinate }
+
+pub Position is Shown {
+  fn text(self) -> Text { "({@x},{@y},{@z})" }
+}
+
+pub table Direction | dx: Int | dy: Int | dz: Int {
+  up                | 0       | 0       | 1
+  north             | 0       | -1      | 0
+  east              | 1       | 0       | 0
+  south             | 0       | 1       | 0
+  west              | -1      | 0       | 0
+  down              | 0       | 0       | -1
+}
+
+pub table Direction.opposite(self) -> Direction {
+  :up    => :down
+  :north => :south
+  :east  => :west
+  :south => :north
+  :west  => :east
+  :down  => :up
+}
+
+pub table Compass | direction: Direction {
+  north           | :north
+  east            | :east
+  south           | :south
+  west            | :west
+}
+
+pub fn Position.step(self, direction: Direction) -> Position {
+  Position { x: @x + direction.dx, y: @y + direction.dy, z: @z + direction.dz }
+}
+
+// A box of cells, which includes both of its corners.
+pub data Bounds { low: Position, high: Position }
+  where low.x <= high.x and low.y <= high.y and low.z <= high.z
+
+pub fn Bounds.has(self, p: Position) -> Bool {
+  @low.x <= p.x <= @high.x and @low.y <= p.y <= @high.y and @low.z <= p.z <= @high.z
+}
+
+// Adds a margin on the four sides and on top. There's only ground below a map.
+pub fn Bounds.widened(self, margin: u8) -> Bounds {
+  Bounds {
+    low: Position { x: @low.x - margin, y: @low.y - margin, z: @low.z },
+    high: Position { x: @high.x + margin, y: @high.y + margin, z: @high.z + margin },
+  }
+}
+
+// Every cell, in reading order: layers from the bottom, rows from the north, cells from the west.
+pub fn Bounds.positions(self) -> List<Position> {
+  var positions = List<Position>()
+  for z in @low.z..=@high.z {
+    for y in @low.y..=@high.y {
+      for x in @low.x..=@high.x { positions.push(Position { x, y, z }) }
+    }
+  }
+
+  positions
+}
+
+test "a step is undone by the opposite one" {
+  start = Position { x: 3, y: -1, z: 0 }
+  direction = each(Direction.all)
+  expect start.step(direction) != start
+  expect start.step(direction).step(direction.opposite()) == start
+}
+
+test "a box lists its cells in reading order" {
+  bounds = Bounds { low: Position { x: 0, y: 0, z: 0 }, high: Position { x: 1, y: 0, z: 1 } }
+  expect "{bounds.positions()}" == "[(0,0,0), (1,0,0), (0,0,1), (1,0,1)]"
+  expect bounds.widened(1).positions().size == 4 * 3 * 3
+}
