@@ -1,5 +1,7 @@
 // Materials and buildings that the tests share.
 import ./building { Building, Material }
+import ./layout { Layout }
+import ./outdoors { Outdoors }
 import ./space { Position }
 
 pub const log = Material { insulation: 28, sheds_snow: true }
@@ -25,4 +27,9 @@ pub fn drawn(picture: Str) -> Building {
   rows = picture.lines().map(line => line.words().map(word => copy word))
   layers = List.filled_by(rows[0].size, z => rows.map(row => row[z]))
   Building.from_layers(layers, legend, earth)
+}
+
+pub fn layout_of(picture: Str) -> Layout {
+  building = drawn(picture)
+  Layout(building, Outdoors(building).enclosed_air(building))
 }
