@@ -1,0 +1,45 @@
+import ./samples { at, layout_of }
+
+test "cloth and holes are no roof, unless there's one higher up" {
+  layout = layout_of("""
+    ###### ###### ...... ......
+    #....# #~.~## ...... ...#..
+    ###### ###### ...... ......
+    """)
+  expect bare_ceilings(layout, 0) == [at(1, 1, 1), at(2, 1, 1)]
+}
+
+test "a loft's floor isn't blamed for the roof above it" {
+  layout = layout_of("""
+    #### #### #### ####
+    #..# #~.# #..# #~##
+    #### #### #### ####
+    """)
+  expect bare_ceilings(layout, 0) == [at(1, 1, 3)]
+}
+
+test "a face has all the insulation between it and the outdoors or the ground" {
+  layout = layout_of("""
+    ##~### ######
+    #..~.# ######
+    #.#### ######
+    """)
+  found = faces(layout, 0)
+  expect found.size == 10
+  expect found.has(Face { block: at(0, 1, 0), insulation: 28, surroundings: :air })
+  expect found.has(Face { block: at(2, 0, 0), insulation: 3, surroundings: :air })
+  expect found.has(Face { block: at(1, 2, 0), insulation: 0, surroundings: :air })
+  expect found.has(Face { block: at(3, 1, 0), insulation: 3 + 28, surroundings: :air })
+  expect found.has(Face { block: at(1, 1, -1), insulation: 8, surroundings: :ground })
+}
+
+test "a pillar loses no heat" {
+  layout = layout_of("""
+    ##### #####
+    #...# #####
+    #.~.# #####
+    #...# #####
+    ##### #####
+    """)
+  expect faces(layout, 0).size == 8 + 8 + 12
+}
