@@ -1,0 +1,100 @@
+// How the wind gets into a building. It always blows from the north here, since a building is
+// turned to face it before it's judged.
+import ./grid { Grid }
+import ./layout { Layout, Place }
+import ./space { Direction, Position }
+
+pub type Speed = u16  // In cm/s.
+
+pub const downwind = Direction.south
+const lee_percent = 25   // What's left of the wind once it has turned a corner outdoors.
+const room_percent = 90  // What's left of a draft after each cell of a room.
+
+// The fastest air that gets to a cell, and its last step. Beyond the map, it hasn't taken one.
+type Gust { speed: Speed, last_step: Direction? }
+
+// Whether the air is followed through rooms, or only until it comes to one.
+pub type Reach = through_rooms | up_to_rooms
+
+pub type Airflow { wind: Speed, gusts: Grid<Gust?> }
+
+// A cell whose air hasn't been followed yet. Ties go by order, which keeps the paths short.
+type Waiting { at: Position, speed: Speed, order: Size }
+
+fn goes_first(a: Waiting, b: Waiting) -> Bool { (b.speed, a.order) < (a.speed, b.order) }
+
+// Follows the fastest air first, as in Dijkstra's algorithm.
+pub fn Airflow.new(layout: Layout, wind: Speed, reach: Reach) -> Airflow {
+  map = layout.building.cells.bounds
+  var gusts: Grid<Gust?> = Grid.filled_by(map.widened(1), _ => none)
+  var waiting = Heap<Waiting>(), order: Size = 0
+  for at in gusts.bounds.positions() {
+    if map.has(at) { continue }
+    speed = if at.y < map.low.y { wind } else { percent_of(wind, lee_percent) }
+    gusts.set(at, Gust { speed, last_step: none })
+    order += 1
+    waiting.push(Waiting { at, speed, order }, goes_first)
+  }
+
+  while waiting.pop(goes_first) is some(next) {
+    from = layout.at(next.at)
+    if from is :room(_) and reach is :up_to_rooms { continue }
+    for direction in Direction.all {
+      at = next.at.step(direction)
+      if not map.has(at) { continue }
+      speed = speed_after_step(wind, next.speed, from, direction, layout.at(at))
+      if speed <= (gusts.at(at)?.speed else 0) { continue }
+      gusts.set(at, Gust { speed, last_step: direction })
+      order += 1
+      waiting.push(Waiting { at, speed, order }, goes_first)
+    }
+  }
+
+  Airflow { wind, gusts }
+}
+
+fn speed_after_step(
+  wind: Speed,
+  speed: Speed,
+  from: Place,
+  direction: Direction,
+  to: Place,
+) -> Speed {
+  leaving = match from {
+    :outdoors => if direction == downwind { speed } else { percent_of(wind, lee_percent) }
+    :room(_) => percent_of(speed, room_percent)
+    :block(_) => speed
+  }
+
+  match to {
+    :outdoors => if from is :outdoors { leaving } else { 0 }  // A draft that gets out is spent.
+    :room(_) => leaving
+    :block(material) => percent_of(leaving, material.leak)
+  }
+}
+
+fn percent_of(speed: Speed, percent: u8) -> Speed { Speed(Int(speed) * percent / 100) }
+
+fn Airflow.gust_at(self, p: Position) -> Gust? {
+  if @gusts.bounds.has(p) { @gusts.at(p) } else { none }
+}
+
+pub fn Airflow.speed_at(self, p: Position) -> Speed { @gust_at(p)?.speed else 0 }
+
+// The speed of the air that goes from a cell into its neighbor.
+pub fn Airflow.speed_from(self, layout: Layout, p: Position, direction: Direction) -> Speed {
+  gust = @gust_at(p) else return 0
+  speed_after_step(@wind, gust.speed, layout.at(p), direction, layout.at(p.step(direction)))
+}
+
+// The cells that the fastest air passes, from beyond the map to this one.
+pub fn Airflow.path_to(self, end: Position) -> List<Position>? {
+  var path: List<Position> = [end], p = end, gust = try @gust_at(end)
+  while gust.last_step is some(direction) {
+    p = p.step(direction.opposite())
+    path.push(p)
+    gust = @gust_at(p) else panic("a gust comes from a cell that has one")
+  }
+
+  path.reversed()
+}

@@ -1,0 +1,32 @@
+import ./samples { at, layout_of }
+
+test "the wind is at full strength in the open, and at a quarter in the lee" {
+  airflow = Airflow(layout_of("...\n.#.\n..."), 800, :through_rooms)
+  expect airflow.speed_at(each(at(1, 0, 0), at(0, 2, 0))) == 800
+  expect airflow.speed_at(at(1, 1, 0)) == 0
+  expect airflow.speed_at(at(1, 2, 0)) == 200
+  expect airflow.path_to(at(1, 1, 0)) is none
+}
+
+const leaky_hut = """
+  #c# ###
+  #.# ###
+  #.# ###
+  #c# ###
+  """
+
+test "a draft weakens in each leak, and in each cell of a room" {
+  airflow = Airflow(layout_of(leaky_hut), 800, :through_rooms)
+  expect [0, 1, 2, 3].map(y => airflow.speed_at(at(1, y, 0))) == [400, 400, 360, 162]
+  expect airflow.path_to(at(1, 1, 0)) == [at(1, -1, 0), at(1, 0, 0), at(1, 1, 0)]
+}
+
+test "air that stops at rooms reaches each leak from the outside" {
+  airflow = Airflow(layout_of(leaky_hut), 800, :up_to_rooms)
+  expect [0, 1, 2, 3].map(y => airflow.speed_at(at(1, y, 0))) == [400, 400, 100, 100]
+  expect airflow.path_to(at(1, 3, 0)) == [at(1, 4, 0), at(1, 3, 0)]
+}
+
+test "nothing moves in a calm" {
+  expect Airflow(layout_of(leaky_hut), 0, :through_rooms).path_to(at(1, 0, 0)) is none
+}
