@@ -1,0 +1,79 @@
+// What stands in a building, and which room it serves.
+import ./layout { Layout, RoomNumber }
+import ./outdoors { Outdoors }
+import ./search { Search }
+import ./space { Compass, Direction, Position }
+
+pub data Furnishing {
+  kind: Text,
+  at: Position,
+  facing: Compass? = none,  // Only matters for one that's set into a block.
+  heat: u32 = 0,            // In watts.
+  smokes: Bool = false,
+}
+
+// A furnishing is known by its place in the list that was given.
+pub type FurnishingNumber = Size
+
+// The cell that a furnishing is used from. One that's set into a wall serves the side that it
+// faces.
+pub fn Furnishing.front(self, layout: Layout) -> Position {
+  is_built_in = layout.at(@at) is :block(_) and not layout.building.is_underground(@at)
+  if is_built_in and @facing is some(side) { @at.step(side.direction) } else { @at }
+}
+
+pub fn Furnishing.room(self, layout: Layout) -> RoomNumber? { layout.room_at(@front(layout)) }
+
+// Returns the furnishings that serve each room.
+pub fn by_room(layout: Layout, furnishings: [Furnishing]) -> List<List<FurnishingNumber>> {
+  var served = List.filled(layout.rooms.size, List<FurnishingNumber>())
+  for number, furnishing in furnishings {
+    if furnishing.room(layout) is some(room) { served[room].push(number) }
+  }
+
+  served
+}
+
+// A furnishing that serves no room.
+pub data Stray { furnishing: FurnishingNumber, reason: StrayReason }
+
+pub type StrayReason =
+  | walled_in(block: Position)
+  | outdoors(path: List<Position>)  // From the furnishing's front to the open sky.
+
+pub fn strays(layout: Layout, outdoors: Outdoors, furnishings: [Furnishing]) -> List<Stray> {
+  if furnishings.all(furnishing => furnishing.room(layout) is not none) { return [] }
+  weather = weather_from_sky(layout, outdoors)
+  var found = List<Stray>()
+  for number, furnishing in furnishings {
+    front = furnishing.front(layout)
+    reason: StrayReason = match layout.at(front) {
+      :room(_) => continue
+      :block(_) => :walled_in(front)
+      // The search covers the map, and the open sky is over all that's beyond it.
+      :outdoors => :outdoors(weather.path_back(front) else [front])
+    }
+
+    found.push(Stray { furnishing: number, reason })
+  }
+
+  found
+}
+
+// Only goes on from cells that the weather fills, so a path shows the opening that lets the
+// outdoors in, and not a small hole that happens to be nearer.
+fn weather_from_sky(layout: Layout, outdoors: Outdoors) -> Search {
+  bounds = layout.building.cells.bounds.widened(1)
+  var under_sky = List<Position>()
+  for top in bounds.positions().filter(p => p.z == bounds.high.z) {
+    var p = top
+    while outdoors.fills(p) {
+      under_sky.push(p)
+      p = p.step(Direction.down)
+    }
+  }
+
+  Search(bounds, under_sky, (p, direction) => {
+    outdoors.fills(p) and layout.at(p.step(direction)) is :outdoors
+  })
+}
