@@ -1,0 +1,106 @@
+// Whether the smoke of each fire gets out. Smoke starts in the cell above its fire. It goes up or
+// sideways, through air and through blocks that vent it, and never down.
+import ./airflow { Airflow, Speed, downwind }
+import ./furnishings { Furnishing, FurnishingNumber }
+import ./layout { Layout, RoomNumber }
+import ./search { Search }
+import ./space { Direction, Position }
+
+const backdraft_speed: Speed = 500  // Smoke can't leave against a wind that's this strong.
+
+// One reason why a room is smoky.
+pub data Smoke { fire: FurnishingNumber, cause: Cause, block: Position }
+
+pub type Cause =
+  | trapped     // It has no way out. The block is the one over the fire, where a flue could go.
+  | blown_back  // Its only ways out face the wind. The block is the nearest of them.
+  | drifts_in   // It's stuck in another room. The block is where it comes in.
+
+// Returns why each room is smoky, which is an empty list for one that's clear.
+pub fn by_room(layout: Layout, airflow: Airflow, furnishings: [Furnishing]) -> List<List<Smoke>> {
+  var smoke = List.filled(layout.rooms.size, List<Smoke>())
+  if not furnishings.any(furnishing => furnishing.smokes) { return smoke }
+  in_calm = ways_out(layout, (_, _) => false)
+  in_wind = ways_out(layout, (exit, direction) => {
+    direction == downwind.opposite() and airflow.speed_at(exit) >= backdraft_speed
+  })
+
+  var stuck_fires = Map<Position, FurnishingNumber>()  // By the cells where their smoke gathers.
+  for number, fire in furnishings {
+    if not fire.smokes { continue }
+    room = fire.room(layout) else continue
+    front = fire.front(layout)
+    starts = [fire.at.step(:up), front.step(:up)].filter(p => passes_smoke(layout, p))
+    if starts.any(p => in_wind.has_reached(p)) { continue }
+
+    way_in_calm = starts.filter_map(p => in_calm.path_back(p)).min_by(path => path.size)
+    smoke[room].push(
+      if way_in_calm is some(path) {
+        Smoke { fire: number, cause: :blown_back, block: outlet(layout, path) }
+      } else {
+        Smoke { fire: number, cause: :trapped, block: ceiling_over(layout, front) }
+      }
+    )
+
+    for p in starts + [front] { stuck_fires[p] = number }
+  }
+
+  haze = Search(layout.building.cells.bounds, stuck_fires.keys(), (p, direction) => {
+    direction != :down and is_indoor_passage(layout, p.step(direction))
+  })
+
+  for room, edit reasons in smoke {
+    if not reasons.is_empty() { continue }
+    if drift_into(layout, room, haze, stuck_fires) is some(drift) { reasons.push(drift) }
+  }
+
+  smoke
+}
+
+fn passes_smoke(layout: Layout, p: Position) -> Bool {
+  if layout.at(p) is :block(material) { material.vents_smoke } else { true }
+}
+
+fn is_indoor_passage(layout: Layout, p: Position) -> Bool {
+  passes_smoke(layout, p) and layout.at(p) is not :outdoors
+}
+
+// Searches backward from the outdoors, to reach each cell that smoke can get out from. `is_blocked`
+// is given an outdoor cell, and the direction in which the smoke would enter it.
+fn ways_out(layout: Layout, is_blocked: fn(Position, Direction) -> Bool) -> Search {
+  bounds = layout.building.cells.bounds.widened(1)
+  exits = bounds.positions().filter(p => layout.at(p) is :outdoors)
+  Search(bounds, exits, (p, backward) => {
+    forward = backward.opposite()
+    forward != :down
+      and is_indoor_passage(layout, p.step(backward))
+      and not (layout.at(p) is :outdoors and is_blocked(p, forward))
+  })
+}
+
+// The vent or the hole at the end of a way out.
+fn outlet(layout: Layout, path: [Position]) -> Position {
+  [.., last_indoors, exit] = path else panic("a way out that can be blocked starts indoors")
+  if layout.at(last_indoors) is :block(_) { last_indoors } else { exit }
+}
+
+// The block that stops smoke from rising straight out. The caller knows that there is one.
+fn ceiling_over(layout: Layout, cell: Position) -> Position {
+  var p = cell
+  while is_indoor_passage(layout, p) { p = p.step(:up) }
+  p
+}
+
+fn drift_into(
+  layout: Layout,
+  room: RoomNumber,
+  haze: Search,
+  stuck_fires: Map<Position, FurnishingNumber>,
+) -> Smoke? {
+  path = try haze.path_back(try layout.rooms[room].first_where(p => haze.has_reached(p)))
+  source = path[path.size - 1]
+
+  // The smoke of a fire that's set into this room's floor comes straight up from it.
+  block = path.first_where(p => layout.room_at(p) != room) else source.step(:down)
+  Smoke { fire: stuck_fires[source], cause: :drifts_in, block }
+}

@@ -1,0 +1,84 @@
+import ./samples { at, layout_of }
+
+const stove = Furnishing { kind: "stove", at: at(1, 1, 0), smokes: true }
+
+fn smoke_in(picture: Str, wind: Speed = 800, fire: Furnishing = stove) -> List<List<Smoke>> {
+  layout = layout_of(picture)
+  by_room(layout, Airflow(layout, wind, :through_rooms), [fire])
+}
+
+fn because(cause: Cause, block: Position) -> List<Smoke> { [Smoke { fire: 0, cause, block }] }
+
+test "smoke leaves by a flue or a hole, but not by a crack" {
+  picture = """
+    #### #### ####
+    #..# #..# ##?#
+    #### #### ####
+    """
+  expect smoke_in(picture.replace("?", each("f", "."))) == [[]]
+  expect smoke_in(picture.replace("?", each("#", "c"))) == [because(:trapped, at(1, 1, 2))]
+}
+
+test "smoke doesn't sink to a vent at the fire's own level" {
+  expect smoke_in("""
+    ### ### ###
+    #.f #.# ###
+    ### ### ###
+    """)
+    == [because(:trapped, at(1, 1, 2))]
+}
+
+test "a strong wind blows smoke back through an outlet that faces it" {
+  picture = """
+    ### #?# ###
+    #.# #.# ###
+    ### ### ###
+    """.replace("?", each("f", "."))
+  expect smoke_in(picture, 499) == [[]]
+  expect smoke_in(picture, 500) == [because(:blown_back, at(1, 0, 1))]
+}
+
+test "an outlet in the lee works in a storm" {
+  expect smoke_in(
+    """
+      ### ### ###
+      #.# #.# ###
+      ### #f# ###
+      """,
+    3000,
+  ) == [[]]
+}
+
+test "a stove in a wall can use a flue in that wall" {
+  picture = """
+    #### #### ####
+    ##.# #f.# #f##
+    #### #### ####
+    """
+  expect smoke_in(picture, fire: Furnishing { ..stove, facing: :east }) == [[]]
+}
+
+test "trapped smoke drifts into the room above, and not the one below" {
+  picture = """
+    ### ### ### ### ### ###
+    #.# #+# #.# #+# #.# ###
+    ### ### ### ### ### ###
+    """
+  expect smoke_in(picture, fire: Furnishing { ..stove, at: at(1, 1, 2) })
+    == [[], because(:trapped, at(1, 1, 5)), because(:drifts_in, at(1, 1, 3))]
+}
+
+test "a fire in a room's floor smokes into that room" {
+  picture = """
+    #### #### ####
+    ##.# #.## ####
+    #### #### ####
+    """
+  expect smoke_in(picture, fire: Furnishing { ..stove, facing: :east })
+    == [because(:trapped, at(2, 1, 1)), because(:drifts_in, at(1, 1, 0))]
+}
+
+test "a fire outdoors bothers nobody" {
+  expect smoke_in("### ###\n#.# ###\n### ###", fire: Furnishing { ..stove, at: at(1, 1, 2) })
+    == [[]]
+}
