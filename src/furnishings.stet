@@ -8,7 +8,7 @@ pub data Furnishing {
   kind: Text,
   at: Position,
   facing: Compass? = none,  // Only matters for one that's set into a block.
-  heat: u32 = 0,            // In watts.
+  heat: u16 = 0,            // In watts.
   smokes: Bool = false,
 }
 
