@@ -1,0 +1,48 @@
+// Gathers the facts about each room that its type depends on.
+import ./airflow { Speed }
+import ./drafts { Draft, Winds }
+import ./envelope { Face }
+import ./furnishings { Furnishing, FurnishingNumber }
+import ./layout { Layout }
+import ./smoke { Smoke }
+import ./space { Position }
+import ./warmth { Temperatures }
+
+pub data Survey {
+  cells: List<Position>,
+  furnishings: List<FurnishingNumber>,
+  bare_ceilings: List<Position>,
+  faces: List<Face>,
+  drafts: List<Draft>,  // With the strongest first.
+  smoke: List<Smoke>,
+  temperature: Int,
+}
+
+// The wind blows from the north.
+pub fn of_rooms(
+  layout: Layout,
+  furnished_with: [Furnishing],
+  wind: Speed,
+  outside: Temperatures,
+) -> List<Survey> {
+  winds = Winds(layout, wind)
+  served = furnishings.by_room(layout, furnished_with)
+  smoky = smoke.by_room(layout, winds.fastest, furnished_with)
+  List.filled_by(layout.rooms.size, room => {
+    faces = envelope.faces(layout, room)
+    drafts_in = winds.drafts_into(layout, room)
+    watts = served[room].sum(number => Int(furnished_with[number].heat))
+
+    // Only the strongest draft cools a room, so plugging a leak never makes that worse.
+    strongest = drafts_in.first()?.speed else 0
+    Survey {
+      cells: layout.rooms[room],
+      furnishings: served[room],
+      bare_ceilings: envelope.bare_ceilings(layout, room),
+      faces,
+      drafts: drafts_in,
+      smoke: smoky[room],
+      temperature: warmth.temperature(faces, strongest, watts, outside),
+    }
+  })
+}

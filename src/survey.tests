@@ -1,0 +1,16 @@
+import ./samples { at, layout_of }
+
+test "a stove heats only its own room, and a draft cools only the one that it gets into" {
+  layout = layout_of("""
+    #c##### #######
+    #.#.#.# #######
+    ####### #######
+    """)
+  stoves = [1, 3].map(x => Furnishing { kind: "stove", at: at(x, 1, 0), heat: 100 })
+  rooms = of_rooms(layout, stoves, 800, Temperatures { air: -20, ground: -20 })
+  expect rooms.map(room => room.furnishings) == [[0], [1], []]
+  expect rooms.map(room => room.drafts.size) == [1, 0, 0]
+
+  // The middle room loses 1 W/K through its floor and 1.348 W/K through its logs.
+  expect rooms.map(room => room.temperature) == [-16, 22, -20]
+}
