@@ -1,0 +1,141 @@
+// What a room needs to count as a type, and which blocks are to blame if it doesn't.
+import ./airflow { Speed }
+import ./furnishings { Furnishing }
+import ./space { Position }
+import ./survey { Survey }
+import ./warmth { Celsius, Temperatures }
+
+pub data RoomType {
+  name: Text,
+  min_cells: Size = 0,
+  max_cells: Size? = none,
+  needs: Map<Text, Size> = Map(),  // The least number of each kind of furnishing.
+  forbids: List<Text> = [],
+  needs_roof: Bool = true,
+  min_insulation: Size = 0,  // Of every face.
+  max_draft: Speed? = none,
+  allows_smoke: Bool = false,
+  min_temperature: Celsius? = none,
+  max_temperature: Celsius? = none,
+}
+
+pub type Reason =
+  | too_small(cells: Int, least: Int)
+  | too_large(cells: Int, most: Int)
+  | lacks(kind: Text, count: Int, least: Int)
+  | forbidden(kind: Text)
+  | unroofed
+  | poorly_insulated(weakest: Int, least: Int)
+  | drafty(speed: Int, most: Int)
+  | smoky
+  | too_cold(temperature: Int, least: Int)
+  | too_warm(temperature: Int, most: Int)
+
+// No block is to blame for a room's size, or for a furnishing that it lacks.
+pub data Failure { reason: Reason, blocks: List<Position> }
+
+// Returns each requirement that a room fails. `furnishings` are all of the building's.
+pub fn RoomType.failures(
+  self,
+  room: Survey,
+  furnishings: [Furnishing],
+  outside: Temperatures,
+) -> List<Failure> {
+  contents = room.furnishings.map(number => furnishings[number])
+  @size_failures(room)
+    + @furnishing_failures(contents)
+    + @shelter_failures(room)
+    + @temperature_failures(room, contents, outside)
+}
+
+fn blame(take reason: Reason, blocks: [Position]) -> Failure {
+  Failure { reason, blocks: Set.of(blocks).keys() }
+}
+
+fn RoomType.size_failures(self, room: Survey) -> List<Failure> {
+  var failures = List<Failure>()
+  cells = room.cells.size
+  if cells < @min_cells { failures.push(blame(:too_small(cells, @min_cells), [])) }
+  if @max_cells is some(most) and cells > most { failures.push(blame(:too_large(cells, most), [])) }
+  failures
+}
+
+fn RoomType.furnishing_failures(self, contents: [Furnishing]) -> List<Failure> {
+  var failures = List<Failure>()
+  for kind, least in @needs {
+    count = contents.count(item => item.kind == kind)
+    if count < least { failures.push(blame(:lacks(kind, count, least), [])) }
+  }
+
+  for kind in @forbids {
+    found = contents.filter(item => item.kind == kind)
+    if not found.is_empty() {
+      failures.push(blame(:forbidden(kind), found.map(item => item.at)))
+    }
+  }
+
+  failures
+}
+
+fn RoomType.shelter_failures(self, room: Survey) -> List<Failure> {
+  var failures = List<Failure>()
+  if @needs_roof and not room.bare_ceilings.is_empty() {
+    failures.push(blame(:unroofed, room.bare_ceilings))
+  }
+
+  thin = room.faces.filter(face => face.insulation < @min_insulation)
+  if thin.min_by(face => face.insulation) is some(weakest) {
+    reason = Reason.poorly_insulated(weakest.insulation, @min_insulation)
+    failures.push(blame(reason, thin.map(face => face.block)))
+  }
+
+  if @max_draft is some(most) {
+    strong = room.drafts.filter(draft => draft.speed > most)
+    if strong.first() is some(worst) {
+      failures.push(blame(:drafty(worst.speed, most), strong.map(draft => draft.inlet)))
+    }
+  }
+
+  if not @allows_smoke and not room.smoke.is_empty() {
+    failures.push(blame(:smoky, room.smoke.map(smoke => smoke.block)))
+  }
+
+  failures
+}
+
+fn RoomType.temperature_failures(
+  self,
+  room: Survey,
+  contents: [Furnishing],
+  outside: Temperatures,
+) -> List<Failure> {
+  var failures = List<Failure>()
+  if @min_temperature is some(least) and room.temperature < least {
+    blocks = weakest_links(room, outside, beyond => beyond <= room.temperature)
+    failures.push(blame(:too_cold(room.temperature, least), blocks))
+  }
+
+  if @max_temperature is some(most) and room.temperature > most {
+    var blocks = contents.filter(item => item.heat > 0).map(item => item.at)
+    if blocks.is_empty() {
+      blocks = weakest_links(room, outside, beyond => beyond >= room.temperature)
+    }
+
+    failures.push(blame(:too_warm(room.temperature, most), blocks))
+  }
+
+  failures
+}
+
+// The inlets and the thinnest faces, of those that have a harmful temperature beyond them. So a
+// floor isn't blamed for the cold while the ground is what warms the room.
+fn weakest_links(
+  room: Survey,
+  outside: Temperatures,
+  is_harmful: fn(Celsius) -> Bool,
+) -> List<Position> {
+  inlets = room.drafts.filter(_ => is_harmful(outside.air)).map(draft => draft.inlet)
+  harmful = room.faces.filter(face => is_harmful(outside.of(face.surroundings)))
+  weakest = harmful.map(face => face.insulation).min()
+  inlets + harmful.filter(face => face.insulation == weakest).map(face => face.block)
+}

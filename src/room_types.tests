@@ -1,0 +1,82 @@
+import ./samples { at, layout_of }
+
+const winter = Temperatures { air: -20, ground: 4 }
+const any_room = RoomType { name: "shelter" }
+const bed = Furnishing { kind: "bed", at: at(1, 1, 0) }
+const heater = Furnishing { kind: "heater", at: at(2, 1, 0), heat: 150 }
+
+const tight_hut = """
+  #### ####
+  #..# ####
+  #### ####
+  """
+
+const poor_hut = """
+  #c## ####
+  #..c ##~#
+  #### ####
+  """
+
+fn failures_of(
+  room_type: RoomType,
+  picture: Str,
+  contents: [Furnishing] = [],
+  outside: Temperatures = winter,
+) -> List<Failure> {
+  room = survey.of_rooms(layout_of(picture), contents, 800, outside)[0]
+  room_type.failures(room, contents, outside)
+}
+
+fn only(take reason: Reason, take blocks: List<Position> = []) -> List<Failure> {
+  [Failure { reason, blocks }]
+}
+
+test "a room's size may be at either limit" {
+  expect failures_of(RoomType { ..any_room, min_cells: 2, max_cells: 2 }, tight_hut) == []
+  expect failures_of(RoomType { ..any_room, min_cells: 3 }, tight_hut) == only(:too_small(2, 3))
+  expect failures_of(RoomType { ..any_room, max_cells: 1 }, tight_hut) == only(:too_large(2, 1))
+}
+
+test "furnishings are counted by kind" {
+  dormitory = RoomType { ..any_room, needs: Map.of_pairs([("bed", 2)]), forbids: ["heater"] }
+  expect failures_of(dormitory, tight_hut, [bed, bed]) == []
+  expect failures_of(dormitory, tight_hut, [bed, heater])
+    == only(:lacks("bed", 1, 2)) + only(:forbidden("heater"), [heater.at])
+}
+
+test "a roof and clear air are needed unless the type says otherwise" {
+  fire = Furnishing { ..heater, smokes: true }
+  expect failures_of(any_room, poor_hut, [fire])
+    == only(:unroofed, [at(2, 1, 1)]) + only(:smoky, [at(2, 1, 1)])
+  expect failures_of(RoomType { ..any_room, needs_roof: false, allows_smoke: true }, poor_hut, [
+    fire,
+  ]) == []
+}
+
+test "only the faces and the inlets that break the limit are blamed" {
+  shed = RoomType { ..any_room, needs_roof: false }
+  expect failures_of(RoomType { ..shed, min_insulation: 3, max_draft: 400 }, poor_hut) == []
+  expect failures_of(RoomType { ..shed, min_insulation: 8, max_draft: 100 }, poor_hut)
+    == only(:poorly_insulated(3, 8), [at(2, 1, 1)]) + only(:drafty(400, 100), [at(1, 0, 0)])
+}
+
+test "the cold is blamed on the inlets and the thinnest faces" {
+  warm_shed = RoomType { ..any_room, needs_roof: false, min_temperature: 18 }
+  expect failures_of(warm_shed, poor_hut, [heater])
+    == only(:too_cold(-13, 18), [at(1, 0, 0), at(3, 1, 0), at(2, 1, 1)])
+}
+
+test "a floor is only blamed for the cold while the ground is colder than the room" {
+  bedroom = RoomType { ..any_room, min_temperature: 30 }
+  floor = [at(1, 1, -1), at(2, 1, -1)]
+  expect failures_of(bedroom, tight_hut, [heater]) == only(:too_cold(22, 30), copy floor)
+  [unheated] = failures_of(bedroom, tight_hut) else panic("expected one failure")
+  expect unheated.blocks.size == 8 and not unheated.blocks.any(block => floor.has(block))
+}
+
+test "too much warmth is blamed on the heaters, or else on what lets it in" {
+  cellar = RoomType { ..any_room, needs_roof: false, max_temperature: 8 }
+  expect failures_of(cellar, tight_hut, [bed, heater]) == only(:too_warm(22, 8), [heater.at])
+  expect failures_of(cellar, poor_hut, [], Temperatures { air: 20, ground: 4 })
+    == only(:too_warm(18, 8), [at(1, 0, 0), at(3, 1, 0), at(2, 1, 1)])
+}
