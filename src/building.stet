@@ -1,6 +1,6 @@
 // What a player has built.
 import ./grid { Grid }
-import ./space { Bounds, Position }
+import ./space { Bounds, Position, Turns, undoing }
 
 pub type Percent = u8 where it <= 100
 
@@ -77,4 +77,9 @@ pub fn Building.is_underground(self, p: Position) -> Bool { p.z < @cells.bounds.
 pub fn Building.at(self, p: Position) -> Cell {
   if @cells.bounds.has(p) { return @cells.at(p) }
   if @is_underground(p) { :block(@ground) } else { :air }
+}
+
+pub fn Building.turned(self, turns: Turns) -> Building {
+  cells = Grid.filled_by(@cells.bounds.turned(turns), p => @cells.at(p.turned(undoing(turns))))
+  Building { cells, ground: @ground }
 }

@@ -2,7 +2,7 @@
 import ./layout { Layout, RoomNumber }
 import ./outdoors { Outdoors }
 import ./search { Search }
-import ./space { Compass, Direction, Position }
+import ./space { Compass, Direction, Position, Turns }
 
 pub data Furnishing {
   kind: Text,
@@ -10,6 +10,10 @@ pub data Furnishing {
   facing: Compass? = none,  // Only matters for one that's set into a block.
   heat: u16 = 0,            // In watts.
   smokes: Bool = false,
+}
+
+pub fn Furnishing.turned(self, turns: Turns) -> Furnishing {
+  Furnishing { ..self, at: @at.turned(turns), facing: @facing.map(side => side.turned(turns)) }
 }
 
 // A furnishing is known by its place in the list that was given.

@@ -38,6 +38,25 @@ pub fn Position.step(self, direction: Direction) -> Position {
   Position { x: @x + direction.dx, y: @y + direction.dy, z: @z + direction.dz }
 }
 
+// Quarter turns about the origin, clockwise as seen from above.
+pub type Turns = Int where 0 <= it <= 3
+
+pub fn undoing(turns: Turns) -> Turns { (4 - turns) % 4 }
+
+pub fn Position.turned(self, turns: Turns) -> Position {
+  match turns {
+    0 => self
+    1 => Position { x: -@y, y: @x, z: @z }
+    2 => Position { x: -@x, y: -@y, z: @z }
+    3 => Position { x: @y, y: -@x, z: @z }
+  }
+}
+
+// How far this is clockwise from the north.
+pub fn Compass.bearing(self) -> Turns { Int(self) }
+
+pub fn Compass.turned(self, turns: Turns) -> Compass { Compass.all[(@bearing() + turns) % 4] }
+
 // A box of cells, which includes both of its corners.
 pub data Bounds { low: Position, high: Position }
   where low.x <= high.x and low.y <= high.y and low.z <= high.z
@@ -51,6 +70,15 @@ pub fn Bounds.widened(self, margin: u8) -> Bounds {
   Bounds {
     low: Position { x: @low.x - margin, y: @low.y - margin, z: @low.z },
     high: Position { x: @high.x + margin, y: @high.y + margin, z: @high.z + margin },
+  }
+}
+
+pub fn Bounds.turned(self, turns: Turns) -> Bounds {
+  a = @low.turned(turns)
+  b = @high.turned(turns)
+  Bounds {
+    low: Position { x: min(a.x, b.x), y: min(a.y, b.y), z: a.z },
+    high: Position { x: max(a.x, b.x), y: max(a.y, b.y), z: b.z },
   }
 }
 
@@ -71,6 +99,16 @@ test "a step is undone by the opposite one" {
   direction = each(Direction.all)
   expect start.step(direction) != start
   expect start.step(direction).step(direction.opposite()) == start
+}
+
+test "positions and the compass turn the same way" {
+  start = Position { x: 3, y: -1, z: 2 }
+  turns = each(0, 1, 2, 3)
+  side = each(Compass.all)
+  expect Compass.north.turned(1) == :east
+  expect start.turned(turns).turned(undoing(turns)) == start
+  expect start.step(side.direction).turned(turns)
+    == start.turned(turns).step(side.turned(turns).direction)
 }
 
 test "a box lists its cells in reading order" {
