@@ -1,8 +1,10 @@
+import ./building { Cell }
+import ./cabins { cabin, cabin_types }
 import ./furnishings { Furnishing }
-import ./room_types { Failure }
-import ./samples { at, drawn }
+import ./room_types { Failure, Reason }
+import ./samples { at, drawn, log }
 import ./site { Wind }
-import ./space { Compass }
+import ./space { Compass, Direction, Position, Turns }
 import ./warmth { Temperatures }
 
 const bedroom = RoomType {
@@ -15,7 +17,7 @@ const bedroom = RoomType {
 const shed = RoomType { name: "shed" }
 
 // It has a crack in its east wall.
-fn cabin(wind_from: Compass) -> Site {
+fn cracked_cabin(wind_from: Compass) -> Site {
   Site {
     building: drawn("""
       #### #### ####
@@ -33,13 +35,13 @@ fn cabin(wind_from: Compass) -> Site {
 }
 
 test "a cabin is a bedroom while its crack is out of the wind" {
-  report = judge(cabin(each(Compass.north, :south, :west)), [bedroom, shed])
+  report = judge(cracked_cabin(each(Compass.north, :south, :west)), [bedroom, shed])
   expect report.rooms.map(room => room.verdict)
     == [Verdict { room_type: "bedroom", comfort: :warm, temperature: 24 }]
 }
 
 test "a wind that blows at the crack makes it a shed, and the crack is blamed" {
-  report = judge(cabin(:east), [bedroom, shed])
+  report = judge(cracked_cabin(:east), [bedroom, shed])
   room = report.room_at(at(2, 2, 1)) else panic("no room")
   expect room.verdict == Verdict { room_type: "shed", comfort: :cold, temperature: 5 }
   expect room.drafts.map(draft => draft.path) == [[at(4, 1, 0), at(3, 1, 0), at(2, 1, 0)]]
@@ -48,7 +50,89 @@ test "a wind that blows at the crack makes it a shed, and the crack is blamed" {
 }
 
 test "a room gets the first type that it meets, or none" {
-  expect judge(cabin(:west), [shed, bedroom]).rooms[0].verdict.room_type == "shed"
-  expect judge(cabin(:east), [bedroom]).rooms[0].verdict.room_type is none
-  expect judge(cabin(:east), []).rooms[0].verdict.room_type is none
+  expect judge(cracked_cabin(:west), [shed, bedroom]).rooms[0].verdict.room_type == "shed"
+  expect judge(cracked_cabin(:east), [bedroom]).rooms[0].verdict.room_type is none
+  expect judge(cracked_cabin(:east), []).rooms[0].verdict.room_type is none
+}
+
+test "the generated cabins reach every type and every kind of failure" {
+  rooms =
+    List.filled_by(500, seed => judge(cabin(u64(seed)), cabin_types)).flat_map(found => found.rooms)
+  reasons = rooms
+    .flat_map(room => room.checks)
+    .flat_map(check => check.failures.map(failure => failure.reason))
+  expect Set.of(rooms.map(room => room.verdict.room_type)).size == cabin_types.size + 1
+  expect Set.of(reasons.map(reason => copy "{reason}".cut('(').0)).size == 10
+  expect Set.of(rooms.flat_map(room => room.smoke.map(smoke => smoke.cause))).size == 3
+}
+
+test "turning a site and its wind turns the whole report" (seed: u64, turns: Turns) {
+  site = cabin(seed)
+  expect judge(site.turned(turns), cabin_types) == judge(site, cabin_types).turned(turns)
+}
+
+test "a draft follows an unbroken open path from beyond the map" (seed: u64) {
+  site = cabin(seed)
+  for room in judge(site, cabin_types).rooms {
+    for draft in room.drafts {
+      [first, ..] = draft.path else panic("an empty path")
+      expect not site.building.cells.bounds.has(first) and first.z >= 0
+      expect draft.path.last_items(2)[0] == draft.inlet
+      for i, p in draft.path {
+        expect if site.building.at(p) is :block(material) { material.leak > 0 } else { true }
+        expect i == 0 or Direction.all.any(direction => p.step(direction) == draft.path[i - 1])
+        expect room.cells.has(p) == (i == draft.path.size - 1)
+      }
+    }
+  }
+}
+
+test "each furnishing is in one room or else a stray" (seed: u64) {
+  site = cabin(seed)
+  report = judge(site, cabin_types)
+  listed =
+    report.rooms.flat_map(room => room.furnishings) + report.strays.map(stray => stray.furnishing)
+  expect listed.sorted() == List.filled_by(site.furnishings.size, number => number)
+}
+
+// The room's failures once the blocks are mended, or none if that changed the room's shape.
+fn failures_after(
+  site: Site,
+  room: Room,
+  room_type: RoomType,
+  blocks: [Position],
+  mend: fn(Cell) -> Cell,
+) -> List<Failure>? {
+  var mended = copy site
+  for p in blocks {
+    if p.z < 0 { return none }  // The ground can't be replaced.
+    mended.building.cells.set(p, mend(site.building.at(p)))
+  }
+
+  report = judge(mended, [room_type])
+  same = try report.rooms.first_where(other => other.cells == room.cells)
+  same.checks[0].failures
+}
+
+test "mending the blamed blocks cures a bad roof, a thin wall or an inlet" (seed: u64) {
+  site = cabin(seed)
+  for room in judge(site, cabin_types).rooms {
+    for i, check in room.checks {
+      for failure in check.failures {
+        expect failure.blocks.is_empty()
+          == (failure.reason is :too_small(_, _) | :too_large(_, _) | :lacks(_, _, _))
+        if failure.reason is not :unroofed | :poorly_insulated(_, _) | :drafty(_, _) { continue }
+        after =
+          failures_after(site, room, cabin_types[i], failure.blocks, _ => :block(log)) else continue
+        expect after.all(left => is_cured(failure.reason, left.reason))
+      }
+    }
+  }
+}
+
+table is_cured(mended: Reason, left: Reason) -> Bool {
+  :unroofed               | :unroofed               => false
+  :poorly_insulated(_, _) | :poorly_insulated(_, _) => false
+  :drafty(before, _)      | :drafty(after, _)       => after < before
+  _                       | _                       => true
 }

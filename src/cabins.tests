@@ -1,0 +1,79 @@
+// Generated cabins. Random blocks would seldom enclose anything, so each begins as a sound cabin,
+// and is then damaged.
+import random
+import ./building { Building }
+import ./furnishings { Furnishing }
+import ./room_types { RoomType }
+import ./samples { at, earth, legend }
+import ./site { Site, Wind }
+import ./space { Compass }
+import ./warmth { Temperatures }
+
+pub const cabin_types: List<RoomType> = [
+  RoomType {
+    name: "bedroom",
+    min_cells: 3,
+    needs: Map.of_pairs([("bed", 1)]),
+    min_insulation: 8,
+    max_draft: 100,
+    min_temperature: 10,
+  },
+  RoomType { name: "cellar", forbids: ["stove"], min_temperature: -5, max_temperature: 8 },
+  RoomType {
+    name: "smokehouse",
+    max_cells: 12,
+    needs: Map.of_pairs([("stove", 1)]),
+    allows_smoke: true,
+  },
+  RoomType { name: "nook", needs_roof: false, max_draft: 300 },
+]
+
+pub fn cabin(seed: u64) -> Site {
+  var rng = random.new(seed)
+  margin = rng.below(2)
+  width = 3 + rng.below(4) + 2 * margin
+  depth = 3 + rng.below(3) + 2 * margin
+  height = 2 + rng.below(4)
+  partition = rng.below(width)
+  loft = 1 + rng.below(height)
+  damage_percent = [2, 5, 10, 20, 40][rng.below(5)]
+
+  layers = List.filled_by(height, z => List.filled_by(depth, y => {
+    var row = ""
+    for x in 0..width {
+      inset = min(min(x, width - 1 - x), min(y, depth - 1 - y)) - margin
+      is_wall = inset >= 0 and (inset == 0 or x == partition or z == loft or z == height - 1)
+      symbols = if rng.below(100) < damage_percent {
+        "....#e~ccff+"
+      } else if is_wall {
+        "#"
+      } else {
+        "."
+      }
+
+      row.push_char(Char(symbols[rng.below(symbols.size)]))
+    }
+
+    row
+  }))
+
+  furnishings = List.filled_by(rng.below(9), _ => {
+    place = at(1 + rng.below(width - 2), 1 + rng.below(depth - 2), rng.below(height - 1))
+    facing = Compass.all.get(rng.below(5))
+    if rng.below(2) == 0 { return Furnishing { kind: "bed", at: place, facing } }
+    Furnishing {
+      kind: "stove",
+      at: place,
+      facing,
+      heat: u16(rng.below(500)),
+      smokes: rng.below(3) > 0,
+    }
+  })
+
+  Site {
+    building: Building.from_layers(layers, legend, earth),
+    furnishings,
+    wind: Wind { from: Compass.all[rng.below(4)], speed: [u8(0), 1, 4, 5, 12, 255][rng.below(6)] },
+    temperatures: Temperatures { air: i16(rng.below(50) - 30), ground: i16(rng.below(10)) },
+  }
+}
