@@ -1,0 +1,212 @@
+// A slow and plain model of the rules in README.md. It shares only data types with the library, and
+// it doesn't turn the building, so it also checks that the rules are the same in every wind.
+import ./building { Material }
+import ./cabins { cabin, cabin_types }
+import ./furnishings { Furnishing }
+import ./room_types { RoomType }
+import ./shelter
+import ./site { Site }
+import ./space { Position }
+
+type Spot = (Int, Int, Int)
+
+const up: Spot = (0, 0, 1)
+const down: Spot = (0, 0, -1)
+const sides: List<Spot> = [(0, -1, 0), (1, 0, 0), (0, 1, 0), (-1, 0, 0)]
+const steps: List<Spot> = sides + [up, down]
+
+fn spot(p: Position) -> Spot { (p.x, p.y, p.z) }
+
+fn plus(a: Spot, b: Spot) -> Spot { (a.0 + b.0, a.1 + b.1, a.2 + b.2) }
+
+fn minus(a: Spot) -> Spot { (-a.0, -a.1, -a.2) }
+
+fn box(low: Spot, high: Spot) -> List<Spot> {
+  var spots = List<Spot>()
+  for x in low.0..=high.0 {
+    for y in low.1..=high.1 {
+      for z in low.2..=high.2 { spots.push((x, y, z)) }
+    }
+  }
+
+  spots
+}
+
+// The start, and all that it leads to.
+fn closure(starts: [Spot], can_step: fn(Spot, Spot) -> Bool) -> Set<Spot> {
+  var found = Set.of(starts), fresh = copy starts
+  while fresh.pop() is some(from) {
+    for step in steps {
+      to = plus(from, step)
+      if found.has(to) or not can_step(to, step) { continue }
+      found.add(to)
+      fresh.push(to)
+    }
+  }
+
+  found
+}
+
+type Model {
+  site: Site,
+  map: Set<Spot>,
+  blocks: Map<Spot, Material>,
+  enclosed: Set<Spot> = Set(),
+  speeds: Map<Spot, Int> = Map(),
+}
+
+fn Model.new(site: Site) -> Model {
+  var model = Model { site, map: Set(), blocks: Map() }
+  for p in site.building.cells.bounds.positions() {
+    model.map.add(spot(p))
+    if site.building.cells.at(p) is :block(material) { model.blocks[spot(p)] = material }
+  }
+
+  high = site.building.cells.bounds.high
+  room_to_move = Set.of(box((-3, -3, 0), (high.x + 3, high.y + 3, high.z + 3)))
+  cubes = closure([(-3, -3, 0)], (to, _) => {
+    room_to_move.has(to) and box(to, plus(to, (1, 1, 1))).all(p => not model.blocks.has(p))
+  })
+
+  filled = Set.of(cubes.keys().flat_map(corner => box(corner, plus(corner, (1, 1, 1)))))
+  model.enclosed = Set.of(model.map.keys().filter(p => {
+    not model.blocks.has(p)
+      and not filled.has(p)
+      and steps.all(step => not filled.has(plus(p, step)))
+  }))
+
+  model.blow()
+  model
+}
+
+fn Model.material(self, p: Spot) -> Material? {
+  if p.2 < 0 { @site.building.ground } else { @blocks.get(p) }
+}
+
+fn Model.is_outdoors(self, p: Spot) -> Bool { @material(p) is none and not @enclosed.has(p) }
+
+fn Model.upwind(self) -> Spot { sides[Int(@site.wind.from)] }
+
+fn Model.outdoor_speed(self, p: Spot, is_head_on: Bool) -> Int {
+  var source = p
+  while @map.has(source) and @is_outdoors(source) { source = plus(source, @upwind()) }
+  is_exposed = @is_outdoors(source) and (source != p or @map.has(plus(p, minus(@upwind()))))
+  Int(@site.wind.speed) * if is_head_on and is_exposed { 100 } else { 25 }
+}
+
+// Raises each indoor cell's speed to the best that a neighbor offers, until nothing changes.
+fn Model.blow(edit self) {
+  loop {
+    before = copy @speeds
+    for p in @map.keys().filter(p => not @is_outdoors(p)) {
+      offers = steps.map(step => {
+        source = plus(p, step)
+        if @is_outdoors(source) { return @outdoor_speed(source, step == @upwind()) }
+        (before.get(source) else 0) * (if @enclosed.has(source) { 90 } else { 100 }) / 100
+      })
+
+      @speeds[p] = offers.sorted()[5] * Int(@material(p)?.leak else 100) / 100
+    }
+
+    if @speeds == before { return }
+  }
+}
+
+fn Model.front(self, item: Furnishing) -> Spot {
+  p = spot(item.at)
+  if @blocks.has(p) and item.facing is some(side) { plus(p, sides[Int(side)]) } else { p }
+}
+
+fn Model.smoke_from(self, starts: [Spot]) -> Set<Spot> {
+  closure(starts.filter(p => @material(p)?.vents_smoke else true), (to, step) => {
+    is_blown_back = @is_outdoors(to) and step == @upwind() and @outdoor_speed(to, true) >= 500
+    step != down
+      and not @is_outdoors(plus(to, minus(step)))
+      and (@material(to)?.vents_smoke else true)
+      and not is_blown_back
+  })
+}
+
+fn Model.is_smoky(self, room: Set<Spot>) -> Bool {
+  @site.furnishings.any(fire => {
+    front = @front(fire)
+    above = [plus(spot(fire.at), up), plus(front, up)]
+    fire.smokes
+      and @enclosed.has(front)
+      and not @smoke_from(above).any(p => @is_outdoors(p))
+      and @smoke_from(above + [front]).has_any(room)
+  })
+}
+
+// Each face's insulation, and the temperature beyond it.
+fn Model.faces(self, room: Set<Spot>) -> List<(Int, Int)> {
+  room.keys().flat_map(cell => steps.filter_map(step => {
+    var p = plus(cell, step), insulation = 0
+    while not room.has(p) {
+      if @is_outdoors(p) { return (insulation, Int(@site.temperatures.air)) }
+      insulation += Int(@material(p)?.insulation else 0)
+      if p.2 < 0 { return (insulation, Int(@site.temperatures.ground)) }
+      p = plus(p, step)
+    }
+
+    none
+  }))
+}
+
+data Outcome { draft: Int, is_smoky: Bool, temperature: Int, qualifies: List<Bool> }
+
+fn Model.outcome(self, room: Set<Spot>, types: [RoomType]) -> Outcome {
+  contents = @site.furnishings.filter(item => room.has(@front(item)))
+  draft = room.map(p => @speeds[p]).sorted()[room.size - 1]
+  faces = @faces(room)
+  losses = faces.map(((insulation, beyond)) => (10_000.ceil_div(insulation + 2), beyond))
+    + [(50 * draft, Int(@site.temperatures.air))]
+  temperature = (
+    contents.sum(item => Int(item.heat) * 1000) + losses.sum(loss => loss.0 * loss.1)
+  ).floor_div(losses.sum(loss => loss.0))
+  is_roofed = room.all(p => {
+    @blocks.any((q, material) => material.sheds_snow and q.0 == p.0 and q.1 == p.1 and q.2 > p.2)
+  })
+
+  is_smoky = @is_smoky(room)
+  qualifies = types.map(rules => {
+    rules.min_cells <= room.size <= (rules.max_cells else room.size)
+      and rules.needs.all((kind, least) => contents.count(item => item.kind == kind) >= least)
+      and contents.all(item => not rules.forbids.has(item.kind))
+      and (is_roofed or not rules.needs_roof)
+      and faces.all(face => face.0 >= rules.min_insulation)
+      and (rules.max_draft is not some(most) or draft <= most)
+      and (rules.allows_smoke or not is_smoky)
+      and (rules.min_temperature is not some(coldest) or temperature >= coldest)
+      and (rules.max_temperature is not some(warmest) or temperature <= warmest)
+  })
+
+  Outcome { draft, is_smoky, temperature, qualifies }
+}
+
+fn expect_agreement(site: Site) {
+  model = Model(site)
+  rooms = shelter.judge(site, cabin_types).rooms
+  expect rooms.flat_map(room => room.cells.map(spot)).sorted() == model.enclosed.keys().sorted()
+
+  for room in rooms {
+    cells = room.cells.map(spot)
+    expect Set.of(cells) == closure(cells[..1], (to, _) => model.enclosed.has(to))
+    expected = model.outcome(Set.of(cells), cabin_types)
+    expect expected == Outcome {
+      draft: Int(room.drafts.first()?.speed else 0),
+      is_smoky: not room.smoke.is_empty(),
+      temperature: room.verdict.temperature,
+      qualifies: room.checks.map(check => check.failures.is_empty()),
+    }
+
+    expect room.verdict.room_type == expected.qualifies.find(true).map(i => cabin_types[i].name)
+  }
+}
+
+test "the judge agrees with the model" (seed: u64) { expect_agreement(cabin(seed)) }
+
+test "the judge agrees with the model on a fixed run of cabins" {
+  set_time_limit(120s)
+  for seed in 0..600 { expect_agreement(cabin(u64(seed))) }
+}
