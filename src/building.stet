@@ -1,10 +1,11 @@
 // What a player has built.
+import json { Json }
 import ./grid { Grid }
 import ./space { Bounds, Position, Turns, undoing }
 
 pub type Percent = u8 where it <= 100
 
-pub data Material {
+pub data Material is Json {
   insulation: u16,            // The thermal resistance of one block, in tenths of m²K/W.
   leak: Percent = 0,          // How much of a draft gets through one block.
   sheds_snow: Bool = false,   // Whether it counts as a roof.

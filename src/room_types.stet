@@ -1,11 +1,12 @@
 // What a room needs to count as a type, and which blocks are to blame if it doesn't.
+import json { Json }
 import ./airflow { Speed }
 import ./furnishings { Furnishing }
 import ./space { Position }
 import ./survey { Survey }
 import ./warmth { Celsius, Temperatures }
 
-pub data RoomType {
+pub data RoomType is Json {
   name: Text,
   min_cells: Size = 0,
   max_cells: Size? = none,

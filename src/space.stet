@@ -1,5 +1,7 @@
 // Positions and directions. x grows to the east, y to the south, and z upward.
 
+import json { Json }
+
 // The range is the same on both sides of 0, so any position can be turned.
 pub type Coordinate = Int where -(1 << 60) <= it <= 1 << 60
 
@@ -8,6 +10,17 @@ pub data Position { x: Coordinate, y: Coordinate, z: Coordinate }
 pub Position is Shown {
   fn text(self) -> Text { "({@x},{@y},{@z})" }
 }
+
+// In JSON, a position is [x, y, z].
+pub Position is StandIn {
+  fn stand_in(self) -> (Coordinate, Coordinate, Coordinate) { (@x, @y, @z) }
+
+  fn from_stand_in(take xyz: (Coordinate, Coordinate, Coordinate)) -> Position? {
+    Position { x: xyz.0, y: xyz.1, z: xyz.2 }
+  }
+}
+
+pub Position is Json
 
 pub table Direction | dx: Int | dy: Int | dz: Int {
   up                | 0       | 0       | 1
