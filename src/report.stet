@@ -26,6 +26,20 @@ pub fn Report.room_at(self, p: Position) -> read Room? {
   @rooms.first_where(room => room.cells.has(p))
 }
 
+// Sorts the rooms, their cells and the blamed blocks, so that their order doesn't follow the wind.
+pub fn Report.sort(edit self) {
+  for edit room in @rooms {
+    room.cells.sort_by(reading_order)
+    for edit check in room.checks {
+      for edit failure in check.failures { failure.blocks.sort_by(reading_order) }
+    }
+  }
+
+  @rooms.sort_by(room => reading_order(room.cells[0]))
+}
+
+fn reading_order(p: Position) -> (Int, Int, Int) { (p.z, p.y, p.x) }
+
 pub fn Report.turned(self, turns: Turns) -> Report {
   Report {
     rooms: @rooms.map(room => room.turned(turns)),

@@ -33,9 +33,9 @@ pub fn by_room(layout: Layout, airflow: Airflow, furnishings: [Furnishing]) -> L
     starts = [fire.at.step(:up), front.step(:up)].filter(p => passes_smoke(layout, p))
     if starts.any(p => in_wind.has_reached(p)) { continue }
 
-    way_in_calm = starts.filter_map(p => in_calm.path_back(p)).min_by(path => path.size)
+    ways_in_calm = starts.filter_map(p => in_calm.path_back(p))
     smoke[room].push(
-      if way_in_calm is some(path) {
+      if ways_in_calm.min_by(way => way.size) is some(path) {
         Smoke { fire: number, cause: :blown_back, block: outlet(layout, path) }
       } else {
         Smoke { fire: number, cause: :trapped, block: ceiling_over(layout, front) }
