@@ -24,7 +24,6 @@ Room 2: no type, cold (9 °C)
     - drafty: 600 cm/s, over the limit of 50
         hole at (1,1,3)
     - too cold: 9 °C, and it needs 16
-        door at (2,5,2) (2,5,3)
         hole at (1,1,3)
   Doesn't count as food cellar: it has no shelf
 

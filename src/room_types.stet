@@ -128,14 +128,15 @@ fn RoomType.temperature_failures(
   failures
 }
 
-// The inlets and the thinnest faces, of those that have a harmful temperature beyond them. So a
-// floor isn't blamed for the cold while the ground is what warms the room.
+// The strongest inlets and the thinnest faces, of those that have a harmful temperature beyond
+// them. So a floor isn't blamed for the cold while the ground is what warms the room.
 fn weakest_links(
   room: Survey,
   outside: Temperatures,
   is_harmful: fn(Celsius) -> Bool,
 ) -> List<Position> {
-  inlets = room.drafts.filter(_ => is_harmful(outside.air)).map(draft => draft.inlet)
+  strongest = room.drafts.filter(draft => draft.speed == room.drafts[0].speed)
+  inlets = strongest.filter(_ => is_harmful(outside.air)).map(draft => draft.inlet)
   harmful = room.faces.filter(face => is_harmful(outside.of(face.surroundings)))
   weakest = harmful.map(face => face.insulation).min()
   inlets + harmful.filter(face => face.insulation == weakest).map(face => face.block)

@@ -60,10 +60,10 @@ test "only the faces and the inlets that break the limit are blamed" {
     == only(:poorly_insulated(3, 8), [at(2, 1, 1)]) + only(:drafty(400, 100), [at(1, 0, 0)])
 }
 
-test "the cold is blamed on the inlets and the thinnest faces" {
+test "the cold is blamed on the strongest inlet and the thinnest faces" {
   warm_shed = RoomType { ..any_room, needs_roof: false, min_temperature: 18 }
   expect failures_of(warm_shed, poor_hut, [heater])
-    == only(:too_cold(-13, 18), [at(1, 0, 0), at(3, 1, 0), at(2, 1, 1)])
+    == only(:too_cold(-13, 18), [at(1, 0, 0), at(2, 1, 1)])
 }
 
 test "a floor is only blamed for the cold while the ground is colder than the room" {
@@ -78,5 +78,5 @@ test "too much warmth is blamed on the heaters, or else on what lets it in" {
   cellar = RoomType { ..any_room, needs_roof: false, max_temperature: 8 }
   expect failures_of(cellar, tight_hut, [bed, heater]) == only(:too_warm(22, 8), [heater.at])
   expect failures_of(cellar, poor_hut, [], Temperatures { air: 20, ground: 4 })
-    == only(:too_warm(18, 8), [at(1, 0, 0), at(3, 1, 0), at(2, 1, 1)])
+    == only(:too_warm(18, 8), [at(1, 0, 0), at(2, 1, 1)])
 }
