@@ -1,5 +1,6 @@
 {
   "ground": "earth",
+  "buried_layers": 2,
   "layers": [
     ["eeeeeeeeeee",
      "eeeeeeeeeee",

@@ -1,13 +1,10 @@
 Wind from the north at 6 m/s, air -5 °C, ground 4 °C
 
-Room 1: no type, freezing (-1 °C)
+Room 1: food cellar, cold (2 °C)
   4 cells, starting at (2,2,0)
   Has shelf at (2,2,0)
   Doesn't count as sauna: it has no sauna stove and no bench
   Doesn't count as bedroom: it has no bed
-  Doesn't count as food cellar:
-    - too cold: -1 °C with no heat, and it needs 0
-        earth at (2,1,0) (3,1,0) (1,2,0) (1,3,0) (2,4,0) (3,4,0)
 
 Room 2: no type, cold (9 °C)
   18 cells, starting at (1,2,2)

@@ -29,7 +29,7 @@ pub fn Airflow.new(layout: Layout, wind: Speed, reach: Reach) -> Airflow {
   var gusts: Grid<Gust?> = Grid.filled_by(map.widened(1), _ => none)
   var waiting = Heap<Waiting>(), order: Size = 0
   for at in gusts.bounds.positions() {
-    if map.has(at) { continue }
+    if map.has(at) or layout.building.is_ground(at) { continue }
     speed = if at.y < map.low.y { wind } else { percent_of(wind, lee_percent) }
     gusts.set(at, Gust { speed, last_step: none })
     order += 1

@@ -14,12 +14,17 @@ pub data Material is Json {
 
 pub type Cell = air | block(Material)
 
-pub data Building { cells: Grid<Cell>, ground: Material }
+pub data Building {
+  cells: Grid<Cell>,
+  ground: Material,
+  buried_layers: Size = 0,  // How many of the lowest layers have ground beside them.
+} where buried_layers <= cells.bounds.high.z - cells.bounds.low.z + 1
 
 pub type MapError =
   | empty
   | uneven_layer(z: Int)
   | uneven_row(y: Int, z: Int)
+  | buried_too_deep
   | unknown_symbol(symbol: Char, at: Position)
 
 pub MapError is Shown {
@@ -28,6 +33,7 @@ pub MapError is Shown {
       :empty => "the map has no cells"
       :uneven_layer(z) => "layer {z} doesn't have as many rows as the first layer"
       :uneven_row(y, z) => "row {y} of layer {z} isn't as long as the first row"
+      :buried_too_deep => "the map has fewer layers than are buried"
       :unknown_symbol(symbol, at) => "no material has the symbol '{symbol}', which is at {at}"
     }
   }
@@ -41,9 +47,11 @@ pub fn Building.from_layers(
   layers: [List<Text>],
   legend: Map<Char, Material>,
   ground: Material,
+  buried_layers: Size = 0,
 ) -> Building {
   symbols = layers.map(rows => rows.map(row => row.char_list()))
   bounds = bounds_of(symbols)
+  if buried_layers > layers.size { fail MapError.buried_too_deep }
   var cells = Grid.filled_by(bounds, _ => Cell.air)
   for p in bounds.positions() {
     symbol = symbols[p.z][p.y][p.x]
@@ -52,7 +60,7 @@ pub fn Building.from_layers(
     cells.set(p, :block(material))
   }
 
-  Building { cells, ground }
+  Building { cells, ground, buried_layers }
 }
 
 fn bounds_of(layers: [List<List<Char>>]) -> Bounds {
@@ -72,15 +80,18 @@ fn bounds_of(layers: [List<List<Char>>]) -> Bounds {
   }
 }
 
-pub fn Building.is_underground(self, p: Position) -> Bool { p.z < @cells.bounds.low.z }
+// Whether a cell is part of the ground, which lies below the map and beside its buried layers.
+pub fn Building.is_ground(self, p: Position) -> Bool {
+  not @cells.bounds.has(p) and p.z < @cells.bounds.low.z + @buried_layers
+}
 
-// The map stands on the ground, with open air beside it and above it.
+// Beyond the map, all that isn't ground is open air.
 pub fn Building.at(self, p: Position) -> Cell {
   if @cells.bounds.has(p) { return @cells.at(p) }
-  if @is_underground(p) { :block(@ground) } else { :air }
+  if @is_ground(p) { :block(@ground) } else { :air }
 }
 
 pub fn Building.turned(self, turns: Turns) -> Building {
   cells = Grid.filled_by(@cells.bounds.turned(turns), p => @cells.at(p.turned(undoing(turns))))
-  Building { cells, ground: @ground }
+  Building { cells, ground: @ground, buried_layers: @buried_layers }
 }

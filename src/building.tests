@@ -22,3 +22,10 @@ test "a map has to be a box of known symbols" {
   expect Building.from_layers([["#", "##"]], legend, earth) fails :uneven_row(1, 0)
   expect Building.from_layers([["#?"]], legend, earth) fails :unknown_symbol('?', at(1, 0, 0))
 }
+
+test "buried layers have ground beside them" {
+  building = Building.from_layers([["."], ["."]], legend, earth, 1)
+  expect building.at(at(1, 0, 0)) == :block(earth)
+  expect building.at(each(at(0, 0, 0), at(1, 0, 1))) == :air
+  expect Building.from_layers([["."]], legend, earth, 2) fails :buried_too_deep
+}

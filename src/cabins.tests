@@ -71,7 +71,7 @@ pub fn cabin(seed: u64) -> Site {
   })
 
   Site {
-    building: Building.from_layers(layers, legend, earth),
+    building: Building.from_layers(layers, legend, earth, rng.below(2) * rng.below(height + 1)),
     furnishings,
     wind: Wind { from: Compass.all[rng.below(4)], speed: [u8(0), 1, 4, 5, 12, 255][rng.below(6)] },
     temperatures: Temperatures { air: i16(rng.below(50) - 30), ground: i16(rng.below(10)) },

@@ -53,9 +53,7 @@ fn face(layout: Layout, room: RoomNumber, cell: Position, direction: Direction) 
       :block(material) => insulation += material.insulation
     }
 
-    if layout.building.is_underground(p) {
-      return Face { block, insulation, surroundings: :ground }
-    }
+    if layout.building.is_ground(p) { return Face { block, insulation, surroundings: :ground } }
 
     p = p.step(direction)
   }

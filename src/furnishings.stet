@@ -22,7 +22,7 @@ pub type FurnishingNumber = Size
 // The cell that a furnishing is used from. One that's set into a wall serves the side that it
 // faces.
 pub fn Furnishing.front(self, layout: Layout) -> Position {
-  is_built_in = layout.at(@at) is :block(_) and not layout.building.is_underground(@at)
+  is_built_in = layout.at(@at) is :block(_) and not layout.building.is_ground(@at)
   if is_built_in and @facing is some(side) { @at.step(side.direction) } else { @at }
 }
 

@@ -64,8 +64,8 @@ fn Model.new(site: Site) -> Model {
 
   high = site.building.cells.bounds.high
   room_to_move = Set.of(box((-3, -3, 0), (high.x + 3, high.y + 3, high.z + 3)))
-  cubes = closure([(-3, -3, 0)], (to, _) => {
-    room_to_move.has(to) and box(to, plus(to, (1, 1, 1))).all(p => not model.blocks.has(p))
+  cubes = closure([(0, 0, high.z + 1)], (to, _) => {
+    room_to_move.has(to) and box(to, plus(to, (1, 1, 1))).all(p => model.material(p) is none)
   })
 
   filled = Set.of(cubes.keys().flat_map(corner => box(corner, plus(corner, (1, 1, 1)))))
@@ -79,8 +79,10 @@ fn Model.new(site: Site) -> Model {
   model
 }
 
+fn Model.is_ground(self, p: Spot) -> Bool { p.2 < @site.building.buried_layers and not @map.has(p) }
+
 fn Model.material(self, p: Spot) -> Material? {
-  if p.2 < 0 { @site.building.ground } else { @blocks.get(p) }
+  if @is_ground(p) { @site.building.ground } else { @blocks.get(p) }
 }
 
 fn Model.is_outdoors(self, p: Spot) -> Bool { @material(p) is none and not @enclosed.has(p) }
@@ -145,7 +147,7 @@ fn Model.faces(self, room: Set<Spot>) -> List<(Int, Int)> {
     while not room.has(p) {
       if @is_outdoors(p) { return (insulation, Int(@site.temperatures.air)) }
       insulation += Int(@material(p)?.insulation else 0)
-      if p.2 < 0 { return (insulation, Int(@site.temperatures.ground)) }
+      if @is_ground(p) { return (insulation, Int(@site.temperatures.ground)) }
       p = plus(p, step)
     }
 

@@ -9,6 +9,7 @@ import ./warmth { Temperatures }
 
 data PlanFile is Json {
   ground: Text,
+  buried_layers: Size = 0,
   layers: List<List<Text>>,
   furnishings: List<Placement> = [],
   wind: Wind,
@@ -24,7 +25,12 @@ pub fn parse(source: [u8], rules: Rulebook) -> Plan {
   file = json.decode_strict<PlanFile>(source) catch e { fail Invalid { message: "{e}" } }
   ground = rules.materials.get(file.ground)
     else fail Invalid { message: "the ground is of the unknown material {file.ground}" }
-  built = Building.from_layers(file.layers, rules.legend(), ground.properties.value) catch e {
+  built = Building.from_layers(
+    file.layers,
+    rules.legend(),
+    ground.properties.value,
+    file.buried_layers,
+  ) catch e {
     fail Invalid { message: "{e}" }
   }
 
@@ -64,5 +70,5 @@ fn block_names(layers: [List<Text>], rules: Rulebook) -> Map<Position, Text> {
 
 // The name of the material at a position, or none for air.
 pub fn Plan.material_at(self, p: Position) -> Text? {
-  if @site.building.is_underground(p) { @ground } else { @names.get(p) }
+  if @site.building.is_ground(p) { @ground } else { @names.get(p) }
 }

@@ -55,6 +55,14 @@ test "a room gets the first type that it meets, or none" {
   expect judge(cracked_cabin(:east), []).rooms[0].verdict.room_type is none
 }
 
+test "a cellar stays above freezing once it's dug in, and no draft comes out of the ground" {
+  var site = Site { ..cracked_cabin(:east), furnishings: [] }
+  expect judge(site, []).rooms[0].verdict.temperature == -13
+  site.building.buried_layers = 2
+  cellar = judge(site, []).rooms[0]
+  expect cellar.verdict.temperature == 1 and cellar.drafts.is_empty()
+}
+
 test "the generated cabins reach every type and every kind of failure" {
   rooms =
     List.filled_by(500, seed => judge(cabin(u64(seed)), cabin_types)).flat_map(found => found.rooms)
@@ -76,7 +84,7 @@ test "a draft follows an unbroken open path from beyond the map" (seed: u64) {
   for room in judge(site, cabin_types).rooms {
     for draft in room.drafts {
       [first, ..] = draft.path else panic("an empty path")
-      expect not site.building.cells.bounds.has(first) and first.z >= 0
+      expect not site.building.cells.bounds.has(first) and site.building.at(first) is :air
       expect draft.path.last_items(2)[0] == draft.inlet
       for i, p in draft.path {
         expect if site.building.at(p) is :block(material) { material.leak > 0 } else { true }
@@ -105,7 +113,7 @@ fn failures_after(
 ) -> List<Failure>? {
   var mended = copy site
   for p in blocks {
-    if p.z < 0 { return none }  // The ground can't be replaced.
+    if site.building.is_ground(p) { return none }  // The ground can't be replaced.
     mended.building.cells.set(p, mend(site.building.at(p)))
   }
 

@@ -58,7 +58,8 @@ pub fn by_room(layout: Layout, airflow: Airflow, furnishings: [Furnishing]) -> L
 }
 
 fn passes_smoke(layout: Layout, p: Position) -> Bool {
-  if layout.at(p) is :block(material) { material.vents_smoke } else { true }
+  :block(material) = layout.at(p) else return true
+  material.vents_smoke and not layout.building.is_ground(p)
 }
 
 fn is_indoor_passage(layout: Layout, p: Position) -> Bool {
