@@ -3,6 +3,7 @@
 // Judges a building by a rulebook, and prints what each of its rooms counts as, and why.
 import cli
 import io
+import json
 import system
 import ./explain
 import ./plan { Plan }
@@ -16,6 +17,7 @@ data Options {
   building: cli.File,  // the block map, what stands in it, and the weather
   wind: Compass?,      // where the wind comes from, in place of the file's
   speed: u8?,          // the wind's speed in m/s, in place of the file's
+  json: Bool,          // print the whole report as JSON
 }
 
 Options is cli.Cli {
@@ -40,7 +42,12 @@ fn run(options: Options) {
 
   var report = shelter.judge(built.site, rules.room_types)
   report.sort()
-  output = explain.lines(report, built, rules.room_types).join("\n")
+  output = if options.json {
+    json.encode(report)
+  } else {
+    explain.lines(report, built, rules.room_types).join("\n")
+  }
+
   io.with_stdout(add => add("{output}\n")) catch e {
     fail Failure.write_failed("the output is incomplete: {e.text()}")
   }

@@ -1,6 +1,7 @@
 // These tests run the real main on a simulated machine.
 import tasks
 import server/scenarios { CommandResult, run_command, start_command, write_file }
+import ./report { Report }
 
 const sample_rules: Str = embed "../samples/rules.json"
 const sample_cabin: Str = embed "../samples/cabin.json"
@@ -43,6 +44,19 @@ test "the options replace the file's wind" with scenarios {
     expect run_command("rules cabin --speed 1").stdout.contains("Room 1: bedroom, warm (25 °C)")
     expect run_command("rules cabin --wind up").exit_code == 2
     expect run_command("rules cabin --speed 256").exit_code == 2
+  })
+}
+
+test "--json prints the whole report" with scenarios {
+  with_tool(() => {
+    printed = run_command("rules cabin --json").stdout
+    rules = rulebook.parse(sample_rules)
+    var expected = shelter.judge(plan.parse(sample_cabin, rules).site, rules.room_types)
+    expected.sort()
+    expect json.decode_strict<Report>(printed) == expected
+    expect printed.contains(
+      `{"room_type":"bedroom","failures":[{"reason":{"drafty":[100,50]},"blocks":[[4,2,0]]}]}`
+    )
   })
 }
 

@@ -1,4 +1,5 @@
 // What the judge finds.
+import json { Json }
 import ./drafts { Draft }
 import ./furnishings { FurnishingNumber, Stray }
 import ./room_types { Failure }
@@ -6,7 +7,7 @@ import ./smoke { Smoke }
 import ./space { Position, Turns }
 import ./warmth { Comfort }
 
-pub data Report { rooms: List<Room>, strays: List<Stray> }
+pub data Report is Json { rooms: List<Room>, strays: List<Stray> }
 
 pub data Room {
   verdict: Verdict,
