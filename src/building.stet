@@ -92,6 +92,26 @@ pub fn Building.at(self, p: Position) -> Cell {
 }
 
 pub fn Building.turned(self, turns: Turns) -> Building {
+  claim result.cells.bounds == @cells.bounds.turned(turns)
+  claim result.ground == @ground and result.buried_layers == @buried_layers
+  claim every p: Position { result.at(p) == @at(p.turned(undoing(turns))) }
+
   cells = Grid.filled_by(@cells.bounds.turned(turns), p => @cells.at(p.turned(undoing(turns))))
   Building { cells, ground: @ground, buried_layers: @buried_layers }
+}
+
+pub proof fn turns_add_up(building: Building, first: Turns, second: Turns) {
+  claim identical(building.turned(first).turned(second), building.turned((first + second) % 4))
+
+  twice = building.turned(first).turned(second)
+  once = building.turned((first + second) % 4)
+  prove twice.cells.bounds == once.cells.bounds
+  prove every p: Position { twice.at(p) == once.at(p) }
+  prove every p: Position {
+    if twice.cells.bounds.has(p) { twice.cells.at(p) == once.cells.at(p) }
+  } by {
+    prove twice.at(p) == once.at(p)
+  }
+
+  grid.same_cells(twice.cells, once.cells)
 }

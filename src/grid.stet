@@ -43,6 +43,27 @@ pub fn Grid.set<T: Plain>(edit self, p: Position, value: T) {
   @layers[p.z - @bounds.low.z][p.y - @bounds.low.y][p.x - @bounds.low.x] = value
 }
 
+pub proof fn same_cells<T: Plain>(a: Grid<T>, b: Grid<T>) {
+  require a.bounds == b.bounds
+  require every p: Position {
+    if a.bounds.has(p) { identical(a.at(p), b.at(p)) }
+  }
+
+  claim identical(a, b)
+
+  low = a.bounds.low
+  prove every z in 0..a.layers.size { identical(a.layers[z], b.layers[z]) } by {
+    prove every y in 0..a.layers[z].size { identical(a.layers[z][y], b.layers[z][y]) } by {
+      prove every x in 0..a.layers[z][y].size {
+        identical(a.layers[z][y][x], b.layers[z][y][x])
+      } by {
+        p = Position { x: low.x + x, y: low.y + y, z: low.z + z }
+        prove identical(a.at(p), b.at(p))
+      }
+    }
+  }
+}
+
 test "each cell keeps its own value" {
   bounds = Bounds { low: Position { x: -2, y: 1, z: 0 }, high: Position { x: 1, y: 3, z: 1 } }
   changed = each(bounds.positions())

@@ -88,3 +88,55 @@ fn turned_stray(stray: Stray, turns: Turns) -> Stray {
 fn turned_all(positions: [Position], turns: Turns) -> List<Position> {
   positions.map(p => p.turned(turns))
 }
+
+pub proof fn turns_add_up(report: Report, first: Turns, second: Turns) {
+  claim identical(report.turned(first).turned(second), report.turned((first + second) % 4))
+
+  prove every room in report.rooms {
+    identical(room.turned(first).turned(second), room.turned((first + second) % 4))
+  } by {
+    room_turns_add_up(room, first, second)
+  }
+
+  prove every stray in report.strays {
+    identical(
+      turned_stray(turned_stray(stray, first), second),
+      turned_stray(stray, (first + second) % 4),
+    )
+  } by {
+    if stray.reason is :outdoors(path) { path_turns_add_up(path, first, second) }
+  }
+}
+
+proof fn room_turns_add_up(room: Room, first: Turns, second: Turns) {
+  claim identical(room.turned(first).turned(second), room.turned((first + second) % 4))
+
+  both = (first + second) % 4
+  path_turns_add_up(room.cells, first, second)
+  prove every draft in room.drafts {
+    identical(turned_draft(turned_draft(draft, first), second), turned_draft(draft, both))
+  } by {
+    path_turns_add_up(draft.path, first, second)
+  }
+
+  prove every check in room.checks {
+    identical(check.turned(first).turned(second), check.turned(both))
+  } by {
+    check_turns_add_up(check, first, second)
+  }
+}
+
+proof fn check_turns_add_up(check: Check, first: Turns, second: Turns) {
+  claim identical(check.turned(first).turned(second), check.turned((first + second) % 4))
+
+  prove every failure in check.failures {
+    turned_all(turned_all(failure.blocks, first), second)
+      == turned_all(failure.blocks, (first + second) % 4)
+  } by {
+    path_turns_add_up(failure.blocks, first, second)
+  }
+}
+
+proof fn path_turns_add_up(path: List<Position>, first: Turns, second: Turns) {
+  claim turned_all(turned_all(path, first), second) == turned_all(path, (first + second) % 4)
+}

@@ -5,8 +5,8 @@ import ./layout { Layout }
 import ./outdoors { Outdoors }
 import ./report { Check, Report, Room, Verdict }
 import ./room_types { RoomType }
-import ./site { Site }
-import ./space { undoing }
+import ./site as sites { Site }
+import ./space { Turns, undoing }
 import ./survey { Survey }
 import ./warmth
 
@@ -17,6 +17,25 @@ import ./warmth
 pub fn judge(site: Site, room_types: [RoomType]) -> Report {
   bearing = site.wind.from.bearing()
   judge_in_north_wind(site.turned(undoing(bearing)), room_types).turned(bearing)
+}
+
+// Rotating the building and the wind together never changes a verdict.
+pub proof fn turning_changes_no_verdict(site: Site, room_types: [RoomType], turns: Turns) {
+  claim if judge(site, room_types) returns before
+      and judge(site.turned(turns), room_types) returns after {
+    after == before.turned(turns)
+      and after.rooms.map(room => room.verdict) == before.rooms.map(room => room.verdict)
+  }
+
+  bearing = site.wind.from.bearing()
+  new_bearing = site.turned(turns).wind.from.bearing()
+  prove new_bearing == (bearing + turns) % 4
+  prove (turns + undoing(new_bearing)) % 4 == undoing(bearing)
+  sites.turns_add_up(site, turns, undoing(new_bearing))
+  prove identical(site.turned(turns).turned(undoing(new_bearing)), site.turned(undoing(bearing)))
+  if judge_in_north_wind(site.turned(undoing(bearing)), room_types) returns found {
+    report.turns_add_up(found, bearing, turns)
+  }
 }
 
 fn judge_in_north_wind(site: Site, room_types: [RoomType]) -> Report {

@@ -25,3 +25,9 @@ pub fn Site.turned(self, turns: Turns) -> Site {
     temperatures: @temperatures,
   }
 }
+
+pub proof fn turns_add_up(site: Site, first: Turns, second: Turns) {
+  claim identical(site.turned(first).turned(second), site.turned((first + second) % 4))
+
+  building.turns_add_up(site.building, first, second)
+}
