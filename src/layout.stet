@@ -12,11 +12,44 @@ pub type Layout {
   pub readonly rooms: List<List<Position>>,  // Each room's cells, in reading order.
   numbers: Grid<RoomNumber?>,
 }
+  // A cell is listed by its own room, and by no other.
+  claim every p: Position {
+    if @numbers.bounds.has(p) and @numbers.at(p) is some(room) {
+      room < @rooms.size and @rooms[room].has(p)
+    }
+  }
+  claim every room, cells in @rooms {
+    every p in cells { @numbers.bounds.has(p) and @numbers.at(p) == room }
+  }
 
 pub fn Layout.new(building: Building, enclosed: Grid<Bool>) -> Layout {
+  claim identical(result.building, building)
+
+  claim every p: Position {
+    (result.room_at(p) is not none) == (enclosed.bounds.has(p) and enclosed.at(p))
+  }
+
   var numbers: Grid<RoomNumber?> = Grid.filled_by(enclosed.bounds, _ => none)
   var rooms = List<List<Position>>()
-  for p in enclosed.bounds.positions() {
+  positions = enclosed.bounds.positions()
+  for index, p in positions {
+    invariant numbers.bounds == enclosed.bounds
+    invariant every q: Position {
+      if numbers.bounds.has(q) and numbers.at(q) is some(room) {
+        enclosed.at(q) and room < rooms.size
+      }
+    }
+
+    invariant every room, cells in rooms {
+      every q in cells { numbers.bounds.has(q) and numbers.at(q) == room }
+    }
+
+    invariant every i in 0..index {
+      if enclosed.at(positions[i]) {
+        numbers.at(positions[i]) is some(room) and rooms[room].has(positions[i])
+      }
+    }
+
     if not enclosed.at(p) { continue }
     if numbers.at(p) is some(number) {
       rooms[number].push(p)
@@ -36,15 +69,37 @@ fn number_room(
   first: Position,
   number: RoomNumber,
 ) {
+  proved require numbers.bounds == enclosed.bounds and enclosed.bounds.has(first)
+  proved require enclosed.at(first) and numbers.at(first) is none
+  claim only_adds(old numbers, numbers, enclosed, number) and numbers.at(first) == number
+
   numbers.set(first, number)
   var waiting: List<Position> = [first]
   while waiting.pop() is some(from) {
+    invariant only_adds(old numbers, numbers, enclosed, number) and numbers.at(first) == number
+
     for direction in Direction.all {
+      invariant only_adds(old numbers, numbers, enclosed, number) and numbers.at(first) == number
+
       to = from.step(direction)
       if enclosed.bounds.has(to) and enclosed.at(to) and numbers.at(to) is none {
         numbers.set(to, number)
         waiting.push(to)
       }
+    }
+  }
+}
+
+// The only change is that enclosed cells which had no number now have this one.
+spec fn only_adds(
+  before: Grid<RoomNumber?>,
+  after: Grid<RoomNumber?>,
+  enclosed: Grid<Bool>,
+  number: RoomNumber,
+) -> Bool {
+  before.bounds == enclosed.bounds and after.bounds == enclosed.bounds and every p: Position {
+    if enclosed.bounds.has(p) and after.at(p) != before.at(p) {
+      enclosed.at(p) and before.at(p) is none and after.at(p) == number
     }
   }
 }

@@ -53,5 +53,10 @@ pub fn Outdoors.touches(self, p: Position) -> Bool {
 
 // Whether each cell of the map is air that the weather can't touch.
 pub fn Outdoors.enclosed_air(self, building: Building) -> Grid<Bool> {
+  claim result.bounds == building.cells.bounds
+  claim every p: Position {
+    if result.bounds.has(p) and result.at(p) { building.at(p) is :air }
+  }
+
   Grid.filled_by(building.cells.bounds, p => building.at(p) is :air and not @touches(p))
 }

@@ -6,7 +6,7 @@ import ./outdoors { Outdoors }
 import ./report { Check, Report, Room, Verdict }
 import ./room_types { RoomType }
 import ./site as sites { Site }
-import ./space { Turns, undoing }
+import ./space { Position, Turns, undoing }
 import ./survey { Survey }
 import ./warmth
 
@@ -15,8 +15,33 @@ import ./warmth
 // The site is turned until its wind is from the north, and the findings are turned back. So no rule
 // can favor a side, even in a tie. It also means that the order of the rooms depends on the wind.
 pub fn judge(site: Site, room_types: [RoomType]) -> Report {
+  // Every enclosed air cell belongs to exactly one room, and no other cell belongs to any.
+  spec to_north = undoing(site.wind.from.bearing())
+  claim every p: Position {
+    in_some_room(result, p) == is_enclosed(site.turned(to_north), p.turned(to_north))
+  }
+
+  claim shares_no_cell(result)
+
   bearing = site.wind.from.bearing()
   judge_in_north_wind(site.turned(undoing(bearing)), room_types).turned(bearing)
+}
+
+fn is_enclosed(site: Site, p: Position) -> Bool {
+  enclosed = Outdoors(site.building).enclosed_air(site.building)
+  enclosed.bounds.has(p) and enclosed.at(p)
+}
+
+spec fn in_some_room(found: Report, p: Position) -> Bool {
+  any room in found.rooms { room.cells.has(p) }
+}
+
+spec fn shares_no_cell(found: Report) -> Bool {
+  every i, a in found.rooms {
+    every j, b in found.rooms {
+      i == j or every p in a.cells { not b.cells.has(p) }
+    }
+  }
 }
 
 // Rotating the building and the wind together never changes a verdict.
@@ -40,6 +65,8 @@ pub proof fn turning_changes_no_verdict(site: Site, room_types: [RoomType], turn
 
 fn judge_in_north_wind(site: Site, room_types: [RoomType]) -> Report {
   require site.wind.from == :north
+  claim every p: Position { in_some_room(result, p) == is_enclosed(site, p) }
+  claim shares_no_cell(result)
 
   outdoors = Outdoors(site.building)
   layout = Layout(site.building, outdoors.enclosed_air(site.building))
@@ -52,6 +79,8 @@ fn judge_in_north_wind(site: Site, room_types: [RoomType]) -> Report {
 }
 
 fn judge_room(room: Survey, site: Site, room_types: [RoomType]) -> Room {
+  claim result.cells == room.cells
+
   checks = room_types.map(room_type => Check {
     room_type: room_type.name,
     failures: room_type.failures(room, site.furnishings, site.temperatures),

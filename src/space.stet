@@ -97,10 +97,25 @@ pub fn Bounds.turned(self, turns: Turns) -> Bounds {
 
 // Every cell, in reading order: layers from the bottom, rows from the north, cells from the west.
 pub fn Bounds.positions(self) -> List<Position> {
+  claim every p: Position { result.has(p) == @has(p) }
+
   var positions = List<Position>()
-  for z in @low.z..=@high.z {
-    for y in @low.y..=@high.y {
-      for x in @low.x..=@high.x { positions.push(Position { x, y, z }) }
+  for z in @low.z..@high.z + 1 {
+    invariant every p: Position { positions.has(p) == (@has(p) and p.z < z) }
+
+    for y in @low.y..@high.y + 1 {
+      invariant every p: Position {
+        positions.has(p) == (@has(p) and (p.z < z or (p.z == z and p.y < y)))
+      }
+
+      for x in @low.x..@high.x + 1 {
+        invariant every p: Position {
+          positions.has(p)
+            == (@has(p) and (p.z < z or (p.z == z and (p.y < y or (p.y == y and p.x < x)))))
+        }
+
+        positions.push(Position { x, y, z })
+      }
     }
   }
 

@@ -25,6 +25,9 @@ pub fn of_rooms(
   wind: Speed,
   outside: Temperatures,
 ) -> List<Survey> {
+  claim result.size == layout.rooms.size
+  claim every room, found in result { found.cells == layout.rooms[room] }
+
   winds = Winds(layout, wind)
   served = furnishings.by_room(layout, furnished_with)
   smoky = smoke.by_room(layout, winds.fastest, furnished_with)
