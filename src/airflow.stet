@@ -1,8 +1,9 @@
 // How the wind gets into a building. It always blows from the north here, since a building is
 // turned to face it before it's judged.
+import ./building { Building }
 import ./grid { Grid }
 import ./layout { Layout, Place }
-import ./space { Direction, Position }
+import ./space { Direction, Position, is_unbroken }
 
 pub type Speed = u16  // In cm/s.
 
@@ -18,6 +19,17 @@ pub type Reach = through_rooms | up_to_rooms
 
 pub type Airflow { wind: Speed, gusts: Grid<Gust?> }
 
+// Air only moves in open cells, and only begins beyond the map.
+spec fn are_sound(gusts: Grid<Gust?>, building: Building) -> Bool {
+  every p: Position {
+    if gusts.bounds.has(p) and gusts.at(p) is some(gust) {
+      building.is_open(p) and (gust.last_step is none) == not building.cells.bounds.has(p)
+    }
+  }
+}
+
+pub spec fn Airflow.blows_through(self, building: Building) -> Bool { are_sound(@gusts, building) }
+
 // A cell whose air hasn't been followed yet. Ties go by order, which keeps the paths short.
 type Waiting { at: Position, speed: Speed, order: Size }
 
@@ -25,10 +37,14 @@ fn goes_first(a: Waiting, b: Waiting) -> Bool { (b.speed, a.order) < (a.speed, b
 
 // Follows the fastest air first, as in Dijkstra's algorithm.
 pub fn Airflow.new(layout: Layout, wind: Speed, reach: Reach) -> Airflow {
+  claim result.blows_through(layout.building)
+
   map = layout.building.cells.bounds
   var gusts: Grid<Gust?> = Grid.filled_by(map.widened(1), _ => none)
   var waiting = Heap<Waiting>(), order: Size = 0
   for at in gusts.bounds.positions() {
+    invariant are_sound(gusts, layout.building)
+
     if map.has(at) or layout.building.is_ground(at) { continue }
     speed = if at.y < map.low.y { wind } else { percent_of(wind, lee_percent) }
     gusts.set(at, Gust { speed, last_step: none })
@@ -37,9 +53,13 @@ pub fn Airflow.new(layout: Layout, wind: Speed, reach: Reach) -> Airflow {
   }
 
   while waiting.pop(goes_first) is some(next) {
+    invariant are_sound(gusts, layout.building)
+
     from = layout.at(next.at)
     if from is :room(_) and reach is :up_to_rooms { continue }
     for direction in Direction.all {
+      invariant are_sound(gusts, layout.building)
+
       at = next.at.step(direction)
       if not map.has(at) { continue }
       speed = speed_after_step(wind, next.speed, from, direction, layout.at(at))
@@ -60,6 +80,8 @@ fn speed_after_step(
   direction: Direction,
   to: Place,
 ) -> Speed {
+  claim if to is :block(material) and material.leak == 0 { result == 0 }
+
   leaving = match from {
     :outdoors => if direction == downwind { speed } else { percent_of(wind, lee_percent) }
     :room(_) => percent_of(speed, room_percent)
@@ -89,8 +111,19 @@ pub fn Airflow.speed_from(self, layout: Layout, p: Position, direction: Directio
 
 // The cells that the fastest air passes, from beyond the map to this one.
 pub fn Airflow.path_to(self, end: Position) -> List<Position>? {
+  claim if result is some(path) {
+    path.last() == end
+      and is_unbroken(path)
+      and @gust_at(path[0]) is some(first)
+      and first.last_step is none
+      and every p in path { @gust_at(p) is not none }
+  }
+
   var path: List<Position> = [end], p = end, gust = try @gust_at(end)
   while gust.last_step is some(direction) {
+    invariant path.size > 0 and path[0] == end and path.last() == p and @gust_at(p) == gust
+    invariant is_unbroken(path) and every q in path { @gust_at(q) is not none }
+
     p = p.step(direction.opposite())
     path.push(p)
     gust = @gust_at(p) else panic("a gust comes from a cell that has one")

@@ -91,6 +91,14 @@ pub fn Building.at(self, p: Position) -> Cell {
   if @is_ground(p) { :block(@ground) } else { :air }
 }
 
+// Whether any air can pass through a cell.
+pub spec fn Building.is_open(self, p: Position) -> Bool {
+  match @at(p) {
+    :air => true
+    :block(material) => material.leak > 0
+  }
+}
+
 pub fn Building.turned(self, turns: Turns) -> Building {
   claim result.cells.bounds == @cells.bounds.turned(turns)
   claim result.ground == @ground and result.buried_layers == @buried_layers

@@ -21,8 +21,15 @@ pub type Layout {
   claim every room, cells in @rooms {
     every p in cells { @numbers.bounds.has(p) and @numbers.at(p) == room }
   }
+  claim every cells in @rooms {
+    every p in cells { @building.at(p) is :air }
+  }
 
 pub fn Layout.new(building: Building, enclosed: Grid<Bool>) -> Layout {
+  proved require every p: Position {
+    if enclosed.bounds.has(p) and enclosed.at(p) { building.at(p) is :air }
+  }
+
   claim identical(result.building, building)
 
   claim every p: Position {

@@ -1,10 +1,11 @@
 // What the judge finds.
 import json { Json }
+import ./building { Building }
 import ./drafts { Draft }
 import ./furnishings { FurnishingNumber, Stray }
 import ./room_types { Failure }
 import ./smoke { Smoke }
-import ./space { Position, Turns }
+import ./space { Position, Turns, is_unbroken, undoing }
 import ./warmth { Comfort }
 
 pub data Report is Json { rooms: List<Room>, strays: List<Stray> }
@@ -27,6 +28,29 @@ pub fn Report.room_at(self, p: Position) -> read Room? {
   @rooms.first_where(room => room.cells.has(p))
 }
 
+pub spec fn Report.has_room_at(self, p: Position) -> Bool {
+  any room in @rooms { room.cells.has(p) }
+}
+
+pub spec fn Report.shares_no_cell(self) -> Bool {
+  every i, a in @rooms {
+    every j, b in @rooms {
+      i == j or every p in a.cells { not b.cells.has(p) }
+    }
+  }
+}
+
+pub spec fn Report.drafts_are_traced(self, building: Building) -> Bool {
+  every room in @rooms {
+    every draft in room.drafts { draft.is_traced(building, room.cells) }
+  }
+}
+
+pub spec fn Report.has_verdicts_of(self, other: Report) -> Bool {
+  @rooms.size == other.rooms.size
+    and every i, room in @rooms { room.verdict == other.rooms[i].verdict }
+}
+
 // Sorts the rooms, their cells and the blamed blocks, so that their order doesn't follow the wind.
 pub fn Report.sort(edit self) {
   for edit room in @rooms {
@@ -42,6 +66,13 @@ pub fn Report.sort(edit self) {
 fn reading_order(p: Position) -> (Int, Int, Int) { (p.z, p.y, p.x) }
 
 pub fn Report.turned(self, turns: Turns) -> Report {
+  claim every p: Position {
+    result.has_room_at(p) == @has_room_at(p.turned(undoing(turns)))
+  }
+
+  claim if @shares_no_cell() { result.shares_no_cell() }
+  claim result.has_verdicts_of(self)
+
   Report {
     rooms: @rooms.map(room => room.turned(turns)),
     strays: @strays.map(stray => turned_stray(stray, turns)),
@@ -49,6 +80,8 @@ pub fn Report.turned(self, turns: Turns) -> Report {
 }
 
 fn Room.turned(self, turns: Turns) -> Room {
+  claim every p: Position { result.cells.has(p) == @cells.has(p.turned(undoing(turns))) }
+
   Room {
     verdict: @verdict,
     cells: turned_all(@cells, turns),
@@ -86,6 +119,8 @@ fn turned_stray(stray: Stray, turns: Turns) -> Stray {
 }
 
 fn turned_all(positions: [Position], turns: Turns) -> List<Position> {
+  claim every p: Position { result.has(p) == positions.has(p.turned(undoing(turns))) }
+
   positions.map(p => p.turned(turns))
 }
 
@@ -139,4 +174,42 @@ proof fn check_turns_add_up(check: Check, first: Turns, second: Turns) {
 
 proof fn path_turns_add_up(path: List<Position>, first: Turns, second: Turns) {
   claim turned_all(turned_all(path, first), second) == turned_all(path, (first + second) % 4)
+}
+
+// Whether `after` is `before`, turned.
+pub spec fn is_turned(before: Building, after: Building, turns: Turns) -> Bool {
+  every p: Position {
+    before.at(p) == after.at(p.turned(turns))
+      and before.cells.bounds.has(p) == after.cells.bounds.has(p.turned(turns))
+  }
+}
+
+pub proof fn turning_keeps_drafts(report: Report, before: Building, after: Building, turns: Turns) {
+  require is_turned(before, after, turns), report.drafts_are_traced(before)
+  claim report.turned(turns).drafts_are_traced(after)
+
+  prove every room in report.rooms {
+    every draft in room.drafts {
+      turned_draft(draft, turns).is_traced(after, turned_all(room.cells, turns))
+    }
+  } by {
+    turning_keeps_draft(draft, room.cells, before, after, turns)
+  }
+}
+
+proof fn turning_keeps_draft(
+  draft: Draft,
+  cells: List<Position>,
+  before: Building,
+  after: Building,
+  turns: Turns,
+) {
+  require is_turned(before, after, turns), draft.is_traced(before, cells)
+  claim turned_draft(draft, turns).is_traced(after, turned_all(cells, turns))
+
+  path = turned_all(draft.path, turns)
+  prove is_unbroken(path)
+  prove every i in 0..path.size { after.is_open(path[i]) } by {
+    prove before.is_open(draft.path[i])
+  }
 }

@@ -18,13 +18,19 @@ pub fn judge(site: Site, room_types: [RoomType]) -> Report {
   // Every enclosed air cell belongs to exactly one room, and no other cell belongs to any.
   spec to_north = undoing(site.wind.from.bearing())
   claim every p: Position {
-    in_some_room(result, p) == is_enclosed(site.turned(to_north), p.turned(to_north))
+    result.has_room_at(p) == is_enclosed(site.turned(to_north), p.turned(to_north))
   }
 
-  claim shares_no_cell(result)
+  claim result.shares_no_cell()
+
+  // A reported draft always follows an unbroken open path to the outside.
+  claim result.drafts_are_traced(site.building)
 
   bearing = site.wind.from.bearing()
-  judge_in_north_wind(site.turned(undoing(bearing)), room_types).turned(bearing)
+  turned_site = site.turned(undoing(bearing))
+  found = judge_in_north_wind(turned_site, room_types)
+  proof report.turning_keeps_drafts(found, turned_site.building, site.building, bearing)
+  found.turned(bearing)
 }
 
 fn is_enclosed(site: Site, p: Position) -> Bool {
@@ -32,24 +38,11 @@ fn is_enclosed(site: Site, p: Position) -> Bool {
   enclosed.bounds.has(p) and enclosed.at(p)
 }
 
-spec fn in_some_room(found: Report, p: Position) -> Bool {
-  any room in found.rooms { room.cells.has(p) }
-}
-
-spec fn shares_no_cell(found: Report) -> Bool {
-  every i, a in found.rooms {
-    every j, b in found.rooms {
-      i == j or every p in a.cells { not b.cells.has(p) }
-    }
-  }
-}
-
 // Rotating the building and the wind together never changes a verdict.
 pub proof fn turning_changes_no_verdict(site: Site, room_types: [RoomType], turns: Turns) {
   claim if judge(site, room_types) returns before
       and judge(site.turned(turns), room_types) returns after {
-    after == before.turned(turns)
-      and after.rooms.map(room => room.verdict) == before.rooms.map(room => room.verdict)
+    identical(after, before.turned(turns)) and after.has_verdicts_of(before)
   }
 
   bearing = site.wind.from.bearing()
@@ -58,15 +51,21 @@ pub proof fn turning_changes_no_verdict(site: Site, room_types: [RoomType], turn
   prove (turns + undoing(new_bearing)) % 4 == undoing(bearing)
   sites.turns_add_up(site, turns, undoing(new_bearing))
   prove identical(site.turned(turns).turned(undoing(new_bearing)), site.turned(undoing(bearing)))
-  if judge_in_north_wind(site.turned(undoing(bearing)), room_types) returns found {
+  if judge(site, room_types) returns before
+      and judge(site.turned(turns), room_types) returns after {
+    found = judge_in_north_wind(site.turned(undoing(bearing)), room_types)
+    prove identical(before, found.turned(bearing))
+    prove identical(after, found.turned(new_bearing))
     report.turns_add_up(found, bearing, turns)
+    prove identical(after, before.turned(turns))
   }
 }
 
 fn judge_in_north_wind(site: Site, room_types: [RoomType]) -> Report {
   require site.wind.from == :north
-  claim every p: Position { in_some_room(result, p) == is_enclosed(site, p) }
-  claim shares_no_cell(result)
+  claim every p: Position { result.has_room_at(p) == is_enclosed(site, p) }
+  claim result.shares_no_cell()
+  claim result.drafts_are_traced(site.building)
 
   outdoors = Outdoors(site.building)
   layout = Layout(site.building, outdoors.enclosed_air(site.building))
@@ -79,7 +78,7 @@ fn judge_in_north_wind(site: Site, room_types: [RoomType]) -> Report {
 }
 
 fn judge_room(room: Survey, site: Site, room_types: [RoomType]) -> Room {
-  claim result.cells == room.cells
+  claim result.cells == room.cells and result.drafts == room.drafts
 
   checks = room_types.map(room_type => Check {
     room_type: room_type.name,

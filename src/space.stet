@@ -51,6 +51,15 @@ pub fn Position.step(self, direction: Direction) -> Position {
   Position { x: @x + direction.dx, y: @y + direction.dy, z: @z + direction.dz }
 }
 
+// Whether two cells share a face.
+pub spec fn touch(a: Position, b: Position) -> Bool {
+  (a.x - b.x).abs() + (a.y - b.y).abs() + (a.z - b.z).abs() == 1
+}
+
+pub spec fn is_unbroken(path: [Position]) -> Bool {
+  every i in 1..path.size { touch(path[i - 1], path[i]) }
+}
+
 // Quarter turns about the origin, clockwise as seen from above.
 pub type Turns = Int where 0 <= it <= 3
 

@@ -27,6 +27,9 @@ pub fn of_rooms(
 ) -> List<Survey> {
   claim result.size == layout.rooms.size
   claim every room, found in result { found.cells == layout.rooms[room] }
+  claim every found in result {
+    every draft in found.drafts { draft.is_traced(layout.building, found.cells) }
+  }
 
   winds = Winds(layout, wind)
   served = furnishings.by_room(layout, furnished_with)
