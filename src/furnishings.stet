@@ -30,8 +30,28 @@ pub fn Furnishing.room(self, layout: Layout) -> RoomNumber? { layout.room_at(@fr
 
 // Returns the furnishings that serve each room.
 pub fn by_room(layout: Layout, furnishings: [Furnishing]) -> List<List<FurnishingNumber>> {
+  claim result.size == layout.rooms.size
+  claim every room, numbers in result {
+    every number in numbers {
+      number < furnishings.size and furnishings[number].room(layout) == room
+    }
+  }
+
+  claim every number, furnishing in furnishings {
+    if furnishing.room(layout) is some(room) { result[room].count_of(number) == 1 }
+  }
+
   var served = List.filled(layout.rooms.size, List<FurnishingNumber>())
   for number, furnishing in furnishings {
+    invariant served.size == layout.rooms.size
+    invariant every room, numbers in served {
+      every n in numbers { n < number and furnishings[n].room(layout) == room }
+    }
+
+    invariant every n in 0..number {
+      if furnishings[n].room(layout) is some(room) { served[room].count_of(n) == 1 }
+    }
+
     if furnishing.room(layout) is some(room) { served[room].push(number) }
   }
 

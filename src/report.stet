@@ -40,6 +40,14 @@ pub spec fn Report.shares_no_cell(self) -> Bool {
   }
 }
 
+pub spec fn Report.shares_no_furnishing(self) -> Bool {
+  every i, a in @rooms {
+    every j, b in @rooms {
+      i == j or every number in a.furnishings { not b.furnishings.has(number) }
+    }
+  }
+}
+
 pub spec fn Report.drafts_are_traced(self, building: Building) -> Bool {
   every room in @rooms {
     every draft in room.drafts { draft.is_traced(building, room.cells) }
@@ -71,6 +79,7 @@ pub fn Report.turned(self, turns: Turns) -> Report {
   }
 
   claim if @shares_no_cell() { result.shares_no_cell() }
+  claim if @shares_no_furnishing() { result.shares_no_furnishing() }
   claim result.has_verdicts_of(self)
 
   Report {

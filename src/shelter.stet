@@ -26,6 +26,9 @@ pub fn judge(site: Site, room_types: [RoomType]) -> Report {
   // A reported draft always follows an unbroken open path to the outside.
   claim result.drafts_are_traced(site.building)
 
+  // Each furnishing serves only one room.
+  claim result.shares_no_furnishing()
+
   bearing = site.wind.from.bearing()
   turned_site = site.turned(undoing(bearing))
   found = judge_in_north_wind(turned_site, room_types)
@@ -66,6 +69,7 @@ fn judge_in_north_wind(site: Site, room_types: [RoomType]) -> Report {
   claim every p: Position { result.has_room_at(p) == is_enclosed(site, p) }
   claim result.shares_no_cell()
   claim result.drafts_are_traced(site.building)
+  claim result.shares_no_furnishing()
 
   outdoors = Outdoors(site.building)
   layout = Layout(site.building, outdoors.enclosed_air(site.building))
@@ -79,6 +83,7 @@ fn judge_in_north_wind(site: Site, room_types: [RoomType]) -> Report {
 
 fn judge_room(room: Survey, site: Site, room_types: [RoomType]) -> Room {
   claim result.cells == room.cells and result.drafts == room.drafts
+  claim result.furnishings == room.furnishings
 
   checks = room_types.map(room_type => Check {
     room_type: room_type.name,

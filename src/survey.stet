@@ -27,6 +27,12 @@ pub fn of_rooms(
 ) -> List<Survey> {
   claim result.size == layout.rooms.size
   claim every room, found in result { found.cells == layout.rooms[room] }
+  claim every room, found in result {
+    every number in found.furnishings {
+      number < furnished_with.size and furnished_with[number].room(layout) == room
+    }
+  }
+
   claim every found in result {
     every draft in found.drafts { draft.is_traced(layout.building, found.cells) }
   }
