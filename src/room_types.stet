@@ -35,6 +35,38 @@ pub type Reason =
 // No block is to blame for a room's size, or for a furnishing that it lacks.
 pub data Failure { reason: Reason, blocks: List<Position> }
 
+pub spec fn RoomType.is_met_by(self, room: Survey, contents: [Furnishing]) -> Bool {
+  @fits_size(room)
+    and @has_furnishings(contents)
+    and @is_sheltered(room)
+    and @fits_temperature(room)
+}
+
+spec fn RoomType.fits_size(self, room: Survey) -> Bool {
+  room.cells.size >= @min_cells and if @max_cells is some(most) { room.cells.size <= most }
+}
+
+spec fn RoomType.has_furnishings(self, contents: [Furnishing]) -> Bool {
+  (every kind, least in @needs { contents.count(item => item.kind == kind) >= least })
+    and every kind in @forbids {
+      every item in contents { item.kind != kind }
+    }
+}
+
+spec fn RoomType.is_sheltered(self, room: Survey) -> Bool {
+  (if @needs_roof { room.bare_ceilings.size == 0 })
+    and (every face in room.faces { face.insulation >= @min_insulation })
+    and (if @max_draft is some(most) {
+      every draft in room.drafts { draft.speed <= most }
+    })
+    and (@allows_smoke or room.smoke.size == 0)
+}
+
+spec fn RoomType.fits_temperature(self, room: Survey) -> Bool {
+  (if @min_temperature is some(least) { room.temperature >= least })
+    and (if @max_temperature is some(most) { room.temperature <= most })
+}
+
 // Returns each requirement that a room fails. `furnishings` are all of the building's.
 pub fn RoomType.failures(
   self,
@@ -42,7 +74,9 @@ pub fn RoomType.failures(
   furnishings: [Furnishing],
   outside: Temperatures,
 ) -> List<Failure> {
-  contents = room.furnishings.map(number => furnishings[number])
+  claim result.is_empty() == @is_met_by(room, room.contents(furnishings))
+
+  contents = room.contents(furnishings)
   @size_failures(room)
     + @furnishing_failures(contents)
     + @shelter_failures(room)
@@ -54,6 +88,8 @@ fn blame(take reason: Reason, blocks: [Position]) -> Failure {
 }
 
 fn RoomType.size_failures(self, room: Survey) -> List<Failure> {
+  claim result.is_empty() == @fits_size(room)
+
   var failures = List<Failure>()
   cells = room.cells.size
   if cells < @min_cells { failures.push(blame(:too_small(cells, @min_cells), [])) }
@@ -62,6 +98,8 @@ fn RoomType.size_failures(self, room: Survey) -> List<Failure> {
 }
 
 fn RoomType.furnishing_failures(self, contents: [Furnishing]) -> List<Failure> {
+  claim result.is_empty() == @has_furnishings(contents)
+
   var failures = List<Failure>()
   for kind, least in @needs {
     count = contents.count(item => item.kind == kind)
@@ -79,6 +117,8 @@ fn RoomType.furnishing_failures(self, contents: [Furnishing]) -> List<Failure> {
 }
 
 fn RoomType.shelter_failures(self, room: Survey) -> List<Failure> {
+  claim result.is_empty() == @is_sheltered(room)
+
   var failures = List<Failure>()
   if @needs_roof and not room.bare_ceilings.is_empty() {
     failures.push(blame(:unroofed, room.bare_ceilings))
@@ -110,6 +150,8 @@ fn RoomType.temperature_failures(
   contents: [Furnishing],
   outside: Temperatures,
 ) -> List<Failure> {
+  claim result.is_empty() == @fits_temperature(room)
+
   var failures = List<Failure>()
   if @min_temperature is some(least) and room.temperature < least {
     blocks = weakest_links(room, outside, beyond => beyond <= room.temperature)

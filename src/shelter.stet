@@ -85,6 +85,20 @@ fn judge_room(room: Survey, site: Site, room_types: [RoomType]) -> Room {
   claim result.cells == room.cells and result.drafts == room.drafts
   claim result.furnishings == room.furnishings
 
+  // A room counts as the first type whose requirements it meets, and is told why if it doesn't meet
+  // one.
+  spec contents = room.contents(site.furnishings)
+  claim result.checks.size == room_types.size
+  claim every i, check in result.checks {
+    check.room_type == room_types[i].name
+      and check.failures.is_empty() == room_types[i].is_met_by(room, contents)
+  }
+
+  claim match result.checks.find_where(check => check.failures.is_empty()) {
+    some(first) => result.verdict.room_type == room_types[first].name
+    none => result.verdict.room_type is none
+  }
+
   checks = room_types.map(room_type => Check {
     room_type: room_type.name,
     failures: room_type.failures(room, site.furnishings, site.temperatures),

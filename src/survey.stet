@@ -18,6 +18,11 @@ pub data Survey {
   temperature: Int,
 }
 
+// The furnishings that serve the room, given all of the building's.
+pub fn Survey.contents(self, all: [Furnishing]) -> List<Furnishing> {
+  @furnishings.map(number => all[number])
+}
+
 // The wind blows from the north.
 pub fn of_rooms(
   layout: Layout,
