@@ -53,13 +53,9 @@ pub fn Airflow.new(layout: Layout, wind: Speed, reach: Reach) -> Airflow {
   }
 
   while waiting.pop(goes_first) is some(next) {
-    invariant are_sound(gusts, layout.building)
-
     from = layout.at(next.at)
     if from is :room(_) and reach is :up_to_rooms { continue }
     for direction in Direction.all {
-      invariant are_sound(gusts, layout.building)
-
       at = next.at.step(direction)
       if not map.has(at) { continue }
       speed = speed_after_step(wind, next.speed, from, direction, layout.at(at))

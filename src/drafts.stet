@@ -49,8 +49,6 @@ pub fn Winds.drafts_into(self, layout: Layout, room: RoomNumber) -> List<Draft> 
     invariant every draft in drafts { draft.is_traced(layout.building, layout.rooms[room]) }
 
     for direction in Direction.all {
-      invariant every draft in drafts { draft.is_traced(layout.building, layout.rooms[room]) }
-
       inlet = cell.step(direction.opposite())
       if layout.room_at(inlet) == room { continue }
       draft = draft_from(@fastest, layout, room, inlet, direction)

@@ -43,7 +43,6 @@ pub fn by_room(layout: Layout, furnishings: [Furnishing]) -> List<List<Furnishin
 
   var served = List.filled(layout.rooms.size, List<FurnishingNumber>())
   for number, furnishing in furnishings {
-    invariant served.size == layout.rooms.size
     invariant every room, numbers in served {
       every n in numbers { n < number and furnishings[n].room(layout) == room }
     }

@@ -40,15 +40,10 @@ pub fn Layout.new(building: Building, enclosed: Grid<Bool>) -> Layout {
   var rooms = List<List<Position>>()
   positions = enclosed.bounds.positions()
   for index, p in positions {
-    invariant numbers.bounds == enclosed.bounds
     invariant every q: Position {
       if numbers.bounds.has(q) and numbers.at(q) is some(room) {
         enclosed.at(q) and room < rooms.size
       }
-    }
-
-    invariant every room, cells in rooms {
-      every q in cells { numbers.bounds.has(q) and numbers.at(q) == room }
     }
 
     invariant every i in 0..index {
@@ -86,8 +81,6 @@ fn number_room(
     invariant only_adds(old numbers, numbers, enclosed, number) and numbers.at(first) == number
 
     for direction in Direction.all {
-      invariant only_adds(old numbers, numbers, enclosed, number) and numbers.at(first) == number
-
       to = from.step(direction)
       if enclosed.bounds.has(to) and enclosed.at(to) and numbers.at(to) is none {
         numbers.set(to, number)

@@ -147,8 +147,6 @@ pub proof fn turns_add_up(report: Report, first: Turns, second: Turns) {
       turned_stray(turned_stray(stray, first), second),
       turned_stray(stray, (first + second) % 4),
     )
-  } by {
-    if stray.reason is :outdoors(path) { path_turns_add_up(path, first, second) }
   }
 }
 
@@ -156,11 +154,8 @@ proof fn room_turns_add_up(room: Room, first: Turns, second: Turns) {
   claim identical(room.turned(first).turned(second), room.turned((first + second) % 4))
 
   both = (first + second) % 4
-  path_turns_add_up(room.cells, first, second)
   prove every draft in room.drafts {
     identical(turned_draft(turned_draft(draft, first), second), turned_draft(draft, both))
-  } by {
-    path_turns_add_up(draft.path, first, second)
   }
 
   prove every check in room.checks {
@@ -172,17 +167,6 @@ proof fn room_turns_add_up(room: Room, first: Turns, second: Turns) {
 
 proof fn check_turns_add_up(check: Check, first: Turns, second: Turns) {
   claim identical(check.turned(first).turned(second), check.turned((first + second) % 4))
-
-  prove every failure in check.failures {
-    turned_all(turned_all(failure.blocks, first), second)
-      == turned_all(failure.blocks, (first + second) % 4)
-  } by {
-    path_turns_add_up(failure.blocks, first, second)
-  }
-}
-
-proof fn path_turns_add_up(path: List<Position>, first: Turns, second: Turns) {
-  claim turned_all(turned_all(path, first), second) == turned_all(path, (first + second) % 4)
 }
 
 // Whether `after` is `before`, turned.
@@ -218,7 +202,5 @@ proof fn turning_keeps_draft(
 
   path = turned_all(draft.path, turns)
   prove is_unbroken(path)
-  prove every i in 0..path.size { after.is_open(path[i]) } by {
-    prove before.is_open(draft.path[i])
-  }
+  prove every i in 0..path.size { after.is_open(path[i]) }
 }

@@ -50,8 +50,6 @@ pub proof fn turning_changes_no_verdict(site: Site, room_types: [RoomType], turn
 
   bearing = site.wind.from.bearing()
   new_bearing = site.turned(turns).wind.from.bearing()
-  prove new_bearing == (bearing + turns) % 4
-  prove (turns + undoing(new_bearing)) % 4 == undoing(bearing)
   sites.turns_add_up(site, turns, undoing(new_bearing))
   prove identical(site.turned(turns).turned(undoing(new_bearing)), site.turned(undoing(bearing)))
   if judge(site, room_types) returns before
@@ -60,7 +58,6 @@ pub proof fn turning_changes_no_verdict(site: Site, room_types: [RoomType], turn
     prove identical(before, found.turned(bearing))
     prove identical(after, found.turned(new_bearing))
     report.turns_add_up(found, bearing, turns)
-    prove identical(after, before.turned(turns))
   }
 }
 

@@ -110,13 +110,7 @@ pub fn Bounds.positions(self) -> List<Position> {
 
   var positions = List<Position>()
   for z in @low.z..@high.z + 1 {
-    invariant every p: Position { positions.has(p) == (@has(p) and p.z < z) }
-
     for y in @low.y..@high.y + 1 {
-      invariant every p: Position {
-        positions.has(p) == (@has(p) and (p.z < z or (p.z == z and p.y < y)))
-      }
-
       for x in @low.x..@high.x + 1 {
         invariant every p: Position {
           positions.has(p)
