@@ -18,3 +18,29 @@
 5. A room only counts as a type if it meets all of that type's requirements, and if it doesn't
    count, I'm told why.
 6. The blocks that are blamed are the ones at fault, so mending them isn't wasted work.
+
+## Other rules
+- A hole is outdoors, so a furnishing that stands in an empty doorway serves no room.
+- A furnishing that serves no room is listed with the block that walls it in, or its way to the sky.
+- Furnishings take up no space, and several may share a cell. The command refuses one off the map.
+- No heat passes between rooms, and a face that looks back into its own room, as a pillar's does,
+  loses none.
+- Smoke that has a way out bothers nobody, even if that way leads through another room.
+- A fire that's set into a block can use a flue above that block, or above the cell that it faces.
+- Neither drafts nor smoke pass through the ground beyond the map, whatever it's made of.
+- A room has one draft for each inlet. An inner door that the room's own draft leaves by isn't an
+  inlet, so plugging one leak can uncover a weaker draft from next door.
+- What's blamed for each failure:
+  - No roof: the ceiling block or the hole at the top of each bare column.
+  - Poor insulation: the innermost block of each thin face, which may be the ground under the map.
+  - A draft: each inlet that's over the limit.
+  - Smoke: the block over a trapped fire, the outlet that faces the wind, or where it drifts in.
+  - Cold: the strongest inlets and the thinnest faces, of those that have nothing warmer beyond them.
+  - Warmth: the heaters, or if there are none, the same as for cold, the other way around.
+  - A forbidden furnishing: its position. Size and missing furnishings blame no block.
+- The library's rooms come in an order that depends on the wind. The command sorts them by their
+  lowest cell, so their numbers stay the same when the wind changes.
+- The command's text lists six blamed blocks of each material, and counts the rest. For a type that a
+  room has none of the furnishings for, it says only that. `--json` leaves nothing out.
+- A rulebook is refused for an unknown field, a repeated symbol or type name, an unknown furnishing,
+  a minimum above its maximum, or a furnishing that one type both needs and forbids.
