@@ -1,9 +1,10 @@
 import ./building { Cell }
 import ./cabins { cabin, cabin_types }
-import ./furnishings { Furnishing }
+import ./furnishings { Furnishing, Stray }
 import ./room_types { Failure, Reason }
 import ./samples { at, drawn, log }
 import ./site { Wind }
+import ./smoke { Smoke }
 import ./space { Compass, Direction, Position, Turns }
 import ./warmth { Temperatures }
 
@@ -47,6 +48,22 @@ test "a wind that blows at the crack makes it a shed, and the crack is blamed" {
   expect room.drafts.map(draft => draft.path) == [[at(4, 1, 0), at(3, 1, 0), at(2, 1, 0)]]
   expect room.checks[0].failures[0] == Failure { reason: :drafty(400, 100), blocks: [at(3, 1, 0)] }
   expect report.room_at(at(3, 1, 0)) is none
+}
+
+test "smoke and strays are reported in the map's own positions, whatever the wind" {
+  var site = cracked_cabin(each(Compass.all))
+  site.building.cells.set(at(1, 1, 2), :block(log))
+  site.furnishings += [
+    Furnishing { kind: "shelf", at: at(0, 2, 0) },
+    Furnishing { kind: "bench", at: at(0, 1, 0), facing: :west },
+  ]
+
+  report = judge(site, [])
+  expect report.rooms[0].smoke == [Smoke { fire: 0, cause: :trapped, block: at(1, 1, 2) }]
+  expect report.strays == [
+    Stray { furnishing: 2, reason: :walled_in(at(0, 2, 0)) },
+    Stray { furnishing: 3, reason: :outdoors([at(-1, 1, 0)]) },
+  ]
 }
 
 test "a room gets the first type that it meets, or none" {
