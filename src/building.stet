@@ -91,12 +91,17 @@ pub fn Building.at(self, p: Position) -> Cell {
   if @is_ground(p) { :block(@ground) } else { :air }
 }
 
-// Whether any air can pass through a cell.
+// Whether any air can pass through a cell. None comes through the ground, whatever it's made of.
 pub spec fn Building.is_open(self, p: Position) -> Bool {
   match @at(p) {
     :air => true
-    :block(material) => material.leak > 0
+    :block(material) => material.leak > 0 and @cells.bounds.has(p)
   }
+}
+
+// Whether a cell is in the open air beyond the map.
+pub spec fn Building.is_outside(self, p: Position) -> Bool {
+  not @cells.bounds.has(p) and @at(p) is :air
 }
 
 pub fn Building.turned(self, turns: Turns) -> Building {

@@ -4,7 +4,7 @@ import random
 import ./building { Building }
 import ./furnishings { Furnishing }
 import ./room_types { RoomType }
-import ./samples { at, earth, legend }
+import ./samples { at, cracked, earth, flue, lattice, legend }
 import ./site { Site, Wind }
 import ./space { Compass }
 import ./warmth { Temperatures }
@@ -70,8 +70,9 @@ pub fn cabin(seed: u64) -> Site {
     }
   })
 
+  ground = [earth, earth, cracked, flue, lattice][rng.below(5)]
   Site {
-    building: Building.from_layers(layers, legend, earth, rng.below(2) * rng.below(height + 1)),
+    building: Building.from_layers(layers, legend, ground, rng.below(2) * rng.below(height + 1)),
     furnishings,
     wind: Wind { from: Compass.all[rng.below(4)], speed: [u8(0), 1, 4, 5, 12, 255][rng.below(6)] },
     temperatures: Temperatures { air: i16(rng.below(50) - 30), ground: i16(rng.below(10)) },

@@ -10,11 +10,11 @@ pub data Draft {
   path: List<Position>,  // From beyond the map, through the inlet, to a cell of the room.
 }
 
-// Whether a draft follows an unbroken open path, from beyond the map and through its inlet, to one
-// of these cells.
+// Whether a draft follows an unbroken open path, from the open air beyond the map and through its
+// inlet, to one of these cells.
 pub spec fn Draft.is_traced(self, building: Building, cells: [Position]) -> Bool {
   @path.size >= 2
-    and not building.cells.bounds.has(@path[0])
+    and building.is_outside(@path[0])
     and is_unbroken(@path)
     and (every p in @path { building.is_open(p) })
     and @path[@path.size - 2] == @inlet

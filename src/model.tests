@@ -119,13 +119,14 @@ fn Model.front(self, item: Furnishing) -> Spot {
   if @blocks.has(p) and item.facing is some(side) { plus(p, sides[Int(side)]) } else { p }
 }
 
+fn Model.vents(self, p: Spot) -> Bool {
+  not @is_ground(p) and (@material(p)?.vents_smoke else true)
+}
+
 fn Model.smoke_from(self, starts: [Spot]) -> Set<Spot> {
-  closure(starts.filter(p => @material(p)?.vents_smoke else true), (to, step) => {
+  closure(starts.filter(p => @vents(p)), (to, step) => {
     is_blown_back = @is_outdoors(to) and step == @upwind() and @outdoor_speed(to, true) >= 500
-    step != down
-      and not @is_outdoors(plus(to, minus(step)))
-      and (@material(to)?.vents_smoke else true)
-      and not is_blown_back
+    step != down and not @is_outdoors(plus(to, minus(step))) and @vents(to) and not is_blown_back
   })
 }
 

@@ -2,7 +2,7 @@ import ./building { Cell }
 import ./cabins { cabin, cabin_types }
 import ./furnishings { Furnishing, Stray }
 import ./room_types { Failure, Reason }
-import ./samples { at, drawn, log }
+import ./samples { at, drawn, lattice, log }
 import ./site { Wind }
 import ./smoke { Smoke }
 import ./space { Compass, Direction, Position, Turns }
@@ -80,6 +80,29 @@ test "a cellar stays above freezing once it's dug in, and no draft comes out of 
   expect cellar.verdict.temperature == 1 and cellar.drafts.is_empty()
 }
 
+test "neither drafts nor smoke pass through the ground, even if its material lets them" {
+  var site = Site {
+    ..cracked_cabin(:north),
+    building: drawn("""
+      #### #### ####
+      #..c #..+ ####
+      #..# #..# ####
+      #### #### ####
+      """),
+    wind: Wind { from: each(Compass.all), speed: 4 },
+  }
+
+  site.building.ground = lattice
+  above_ground = judge(site, []).rooms[0]
+  expect above_ground.drafts.map(draft => draft.inlet) == [at(3, 1, 1), at(3, 1, 0)]
+  expect above_ground.smoke.is_empty()
+
+  site.building.buried_layers = 2
+  dug_in = judge(site, []).rooms[0]
+  expect dug_in.drafts.is_empty()
+  expect dug_in.smoke == [Smoke { fire: 0, cause: :trapped, block: at(1, 1, 2) }]
+}
+
 test "the generated cabins reach every type and every kind of failure" {
   rooms =
     List.filled_by(500, seed => judge(cabin(u64(seed)), cabin_types)).flat_map(found => found.rooms)
@@ -105,6 +128,7 @@ test "a draft follows an unbroken open path from beyond the map" (seed: u64) {
       expect draft.path.last_items(2)[0] == draft.inlet
       for i, p in draft.path {
         expect if site.building.at(p) is :block(material) { material.leak > 0 } else { true }
+        expect not site.building.is_ground(p)
         expect i == 0 or Direction.all.any(direction => p.step(direction) == draft.path[i - 1])
         expect room.cells.has(p) == (i == draft.path.size - 1)
       }
