@@ -2,6 +2,7 @@
 // it doesn't turn the building, so it also checks that the rules are the same in every wind.
 import ./building { Material }
 import ./cabins { cabin, cabin_types }
+import ./drafts { Draft }
 import ./furnishings { Furnishing }
 import ./room_types { RoomType }
 import ./shelter
@@ -75,7 +76,7 @@ fn Model.new(site: Site) -> Model {
       and steps.all(step => not filled.has(plus(p, step)))
   }))
 
-  model.blow()
+  model.speeds = model.blow(Map())
   model
 }
 
@@ -96,22 +97,74 @@ fn Model.outdoor_speed(self, p: Spot, is_head_on: Bool) -> Int {
   Int(@site.wind.speed) * if is_head_on and is_exposed { 100 } else { 25 }
 }
 
-// Raises each indoor cell's speed to the best that a neighbor offers, until nothing changes.
-fn Model.blow(edit self) {
+// The speed of the air that leaves `source`, which is one step from the cell that it enters.
+fn Model.offer(self, speeds: Map<Spot, Int>, source: Spot, step: Spot) -> Int {
+  if @is_outdoors(source) { return @outdoor_speed(source, step == @upwind()) }
+  (speeds.get(source) else 0) * (if @enclosed.has(source) { 90 } else { 100 }) / 100
+}
+
+fn Model.leak(self, p: Spot) -> Int { Int(@material(p)?.leak else 100) }
+
+// Raises each indoor cell's speed to the best that a neighbor offers, until nothing changes. The
+// cells of `held` keep the speeds that they have there.
+fn Model.blow(self, held: Map<Spot, Int>, has_wind: Bool = true) -> Map<Spot, Int> {
+  open = @map.keys().filter(p => not @is_outdoors(p) and @leak(p) > 0 and not held.has(p))
+  var speeds = copy held
   loop {
-    before = copy @speeds
-    for p in @map.keys().filter(p => not @is_outdoors(p)) {
+    before = copy speeds
+    for p in open {
       offers = steps.map(step => {
         source = plus(p, step)
-        if @is_outdoors(source) { return @outdoor_speed(source, step == @upwind()) }
-        (before.get(source) else 0) * (if @enclosed.has(source) { 90 } else { 100 }) / 100
+        if @is_outdoors(source) and not has_wind { 0 } else { @offer(before, source, step) }
       })
 
-      @speeds[p] = offers.sorted()[5] * Int(@material(p)?.leak else 100) / 100
+      speeds[p] = offers.sorted()[5] * @leak(p) / 100
     }
 
-    if @speeds == before { return }
+    if speeds == before { return speeds }
   }
+}
+
+// The best that each cell around a room offers it.
+fn Model.offers(self, room: Set<Spot>, speeds: Map<Spot, Int>) -> Map<Spot, Int> {
+  var best = Map<Spot, Int>()
+  for cell in room {
+    for step in steps {
+      source = plus(cell, step)
+      if room.has(source) { continue }
+      best[source] = max(best.get(source) else 0, @offer(speeds, source, step))
+    }
+  }
+
+  best
+}
+
+// The speeds that each cell around a room may be reported with, where 0 is no draft. That's its
+// fastest air, unless that has been in the room, and then it's the air that has been in no room.
+// There are two only if air that has been in the room ties with air that hasn't.
+fn Model.inlets(self, room: Set<Spot>) -> Map<Spot, List<Int>> {
+  fresh = @offers(room, @blow(Map.of(room.keys(), p => (p, 0))))
+  returning = @offers(room, @blow(Map.of(room.keys(), p => (p, @speeds[p])), has_wind: false))
+  direct = @offers(room, @blow(Map.of(@enclosed.keys(), p => (p, 0))))
+  Map.of(fresh.keys(), p => {
+    var allowed = List<Int>()
+    if fresh[p] >= returning[p] { allowed.push(fresh[p]) }
+    if fresh[p] <= returning[p] { allowed.push(direct[p]) }
+    (p, allowed)
+  })
+}
+
+// The speed that air has at the end of a path.
+fn Model.speed_along(self, path: [Spot]) -> Int {
+  var speed = 0
+  for i in 1..path.size {
+    // A draft that gets back outdoors is spent.
+    if @is_outdoors(path[i]) and not @is_outdoors(path[i - 1]) { return 0 }
+    step = plus(path[i - 1], minus(path[i]))
+    speed = @offer(Map.of_pairs([(path[i - 1], speed)]), path[i - 1], step) * @leak(path[i]) / 100
+  }
+
+  speed
 }
 
 fn Model.front(self, item: Furnishing) -> Spot {
@@ -187,6 +240,17 @@ fn Model.outcome(self, room: Set<Spot>, types: [RoomType]) -> Outcome {
   Outcome { draft, is_smoky, temperature, qualifies }
 }
 
+fn expect_drafts(model: Model, room: Set<Spot>, drafts: [Draft]) {
+  reported = Map.of(drafts, draft => (spot(draft.inlet), Int(draft.speed)))
+  expect reported.size == drafts.size
+  expect drafts.map(draft => -Int(draft.speed)).is_sorted()
+  for inlet, allowed in model.inlets(room) { expect allowed.has(reported.get(inlet) else 0) }
+  for draft in drafts {
+    expect draft.speed > 0
+    expect Int(draft.speed) == model.speed_along(draft.path.map(spot))
+  }
+}
+
 fn expect_agreement(site: Site) {
   model = Model(site)
   rooms = shelter.judge(site, cabin_types).rooms
@@ -195,6 +259,7 @@ fn expect_agreement(site: Site) {
   for room in rooms {
     cells = room.cells.map(spot)
     expect Set.of(cells) == closure(cells[..1], (to, _) => model.enclosed.has(to))
+    expect_drafts(model, Set.of(cells), room.drafts)
     expected = model.outcome(Set.of(cells), cabin_types)
     expect expected == Outcome {
       draft: Int(room.drafts.first()?.speed else 0),
