@@ -4,7 +4,7 @@ import ./building { Material }
 import ./cabins { cabin, cabin_types }
 import ./drafts { Draft }
 import ./furnishings { Furnishing }
-import ./room_types { RoomType }
+import ./room_types { Reason, RoomType }
 import ./shelter
 import ./site { Site }
 import ./space { Position }
@@ -209,9 +209,17 @@ fn Model.faces(self, room: Set<Spot>) -> List<(Int, Int)> {
   }))
 }
 
-data Outcome { draft: Int, is_smoky: Bool, temperature: Int, qualifies: List<Bool> }
+data Measurements {
+  size: Int,
+  kinds: List<Text>,
+  is_roofed: Bool,
+  insulation: Int,
+  draft: Int,
+  is_smoky: Bool,
+  temperature: Int,
+}
 
-fn Model.outcome(self, room: Set<Spot>, types: [RoomType]) -> Outcome {
+fn Model.measure(self, room: Set<Spot>) -> Measurements {
   contents = @site.furnishings.filter(item => room.has(@front(item)))
   draft = room.map(p => @speeds[p]).sorted()[room.size - 1]
   faces = @faces(room)
@@ -224,20 +232,44 @@ fn Model.outcome(self, room: Set<Spot>, types: [RoomType]) -> Outcome {
     @blocks.any((q, material) => material.sheds_snow and q.0 == p.0 and q.1 == p.1 and q.2 > p.2)
   })
 
-  is_smoky = @is_smoky(room)
-  qualifies = types.map(rules => {
-    rules.min_cells <= room.size <= (rules.max_cells else room.size)
-      and rules.needs.all((kind, least) => contents.count(item => item.kind == kind) >= least)
-      and contents.all(item => not rules.forbids.has(item.kind))
-      and (is_roofed or not rules.needs_roof)
-      and faces.all(face => face.0 >= rules.min_insulation)
-      and (rules.max_draft is not some(most) or draft <= most)
-      and (rules.allows_smoke or not is_smoky)
-      and (rules.min_temperature is not some(coldest) or temperature >= coldest)
-      and (rules.max_temperature is not some(warmest) or temperature <= warmest)
-  })
+  Measurements {
+    size: room.size,
+    kinds: contents.map(item => item.kind),
+    is_roofed,
+    insulation: faces.sorted()[0].0,
+    draft,
+    is_smoky: @is_smoky(room),
+    temperature,
+  }
+}
 
-  Outcome { draft, is_smoky, temperature, qualifies }
+// Every reason why the room isn't of a type.
+fn Measurements.reasons(self, rules: RoomType) -> List<Reason> {
+  var reasons = List<Reason>()
+  if @size < rules.min_cells { reasons.push(:too_small(@size, rules.min_cells)) }
+  if rules.max_cells is some(most) and @size > most { reasons.push(:too_large(@size, most)) }
+  for kind, least in rules.needs {
+    count = @kinds.count(other => other == kind)
+    if count < least { reasons.push(:lacks(kind, count, least)) }
+  }
+
+  reasons += rules.forbids.filter(kind => @kinds.has(kind)).map(kind => Reason.forbidden(kind))
+  if rules.needs_roof and not @is_roofed { reasons.push(:unroofed) }
+  if @insulation < rules.min_insulation {
+    reasons.push(:poorly_insulated(@insulation, rules.min_insulation))
+  }
+
+  if rules.max_draft is some(most) and @draft > most { reasons.push(:drafty(@draft, most)) }
+  if @is_smoky and not rules.allows_smoke { reasons.push(:smoky) }
+  if rules.min_temperature is some(least) and @temperature < least {
+    reasons.push(:too_cold(@temperature, least))
+  }
+
+  if rules.max_temperature is some(most) and @temperature > most {
+    reasons.push(:too_warm(@temperature, most))
+  }
+
+  reasons
 }
 
 fn expect_drafts(model: Model, room: Set<Spot>, drafts: [Draft]) {
@@ -260,15 +292,20 @@ fn expect_agreement(site: Site) {
     cells = room.cells.map(spot)
     expect Set.of(cells) == closure(cells[..1], (to, _) => model.enclosed.has(to))
     expect_drafts(model, Set.of(cells), room.drafts)
-    expected = model.outcome(Set.of(cells), cabin_types)
-    expect expected == Outcome {
-      draft: Int(room.drafts.first()?.speed else 0),
-      is_smoky: not room.smoke.is_empty(),
-      temperature: room.verdict.temperature,
-      qualifies: room.checks.map(check => check.failures.is_empty()),
+    for number, item in site.furnishings {
+      expect room.furnishings.has(number) == cells.has(model.front(item))
     }
 
-    expect room.verdict.room_type == expected.qualifies.find(true).map(i => cabin_types[i].name)
+    expected = model.measure(Set.of(cells))
+    expect Int(room.drafts.first()?.speed else 0) == expected.draft
+    expect room.smoke.is_empty() != expected.is_smoky
+    expect room.verdict.temperature == expected.temperature
+    expect Int(room.verdict.comfort) == [0, 10, 18, 28].count(band => band <= expected.temperature)
+
+    reasons = cabin_types.map(rules => expected.reasons(rules))
+    expect room.checks.map(check => check.failures.map(failure => failure.reason)) == reasons
+    expect room.verdict.room_type
+      == reasons.find_where(found => found.is_empty()).map(i => cabin_types[i].name)
   }
 }
 
