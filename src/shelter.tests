@@ -1,7 +1,6 @@
-import ./building { Cell }
 import ./cabins { cabin, cabin_types }
 import ./furnishings { Furnishing, Stray }
-import ./room_types { Failure, Reason }
+import ./room_types { Failure }
 import ./samples { at, drawn, lattice, log }
 import ./site { Wind }
 import ./smoke { Smoke }
@@ -142,46 +141,4 @@ test "each furnishing is in one room or else a stray" (seed: u64) {
   listed =
     report.rooms.flat_map(room => room.furnishings) + report.strays.map(stray => stray.furnishing)
   expect listed.sorted() == List.filled_by(site.furnishings.size, number => number)
-}
-
-// The room's failures once the blocks are mended, or none if that changed the room's shape.
-fn failures_after(
-  site: Site,
-  room: Room,
-  room_type: RoomType,
-  blocks: [Position],
-  mend: fn(Cell) -> Cell,
-) -> List<Failure>? {
-  var mended = copy site
-  for p in blocks {
-    if site.building.is_ground(p) { return none }  // The ground can't be replaced.
-    mended.building.cells.set(p, mend(site.building.at(p)))
-  }
-
-  report = judge(mended, [room_type])
-  same = try report.rooms.first_where(other => other.cells == room.cells)
-  same.checks[0].failures
-}
-
-test "mending the blamed blocks cures a bad roof, a thin wall or an inlet" (seed: u64) {
-  site = cabin(seed)
-  for room in judge(site, cabin_types).rooms {
-    for i, check in room.checks {
-      for failure in check.failures {
-        expect failure.blocks.is_empty()
-          == (failure.reason is :too_small(_, _) | :too_large(_, _) | :lacks(_, _, _))
-        if failure.reason is not :unroofed | :poorly_insulated(_, _) | :drafty(_, _) { continue }
-        after =
-          failures_after(site, room, cabin_types[i], failure.blocks, _ => :block(log)) else continue
-        expect after.all(left => is_cured(failure.reason, left.reason))
-      }
-    }
-  }
-}
-
-table is_cured(mended: Reason, left: Reason) -> Bool {
-  :unroofed               | :unroofed               => false
-  :poorly_insulated(_, _) | :poorly_insulated(_, _) => false
-  :drafty(before, _)      | :drafty(after, _)       => after < before
-  _                       | _                       => true
 }

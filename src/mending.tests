@@ -1,0 +1,128 @@
+// Rule 6: these tests mend what the judge blames, and judge again.
+import ./building { Building, Cell, Material }
+import ./cabins { cabin, cabin_types }
+import ./grid { Grid }
+import ./report { Room }
+import ./room_types { Failure, Reason, RoomType }
+import ./samples { at, flue, log }
+import ./shelter { judge }
+import ./site { Site }
+import ./smoke { Smoke }
+import ./space { Bounds, Position }
+
+const margin = 3
+
+// The same site on a larger map, so that there's room to line the ground or to put up a windbreak.
+// The ground that the map takes in becomes filler, which adds no insulation to the ground behind
+// it.
+fn with_margin(site: Site) -> Site {
+  before = site.building
+  wider = before.cells.bounds.widened(margin)
+  filler = Cell.block(Material { insulation: 0 })
+  cells = Grid.filled_by(Bounds { low: wider.low.step(:down), high: wider.high }, p => {
+    if before.is_ground(p) { filler } else { before.at(p) }
+  })
+
+  Site { ..site, building: Building { ..before, cells, buried_layers: before.buried_layers + 1 } }
+}
+
+fn with_blocks(site: Site, blocks: [Position], material: Material) -> Site {
+  var mended = with_margin(site)
+  for p in blocks { mended.building.cells.set(p, :block(material)) }
+  mended
+}
+
+fn without_furnishings_at(site: Site, places: [Position]) -> Site {
+  Site { ..site, furnishings: site.furnishings.filter(item => not places.has(item.at)) }
+}
+
+// No mend changes a room's shape, so the same cells are still a room.
+fn judged_again(room: Room, mended: Site, room_types: [RoomType] = []) -> Room {
+  judge(mended, room_types).rooms.first_where(other => other.cells == room.cells)
+    else panic("the mend changed the room's shape")
+}
+
+fn expect_mending_helps(site: Site, room: Room, room_type: RoomType, failure: Failure) {
+  expect failure.blocks.is_empty()
+    == (failure.reason is :too_small(_, _) | :too_large(_, _) | :lacks(_, _, _))
+  mended = match failure.reason {
+    :unroofed | :poorly_insulated(_, _) | :drafty(_, _) => with_blocks(site, failure.blocks, log)
+    :forbidden(_) => without_furnishings_at(site, failure.blocks)
+    :smoky => {
+      expect Set.of(failure.blocks) == Set.of(room.smoke.map(smoke => smoke.block))
+      for smoke in room.smoke { expect_smoke_clears(site, room, smoke) }
+      return
+    }
+    :too_small(_, _) | :too_large(_, _) | :lacks(_, _, _) => return
+    :too_cold(_, _) | :too_warm(_, _) => return
+  }
+
+  left = judged_again(room, mended, [room_type]).checks[0].failures
+  expect left.all(other => is_cured(failure.reason, other.reason))
+}
+
+table is_cured(mended: Reason, left: Reason) -> Bool {
+  :forbidden(kind)        | :forbidden(other)       => kind != other
+  :unroofed               | :unroofed               => false
+  :poorly_insulated(_, _) | :poorly_insulated(_, _) => false
+  :drafty(before, _)      | :drafty(after, _)       => after < before
+  _                       | _                       => true
+}
+
+fn expect_smoke_clears(site: Site, room: Room, smoke: Smoke) {
+  match smoke.cause {
+    // A flue there lets the smoke rise, though a thick roof may need another on top of it.
+    :trapped => {
+      left = judged_again(room, with_blocks(site, [smoke.block], flue)).smoke
+      for other in left.filter(other => other.fire == smoke.fire and other.cause is :trapped) {
+        expect other.block.z > smoke.block.z
+        expect Position { ..other.block, z: smoke.block.z } == smoke.block
+      }
+    }
+    // One block upwind of the outlet clears it. From 20 m/s even the lee is too strong, so a gale
+    // has to drop first.
+    :blown_back => {
+      var sheltered = with_margin(site), windbreak = smoke.block
+      sheltered.wind.speed = min(site.wind.speed, 19)
+      while sheltered.building.cells.bounds.has(windbreak.step(site.wind.from.direction)) {
+        windbreak = windbreak.step(site.wind.from.direction)
+      }
+
+      sheltered.building.cells.set(windbreak, :block(log))
+      expect judged_again(room, sheltered).smoke.all(other => other.fire != smoke.fire)
+    }
+    // It's a vent to plug, or a fire to take out of the floor. There may be another way in.
+    :drifts_in => {
+      mended = if site.furnishings[smoke.fire].at == smoke.block {
+        without_furnishings_at(site, [smoke.block])
+      } else {
+        expect site.building.at(smoke.block) is :block(material) and material.vents_smoke
+        with_blocks(site, [smoke.block], log)
+      }
+
+      left = judged_again(room, mended).smoke
+      expect left.all(other => other.cause is :drifts_in and other.block != smoke.block)
+    }
+  }
+}
+
+fn expect_no_wasted_work(site: Site) {
+  for room in judge(site, cabin_types).rooms {
+    for i, check in room.checks {
+      for failure in check.failures { expect_mending_helps(site, room, cabin_types[i], failure) }
+    }
+  }
+}
+
+test "a larger map around a site changes no verdict" (seed: u64) {
+  site = cabin(seed)
+  expect judge(with_margin(site), cabin_types).rooms.map(room => (room.verdict, room.cells))
+    == judge(site, cabin_types).rooms.map(room => (room.verdict, room.cells))
+}
+
+test "mending what's blamed helps" (seed: u64) { expect_no_wasted_work(cabin(seed)) }
+
+test "mending what's blamed helps on a fixed run of cabins" {
+  set_time_limit(120s)
+  for seed in 0..600 { expect_no_wasted_work(cabin(u64(seed))) }
+}
