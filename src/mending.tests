@@ -1,14 +1,16 @@
 // Rule 6: these tests mend what the judge blames, and judge again.
 import ./building { Building, Cell, Material }
 import ./cabins { cabin, cabin_types }
+import ./furnishings { Furnishing }
 import ./grid { Grid }
 import ./report { Room }
 import ./room_types { Failure, Reason, RoomType }
-import ./samples { at, flue, log }
+import ./samples { at, drawn, flue, log }
 import ./shelter { judge }
-import ./site { Site }
+import ./site { Site, Wind }
 import ./smoke { Smoke }
 import ./space { Bounds, Position }
+import ./warmth { Temperatures }
 
 const margin = 3
 
@@ -91,9 +93,10 @@ fn expect_smoke_clears(site: Site, room: Room, smoke: Smoke) {
       sheltered.building.cells.set(windbreak, :block(log))
       expect judged_again(room, sheltered).smoke.all(other => other.fire != smoke.fire)
     }
-    // It's a vent to plug, or a fire to take out of the floor. There may be another way in.
+    // It's a fire to take out of the floor, or a vent to plug. There may be another way in.
     :drifts_in => {
-      mended = if site.furnishings[smoke.fire].at == smoke.block {
+      fire = site.furnishings[smoke.fire]
+      mended = if fire.at == smoke.block and room.cells.has(fire.at.step(:up)) {
         without_furnishings_at(site, [smoke.block])
       } else {
         expect site.building.at(smoke.block) is :block(material) and material.vents_smoke
@@ -118,6 +121,41 @@ test "a larger map around a site changes no verdict" (seed: u64) {
   site = cabin(seed)
   expect judge(with_margin(site), cabin_types).rooms.map(room => (room.verdict, room.cells))
     == judge(site, cabin_types).rooms.map(room => (room.verdict, room.cells))
+}
+
+fn stove(place: Position) -> Furnishing {
+  Furnishing { kind: "stove", at: place, facing: :east, smokes: true }
+}
+
+fn site_of(picture: Str, take furnishings: List<Furnishing>) -> Site {
+  Site {
+    building: drawn(picture),
+    furnishings,
+    wind: Wind { from: :north, speed: 8 },
+    temperatures: Temperatures { air: -20, ground: 4 },
+  }
+}
+
+// The generated cabins seldom have these.
+test "smoke that drifts in is blamed on the vent, even one that holds the fire" {
+  site = site_of(
+    """
+      ##### ##### #####
+      #.#.# #.f.# #####
+      ##### ##### #####
+      """,
+    [stove(each(at(3, 1, 0), at(2, 1, 1)))],
+  )
+  expect judge(site, []).rooms[0].smoke
+    == [Smoke { fire: 0, cause: :drifts_in, block: at(2, 1, 1) }]
+  expect_no_wasted_work(site)
+}
+
+test "smoke from a fire in the floor is blamed on that fire" {
+  site = site_of("#### #### ####\n##.# #.## ####\n#### #### ####", [stove(at(1, 1, 0))])
+  expect judge(site, []).rooms[1].smoke
+    == [Smoke { fire: 0, cause: :drifts_in, block: at(1, 1, 0) }]
+  expect_no_wasted_work(site)
 }
 
 test "mending what's blamed helps" (seed: u64) { expect_no_wasted_work(cabin(seed)) }
