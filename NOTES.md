@@ -7,6 +7,10 @@
   lets the outdoors in. The price is that a deep alley one block wide is a room too, with no roof.
 - **Which room does a stove in a shared wall serve?** The one that it faces.
 - **What if a room meets the requirements of two types?** It gets the one that's listed first.
+- **What does mending a block mean, for a room's temperature?** Putting the rulebook's best tight
+  material in its place, or lining the ground with that. If no material is tight, it's the best one,
+  with its leak stopped. Making a wall thicker isn't counted, so a cold room that's already built of
+  the best material may have no block to blame.
 - **Can the wind blow from the northeast?** Not today. It has the four directions that a block map
   can be turned to.
 
@@ -35,8 +39,12 @@
   - Poor insulation: the innermost block of each thin face, which may be the ground under the map.
   - A draft: each inlet that's over the limit.
   - Smoke: the block over a trapped fire, the outlet that faces the wind, or where it drifts in.
-  - Cold: the strongest inlets and the thinnest faces, of those that have nothing warmer beyond them.
-  - Warmth: the heaters, or if there are none, the same as for cold, the other way around.
+  - Cold: the strongest inlets and the thinnest faces that can be improved, of those that have nothing
+    warmer beyond them. If mending the very worst isn't sure to gain a whole degree, it's the worst
+    two grades of each, then four, and so on. If even all of them aren't, it's no block. Nor is one
+    blamed in an unheated room that would have to be warmer than both the air and the ground.
+  - Warmth: the heaters, if the room is a degree cooler without them. Otherwise it's the same as for
+    cold, the other way around.
   - A forbidden furnishing: its position. Size and missing furnishings blame no block.
 - The library's rooms come in an order that depends on the wind. The command sorts them by their
   lowest cell, so their numbers stay the same when the wind changes.

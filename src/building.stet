@@ -17,6 +17,7 @@ pub type Cell = air | block(Material)
 pub data Building {
   cells: Grid<Cell>,
   ground: Material,
+  best_insulation: u16,     // Of the best block that the player could mend it with.
   buried_layers: Size = 0,  // How many of the lowest layers have ground beside them.
 } where buried_layers <= cells.bounds.high.z - cells.bounds.low.z + 1
 
@@ -42,7 +43,7 @@ pub MapError is Shown {
 pub const air_symbol: Char = '.'
 
 // Reads a map that's drawn as layers from the bottom up, each with its rows from north to south.
-// The first symbol is at (0,0,0).
+// The first symbol is at (0,0,0). The legend has all that the player could build with.
 pub fn Building.from_layers(
   layers: [List<Text>],
   legend: Map<Char, Material>,
@@ -60,7 +61,9 @@ pub fn Building.from_layers(
     cells.set(p, :block(material))
   }
 
-  Building { cells, ground, buried_layers }
+  // A block that leaks would let in a draft of its own, so any tight one is better.
+  best = legend.values().max_by(material => (material.leak == 0, material.insulation))
+  Building { cells, ground, best_insulation: best?.insulation else 0, buried_layers }
 }
 
 fn bounds_of(layers: [List<List<Char>>]) -> Bounds {
@@ -107,10 +110,16 @@ pub spec fn Building.is_outside(self, p: Position) -> Bool {
 pub fn Building.turned(self, turns: Turns) -> Building {
   claim result.cells.bounds == @cells.bounds.turned(turns)
   claim result.ground == @ground and result.buried_layers == @buried_layers
+  claim result.best_insulation == @best_insulation
   claim every p: Position { result.at(p) == @at(p.turned(undoing(turns))) }
 
   cells = Grid.filled_by(@cells.bounds.turned(turns), p => @cells.at(p.turned(undoing(turns))))
-  Building { cells, ground: @ground, buried_layers: @buried_layers }
+  Building {
+    cells,
+    ground: @ground,
+    best_insulation: @best_insulation,
+    buried_layers: @buried_layers,
+  }
 }
 
 pub proof fn turns_add_up(building: Building, first: Turns, second: Turns) {

@@ -29,3 +29,10 @@ test "buried layers have ground beside them" {
   expect building.at(each(at(0, 0, 0), at(1, 0, 1))) == :air
   expect Building.from_layers([["."]], legend, earth, 2) fails :buried_too_deep
 }
+
+test "a building is mended with the best tight material, or the best of all if none is tight" {
+  wool = Material { insulation: 60, leak: 20 }
+  with_logs = Map.of_pairs([('e', earth), ('#', log), ('w', wool)])
+  expect Building.from_layers([["e"]], with_logs, earth).best_insulation == 28
+  expect Building.from_layers([["w"]], Map.of_pairs([('w', wool)]), earth).best_insulation == 60
+}

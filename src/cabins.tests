@@ -71,8 +71,9 @@ pub fn cabin(seed: u64) -> Site {
   })
 
   ground = [earth, earth, cracked, flue, lattice][rng.below(5)]
+  built = Building.from_layers(layers, legend, ground, rng.below(2) * rng.below(height + 1))
   Site {
-    building: Building.from_layers(layers, legend, ground, rng.below(2) * rng.below(height + 1)),
+    building: Building { ..built, best_insulation: [u16(20), 28, 35, 200][rng.below(4)] },
     furnishings,
     wind: Wind { from: Compass.all[rng.below(4)], speed: [u8(0), 1, 4, 5, 12, 255][rng.below(6)] },
     temperatures: Temperatures { air: i16(rng.below(50) - 30), ground: i16(rng.below(10)) },

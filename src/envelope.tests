@@ -26,11 +26,22 @@ test "a face has all the insulation between it and the outdoors or the ground" {
     """)
   found = faces(layout, 0)
   expect found.size == 10
-  expect found.has(Face { block: at(0, 1, 0), insulation: 28, surroundings: :air })
-  expect found.has(Face { block: at(2, 0, 0), insulation: 3, surroundings: :air })
-  expect found.has(Face { block: at(1, 2, 0), insulation: 0, surroundings: :air })
-  expect found.has(Face { block: at(3, 1, 0), insulation: 3 + 28, surroundings: :air })
-  expect found.has(Face { block: at(1, 1, -1), insulation: 8, surroundings: :ground })
+  expect found.has(Face { block: at(0, 1, 0), outward: :west, insulation: 28, surroundings: :air })
+  expect found.has(Face { block: at(2, 0, 0), outward: :north, insulation: 3, surroundings: :air })
+  expect found.has(Face { block: at(1, 2, 0), outward: :south, insulation: 0, surroundings: :air })
+  expect found.has(Face {
+    block: at(3, 1, 0),
+    outward: :east,
+    insulation: 3 + 28,
+    surroundings: :air,
+  })
+
+  expect found.has(Face {
+    block: at(1, 1, -1),
+    outward: :down,
+    insulation: 8,
+    surroundings: :ground,
+  })
 }
 
 test "a pillar loses no heat" {

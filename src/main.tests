@@ -85,6 +85,19 @@ test "a forbidden furnishing and a heater are blamed by name" with scenarios {
   })
 }
 
+test "the door and the window aren't blamed for the cold in a cabin that has no stove"
+    with scenarios {
+  with_tool(() => {
+    unheated = sample_cabin.replace(`{"kind": "stove", "at": [1, 1, 0]},`, "")
+    write_file("unheated", unheated.replace("#...c", "#...#"))
+    expect run_command("rules unheated --wind north --speed 4").stdout.lines().last_items(3) == [
+      "  Doesn't count as bedroom:",
+      "    - too cold: -3 °C with no heat, and it needs 16",
+      "  Doesn't count as food cellar: it has no shelf",
+    ]
+  })
+}
+
 test "a file that's missing or wrong is named, with exit code 2" with scenarios {
   with_tool(() => {
     expect run_command("rules x")

@@ -9,7 +9,7 @@ import ./samples { at, drawn, flue, log }
 import ./shelter { judge }
 import ./site { Site, Wind }
 import ./smoke { Smoke }
-import ./space { Bounds, Position }
+import ./space { Bounds, Direction, Position }
 import ./warmth { Temperatures }
 
 const margin = 3
@@ -45,6 +45,11 @@ fn judged_again(room: Room, mended: Site, room_types: [RoomType] = []) -> Room {
 }
 
 fn expect_mending_helps(site: Site, room: Room, room_type: RoomType, failure: Failure) {
+  if failure.reason is :too_cold(_, _) | :too_warm(_, _) {
+    expect_temperature_improves(site, room, failure)
+    return
+  }
+
   expect failure.blocks.is_empty()
     == (failure.reason is :too_small(_, _) | :too_large(_, _) | :lacks(_, _, _))
   mended = match failure.reason {
@@ -55,8 +60,8 @@ fn expect_mending_helps(site: Site, room: Room, room_type: RoomType, failure: Fa
       for smoke in room.smoke { expect_smoke_clears(site, room, smoke) }
       return
     }
-    :too_small(_, _) | :too_large(_, _) | :lacks(_, _, _) => return
-    :too_cold(_, _) | :too_warm(_, _) => return
+    :too_small(_, _) | :too_large(_, _) | :lacks(_, _, _) | :too_cold(_, _) | :too_warm(_, _) =>
+      return
   }
 
   left = judged_again(room, mended, [room_type]).checks[0].failures
@@ -69,6 +74,27 @@ table is_cured(mended: Reason, left: Reason) -> Bool {
   :poorly_insulated(_, _) | :poorly_insulated(_, _) => false
   :drafty(before, _)      | :drafty(after, _)       => after < before
   _                       | _                       => true
+}
+
+fn temperature_once_mended(site: Site, room: Room, blocks: [Position]) -> Int {
+  best = Material { insulation: site.building.best_insulation }
+  judged_again(room, with_blocks(site, blocks, best)).verdict.temperature
+}
+
+fn expect_temperature_improves(site: Site, room: Room, failure: Failure) {
+  before = room.verdict.temperature
+  if failure.reason is :too_cold(_, _) {
+    expect failure.blocks.is_empty() or temperature_once_mended(site, room, failure.blocks) > before
+    return
+  }
+
+  unheated = Site { ..site, furnishings: [] }
+  if judged_again(room, unheated).verdict.temperature < before {
+    heaters = room.furnishings.map(number => site.furnishings[number]).filter(item => item.heat > 0)
+    expect Set.of(failure.blocks) == Set.of(heaters.map(item => item.at))
+  } else {
+    expect failure.blocks.is_empty() or temperature_once_mended(site, room, failure.blocks) < before
+  }
 }
 
 fn expect_smoke_clears(site: Site, room: Room, smoke: Smoke) {
@@ -163,4 +189,32 @@ test "mending what's blamed helps" (seed: u64) { expect_no_wasted_work(cabin(see
 test "mending what's blamed helps on a fixed run of cabins" {
   set_time_limit(120s)
   for seed in 0..600 { expect_no_wasted_work(cabin(u64(seed))) }
+}
+
+// Blaming nothing would pass the tests above. In a calm, with the ground as cold as the air, more
+// insulation never hurts, so mending all that's around a room is the most that a player could do.
+test "the cold is blamed on something whenever mending could help" {
+  set_time_limit(120s)
+  var helped = 0
+  for seed in 0..300 {
+    var site = cabin(u64(seed))
+    site.wind.speed = 0
+    site.temperatures.ground = site.temperatures.air
+    for room in judge(site, [RoomType { name: "kiln", min_temperature: 30_000 }]).rooms {
+      around = room.cells
+        .flat_map(cell => Direction.all.map(direction => cell.step(direction)))
+        .filter(p => not room.cells.has(p) and can_be_improved(site.building, p))
+      can_help = temperature_once_mended(site, room, around) > room.verdict.temperature
+      cold = room.checks[0].failures.last() else panic("it isn't that hot")
+      expect cold.blocks.is_empty() != can_help
+      if can_help { helped += 1 }
+    }
+  }
+
+  expect helped >= 50
+}
+
+fn can_be_improved(building: Building, p: Position) -> Bool {
+  :block(material) = building.at(p) else return true
+  building.is_ground(p) or material.insulation < building.best_insulation
 }

@@ -2,6 +2,8 @@
 import json { Json }
 import ./airflow { Speed }
 import ./furnishings { Furnishing }
+import ./layout { Layout }
+import ./mending
 import ./space { Position }
 import ./survey { Survey }
 import ./warmth { Celsius, Temperatures }
@@ -32,7 +34,8 @@ pub type Reason =
   | too_cold(temperature: Int, least: Int)
   | too_warm(temperature: Int, most: Int)
 
-// No block is to blame for a room's size, or for a furnishing that it lacks.
+// No block is to blame for a room's size, for a furnishing that it lacks, or for a temperature that
+// mending wouldn't change.
 pub data Failure { reason: Reason, blocks: List<Position> }
 
 pub spec fn RoomType.is_met_by(self, room: Survey, contents: [Furnishing]) -> Bool {
@@ -72,6 +75,7 @@ pub fn RoomType.failures(
   self,
   room: Survey,
   furnishings: [Furnishing],
+  layout: Layout,
   outside: Temperatures,
 ) -> List<Failure> {
   claim result.is_empty() == @is_met_by(room, room.contents(furnishings))
@@ -80,7 +84,7 @@ pub fn RoomType.failures(
   @size_failures(room)
     + @furnishing_failures(contents)
     + @shelter_failures(room)
-    + @temperature_failures(room, contents, outside)
+    + @temperature_failures(room, contents, layout, outside)
 }
 
 fn blame(take reason: Reason, blocks: [Position]) -> Failure {
@@ -148,38 +152,21 @@ fn RoomType.temperature_failures(
   self,
   room: Survey,
   contents: [Furnishing],
+  layout: Layout,
   outside: Temperatures,
 ) -> List<Failure> {
   claim result.is_empty() == @fits_temperature(room)
 
   var failures = List<Failure>()
   if @min_temperature is some(least) and room.temperature < least {
-    blocks = weakest_links(room, outside, beyond => beyond <= room.temperature)
+    blocks = mending.for_cold(room, contents, layout, outside, least)
     failures.push(blame(:too_cold(room.temperature, least), blocks))
   }
 
   if @max_temperature is some(most) and room.temperature > most {
-    var blocks = contents.filter(item => item.heat > 0).map(item => item.at)
-    if blocks.is_empty() {
-      blocks = weakest_links(room, outside, beyond => beyond >= room.temperature)
-    }
-
+    blocks = mending.for_warmth(room, contents, layout, outside, most)
     failures.push(blame(:too_warm(room.temperature, most), blocks))
   }
 
   failures
-}
-
-// The strongest inlets and the thinnest faces, of those that have a harmful temperature beyond
-// them. So a floor isn't blamed for the cold while the ground is what warms the room.
-fn weakest_links(
-  room: Survey,
-  outside: Temperatures,
-  is_harmful: fn(Celsius) -> Bool,
-) -> List<Position> {
-  strongest = room.drafts.filter(draft => draft.speed == room.drafts[0].speed)
-  inlets = strongest.filter(_ => is_harmful(outside.air)).map(draft => draft.inlet)
-  harmful = room.faces.filter(face => is_harmful(outside.of(face.surroundings)))
-  weakest = harmful.map(face => face.insulation).min()
-  inlets + harmful.filter(face => face.insulation == weakest).map(face => face.block)
 }

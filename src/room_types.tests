@@ -23,8 +23,9 @@ fn failures_of(
   contents: [Furnishing] = [],
   outside: Temperatures = winter,
 ) -> List<Failure> {
-  room = survey.of_rooms(layout_of(picture), contents, 800, outside)[0]
-  room_type.failures(room, contents, outside)
+  layout = layout_of(picture)
+  room = survey.of_rooms(layout, contents, 800, outside)[0]
+  room_type.failures(room, contents, layout, outside)
 }
 
 fn only(take reason: Reason, take blocks: List<Position> = []) -> List<Failure> {
@@ -70,13 +71,57 @@ test "a floor is only blamed for the cold while the ground is colder than the ro
   bedroom = RoomType { ..any_room, min_temperature: 30 }
   floor = [at(1, 1, -1), at(2, 1, -1)]
   expect failures_of(bedroom, tight_hut, [heater]) == only(:too_cold(22, 30), copy floor)
-  [unheated] = failures_of(bedroom, tight_hut) else panic("expected one failure")
+
+  cellar = RoomType { ..any_room, min_temperature: 0 }
+  [unheated] = failures_of(cellar, tight_hut.replace("#", "e")) else panic("expected one failure")
   expect unheated.blocks.size == 8 and not unheated.blocks.any(block => floor.has(block))
+}
+
+test "no block is blamed for a temperature that no wall could give" {
+  earth_hut = tight_hut.replace("#", "e")
+  expect failures_of(RoomType { ..any_room, min_temperature: 4 }, earth_hut)[0].blocks.size == 8
+  expect failures_of(RoomType { ..any_room, min_temperature: 5 }, earth_hut)
+    == only(:too_cold(-16, 5))
+
+  summer = Temperatures { air: 28, ground: 4 }
+  expect failures_of(
+    RoomType { ..any_room, max_temperature: 4 },
+    earth_hut,
+    [],
+    summer,
+  )[0].blocks.size == 8
+  expect failures_of(RoomType { ..any_room, max_temperature: 3 }, earth_hut, [], summer)
+    == only(:too_warm(23, 3))
+}
+
+test "a block that's as good as any isn't blamed for the cold" {
+  expect failures_of(RoomType { ..any_room, min_temperature: 0 }, tight_hut)
+    == only(:too_cold(-10, 0))
+}
+
+test "if the thinnest face is too little to mend, the next thinnest are blamed with it" {
+  cellar = RoomType { ..any_room, needs_roof: false, min_temperature: 0 }
+  picture = """
+    #~e# ####
+    e..f ####
+    #ee# ####
+    """
+  expect failures_of(cellar, picture) == only(:too_cold(-15, 0), [at(1, 0, 0)])
+  mild = Temperatures { air: -4, ground: 1 }
+  expect failures_of(cellar, picture, [], mild)
+    == only(:too_cold(-3, 0), [at(1, 0, 0), at(1, 2, 0), at(0, 1, 0), at(2, 0, 0), at(2, 2, 0)])
 }
 
 test "too much warmth is blamed on the heaters, or else on what lets it in" {
   cellar = RoomType { ..any_room, needs_roof: false, max_temperature: 8 }
   expect failures_of(cellar, tight_hut, [bed, heater]) == only(:too_warm(22, 8), [heater.at])
   expect failures_of(cellar, poor_hut, [], Temperatures { air: 20, ground: 4 })
+    == only(:too_warm(18, 8), [at(1, 0, 0), at(2, 1, 1)])
+}
+
+test "a heater that's too weak to matter isn't blamed for the warmth" {
+  cellar = RoomType { ..any_room, needs_roof: false, max_temperature: 8 }
+  candle = Furnishing { ..heater, heat: 1 }
+  expect failures_of(cellar, poor_hut, [candle], Temperatures { air: 20, ground: 4 })
     == only(:too_warm(18, 8), [at(1, 0, 0), at(2, 1, 1)])
 }

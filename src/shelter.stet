@@ -73,12 +73,12 @@ fn judge_in_north_wind(site: Site, room_types: [RoomType]) -> Report {
   wind = Speed(site.wind.speed) * 100
   surveys = survey.of_rooms(layout, site.furnishings, wind, site.temperatures)
   Report {
-    rooms: surveys.map(room => judge_room(room, site, room_types)),
+    rooms: surveys.map(room => judge_room(room, layout, site, room_types)),
     strays: furnishings.strays(layout, outdoors, site.furnishings),
   }
 }
 
-fn judge_room(room: Survey, site: Site, room_types: [RoomType]) -> Room {
+fn judge_room(room: Survey, layout: Layout, site: Site, room_types: [RoomType]) -> Room {
   claim result.cells == room.cells and result.drafts == room.drafts
   claim result.furnishings == room.furnishings
 
@@ -98,7 +98,7 @@ fn judge_room(room: Survey, site: Site, room_types: [RoomType]) -> Room {
 
   checks = room_types.map(room_type => Check {
     room_type: room_type.name,
-    failures: room_type.failures(room, site.furnishings, site.temperatures),
+    failures: room_type.failures(room, site.furnishings, layout, site.temperatures),
   })
 
   verdict = Verdict {

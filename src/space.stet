@@ -87,6 +87,13 @@ pub fn Bounds.has(self, p: Position) -> Bool {
   @low.x <= p.x <= @high.x and @low.y <= p.y <= @high.y and @low.z <= p.z <= @high.z
 }
 
+pub fn Bounds.including(self, p: Position) -> Bounds {
+  Bounds {
+    low: Position { x: min(@low.x, p.x), y: min(@low.y, p.y), z: min(@low.z, p.z) },
+    high: Position { x: max(@high.x, p.x), y: max(@high.y, p.y), z: max(@high.z, p.z) },
+  }
+}
+
 // Adds a margin on the four sides and on top. There's only ground below a map.
 pub fn Bounds.widened(self, margin: u8) -> Bounds {
   Bounds {

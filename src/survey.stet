@@ -1,6 +1,6 @@
 // Gathers the facts about each room that its type depends on.
 import ./airflow { Speed }
-import ./drafts { Draft, Winds }
+import ./drafts { Draft, Leak, Winds }
 import ./envelope { Face }
 import ./furnishings { Furnishing, FurnishingNumber }
 import ./layout { Layout }
@@ -14,6 +14,7 @@ pub data Survey {
   bare_ceilings: List<Position>,
   faces: List<Face>,
   drafts: List<Draft>,  // With the strongest first.
+  leaks: List<Leak>,
   smoke: List<Smoke>,
   temperature: Int,
 }
@@ -58,6 +59,7 @@ pub fn of_rooms(
       bare_ceilings: envelope.bare_ceilings(layout, room),
       faces,
       drafts: drafts_in,
+      leaks: if drafts_in.is_empty() { [] } else { winds.leaks_into(layout, room) },
       smoke: smoky[room],
       temperature: warmth.temperature(faces, strongest, watts, outside),
     }

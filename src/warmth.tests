@@ -4,7 +4,7 @@ const winter = Temperatures { air: -20, ground: 4 }
 
 // Each of these faces loses 1 W/K.
 fn facing(surroundings: Surroundings, count: Size) -> List<Face> {
-  List.filled(count, Face { block: at(0, 0, 0), insulation: 8, surroundings })
+  List.filled(count, Face { block: at(0, 0, 0), outward: :up, insulation: 8, surroundings })
 }
 
 test "a heater warms a room until it loses as much as it gets" {
@@ -20,7 +20,7 @@ test "the ground keeps a cellar from freezing" {
 }
 
 test "even the thickest walls lose some heat" {
-  vault = Face { block: at(0, 0, 0), insulation: 1 << 40, surroundings: :air }
+  vault = Face { block: at(0, 0, 0), outward: :up, insulation: 1 << 40, surroundings: :air }
   expect temperature([vault], 0, 1, winter) == 980
 }
 
