@@ -30,6 +30,7 @@
 - No heat passes between rooms, and a face that looks back into its own room, as a pillar's does,
   loses none.
 - Smoke that has a way out bothers nobody, even if that way leads through another room.
+- Smoke that's stuck also spreads at its fire's own level, but not into a cell that has a way out.
 - A fire that's set into a block can use a flue above that block, or above the cell that it faces.
 - Neither drafts nor smoke pass through the ground beyond the map, whatever it's made of.
 - A room has one draft for each inlet. An inner door that the room's own draft leaves by isn't an

@@ -119,18 +119,21 @@ fn expect_smoke_clears(site: Site, room: Room, smoke: Smoke) {
       sheltered.building.cells.set(windbreak, :block(log))
       expect judged_again(room, sheltered).smoke.all(other => other.fire != smoke.fire)
     }
-    // It's a fire to take out of the floor, or a vent to plug. There may be another way in.
+    // It's a fire to take out of the floor, or a vent to plug. There may be another way in, or
+    // another fire whose smoke comes the same way.
     :drifts_in => {
       fire = site.furnishings[smoke.fire]
       mended = if fire.at == smoke.block and room.cells.has(fire.at.step(:up)) {
-        without_furnishings_at(site, [smoke.block])
+        var put_out = with_margin(site)
+        put_out.furnishings[smoke.fire].smokes = false
+        put_out
       } else {
         expect site.building.at(smoke.block) is :block(material) and material.vents_smoke
         with_blocks(site, [smoke.block], log)
       }
 
       left = judged_again(room, mended).smoke
-      expect left.all(other => other.cause is :drifts_in and other.block != smoke.block)
+      expect left.all(other => other.cause is :drifts_in and other != smoke)
     }
   }
 }
@@ -181,6 +184,37 @@ test "smoke from a fire in the floor is blamed on that fire" {
   site = site_of("#### #### ####\n##.# #.## ####\n#### #### ####", [stove(at(1, 1, 0))])
   expect judge(site, []).rooms[1].smoke
     == [Smoke { fire: 0, cause: :drifts_in, block: at(1, 1, 0) }]
+  expect_no_wasted_work(site)
+}
+
+test "a fire in a vent in the floor is blamed, and then the vent, for another fire's smoke" {
+  var site = site_of(
+    """
+      ##### ##### #####
+      #f.## #.### #####
+      ##### ##### #####
+      """,
+    [stove(at(2, 1, 0)), stove(at(1, 1, 0))],
+  )
+  expect_no_wasted_work(site)
+  expect judge(site, []).rooms[1].smoke
+    == [Smoke { fire: 1, cause: :drifts_in, block: at(1, 1, 0) }]
+  site.furnishings[1].smokes = false
+  expect judge(site, []).rooms[1].smoke
+    == [Smoke { fire: 0, cause: :drifts_in, block: at(1, 1, 0) }]
+}
+
+test "a flue that a room's own fire needs isn't blamed for the smoke from next door" {
+  site = site_of(
+    """
+      ##### ##### ##### #####
+      #.### #.f.# ##f## ##f##
+      ##### ##### ##### #####
+      """,
+    [stove(at(1, 1, 0)), stove(at(3, 1, 1))],
+  )
+  expect judge(site, []).rooms.map(room => room.smoke)
+    == [[], [Smoke { fire: 1, cause: :trapped, block: at(3, 1, 2) }]]
   expect_no_wasted_work(site)
 }
 

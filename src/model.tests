@@ -183,14 +183,24 @@ fn Model.smoke_from(self, starts: [Spot]) -> Set<Spot> {
   })
 }
 
+fn Model.gets_out(self, starts: [Spot]) -> Bool { @smoke_from(starts).any(p => @is_outdoors(p)) }
+
+// Where smoke that can't get out hangs.
+fn Model.haze(self, starts: [Spot]) -> Set<Spot> {
+  closure(
+    starts.filter(p => @vents(p)),
+    (to, step) => step != down and @vents(to) and not @gets_out([to]),
+  )
+}
+
 fn Model.is_smoky(self, room: Set<Spot>) -> Bool {
   @site.furnishings.any(fire => {
     front = @front(fire)
     above = [plus(spot(fire.at), up), plus(front, up)]
     fire.smokes
       and @enclosed.has(front)
-      and not @smoke_from(above).any(p => @is_outdoors(p))
-      and @smoke_from(above + [front]).has_any(room)
+      and not @gets_out(above)
+      and @haze(above + [front]).has_any(room)
   })
 }
 

@@ -45,8 +45,10 @@ pub fn by_room(layout: Layout, airflow: Airflow, furnishings: [Furnishing]) -> L
     for p in starts + [front] { stuck_fires[p] = number }
   }
 
+  // Smoke that gets to a way out takes it. So a vent that another fire needs is never blamed.
   haze = Search(layout.building.cells.bounds, stuck_fires.keys(), (p, direction) => {
-    direction != :down and is_indoor_passage(layout, p.step(direction))
+    to = p.step(direction)
+    direction != :down and is_indoor_passage(layout, to) and not in_wind.has_reached(to)
   })
 
   for room, edit reasons in smoke {
