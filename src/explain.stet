@@ -1,6 +1,6 @@
 // Puts a report into words.
 import ./drafts { Draft }
-import ./furnishings { FurnishingNumber, Stray }
+import ./furnishings { Furnishing, FurnishingNumber, Stray }
 import ./plan { Plan }
 import ./report { Check, Report, Room }
 import ./room_types { Failure, Reason, RoomType }
@@ -60,13 +60,13 @@ fn check_lines(check: Check, room_type: RoomType, room: Room, plan: Plan) -> Lis
     return ["{heading} it has no {needed.join(" and no ")}"]
   }
 
-  is_heated = contents.any(item => item.heat > 0)
-  [heading] + check.failures.flat_map(failure => failure_lines(failure, is_heated, plan))
+  heaters = contents.filter(item => item.heat > 0)
+  [heading] + check.failures.flat_map(failure => failure_lines(failure, heaters, plan))
 }
 
-fn failure_lines(failure: Failure, is_heated: Bool, plan: Plan) -> List<Text> {
-  ["    - {reason_text(failure.reason, is_heated)}"]
-    + by_name(failure, plan).map((name, blocks) => "        {name} at {positions(blocks)}")
+fn failure_lines(failure: Failure, heaters: [Furnishing], plan: Plan) -> List<Text> {
+  ["    - {reason_text(failure.reason, not heaters.is_empty())}"]
+    + by_name(failure, heaters, plan).map((name, blocks) => "        {name} at {positions(blocks)}")
 }
 
 fn reason_text(reason: Reason, is_heated: Bool) -> Text {
@@ -86,13 +86,15 @@ fn reason_text(reason: Reason, is_heated: Bool) -> Text {
   }
 }
 
-// Groups the blamed positions by what's there.
-fn by_name(failure: Failure, plan: Plan) -> Map<Text, List<Position>> {
+// Groups the blamed positions by what's there. `heaters` are the room's own.
+fn by_name(failure: Failure, heaters: [Furnishing], plan: Plan) -> Map<Text, List<Position>> {
+  // The warmth is blamed on all of the heaters or else on blocks, which may have heaters in them.
+  blames_heaters = failure.reason is :too_warm(_, _)
+    and Set.of(failure.blocks) == Set.of(heaters.map(item => item.at))
   failure.blocks.group_by(p => {
     if failure.reason is :forbidden(kind) { return copy kind }
-    if failure.reason is :too_warm(_, _) {
-      heater = plan.site.furnishings.first_where(item => item.at == p and item.heat > 0)
-      if heater is some(found) { return copy found.kind }
+    if blames_heaters and heaters.first_where(item => item.at == p) is some(heater) {
+      return copy heater.kind
     }
 
     block_name(p, plan)

@@ -85,6 +85,29 @@ test "a forbidden furnishing and a heater are blamed by name" with scenarios {
   })
 }
 
+test "a block that lets the warmth in is named, and not the next room's stove that's set into it"
+    with scenarios {
+  with_tool(() => {
+    write_file(
+      "larder",
+      """
+        \{
+          "ground": "earth",
+          "layers": [["#####", "#.=.w", "#####"], ["ttttt", "ttttt", "ttttt"]],
+          "furnishings": [
+            \{"kind": "shelf", "at": [1, 1, 0]},
+            \{"kind": "stove", "at": [2, 1, 0], "facing": "east"}
+          ],
+          "wind": \{"from": "north", "speed": 0},
+          "temperatures": \{"air": 30, "ground": 4}
+        }
+        """,
+    )
+    expect run_command("rules larder").stdout
+      .contains("over the limit of 8\n        plank at (2,1,0)\n")
+  })
+}
+
 test "the door and the window aren't blamed for the cold in a cabin that has no stove"
     with scenarios {
   with_tool(() => {
