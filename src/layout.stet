@@ -1,7 +1,7 @@
 // Divides the enclosed air into rooms. Two cells of it that share a face are in the same room.
 import ./building { Building, Material }
 import ./grid { Grid }
-import ./space { Direction, Position }
+import ./space { Direction, Position, has_no_repeats }
 
 pub type RoomNumber = Size
 
@@ -24,6 +24,7 @@ pub type Layout {
   claim every cells in @rooms {
     every p in cells { @building.at(p) is :air }
   }
+  claim every cells in @rooms { cells.size > 0 and has_no_repeats(cells) }
 
 pub fn Layout.new(building: Building, enclosed: Grid<Bool>) -> Layout {
   proved require every p: Position {
@@ -50,6 +51,10 @@ pub fn Layout.new(building: Building, enclosed: Grid<Bool>) -> Layout {
       if enclosed.at(positions[i]) {
         numbers.at(positions[i]) is some(room) and rooms[room].has(positions[i])
       }
+    }
+
+    invariant every cells in rooms {
+      cells.size > 0 and has_no_repeats(cells) and every q in cells { positions[..index].has(q) }
     }
 
     if not enclosed.at(p) { continue }

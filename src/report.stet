@@ -5,7 +5,7 @@ import ./drafts { Draft }
 import ./furnishings { FurnishingNumber, Stray }
 import ./room_types { Failure }
 import ./smoke { Smoke }
-import ./space { Position, Turns, is_unbroken, undoing }
+import ./space { Position, Turns, has_no_repeats, is_unbroken, undoing }
 import ./warmth { Comfort }
 
 pub data Report is Json { rooms: List<Room>, strays: List<Stray> }
@@ -38,6 +38,11 @@ pub spec fn Report.shares_no_cell(self) -> Bool {
       i == j or every p in a.cells { not b.cells.has(p) }
     }
   }
+}
+
+// No room is empty, and none lists a cell twice.
+pub spec fn Report.lists_cells_once(self) -> Bool {
+  every room in @rooms { room.cells.size > 0 and has_no_repeats(room.cells) }
 }
 
 pub spec fn Report.shares_no_furnishing(self) -> Bool {
@@ -79,6 +84,7 @@ pub fn Report.turned(self, turns: Turns) -> Report {
   }
 
   claim if @shares_no_cell() { result.shares_no_cell() }
+  claim if @lists_cells_once() { result.lists_cells_once() }
   claim if @shares_no_furnishing() { result.shares_no_furnishing() }
   claim result.has_verdicts_of(self)
 
@@ -90,6 +96,7 @@ pub fn Report.turned(self, turns: Turns) -> Report {
 
 fn Room.turned(self, turns: Turns) -> Room {
   claim every p: Position { result.cells.has(p) == @cells.has(p.turned(undoing(turns))) }
+  claim has_no_repeats(result.cells) == has_no_repeats(@cells)
 
   Room {
     verdict: @verdict,

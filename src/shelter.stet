@@ -21,7 +21,7 @@ pub fn judge(site: Site, room_types: [RoomType]) -> Report {
     result.has_room_at(p) == is_enclosed(site.turned(to_north), p.turned(to_north))
   }
 
-  claim result.shares_no_cell()
+  claim result.shares_no_cell() and result.lists_cells_once()
 
   // A reported draft always follows an unbroken open path to the outside.
   claim result.drafts_are_traced(site.building)
@@ -64,7 +64,7 @@ pub proof fn turning_changes_no_verdict(site: Site, room_types: [RoomType], turn
 fn judge_in_north_wind(site: Site, room_types: [RoomType]) -> Report {
   require site.wind.from == :north
   claim every p: Position { result.has_room_at(p) == is_enclosed(site, p) }
-  claim result.shares_no_cell()
+  claim result.shares_no_cell() and result.lists_cells_once()
   claim result.drafts_are_traced(site.building)
   claim result.shares_no_furnishing()
 

@@ -60,6 +60,8 @@ pub spec fn is_unbroken(path: [Position]) -> Bool {
   every i in 1..path.size { touch(path[i - 1], path[i]) }
 }
 
+pub spec fn has_no_repeats(cells: [Position]) -> Bool { cells.all_distinct(p => p) }
+
 // Quarter turns about the origin, clockwise as seen from above.
 pub type Turns = Int where 0 <= it <= 3
 
@@ -114,6 +116,7 @@ pub fn Bounds.turned(self, turns: Turns) -> Bounds {
 // Every cell, in reading order: layers from the bottom, rows from the north, cells from the west.
 pub fn Bounds.positions(self) -> List<Position> {
   claim every p: Position { result.has(p) == @has(p) }
+  claim has_no_repeats(result)
 
   var positions = List<Position>()
   for z in @low.z..@high.z + 1 {
@@ -123,6 +126,8 @@ pub fn Bounds.positions(self) -> List<Position> {
           positions.has(p)
             == (@has(p) and (p.z < z or (p.z == z and (p.y < y or (p.y == y and p.x < x)))))
         }
+
+        invariant has_no_repeats(positions)
 
         positions.push(Position { x, y, z })
       }
