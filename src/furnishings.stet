@@ -57,6 +57,24 @@ pub fn by_room(layout: Layout, furnishings: [Furnishing]) -> List<List<Furnishin
   served
 }
 
+// Returns the furnishings that stand in a hole and face each room. One would serve that room if its
+// hole were plugged, since it would then be set into a block.
+pub fn in_holes(layout: Layout, furnishings: [Furnishing]) -> Map<RoomNumber, List<Furnishing>> {
+  var found = Map<RoomNumber, List<Furnishing>>()
+  for furnishing in furnishings {
+    side = furnishing.facing else continue
+    if layout.at(furnishing.at) is not :outdoors
+        or not layout.building.cells.bounds.has(furnishing.at) {
+      continue
+    }
+
+    room = layout.room_at(furnishing.at.step(side.direction)) else continue
+    found.get_or_insert(room, []).push(furnishing)
+  }
+
+  found
+}
+
 // A furnishing that serves no room.
 pub data Stray { furnishing: FurnishingNumber, reason: StrayReason }
 

@@ -104,7 +104,11 @@ fn is_worth_mending(
   faces = envelope.faces_once_mended(layout, room.faces, blocks)
   at_least = room.drafts.first_where(draft => not draft.path.any(p => blocks.has(p)))?.speed else 0
   at_most = room.leaks.filter(leak => not blocks.has(leak.at)).map(leak => leak.speed).max() else 0
+  added_watts = room.in_holes.filter(item => blocks.has(item.at)).sum(item => Int(item.heat))
   [at_least, at_most].all(draft => {
-    goal.prefers(warmth.temperature(faces, draft, watts, outside), over: room.temperature)
+    goal.prefers(
+      warmth.temperature(faces, draft, watts + added_watts, outside),
+      over: room.temperature,
+    )
   })
 }

@@ -218,6 +218,15 @@ test "a flue that a room's own fire needs isn't blamed for the smoke from next d
   expect_no_wasted_work(site)
 }
 
+test "a hole isn't blamed for the warmth if plugging it would set a heater to work" {
+  var site = site_of("### ###\n..# ###\n### ###", [])
+  site.temperatures.air = 20
+  cellar = RoomType { name: "cellar", max_temperature: 8 }
+  expect judge(site, [cellar]).rooms[0].checks[0].failures[0].blocks == [at(0, 1, 0)]
+  site.furnishings = [Furnishing { kind: "heater", at: at(0, 1, 0), facing: :east, heat: 100 }]
+  expect judge(site, [cellar]).rooms[0].checks[0].failures[0].blocks == []
+}
+
 test "mending what's blamed helps" (seed: u64) { expect_no_wasted_work(cabin(seed)) }
 
 test "mending what's blamed helps on a fixed run of cabins" {

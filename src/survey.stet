@@ -11,6 +11,7 @@ import ./warmth { Temperatures }
 pub data Survey {
   cells: List<Position>,
   furnishings: List<FurnishingNumber>,
+  in_holes: List<Furnishing>,
   bare_ceilings: List<Position>,
   faces: List<Face>,
   drafts: List<Draft>,  // With the strongest first.
@@ -45,6 +46,7 @@ pub fn of_rooms(
 
   winds = Winds(layout, wind)
   served = furnishings.by_room(layout, furnished_with)
+  in_holes = furnishings.in_holes(layout, furnished_with)
   smoky = smoke.by_room(layout, winds.fastest, furnished_with)
   List.filled_by(layout.rooms.size, room => {
     faces = envelope.faces(layout, room)
@@ -56,6 +58,7 @@ pub fn of_rooms(
     Survey {
       cells: layout.rooms[room],
       furnishings: served[room],
+      in_holes: in_holes.get(room) else [],
       bare_ceilings: envelope.bare_ceilings(layout, room),
       faces,
       drafts: drafts_in,
