@@ -1,7 +1,7 @@
 // Divides the enclosed air into rooms. Two cells of it that share a face are in the same room.
 import ./building { Building, Material }
 import ./grid { Grid }
-import ./space { Direction, Position, has_no_repeats }
+import ./space { Direction, Flood, Position, are_joined, has_no_repeats, is_step, touch }
 
 pub type RoomNumber = Size
 
@@ -26,6 +26,45 @@ pub type Layout {
   }
   claim every cells in @rooms { cells.size > 0 and has_no_repeats(cells) }
 
+  // A room is all of one piece, and it touches no other.
+  claim every cells in @rooms { are_joined(cells) }
+  claim rooms_are_apart(@numbers)
+
+spec fn number_at(numbers: Grid<RoomNumber?>, p: Position) -> RoomNumber? {
+  if numbers.bounds.has(p) { numbers.at(p) } else { none }
+}
+
+// Whether the enclosed neighbors of a cell all have its number.
+spec fn has_spread(numbers: Grid<RoomNumber?>, enclosed: Grid<Bool>, p: Position) -> Bool {
+  every q: Position {
+    if touch(p, q) and enclosed.bounds.has(q) and enclosed.at(q) {
+      number_at(numbers, q) == number_at(numbers, p)
+    }
+  }
+}
+
+spec fn have_all_spread(numbers: Grid<RoomNumber?>, enclosed: Grid<Bool>) -> Bool {
+  every p: Position {
+    if number_at(numbers, p) is not none { has_spread(numbers, enclosed, p) }
+  }
+}
+
+spec fn rooms_are_apart(numbers: Grid<RoomNumber?>) -> Bool {
+  every p: Position {
+    every q: Position {
+      if touch(p, q) and number_at(numbers, p) is some(a) and number_at(numbers, q) is some(b) {
+        a == b
+      }
+    }
+  }
+}
+
+spec fn floods_room(flood: Flood, numbers: Grid<RoomNumber?>, room: Int) -> Bool {
+  flood.is_unbroken() and every p: Position {
+    flood.cells.has(p) == (number_at(numbers, p) is some(number) and number == room)
+  }
+}
+
 pub fn Layout.new(building: Building, enclosed: Grid<Bool>) -> Layout {
   proved require every p: Position {
     if enclosed.bounds.has(p) and enclosed.at(p) { building.at(p) is :air }
@@ -39,6 +78,7 @@ pub fn Layout.new(building: Building, enclosed: Grid<Bool>) -> Layout {
 
   var numbers: Grid<RoomNumber?> = Grid.filled_by(enclosed.bounds, _ => none)
   var rooms = List<List<Position>>()
+  spec var floods = List<Flood>()
   positions = enclosed.bounds.positions()
   for index, p in positions {
     invariant every q: Position {
@@ -57,15 +97,21 @@ pub fn Layout.new(building: Building, enclosed: Grid<Bool>) -> Layout {
       cells.size > 0 and has_no_repeats(cells) and every q in cells { positions[..index].has(q) }
     }
 
+    invariant have_all_spread(numbers, enclosed)
+    invariant floods.size == rooms.size
+      and every room, flood in floods { floods_room(flood, numbers, room) }
+
     if not enclosed.at(p) { continue }
     if numbers.at(p) is some(number) {
       rooms[number].push(p)
     } else {
-      number_room(edit numbers, enclosed, p, rooms.size)
+      flood = number_room(edit numbers, enclosed, p, rooms.size)
+      spec floods = floods + [flood]
       rooms.push([p])
     }
   }
 
+  prove every room, cells in rooms { are_joined(cells) } by { prove floods[room].fills(cells) }
   Layout { building, rooms, numbers }
 }
 
@@ -75,24 +121,55 @@ fn number_room(
   enclosed: Grid<Bool>,
   first: Position,
   number: RoomNumber,
-) {
+) -> ProofOnly<Flood> {
+  proved require every p: Position { number_at(numbers, p) != number }
+  proved require have_all_spread(numbers, enclosed)
   proved require numbers.bounds == enclosed.bounds and enclosed.bounds.has(first)
   proved require enclosed.at(first) and numbers.at(first) is none
   claim only_adds(old numbers, numbers, enclosed, number) and numbers.at(first) == number
+  claim have_all_spread(numbers, enclosed)
+  claim floods_room(result, numbers, number)
 
   numbers.set(first, number)
   var waiting: List<Position> = [first]
+  spec var flood = Flood { cells: [first] }
   while waiting.pop() is some(from) {
     invariant only_adds(old numbers, numbers, enclosed, number) and numbers.at(first) == number
+    invariant floods_room(flood, numbers, number)
+    invariant every p in waiting { number_at(numbers, p) == number }
+    invariant every p: Position {
+      if number_at(numbers, p) == number { waiting.has(p) or has_spread(numbers, enclosed, p) }
+    }
 
-    for direction in Direction.all {
+    for index, direction in Direction.all {
+      invariant only_adds(old numbers, numbers, enclosed, number) and numbers.at(first) == number
+      invariant floods_room(flood, numbers, number)
+      invariant number_at(numbers, from) == number
+        and every p in waiting { number_at(numbers, p) == number }
+      invariant every p: Position {
+        if number_at(numbers, p) == number and p != from {
+          waiting.has(p) or has_spread(numbers, enclosed, p)
+        }
+      }
+
+      invariant every q: Position {
+        if enclosed.bounds.has(q)
+            and enclosed.at(q)
+            and (any i in 0..index { is_step(from, Direction.all[i], q) }) {
+          numbers.at(q) == number
+        }
+      }
+
       to = from.step(direction)
       if enclosed.bounds.has(to) and enclosed.at(to) and numbers.at(to) is none {
         numbers.set(to, number)
         waiting.push(to)
+        spec flood = Flood { cells: flood.cells + [to] }
       }
     }
   }
+
+  proof_only(flood)
 }
 
 // The only change is that enclosed cells which had no number now have this one.

@@ -5,7 +5,7 @@ import ./drafts { Draft }
 import ./furnishings { FurnishingNumber, Stray }
 import ./room_types { Failure }
 import ./smoke { Smoke }
-import ./space { Position, Turns, has_no_repeats, is_unbroken, undoing }
+import ./space { Flood, Position, Turns, are_joined, has_no_repeats, is_unbroken, touch, undoing }
 import ./warmth { Comfort }
 
 pub data Report is Json { rooms: List<Room>, strays: List<Stray> }
@@ -43,6 +43,24 @@ pub spec fn Report.shares_no_cell(self) -> Bool {
 // No room is empty, and none lists a cell twice.
 pub spec fn Report.lists_cells_once(self) -> Bool {
   every room in @rooms { room.cells.size > 0 and has_no_repeats(room.cells) }
+}
+
+// No room takes in air that's walled off from the rest of it.
+pub spec fn Report.rooms_are_joined(self) -> Bool {
+  every room in @rooms { are_joined(room.cells) }
+}
+
+// No body of air is split between two rooms.
+pub spec fn Report.rooms_are_apart(self) -> Bool {
+  every i, a in @rooms {
+    every j, b in @rooms { i == j or are_apart(a.cells, b.cells) }
+  }
+}
+
+spec fn are_apart(some_cells: [Position], other_cells: [Position]) -> Bool {
+  every p in some_cells {
+    every q in other_cells { not touch(p, q) }
+  }
 }
 
 pub spec fn Report.shares_no_furnishing(self) -> Bool {
@@ -210,4 +228,44 @@ proof fn turning_keeps_draft(
   path = turned_all(draft.path, turns)
   prove is_unbroken(path)
   prove every i in 0..path.size { after.is_open(path[i]) }
+}
+
+pub proof fn turning_keeps_shapes(report: Report, turns: Turns) {
+  require report.rooms_are_joined(), report.rooms_are_apart()
+  claim report.turned(turns).rooms_are_joined() and report.turned(turns).rooms_are_apart()
+
+  prove every room in report.rooms { are_joined(turned_all(room.cells, turns)) } by {
+    turning_keeps_joined(room.cells, turns)
+  }
+
+  prove every a in report.rooms {
+    every b in report.rooms {
+      if are_apart(a.cells, b.cells) {
+        are_apart(turned_all(a.cells, turns), turned_all(b.cells, turns))
+      }
+    }
+  }
+}
+
+proof fn turning_keeps_joined(cells: List<Position>, turns: Turns) {
+  require are_joined(cells)
+  claim are_joined(turned_all(cells, turns))
+
+  prove every flood: Flood {
+    if flood.fills(cells) { are_joined(turned_all(cells, turns)) }
+  } by {
+    turned = Flood { cells: flood.cells.map(p => p.turned(turns)) }
+    prove every i in 0..flood.cells.size {
+      every j in 0..i {
+        touch(turned.cells[j], turned.cells[i]) == touch(flood.cells[j], flood.cells[i])
+      }
+    }
+
+    prove turned.is_unbroken()
+    prove every p: Position {
+      turned.cells.has(p) == flood.cells.has(p.turned(undoing(turns)))
+    }
+
+    prove turned.fills(turned_all(cells, turns))
+  }
 }

@@ -23,6 +23,9 @@ pub fn judge(site: Site, room_types: [RoomType]) -> Report {
 
   claim result.shares_no_cell() and result.lists_cells_once()
 
+  // Two cells are in the same room just if enclosed air joins them.
+  claim result.rooms_are_joined() and result.rooms_are_apart()
+
   // A reported draft always follows an unbroken open path to the outside.
   claim result.drafts_are_traced(site.building)
 
@@ -33,6 +36,7 @@ pub fn judge(site: Site, room_types: [RoomType]) -> Report {
   turned_site = site.turned(undoing(bearing))
   found = judge_in_north_wind(turned_site, room_types)
   proof report.turning_keeps_drafts(found, turned_site.building, site.building, bearing)
+  proof report.turning_keeps_shapes(found, bearing)
   found.turned(bearing)
 }
 
@@ -65,6 +69,7 @@ fn judge_in_north_wind(site: Site, room_types: [RoomType]) -> Report {
   require site.wind.from == :north
   claim every p: Position { result.has_room_at(p) == is_enclosed(site, p) }
   claim result.shares_no_cell() and result.lists_cells_once()
+  claim result.rooms_are_joined() and result.rooms_are_apart()
   claim result.drafts_are_traced(site.building)
   claim result.shares_no_furnishing()
 

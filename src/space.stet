@@ -56,11 +56,33 @@ pub spec fn touch(a: Position, b: Position) -> Bool {
   (a.x - b.x).abs() + (a.y - b.y).abs() + (a.z - b.z).abs() == 1
 }
 
+pub spec fn is_step(from: Position, direction: Direction, to: Position) -> Bool {
+  to.x == from.x + direction.dx and to.y == from.y + direction.dy and to.z == from.z + direction.dz
+}
+
 pub spec fn is_unbroken(path: [Position]) -> Bool {
   every i in 1..path.size { touch(path[i - 1], path[i]) }
 }
 
 pub spec fn has_no_repeats(cells: [Position]) -> Bool { cells.all_distinct(p => p) }
+
+// Cells in the order that a flood could reach them: each touches one that's before it.
+pub spec data Flood { cells: List<Position> }
+
+pub spec fn Flood.is_unbroken(self) -> Bool {
+  every i in 1..@cells.size {
+    any j in 0..i { touch(@cells[j], @cells[i]) }
+  }
+}
+
+pub spec fn Flood.fills(self, cells: [Position]) -> Bool {
+  @is_unbroken() and every p: Position { @cells.has(p) == cells.has(p) }
+}
+
+// Whether you can get from any of these cells to any other, a face at a time, without leaving them.
+pub spec fn are_joined(cells: [Position]) -> Bool {
+  any flood: Flood { flood.fills(cells) }
+}
 
 // Quarter turns about the origin, clockwise as seen from above.
 pub type Turns = Int where 0 <= it <= 3
