@@ -1,8 +1,9 @@
 // What stands in a building, and which room it serves.
+import ./building { Building }
 import ./layout { Layout, RoomNumber }
 import ./outdoors { Outdoors }
 import ./search { Search }
-import ./space { Compass, Direction, Position, Turns }
+import ./space { Compass, Direction, Position, Turns, is_step }
 
 pub data Furnishing {
   kind: Text,
@@ -26,7 +27,35 @@ pub fn Furnishing.front(self, layout: Layout) -> Position {
   if is_built_in and @facing is some(side) { @at.step(side.direction) } else { @at }
 }
 
-pub fn Furnishing.room(self, layout: Layout) -> RoomNumber? { layout.room_at(@front(layout)) }
+// Whether a furnishing stands in one of these cells, or is set into a block of the map and faces
+// one.
+pub spec fn Furnishing.serves(self, building: Building, cells: [Position]) -> Bool {
+  if building.cells.bounds.has(@at) and building.at(@at) is :block(_) and @facing is some(side) {
+    any p in cells { is_step(@at, side.direction, p) }
+  } else {
+    cells.has(@at)
+  }
+}
+
+pub fn Furnishing.room(self, layout: Layout) -> RoomNumber? {
+  claim every room, cells in layout.rooms { (result == room) == @serves(layout.building, cells) }
+  claim if result is some(room) { room < layout.rooms.size }
+
+  layout.room_at(@front(layout))
+}
+
+// Whether `numbers` lists each furnishing that serves these cells once, and nothing else.
+pub spec fn are_those_serving(
+  numbers: [FurnishingNumber],
+  furnishings: [Furnishing],
+  building: Building,
+  cells: [Position],
+) -> Bool {
+  (every number in numbers { number < furnishings.size })
+    and every number, furnishing in furnishings {
+      numbers.count_of(number) == Int(furnishing.serves(building, cells))
+    }
+}
 
 // Returns the furnishings that serve each room.
 pub fn by_room(layout: Layout, furnishings: [Furnishing]) -> List<List<FurnishingNumber>> {
@@ -39,6 +68,10 @@ pub fn by_room(layout: Layout, furnishings: [Furnishing]) -> List<List<Furnishin
 
   claim every number, furnishing in furnishings {
     if furnishing.room(layout) is some(room) { result[room].count_of(number) == 1 }
+  }
+
+  claim every room, numbers in result {
+    are_those_serving(numbers, furnishings, layout.building, layout.rooms[room])
   }
 
   var served = List.filled(layout.rooms.size, List<FurnishingNumber>())
@@ -83,11 +116,27 @@ pub type StrayReason =
   | outdoors(path: List<Position>)  // From the furnishing's front to the open sky.
 
 pub fn strays(layout: Layout, outdoors: Outdoors, furnishings: [Furnishing]) -> List<Stray> {
+  claim every stray in result { stray.furnishing < furnishings.size }
+  claim every number, furnishing in furnishings {
+    result.count(stray => stray.furnishing == number)
+      == Int(every cells in layout.rooms { not furnishing.serves(layout.building, cells) })
+  }
+
   if furnishings.all(furnishing => furnishing.room(layout) is not none) { return [] }
   weather = weather_from_sky(layout, outdoors)
   var found = List<Stray>()
   for number, furnishing in furnishings {
+    invariant every stray in found { stray.furnishing < number }
+    invariant every n in 0..number {
+      found.count(stray => stray.furnishing == n)
+        == Int(every cells in layout.rooms { not furnishings[n].serves(layout.building, cells) })
+    }
+
     front = furnishing.front(layout)
+    prove every room, cells in layout.rooms {
+      (layout.room_at(front) == room) == furnishing.serves(layout.building, cells)
+    }
+
     reason: StrayReason = match layout.at(front) {
       :room(_) => continue
       :block(_) => :walled_in(front)

@@ -2,8 +2,9 @@
 import json { Json }
 import ./building { Building }
 import ./drafts { Draft }
-import ./furnishings { FurnishingNumber, Stray }
+import ./furnishings { Furnishing, FurnishingNumber, Stray, are_those_serving }
 import ./room_types { Failure }
+import ./site { Site }
 import ./smoke { Smoke }
 import ./space { Flood, Position, Turns, are_joined, has_no_repeats, is_unbroken, touch, undoing }
 import ./warmth { Comfort }
@@ -69,6 +70,18 @@ pub spec fn Report.shares_no_furnishing(self) -> Bool {
       i == j or every number in a.furnishings { not b.furnishings.has(number) }
     }
   }
+}
+
+// Each furnishing is listed once: by the room that it serves, or as a stray if it serves none.
+pub spec fn Report.places_furnishings(self, all: [Furnishing], building: Building) -> Bool {
+  (every room in @rooms {
+    are_those_serving(room.furnishings, all, building, room.cells)
+  })
+    and (every stray in @strays { stray.furnishing < all.size })
+    and every number, furnishing in all {
+      @strays.count(stray => stray.furnishing == number)
+        == Int(every room in @rooms { not furnishing.serves(building, room.cells) })
+    }
 }
 
 pub spec fn Report.drafts_are_traced(self, building: Building) -> Bool {
@@ -268,4 +281,40 @@ proof fn turning_keeps_joined(cells: List<Position>, turns: Turns) {
 
     prove turned.fills(turned_all(cells, turns))
   }
+}
+
+// `report` is about the site as it was before it was turned by `turns`.
+pub proof fn turning_keeps_furnishings(report: Report, site: Site, turns: Turns) {
+  spec before = site.turned(undoing(turns))
+
+  require report.places_furnishings(before.furnishings, before.building)
+
+  claim report.turned(turns).places_furnishings(site.furnishings, site.building)
+
+  after = report.turned(turns)
+  prove every i, room in report.rooms {
+    every number, furnishing in site.furnishings {
+      furnishing.serves(site.building, after.rooms[i].cells)
+        == before.furnishings[number].serves(before.building, room.cells)
+    }
+  } by {
+    turning_keeps_serving(furnishing, room.cells, before.building, site.building, turns)
+  }
+
+  prove every number in 0..site.furnishings.size {
+    after.strays.count(stray => stray.furnishing == number)
+      == report.strays.count(stray => stray.furnishing == number)
+  }
+}
+
+proof fn turning_keeps_serving(
+  furnishing: Furnishing,
+  cells: List<Position>,
+  before: Building,
+  after: Building,
+  turns: Turns,
+) {
+  require is_turned(before, after, turns)
+  claim furnishing.serves(after, turned_all(cells, turns))
+    == furnishing.turned(undoing(turns)).serves(before, cells)
 }

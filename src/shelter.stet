@@ -31,12 +31,14 @@ pub fn judge(site: Site, room_types: [RoomType]) -> Report {
 
   // Each furnishing serves only one room.
   claim result.shares_no_furnishing()
+  claim result.places_furnishings(site.furnishings, site.building)
 
   bearing = site.wind.from.bearing()
   turned_site = site.turned(undoing(bearing))
   found = judge_in_north_wind(turned_site, room_types)
   proof report.turning_keeps_drafts(found, turned_site.building, site.building, bearing)
   proof report.turning_keeps_shapes(found, bearing)
+  proof report.turning_keeps_furnishings(found, site, bearing)
   found.turned(bearing)
 }
 
@@ -72,6 +74,7 @@ fn judge_in_north_wind(site: Site, room_types: [RoomType]) -> Report {
   claim result.rooms_are_joined() and result.rooms_are_apart()
   claim result.drafts_are_traced(site.building)
   claim result.shares_no_furnishing()
+  claim result.places_furnishings(site.furnishings, site.building)
 
   outdoors = Outdoors(site.building)
   layout = Layout(site.building, outdoors.enclosed_air(site.building))

@@ -2,7 +2,7 @@
 import ./airflow { Speed }
 import ./drafts { Draft, Leak, Winds }
 import ./envelope { Face }
-import ./furnishings { Furnishing, FurnishingNumber }
+import ./furnishings { Furnishing, FurnishingNumber, are_those_serving }
 import ./layout { Layout }
 import ./smoke { Smoke }
 import ./space { Position }
@@ -38,6 +38,10 @@ pub fn of_rooms(
     every number in found.furnishings {
       number < furnished_with.size and furnished_with[number].room(layout) == room
     }
+  }
+
+  claim every found in result {
+    are_those_serving(found.furnishings, furnished_with, layout.building, found.cells)
   }
 
   claim every found in result {
