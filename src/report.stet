@@ -3,10 +3,11 @@ import json { Json }
 import ./building { Building }
 import ./drafts { Draft }
 import ./furnishings { Furnishing, FurnishingNumber, Stray, are_those_serving }
-import ./room_types { Failure }
+import ./room_types { Failure, RoomType }
 import ./site { Site }
 import ./smoke { Smoke }
 import ./space { Flood, Position, Turns, are_joined, has_no_repeats, is_unbroken, touch, undoing }
+import ./survey { Survey }
 import ./warmth { Comfort }
 
 pub data Report is Json { rooms: List<Room>, strays: List<Stray> }
@@ -87,6 +88,44 @@ pub spec fn Report.places_furnishings(self, all: [Furnishing], building: Buildin
 pub spec fn Report.drafts_are_traced(self, building: Building) -> Bool {
   every room in @rooms {
     every draft in room.drafts { draft.is_traced(building, room.cells) }
+  }
+}
+
+// Whether a room is reported as it was measured, in whichever direction it was turned.
+pub spec fn Room.shows(self, measured: Survey) -> Bool {
+  @cells.size == measured.cells.size
+    and @furnishings == measured.furnishings
+    and @drafts.map(draft => draft.speed) == measured.drafts.map(draft => draft.speed)
+    and @smoke.size == measured.smoke.size
+    and @verdict.temperature == measured.temperature
+    and @verdict.comfort == warmth.comfort(measured.temperature)
+}
+
+// Whether each type has a check, which gives a failure just if the room doesn't meet the type.
+pub spec fn Room.is_checked(self, types: [RoomType], measured: Survey, all: [Furnishing]) -> Bool {
+  @checks.size == types.size and every i, check in @checks {
+    check.room_type == types[i].name
+      and check.failures.is_empty() == types[i].is_met_by(measured, all)
+  }
+}
+
+pub spec fn Room.counts_as_first_passed(self) -> Bool {
+  match @checks.find_where(check => check.failures.is_empty()) {
+    some(first) => @verdict.room_type == @checks[first].room_type
+    none => @verdict.room_type is none
+  }
+}
+
+pub spec fn Report.gives_types(
+  self,
+  types: [RoomType],
+  surveys: [Survey],
+  all: [Furnishing],
+) -> Bool {
+  @rooms.size == surveys.size and every i, room in @rooms {
+    room.shows(surveys[i])
+      and room.is_checked(types, surveys[i], all)
+      and room.counts_as_first_passed()
   }
 }
 
@@ -317,4 +356,34 @@ proof fn turning_keeps_serving(
   require is_turned(before, after, turns)
   claim furnishing.serves(after, turned_all(cells, turns))
     == furnishing.turned(undoing(turns)).serves(before, cells)
+}
+
+// `report` is about the site as it was before it was turned by `turns`.
+pub proof fn turning_keeps_types(
+  report: Report,
+  types: [RoomType],
+  surveys: [Survey],
+  site: Site,
+  turns: Turns,
+) {
+  spec before = site.turned(undoing(turns))
+
+  require report.gives_types(types, surveys, before.furnishings)
+
+  claim report.turned(turns).gives_types(types, surveys, site.furnishings)
+
+  prove every measured in surveys {
+    every room_type in types {
+      room_type.is_met_by(measured, before.furnishings)
+        == room_type.is_met_by(measured, site.furnishings)
+    }
+  } by {
+    room_types.only_kinds_matter(room_type, measured, before.furnishings, site.furnishings)
+  }
+
+  prove every room in report.rooms { room.turned(turns).counts_as_first_passed() }
+  prove every i, room in report.rooms { room.turned(turns).shows(surveys[i]) }
+  prove every i, room in report.rooms {
+    room.turned(turns).is_checked(types, surveys[i], site.furnishings)
+  }
 }

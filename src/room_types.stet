@@ -38,9 +38,10 @@ pub type Reason =
 // mending wouldn't change.
 pub data Failure { reason: Reason, blocks: List<Position> }
 
-pub spec fn RoomType.is_met_by(self, room: Survey, contents: [Furnishing]) -> Bool {
+// `all` are the building's furnishings.
+pub spec fn RoomType.is_met_by(self, room: Survey, all: [Furnishing]) -> Bool {
   @fits_size(room)
-    and @has_furnishings(contents)
+    and @has_furnishings(room, all)
     and @is_sheltered(room)
     and @fits_temperature(room)
 }
@@ -49,11 +50,13 @@ spec fn RoomType.fits_size(self, room: Survey) -> Bool {
   room.cells.size >= @min_cells and if @max_cells is some(most) { room.cells.size <= most }
 }
 
-spec fn RoomType.has_furnishings(self, contents: [Furnishing]) -> Bool {
-  (every kind, least in @needs { contents.count(item => item.kind == kind) >= least })
-    and every kind in @forbids {
-      every item in contents { item.kind != kind }
-    }
+spec fn RoomType.has_furnishings(self, room: Survey, all: [Furnishing]) -> Bool {
+  (every kind, least in @needs { count_in(room, all, kind) >= least })
+    and every kind in @forbids { count_in(room, all, kind) == 0 }
+}
+
+spec fn count_in(room: Survey, all: [Furnishing], kind: Text) -> Int {
+  room.furnishings.count(number => number < all.size and all[number].kind == kind)
 }
 
 spec fn RoomType.is_sheltered(self, room: Survey) -> Bool {
@@ -78,13 +81,12 @@ pub fn RoomType.failures(
   layout: Layout,
   outside: Temperatures,
 ) -> List<Failure> {
-  claim result.is_empty() == @is_met_by(room, room.contents(furnishings))
+  claim result.is_empty() == @is_met_by(room, furnishings)
 
-  contents = room.contents(furnishings)
   @size_failures(room)
-    + @furnishing_failures(contents)
+    + @furnishing_failures(room, furnishings)
     + @shelter_failures(room)
-    + @temperature_failures(room, contents, layout, outside)
+    + @temperature_failures(room, room.contents(furnishings), layout, outside)
 }
 
 fn blame(take reason: Reason, blocks: [Position]) -> Failure {
@@ -101,19 +103,19 @@ fn RoomType.size_failures(self, room: Survey) -> List<Failure> {
   failures
 }
 
-fn RoomType.furnishing_failures(self, contents: [Furnishing]) -> List<Failure> {
-  claim result.is_empty() == @has_furnishings(contents)
+fn RoomType.furnishing_failures(self, room: Survey, all: [Furnishing]) -> List<Failure> {
+  claim result.is_empty() == @has_furnishings(room, all)
 
   var failures = List<Failure>()
   for kind, least in @needs {
-    count = contents.count(item => item.kind == kind)
+    count = room.furnishings.count(number => all[number].kind == kind)
     if count < least { failures.push(blame(:lacks(kind, count, least), [])) }
   }
 
   for kind in @forbids {
-    found = contents.filter(item => item.kind == kind)
+    found = room.furnishings.filter(number => all[number].kind == kind)
     if not found.is_empty() {
-      failures.push(blame(:forbidden(kind), found.map(item => item.at)))
+      failures.push(blame(:forbidden(kind), found.map(number => all[number].at)))
     }
   }
 
@@ -169,4 +171,16 @@ fn RoomType.temperature_failures(
   }
 
   failures
+}
+
+pub proof fn only_kinds_matter(
+  room_type: RoomType,
+  room: Survey,
+  a: [Furnishing],
+  b: [Furnishing],
+) {
+  require a.size == b.size, every i in 0..a.size { a[i].kind == b[i].kind }
+  claim room_type.is_met_by(room, a) == room_type.is_met_by(room, b)
+
+  prove every kind: Text { count_in(room, a, kind) == count_in(room, b, kind) }
 }

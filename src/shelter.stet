@@ -33,13 +33,24 @@ pub fn judge(site: Site, room_types: [RoomType]) -> Report {
   claim result.shares_no_furnishing()
   claim result.places_furnishings(site.furnishings, site.building)
 
+  // A room counts as the first type whose requirements it meets, and is told why if it doesn't meet
+  // one.
+  claim result.gives_types(room_types, measured(site.turned(to_north)), site.furnishings)
+
   bearing = site.wind.from.bearing()
   turned_site = site.turned(undoing(bearing))
   found = judge_in_north_wind(turned_site, room_types)
   proof report.turning_keeps_drafts(found, turned_site.building, site.building, bearing)
   proof report.turning_keeps_shapes(found, bearing)
   proof report.turning_keeps_furnishings(found, site, bearing)
+  proof report.turning_keeps_types(found, room_types, measured(turned_site), site, bearing)
   found.turned(bearing)
+}
+
+// What's measured of each room in a north wind. Only the claims call this, and `is_enclosed`.
+fn measured(site: Site) -> List<Survey> {
+  layout = Layout(site.building, Outdoors(site.building).enclosed_air(site.building))
+  survey.of_rooms(layout, site.furnishings, Speed(site.wind.speed) * 100, site.temperatures)
 }
 
 fn is_enclosed(site: Site, p: Position) -> Bool {
@@ -75,6 +86,7 @@ fn judge_in_north_wind(site: Site, room_types: [RoomType]) -> Report {
   claim result.drafts_are_traced(site.building)
   claim result.shares_no_furnishing()
   claim result.places_furnishings(site.furnishings, site.building)
+  claim result.gives_types(room_types, measured(site), site.furnishings)
 
   outdoors = Outdoors(site.building)
   layout = Layout(site.building, outdoors.enclosed_air(site.building))
@@ -89,20 +101,8 @@ fn judge_in_north_wind(site: Site, room_types: [RoomType]) -> Report {
 fn judge_room(room: Survey, layout: Layout, site: Site, room_types: [RoomType]) -> Room {
   claim result.cells == room.cells and result.drafts == room.drafts
   claim result.furnishings == room.furnishings
-
-  // A room counts as the first type whose requirements it meets, and is told why if it doesn't meet
-  // one.
-  spec contents = room.contents(site.furnishings)
-  claim result.checks.size == room_types.size
-  claim every i, check in result.checks {
-    check.room_type == room_types[i].name
-      and check.failures.is_empty() == room_types[i].is_met_by(room, contents)
-  }
-
-  claim match result.checks.find_where(check => check.failures.is_empty()) {
-    some(first) => result.verdict.room_type == room_types[first].name
-    none => result.verdict.room_type is none
-  }
+  claim result.shows(room) and result.is_checked(room_types, room, site.furnishings)
+  claim result.counts_as_first_passed()
 
   checks = room_types.map(room_type => Check {
     room_type: room_type.name,
