@@ -7,6 +7,7 @@ import json
 import system
 import ./explain
 import ./plan { Plan }
+import ./report { Report }
 import ./rulebook { Invalid }
 import ./shelter
 import ./space { Compass }
@@ -35,6 +36,19 @@ fn load<T: Owned>(file: cli.File, parse: fn([u8]) -> T fails Invalid) -> T {
 }
 
 fn run(options: Options) {
+  // What's printed is what was judged, in reading order.
+  claim before explain.lines(printed, _, _) {
+    any shelter.judge(_, _) returned judged {
+      printed.is_reordering_of(judged) and printed.is_in_reading_order()
+    }
+  }
+
+  claim before json.encode<Report>(printed) {
+    any shelter.judge(_, _) returned judged {
+      printed.is_reordering_of(judged) and printed.is_in_reading_order()
+    }
+  }
+
   rules = load(options.rules, source => rulebook.parse(source))
   var built: Plan = load(options.building, source => plan.parse(source, rules))
   if options.wind is some(from) { built.site.wind.from = from }

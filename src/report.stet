@@ -1,4 +1,6 @@
 // What the judge finds.
+part sorting
+
 import json { Json }
 import ./building { Building }
 import ./drafts { Draft }
@@ -133,20 +135,6 @@ pub spec fn Report.has_verdicts_of(self, other: Report) -> Bool {
   @rooms.size == other.rooms.size
     and every i, room in @rooms { room.verdict == other.rooms[i].verdict }
 }
-
-// Sorts the rooms, their cells and the blamed blocks, so that their order doesn't follow the wind.
-pub fn Report.sort(edit self) {
-  for edit room in @rooms {
-    room.cells.sort_by(reading_order)
-    for edit check in room.checks {
-      for edit failure in check.failures { failure.blocks.sort_by(reading_order) }
-    }
-  }
-
-  @rooms.sort_by(room => reading_order(room.cells[0]))
-}
-
-fn reading_order(p: Position) -> (Int, Int, Int) { (p.z, p.y, p.x) }
 
 pub fn Report.turned(self, turns: Turns) -> Report {
   claim every p: Position {

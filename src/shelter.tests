@@ -142,3 +142,14 @@ test "each furnishing is in one room or else a stray" (seed: u64) {
     report.rooms.flat_map(room => room.furnishings) + report.strays.map(stray => stray.furnishing)
   expect listed.sorted() == List.filled_by(site.furnishings.size, number => number)
 }
+
+test "once they're sorted, the rooms keep their numbers when the wind changes" (seed: u64) {
+  var site = cabin(seed)
+  var before = judge(site, cabin_types)
+  site.wind.from = each(Compass.all)
+  var after = judge(site, cabin_types)
+  before.sort()
+  after.sort()
+  expect after.rooms.map(room => room.cells) == before.rooms.map(room => room.cells)
+  expect after.rooms.map(room => room.furnishings) == before.rooms.map(room => room.furnishings)
+}

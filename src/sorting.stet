@@ -1,0 +1,83 @@
+// Puts a report in an order that doesn't follow the wind.
+part of report
+
+// Sorts the rooms, their cells and the blamed blocks.
+pub fn Report.sort(edit self) {
+  claim @is_reordering_of(old self)
+  claim @is_in_reading_order()
+
+  for edit room in @rooms { room.sort() }
+  spec unmoved = Rooms { rooms: @rooms }
+  prove unmoved.match_one_for_one(old @rooms)
+  @rooms.sort_by(room => reading_order(room.cells[0]))
+  prove is_permutation(@rooms, unmoved.rooms)
+}
+
+fn Room.sort(edit self) {
+  claim @is_reordering_of(old self) and @is_in_reading_order()
+
+  @cells.sort_by(reading_order)
+  for edit check in @checks { check.sort() }
+}
+
+fn Check.sort(edit self) {
+  claim @is_reordering_of(old self) and @is_in_reading_order()
+
+  for edit failure in @failures { failure.blocks.sort_by(reading_order) }
+}
+
+fn reading_order(p: Position) -> (Int, Int, Int) { (p.z, p.y, p.x) }
+
+// Layers go from the bottom, rows from the north, and cells from the west.
+spec fn comes_no_later(a: Position, b: Position) -> Bool {
+  a.z < b.z or (a.z == b.z and (a.y < b.y or (a.y == b.y and a.x <= b.x)))
+}
+
+spec fn are_in_reading_order(cells: [Position]) -> Bool {
+  every i in 1..cells.size { comes_no_later(cells[i - 1], cells[i]) }
+}
+
+pub spec fn Report.is_in_reading_order(self) -> Bool {
+  (every room in @rooms { room.is_in_reading_order() }) and every i in 1..@rooms.size {
+    if @rooms[i - 1].cells.first() is some(a) and @rooms[i].cells.first() is some(b) {
+      comes_no_later(a, b)
+    }
+  }
+}
+
+spec fn Room.is_in_reading_order(self) -> Bool {
+  are_in_reading_order(@cells) and every check in @checks { check.is_in_reading_order() }
+}
+
+spec fn Check.is_in_reading_order(self) -> Bool {
+  every failure in @failures { are_in_reading_order(failure.blocks) }
+}
+
+// Whether all that differs is the order of the rooms, of their cells and of the blamed blocks.
+pub spec fn Report.is_reordering_of(self, before: Report) -> Bool {
+  @strays == before.strays and any unmoved: Rooms {
+    is_permutation(@rooms, unmoved.rooms) and unmoved.match_one_for_one(before.rooms)
+  }
+}
+
+spec data Rooms { rooms: List<Room> }
+
+spec fn Rooms.match_one_for_one(self, before: [Room]) -> Bool {
+  @rooms.size == before.size and every i, room in @rooms { room.is_reordering_of(before[i]) }
+}
+
+spec fn Room.is_reordering_of(self, before: Room) -> Bool {
+  self == Room { ..before, cells: @cells, checks: @checks }
+    and is_permutation(@cells, before.cells)
+    and @checks.size == before.checks.size
+    and every i, check in @checks { check.is_reordering_of(before.checks[i]) }
+}
+
+spec fn Check.is_reordering_of(self, before: Check) -> Bool {
+  @room_type == before.room_type
+    and @failures.size == before.failures.size
+    and every i, failure in @failures {
+      failure.reason == before.failures[i].reason
+        and is_permutation(failure.blocks, before.failures[i].blocks)
+    }
+}
