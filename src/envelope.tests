@@ -1,3 +1,7 @@
+import random
+import ./building { Material }
+import ./cabins { cabin }
+import ./outdoors { Outdoors }
 import ./samples { at, layout_of }
 
 test "cloth and holes are no roof, unless there's one higher up" {
@@ -53,4 +57,26 @@ test "a pillar loses no heat" {
     ##### #####
     """)
   expect faces(layout, 0).size == 8 + 8 + 12
+}
+
+test "the faces that are foreseen for a mend are those of the mended building" {
+  set_time_limit(120s)
+  for seed in 0..200 {
+    var rng = random.new(u64(seed))
+    built = cabin(u64(seed)).building
+    layout = Layout(built, Outdoors(built).enclosed_air(built))
+    for room in 0..layout.rooms.size {
+      before = faces(layout, room)
+      blocks =
+        before.map(face => face.block).filter(p => not built.is_ground(p) and rng.below(2) == 0)
+      var mended = copy built
+      for p in blocks {
+        mended.cells.set(p, :block(Material { insulation: built.best_insulation }))
+      }
+
+      after = Layout(mended, Outdoors(mended).enclosed_air(mended))
+      expect after.rooms == layout.rooms
+      expect faces_once_mended(layout, before, Set.of(blocks)) == faces(after, room)
+    }
+  }
 }

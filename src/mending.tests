@@ -218,6 +218,21 @@ test "a flue that a room's own fire needs isn't blamed for the smoke from next d
   expect_no_wasted_work(site)
 }
 
+test "smoke that's blown back is blamed on its outlet, however far that is from the fire" {
+  site = site_of(
+    """
+      ##### ###?# #####
+      #...# #...# #####
+      #...# #...# #####
+      ##### ##### #####
+      """.replace("?", each("f", ".")),
+    [stove(at(1, 2, 0))],
+  )
+  expect judge(site, []).rooms[0].smoke
+    == [Smoke { fire: 0, cause: :blown_back, block: at(3, 0, 1) }]
+  expect_no_wasted_work(site)
+}
+
 test "a hole isn't blamed for the warmth if plugging it would set a heater to work" {
   var site = site_of("### ###\n..# ###\n### ###", [])
   site.temperatures.air = 20

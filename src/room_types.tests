@@ -125,3 +125,17 @@ test "a heater that's too weak to matter isn't blamed for the warmth" {
   expect failures_of(cellar, poor_hut, [candle], Temperatures { air: 20, ground: 4 })
     == only(:too_warm(18, 8), [at(1, 0, 0), at(2, 1, 1)])
 }
+
+test "a thin floor isn't blamed for the cold while a warm draft comes up through it" {
+  // The lattice in the east wall leads nowhere, so it wouldn't keep the draft going.
+  picture = """
+    #?## #### ####
+    #+## #.+# ####
+    #### #### ####
+    """
+  sauna = RoomType { ..any_room, min_temperature: 40 }
+  outside = Temperatures { air: 40, ground: -20 }
+  expect failures_of(sauna, picture.replace("?", "#"), [], outside)
+    == only(:too_cold(17, 40), [at(1, 1, 0)])
+  expect failures_of(sauna, picture.replace("?", "c"), [], outside) == only(:too_cold(37, 40))
+}
