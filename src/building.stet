@@ -129,11 +129,6 @@ pub proof fn turns_add_up(building: Building, first: Turns, second: Turns) {
   once = building.turned((first + second) % 4)
   prove twice.cells.bounds == once.cells.bounds
   prove every p: Position { twice.at(p) == once.at(p) }
-  prove every p: Position {
-    if twice.cells.bounds.has(p) { twice.cells.at(p) == once.cells.at(p) }
-  } by {
-    prove twice.at(p) == once.at(p)
-  }
 
   grid.same_cells(twice.cells, once.cells)
 }

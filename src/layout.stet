@@ -30,41 +30,6 @@ pub type Layout {
   claim every cells in @rooms { are_joined(cells) }
   claim rooms_are_apart(@numbers)
 
-spec fn number_at(numbers: Grid<RoomNumber?>, p: Position) -> RoomNumber? {
-  if numbers.bounds.has(p) { numbers.at(p) } else { none }
-}
-
-// Whether the enclosed neighbors of a cell all have its number.
-spec fn has_spread(numbers: Grid<RoomNumber?>, enclosed: Grid<Bool>, p: Position) -> Bool {
-  every q: Position {
-    if touch(p, q) and enclosed.bounds.has(q) and enclosed.at(q) {
-      number_at(numbers, q) == number_at(numbers, p)
-    }
-  }
-}
-
-spec fn have_all_spread(numbers: Grid<RoomNumber?>, enclosed: Grid<Bool>) -> Bool {
-  every p: Position {
-    if number_at(numbers, p) is not none { has_spread(numbers, enclosed, p) }
-  }
-}
-
-spec fn rooms_are_apart(numbers: Grid<RoomNumber?>) -> Bool {
-  every p: Position {
-    every q: Position {
-      if touch(p, q) and number_at(numbers, p) is some(a) and number_at(numbers, q) is some(b) {
-        a == b
-      }
-    }
-  }
-}
-
-spec fn floods_room(flood: Flood, numbers: Grid<RoomNumber?>, room: Int) -> Bool {
-  flood.is_unbroken() and every p: Position {
-    flood.cells.has(p) == (number_at(numbers, p) is some(number) and number == room)
-  }
-}
-
 pub fn Layout.new(building: Building, enclosed: Grid<Bool>) -> Layout {
   proved require every p: Position {
     if enclosed.bounds.has(p) and enclosed.at(p) { building.at(p) is :air }
@@ -115,7 +80,8 @@ pub fn Layout.new(building: Building, enclosed: Grid<Bool>) -> Layout {
   Layout { building, rooms, numbers }
 }
 
-// Gives a number to a cell, and to all of the enclosed air that's joined to it.
+// Gives a number to a cell, and to all of the enclosed air that's joined to it. The result is
+// the order in which it reached them.
 fn number_room(
   edit numbers: Grid<RoomNumber?>,
   enclosed: Grid<Bool>,
@@ -134,9 +100,7 @@ fn number_room(
   var waiting: List<Position> = [first]
   spec var flood = Flood { cells: [first] }
   while waiting.pop() is some(from) {
-    invariant only_adds(old numbers, numbers, enclosed, number) and numbers.at(first) == number
-    invariant floods_room(flood, numbers, number)
-    invariant every p in waiting { number_at(numbers, p) == number }
+    // A cell only stops waiting once its neighbors have the number, so the room ends up whole.
     invariant every p: Position {
       if number_at(numbers, p) == number { waiting.has(p) or has_spread(numbers, enclosed, p) }
     }
@@ -170,6 +134,41 @@ fn number_room(
   }
 
   proof_only(flood)
+}
+
+spec fn number_at(numbers: Grid<RoomNumber?>, p: Position) -> RoomNumber? {
+  if numbers.bounds.has(p) { numbers.at(p) } else { none }
+}
+
+// Whether the enclosed neighbors of a cell all have its number.
+spec fn has_spread(numbers: Grid<RoomNumber?>, enclosed: Grid<Bool>, p: Position) -> Bool {
+  every q: Position {
+    if touch(p, q) and enclosed.bounds.has(q) and enclosed.at(q) {
+      number_at(numbers, q) == number_at(numbers, p)
+    }
+  }
+}
+
+spec fn have_all_spread(numbers: Grid<RoomNumber?>, enclosed: Grid<Bool>) -> Bool {
+  every p: Position {
+    if number_at(numbers, p) is not none { has_spread(numbers, enclosed, p) }
+  }
+}
+
+spec fn rooms_are_apart(numbers: Grid<RoomNumber?>) -> Bool {
+  every p: Position {
+    every q: Position {
+      if touch(p, q) and number_at(numbers, p) is some(a) and number_at(numbers, q) is some(b) {
+        a == b
+      }
+    }
+  }
+}
+
+spec fn floods_room(flood: Flood, numbers: Grid<RoomNumber?>, room: Int) -> Bool {
+  flood.is_unbroken() and every p: Position {
+    flood.cells.has(p) == (number_at(numbers, p) is some(number) and number == room)
+  }
 }
 
 // The only change is that enclosed cells which had no number now have this one.

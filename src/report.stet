@@ -225,13 +225,7 @@ proof fn room_turns_add_up(room: Room, first: Turns, second: Turns) {
 
   prove every check in room.checks {
     identical(check.turned(first).turned(second), check.turned(both))
-  } by {
-    check_turns_add_up(check, first, second)
   }
-}
-
-proof fn check_turns_add_up(check: Check, first: Turns, second: Turns) {
-  claim identical(check.turned(first).turned(second), check.turned((first + second) % 4))
 }
 
 // Whether `after` is `before`, turned.
@@ -267,7 +261,6 @@ proof fn turning_keeps_draft(
 
   path = turned_all(draft.path, turns)
   prove is_unbroken(path)
-  prove every i in 0..path.size { after.is_open(path[i]) }
 }
 
 pub proof fn turning_keeps_shapes(report: Report, turns: Turns) {
@@ -295,18 +288,11 @@ proof fn turning_keeps_joined(cells: List<Position>, turns: Turns) {
     if flood.fills(cells) { are_joined(turned_all(cells, turns)) }
   } by {
     turned = Flood { cells: flood.cells.map(p => p.turned(turns)) }
-    prove every i in 0..flood.cells.size {
-      every j in 0..i {
-        touch(turned.cells[j], turned.cells[i]) == touch(flood.cells[j], flood.cells[i])
-      }
-    }
 
     prove turned.is_unbroken()
     prove every p: Position {
       turned.cells.has(p) == flood.cells.has(p.turned(undoing(turns)))
     }
-
-    prove turned.fills(turned_all(cells, turns))
   }
 }
 
@@ -365,8 +351,6 @@ pub proof fn turning_keeps_types(
       room_type.is_met_by(measured, before.furnishings)
         == room_type.is_met_by(measured, site.furnishings)
     }
-  } by {
-    room_types.only_kinds_matter(room_type, measured, before.furnishings, site.furnishings)
   }
 
   prove every room in report.rooms { room.turned(turns).counts_as_first_passed() }

@@ -172,15 +172,3 @@ fn RoomType.temperature_failures(
 
   failures
 }
-
-pub proof fn only_kinds_matter(
-  room_type: RoomType,
-  room: Survey,
-  a: [Furnishing],
-  b: [Furnishing],
-) {
-  require a.size == b.size, every i in 0..a.size { a[i].kind == b[i].kind }
-  claim room_type.is_met_by(room, a) == room_type.is_met_by(room, b)
-
-  prove every kind: Text { count_in(room, a, kind) == count_in(room, b, kind) }
-}

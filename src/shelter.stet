@@ -47,7 +47,7 @@ pub fn judge(site: Site, room_types: [RoomType]) -> Report {
   found.turned(bearing)
 }
 
-// What's measured of each room in a north wind. Only the claims call this, and `is_enclosed`.
+// What's measured of each room in a north wind. Like `is_enclosed`, it's only for the claims.
 fn measured(site: Site) -> List<Survey> {
   layout = Layout(site.building, Outdoors(site.building).enclosed_air(site.building))
   survey.of_rooms(layout, site.furnishings, Speed(site.wind.speed) * 100, site.temperatures)

@@ -7,10 +7,7 @@ pub fn Report.sort(edit self) {
   claim @is_in_reading_order()
 
   for edit room in @rooms { room.sort() }
-  spec unmoved = Rooms { rooms: @rooms }
-  prove unmoved.match_one_for_one(old @rooms)
   @rooms.sort_by(room => reading_order(room.cells[0]))
-  prove is_permutation(@rooms, unmoved.rooms)
 }
 
 fn Room.sort(edit self) {

@@ -149,8 +149,6 @@ pub fn Bounds.positions(self) -> List<Position> {
             == (@has(p) and (p.z < z or (p.z == z and (p.y < y or (p.y == y and p.x < x)))))
         }
 
-        invariant has_no_repeats(positions)
-
         positions.push(Position { x, y, z })
       }
     }
