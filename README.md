@@ -84,30 +84,59 @@ test "a hut with a heater is a den" {
   quarter of it elsewhere outdoors. A draft keeps `leak` percent in each block, and 90% after each
   cell of a room.
 - **Smoke** starts above its fire, and goes up or sideways through air and blocks that vent it. It
-  can't leave into a wind of 5 m/s or more. If it can't get out, each room that it reaches is smoky.
+  can't leave into a wind of 5 m/s or more. If it can't get out, it fills its room and spreads,
+  and each room where it hangs is smoky.
 - **Temperature** is where a room's heaters balance its losses. A face loses 10 / (insulation + 2)
   W/K to the air or the ground, and the strongest draft loses 5 W/K for each m/s.
 - **Comfort** is freezing below 0 °C, cold from 0, chilly from 10, warm from 18 and hot from 28.
 - **Type.** A room gets the first type in the rulebook whose requirements it meets.
+- **Blame.** Blocks are only blamed for a temperature if the best tight material in their place would
+  improve it by a degree. The library takes that material from the legend. [NOTES.md](NOTES.md) says
+  what's blamed for each failure.
 
 ## What's proved, and what's tested
 
-Proved of the library, for every call that returns:
-- Each air cell that was found to be enclosed is in exactly one room, and no other cell is in any.
-  Finding the enclosed cells, and which of them belong together, is only tested.
-- Each reported draft begins beyond the map, moves a face at a time through air and leaky blocks,
-  and ends in its room, just past its inlet. Its speed, and that none is missed, are only tested.
+Proved of the library's `judge`, for every call that returns:
+- Each air cell that was found to be enclosed is listed once, by one room, and no other cell is in
+  any. Two cells are in the same room just if enclosed air joins them, a face at a time. Telling
+  enclosed air from outdoor air is only tested.
+- Each reported draft begins in the open air beyond the map, moves a face at a time through air and
+  the map's leaky blocks, never through the ground, and ends in its room, just past its inlet. Its
+  speed, and that none is missed, are only tested.
 - Turning the building, its furnishings and the wind together by quarter turns changes no verdict.
   That the blamed blocks turn with them is only tested.
-- No furnishing serves two rooms.
-- Given what was measured of a room, it gets the first type whose requirements it meets. The
-  measuring, and the failures that are reported for the other types, are only tested.
+- Each furnishing is listed exactly once: by the room that it stands in, or that it faces from a
+  block, or else as a stray. The reason that's given for a stray is only tested.
+- A room gets the first type whose requirements its measurements meet, and each type that it doesn't
+  meet has at least one failure. Measuring its roof, insulation, drafts, smoke and temperature is
+  only tested, and so is what each failure says.
 
-The rooms, roofing, insulation, strongest draft, smoke and temperature are tested against a slow,
-plain model on generated cabins, in all four winds. Which blocks are blamed is tested by examples,
-and for roofs, insulation and drafts by mending those blocks and judging again. Reading the files,
-and sorting and printing the report, are only tested. Indexes and arithmetic are checked at run time
-where the compiler can't show that they're safe.
+Proved of the command: the report that it puts into words or JSON is the judge's, with its rooms,
+their cells and the blamed blocks in reading order, and nothing else changed. Reading the files and
+the options, and the words and the JSON themselves, are only tested.
+
+Tested on generated cabins, in all four winds, and on ground that may leak or vent smoke:
+- A slow, plain model has to agree on the rooms, their furnishings, every inlet and its speed, the
+  speed that each draft's path gives, the smoke, the temperature and the reason for each failure.
+  Where air that has been in a room ties with fresh air at an inlet, it accepts the draft of either.
+- What's blamed is mended, and the site is judged again. Nothing about blame is proved.
+
+| Failure | The mend | What has to follow |
+|-|-|-|
+| No roof | Blocks that shed snow | It's cured |
+| Poor insulation | Blocks that each meet the limit | It's cured |
+| A forbidden furnishing | Taking it away | It's cured |
+| A draft | Tight blocks | The strongest draft is weaker |
+| Trapped smoke | A flue | The smoke gets past that block |
+| Smoke that's blown back | A windbreak, in a wind under 20 m/s | That fire's smoke gets out |
+| Smoke that drifts in | A plug, or putting out a fire in the floor | That smoke no longer comes that way, and no fire of the room's is stopped up |
+| Cold or warmth | The best tight material, or taking the heaters away | The room is at least a degree better |
+
+The judge is cautious about the draft that's left after a mend, so it may blame no block for a
+temperature that mending could improve. That it blames some whenever mending helps is only tested for
+the cold, in a calm, with the ground as cold as the air.
+
+Indexes and arithmetic are checked at run time where the compiler can't show that they're safe.
 
 A cabin takes about a millisecond. A map of 100 by 100 by 100, divided into half a million rooms,
 takes seconds and about 1 GB.
