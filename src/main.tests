@@ -108,6 +108,57 @@ test "a block that lets the warmth in is named, and not the next room's stove th
   })
 }
 
+// What the command prints for a calm summer's day, with candles added to the rulebook.
+fn printed_for(layers: Str, furnishings: Str) -> Text {
+  write_file("rules", sample_rules.replace(`"bed": {},`, `"bed": {}, "candle": {"heat": 1},`))
+  write_file(
+    "hut",
+    """
+      \{
+        "ground": "earth",
+        "layers": {layers},
+        "furnishings": [{furnishings}],
+        "wind": \{"from": "north", "speed": 0},
+        "temperatures": \{"air": 30, "ground": 4}
+      }
+      """,
+  )
+  run_command("rules hut").stdout
+}
+
+test "a stove is blamed for the warmth, even if a candle shares its cell" with scenarios {
+  with_tool(() => {
+    printed = printed_for(
+      `[["###", "#.#", "###"], ["###", "#f#", "###"]]`,
+      ["candle", "stove", "shelf"]
+        .map(kind => "\{\"kind\": \"{kind}\", \"at\": [1, 1, 0]}")
+        .join(","),
+    )
+    expect printed.ends_with("limit of 8\n        candle at (1,1,0)\n        stove at (1,1,0)\n")
+  })
+}
+
+test "a block that lets the warmth in is named, and not the candle that's set into it"
+    with scenarios {
+  with_tool(() => {
+    printed = printed_for(
+      `[["###", "#.=", "###"], ["###", "###", "###"]]`,
+      `{"kind": "shelf", "at": [1, 1, 0]}, {"kind": "candle", "at": [2, 1, 0], "facing": "west"}`,
+    )
+    expect printed.ends_with("limit of 8\n        plank at (2,1,0)\n")
+  })
+}
+
+test "a fire in the floor is named for its smoke, and not the block that holds it" with scenarios {
+  with_tool(() => {
+    printed = printed_for(
+      `[["####", "##.#", "####"], ["####", "#.##", "####"], ["####", "####", "####"]]`,
+      `{"kind": "bed", "at": [1, 1, 1]}, {"kind": "stove", "at": [1, 1, 0], "facing": "east"}`,
+    )
+    expect printed.contains("    - smoky\n        stove at (1,1,0)\n")
+  })
+}
+
 test "the door and the window aren't blamed for the cold in a cabin that has no stove"
     with scenarios {
   with_tool(() => {
