@@ -1,7 +1,7 @@
 // Rule 6: these tests mend what the judge blames, and judge again.
 import ./building { Building, Cell, Material }
 import ./cabins { cabin, cabin_types }
-import ./furnishings { Furnishing }
+import ./furnishings { Furnishing, FurnishingNumber }
 import ./grid { Grid }
 import ./report { Room }
 import ./room_types { Failure, Reason, RoomType }
@@ -34,8 +34,13 @@ fn with_blocks(site: Site, blocks: [Position], material: Material) -> Site {
   mended
 }
 
-fn without_furnishings_at(site: Site, places: [Position]) -> Site {
-  Site { ..site, furnishings: site.furnishings.filter(item => not places.has(item.at)) }
+fn without_furnishings(site: Site, numbers: [FurnishingNumber]) -> Site {
+  var left = List<Furnishing>()
+  for number, item in site.furnishings {
+    if not numbers.has(number) { left.push(item) }
+  }
+
+  Site { ..site, furnishings: left }
 }
 
 // No mend changes a room's shape, so the same cells are still a room.
@@ -50,18 +55,23 @@ fn expect_mending_helps(site: Site, room: Room, room_type: RoomType, failure: Fa
     return
   }
 
+  if failure.reason is :smoky {
+    fires = room.smoke.filter(smoke => is_from_the_floor(site, room, smoke))
+    expect failure.furnishings == fires.map(smoke => smoke.fire)
+    expect Set.of(failure.blocks)
+      == Set.of(room.smoke.filter(smoke => not fires.has(smoke)).map(smoke => smoke.block))
+    for smoke in room.smoke { expect_smoke_clears(site, room, smoke) }
+    return
+  }
+
   expect failure.blocks.is_empty()
-    == (failure.reason is :too_small(_, _) | :too_large(_, _) | :lacks(_, _, _))
+    == (failure.reason is :too_small(_, _) | :too_large(_, _) | :lacks(_, _, _) | :forbidden(_))
+  expect failure.furnishings.is_empty() != (failure.reason is :forbidden(_))
   mended = match failure.reason {
     :unroofed | :poorly_insulated(_, _) | :drafty(_, _) => with_blocks(site, failure.blocks, log)
-    :forbidden(_) => without_furnishings_at(site, failure.blocks)
-    :smoky => {
-      expect Set.of(failure.blocks) == Set.of(room.smoke.map(smoke => smoke.block))
-      for smoke in room.smoke { expect_smoke_clears(site, room, smoke) }
-      return
-    }
-    :too_small(_, _) | :too_large(_, _) | :lacks(_, _, _) | :too_cold(_, _) | :too_warm(_, _) =>
-      return
+    :forbidden(_) => without_furnishings(site, failure.furnishings)
+    :too_small(_, _) | :too_large(_, _) | :lacks(_, _, _) => return
+    :smoky | :too_cold(_, _) | :too_warm(_, _) => return
   }
 
   left = judged_again(room, mended, [room_type]).checks[0].failures
@@ -84,17 +94,26 @@ fn temperature_once_mended(site: Site, room: Room, blocks: [Position]) -> Int {
 fn expect_temperature_improves(site: Site, room: Room, failure: Failure) {
   before = room.verdict.temperature
   if failure.reason is :too_cold(_, _) {
+    expect failure.furnishings.is_empty()
     expect failure.blocks.is_empty() or temperature_once_mended(site, room, failure.blocks) > before
     return
   }
 
   unheated = Site { ..site, furnishings: [] }
   if judged_again(room, unheated).verdict.temperature < before {
-    heaters = room.furnishings.map(number => site.furnishings[number]).filter(item => item.heat > 0)
-    expect Set.of(failure.blocks) == Set.of(heaters.map(item => item.at))
+    expect failure.furnishings == room.furnishings.filter(item => site.furnishings[item].heat > 0)
+    expect failure.blocks.is_empty()
   } else {
+    expect failure.furnishings.is_empty()
     expect failure.blocks.is_empty() or temperature_once_mended(site, room, failure.blocks) < before
   }
+}
+
+fn is_from_the_floor(site: Site, room: Room, smoke: Smoke) -> Bool {
+  fire = site.furnishings[smoke.fire]
+  not room.furnishings.has(smoke.fire)
+    and fire.at == smoke.block
+    and room.cells.has(fire.at.step(:up))
 }
 
 fn expect_smoke_clears(site: Site, room: Room, smoke: Smoke) {
@@ -122,8 +141,7 @@ fn expect_smoke_clears(site: Site, room: Room, smoke: Smoke) {
     // It's a fire to take out of the floor, or a vent to plug. There may be another way in, or
     // another fire whose smoke comes the same way.
     :drifts_in => {
-      fire = site.furnishings[smoke.fire]
-      mended = if fire.at == smoke.block and room.cells.has(fire.at.step(:up)) {
+      mended = if is_from_the_floor(site, room, smoke) {
         var put_out = with_margin(site)
         put_out.furnishings[smoke.fire].smokes = false
         put_out

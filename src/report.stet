@@ -168,7 +168,7 @@ fn Room.turned(self, turns: Turns) -> Room {
 
 fn Check.turned(self, turns: Turns) -> Check {
   failures = @failures.map(failure => {
-    Failure { reason: failure.reason, blocks: turned_all(failure.blocks, turns) }
+    Failure { ..failure, blocks: turned_all(failure.blocks, turns) }
   })
 
   Check { room_type: @room_type, failures }

@@ -1,7 +1,7 @@
 // What a room needs to count as a type, and which blocks are to blame if it doesn't.
 import json { Json }
 import ./airflow { Speed }
-import ./furnishings { Furnishing }
+import ./furnishings { Furnishing, FurnishingNumber }
 import ./layout { Layout }
 import ./mending
 import ./space { Position }
@@ -36,7 +36,11 @@ pub type Reason =
 
 // No block is to blame for a room's size, for a furnishing that it lacks, or for a temperature that
 // mending wouldn't change.
-pub data Failure { reason: Reason, blocks: List<Position> }
+pub data Failure {
+  reason: Reason,
+  blocks: List<Position> = [],               // The blocks and holes to mend.
+  furnishings: List<FurnishingNumber> = [],  // The furnishings to take away.
+}
 
 // `all` are the building's furnishings.
 pub spec fn RoomType.is_met_by(self, room: Survey, all: [Furnishing]) -> Bool {

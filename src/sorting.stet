@@ -74,7 +74,7 @@ spec fn Check.is_reordering_of(self, before: Check) -> Bool {
   @room_type == before.room_type
     and @failures.size == before.failures.size
     and every i, failure in @failures {
-      failure.reason == before.failures[i].reason
+      failure == Failure { ..before.failures[i], blocks: failure.blocks }
         and is_permutation(failure.blocks, before.failures[i].blocks)
     }
 }
