@@ -41,13 +41,14 @@
   - Poor insulation: the innermost block of each thin face, which may be the ground under the map.
   - A draft: each inlet that's over the limit.
   - Smoke: the block over a trapped fire, the outlet that faces the wind, or where it drifts in.
+    If it rises from another room's fire that's set into the floor, it's that fire.
   - Cold: the strongest inlets and the thinnest faces that can be improved, of those that have nothing
     warmer beyond them. If mending the very worst isn't sure to gain a whole degree, it's the worst
     two grades of each, then four, and so on. If even all of them aren't, it's no block. Nor is one
     blamed in an unheated room that would have to be warmer than both the air and the ground.
   - Warmth: the heaters, if the room is a degree cooler without them. Otherwise it's the same as for
     cold, the other way around.
-  - A forbidden furnishing: its position. Size and missing furnishings blame no block.
+  - A forbidden furnishing: that furnishing. Size and missing furnishings blame no block.
 - The library's rooms come in an order that depends on the wind. The command sorts them by their
   lowest cell, so their numbers stay the same when the wind changes.
 - The command's text lists six blamed blocks of each material, and counts the rest. For a type that a

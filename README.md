@@ -92,7 +92,8 @@ test "a hut with a heater is a den" {
 - **Type.** A room gets the first type in the rulebook whose requirements it meets.
 - **Blame.** Blocks are only blamed for a temperature if the best tight material in their place would
   improve it by a degree. The library takes that material from the legend. [NOTES.md](NOTES.md) says
-  what's blamed for each failure.
+  what's blamed for each failure. A failure lists the `blocks` to mend, by position, and the
+  `furnishings` to take away, by their place in the list that was given.
 
 ## What's proved, and what's tested
 

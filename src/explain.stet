@@ -1,6 +1,6 @@
 // Puts a report into words.
 import ./drafts { Draft }
-import ./furnishings { Furnishing, FurnishingNumber, Stray }
+import ./furnishings { FurnishingNumber, Stray }
 import ./plan { Plan }
 import ./report { Check, Report, Room }
 import ./room_types { Failure, Reason, RoomType }
@@ -60,14 +60,21 @@ fn check_lines(check: Check, room_type: RoomType, room: Room, plan: Plan) -> Lis
     return ["{heading} it has no {needed.join(" and no ")}"]
   }
 
-  heaters = contents.filter(item => item.heat > 0)
-  [heading] + check.failures.flat_map(failure => failure_lines(failure, heaters, plan))
+  is_heated = contents.any(item => item.heat > 0)
+  [heading] + check.failures.flat_map(failure => failure_lines(failure, is_heated, plan))
 }
 
-fn failure_lines(failure: Failure, heaters: [Furnishing], plan: Plan) -> List<Text> {
-  ["    - {reason_text(failure.reason, not heaters.is_empty())}"]
-    + by_name(failure, heaters, plan).map((name, blocks) => "        {name} at {positions(blocks)}")
+fn failure_lines(failure: Failure, is_heated: Bool, plan: Plan) -> List<Text> {
+  items = failure.furnishings.map(number => plan.site.furnishings[number])
+  blocks = failure.blocks.group_by(p => block_name(p, plan))
+  ["    - {reason_text(failure.reason, is_heated)}"]
+    + blocks.map((name, places) => blame_line(name, places))
+    + items
+      .group_by(item => copy item.kind)
+      .map((kind, same) => blame_line(kind, same.map(item => item.at)))
 }
+
+fn blame_line(name: Str, places: [Position]) -> Text { "        {name} at {positions(places)}" }
 
 fn reason_text(reason: Reason, is_heated: Bool) -> Text {
   match reason {
@@ -84,21 +91,6 @@ fn reason_text(reason: Reason, is_heated: Bool) -> Text {
     :too_cold(temperature, least) => "too cold: {temperature} °C with no heat, and it needs {least}"
     :too_warm(temperature, most) => "too warm: {temperature} °C, over the limit of {most}"
   }
-}
-
-// Groups the blamed positions by what's there. `heaters` are the room's own.
-fn by_name(failure: Failure, heaters: [Furnishing], plan: Plan) -> Map<Text, List<Position>> {
-  // The warmth is blamed on all of the heaters or else on blocks, which may have heaters in them.
-  blames_heaters = failure.reason is :too_warm(_, _)
-    and Set.of(failure.blocks) == Set.of(heaters.map(item => item.at))
-  failure.blocks.group_by(p => {
-    if failure.reason is :forbidden(kind) { return copy kind }
-    if blames_heaters and heaters.first_where(item => item.at == p) is some(heater) {
-      return copy heater.kind
-    }
-
-    block_name(p, plan)
-  })
 }
 
 fn block_name(p: Position, plan: Plan) -> Text { plan.material_at(p) else "hole" }
@@ -128,6 +120,7 @@ fn smoke_line(smoke: Smoke, plan: Plan) -> Text {
     :trapped => "is trapped under"
     :blown_back => "is blown back at"
     :drifts_in => "drifts in through"
+    :in_floor => "rises out of"
   }
 
   "Smoke from the {furnishing(smoke.fire, plan)} {fate} the {block(smoke.block, plan)}"

@@ -3,42 +3,31 @@
 //
 // To mend a block is to put a tight one in its place, with the building's `best_insulation`.
 import ./envelope { Face }
-import ./furnishings { Furnishing }
 import ./layout { Layout }
 import ./space { Position }
 import ./survey { Survey }
 import ./warmth { Temperatures }
 
 // `least` is the temperature that the room needs.
-pub fn for_cold(
-  room: Survey,
-  contents: [Furnishing],
-  layout: Layout,
-  outside: Temperatures,
-  least: Int,
-) -> List<Position> {
-  watts = contents.sum(item => Int(item.heat))
-
+pub fn for_cold(room: Survey, layout: Layout, outside: Temperatures, least: Int) -> List<Position> {
   // No wall can make a room warmer than all that's around it, so what it lacks is a heater.
-  if watts == 0 and least > max(outside.air, outside.ground) { return [] }
-  weakest_links(room, watts, layout, outside, :warmer)
+  if room.watts == 0 and least > max(outside.air, outside.ground) { return [] }
+  weakest_links(room, layout, outside, :warmer)
 }
 
 // `most` is the highest temperature that the room may have.
 pub fn for_warmth(
   room: Survey,
-  contents: [Furnishing],
   layout: Layout,
   outside: Temperatures,
   most: Int,
 ) -> List<Position> {
-  unheated = warmth.temperature(room.faces, room.drafts.first()?.speed else 0, 0, outside)
-  if unheated < room.temperature {
-    return contents.filter(item => item.heat > 0).map(item => item.at)
-  }
-
   if most < min(outside.air, outside.ground) { return [] }
-  weakest_links(room, contents.sum(item => Int(item.heat)), layout, outside, :cooler)
+  weakest_links(room, layout, outside, :cooler)
+}
+
+pub fn is_cooler_unheated(room: Survey, outside: Temperatures) -> Bool {
+  warmth.temperature(room.faces, room.drafts.first()?.speed else 0, 0, outside) < room.temperature
 }
 
 type Goal = warmer | cooler
@@ -55,7 +44,6 @@ fn Goal.prefers(self, temperature: Int, over: Int) -> Bool {
 // worst aren't enough, it takes the worst two grades of each, then four, and so on.
 fn weakest_links(
   room: Survey,
-  watts: Size,
   layout: Layout,
   outside: Temperatures,
   goal: Goal,
@@ -77,7 +65,7 @@ fn weakest_links(
     thickest = insulations.first_items(grades).last() else 0
     blocks = inlets.filter(draft => draft.speed >= slowest).map(draft => draft.inlet)
       + faces.filter(face => face.insulation <= thickest).map(face => face.block)
-    if is_worth_mending(Set.of(blocks), room, watts, layout, outside, goal) { return blocks }
+    if is_worth_mending(Set.of(blocks), room, layout, outside, goal) { return blocks }
     if grades >= max(speeds.size, insulations.size) { return [] }
     grades *= 2
   }
@@ -96,7 +84,6 @@ fn is_harmful(beyond: Int, temperature: Int, goal: Goal) -> Bool {
 fn is_worth_mending(
   blocks: Set<Position>,
   room: Survey,
-  watts: Size,
   layout: Layout,
   outside: Temperatures,
   goal: Goal,
@@ -107,7 +94,7 @@ fn is_worth_mending(
   added_watts = room.in_holes.filter(item => blocks.has(item.at)).sum(item => Int(item.heat))
   [at_least, at_most].all(draft => {
     goal.prefers(
-      warmth.temperature(faces, draft, watts + added_watts, outside),
+      warmth.temperature(faces, draft, room.watts + added_watts, outside),
       over: room.temperature,
     )
   })

@@ -140,7 +140,7 @@ fn expect_smoke_clears(site: Site, room: Room, smoke: Smoke) {
     }
     // It's a fire to take out of the floor, or a vent to plug. There may be another way in, or
     // another fire whose smoke comes the same way.
-    :drifts_in => {
+    :drifts_in | :in_floor => {
       mended = if is_from_the_floor(site, room, smoke) {
         var put_out = with_margin(site)
         put_out.furnishings[smoke.fire].smokes = false
@@ -151,7 +151,7 @@ fn expect_smoke_clears(site: Site, room: Room, smoke: Smoke) {
       }
 
       left = judged_again(room, mended).smoke
-      expect left.all(other => other.cause is :drifts_in and other != smoke)
+      expect left.all(other => (other.cause is :drifts_in | :in_floor) and other != smoke)
     }
   }
 }
@@ -200,8 +200,7 @@ test "smoke that drifts in is blamed on the vent, even one that holds the fire" 
 
 test "smoke from a fire in the floor is blamed on that fire" {
   site = site_of("#### #### ####\n##.# #.## ####\n#### #### ####", [stove(at(1, 1, 0))])
-  expect judge(site, []).rooms[1].smoke
-    == [Smoke { fire: 0, cause: :drifts_in, block: at(1, 1, 0) }]
+  expect judge(site, []).rooms[1].smoke == [Smoke { fire: 0, cause: :in_floor, block: at(1, 1, 0) }]
   expect_no_wasted_work(site)
 }
 
@@ -215,8 +214,7 @@ test "a fire in a vent in the floor is blamed, and then the vent, for another fi
     [stove(at(2, 1, 0)), stove(at(1, 1, 0))],
   )
   expect_no_wasted_work(site)
-  expect judge(site, []).rooms[1].smoke
-    == [Smoke { fire: 1, cause: :drifts_in, block: at(1, 1, 0) }]
+  expect judge(site, []).rooms[1].smoke == [Smoke { fire: 1, cause: :in_floor, block: at(1, 1, 0) }]
   site.furnishings[1].smokes = false
   expect judge(site, []).rooms[1].smoke
     == [Smoke { fire: 0, cause: :drifts_in, block: at(1, 1, 0) }]

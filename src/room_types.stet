@@ -90,7 +90,7 @@ pub fn RoomType.failures(
   @size_failures(room)
     + @furnishing_failures(room, furnishings)
     + @shelter_failures(room)
-    + @temperature_failures(room, room.contents(furnishings), layout, outside)
+    + @temperature_failures(room, furnishings, layout, outside)
 }
 
 fn blame(take reason: Reason, blocks: [Position]) -> Failure {
@@ -119,7 +119,7 @@ fn RoomType.furnishing_failures(self, room: Survey, all: [Furnishing]) -> List<F
   for kind in @forbids {
     found = room.furnishings.filter(number => all[number].kind == kind)
     if not found.is_empty() {
-      failures.push(blame(:forbidden(kind), found.map(number => all[number].at)))
+      failures.push(Failure { reason: :forbidden(kind), furnishings: found })
     }
   }
 
@@ -148,7 +148,9 @@ fn RoomType.shelter_failures(self, room: Survey) -> List<Failure> {
   }
 
   if not @allows_smoke and not room.smoke.is_empty() {
-    failures.push(blame(:smoky, room.smoke.map(smoke => smoke.block)))
+    blocks = room.smoke.filter(smoke => smoke.cause is not :in_floor).map(smoke => smoke.block)
+    fires = room.smoke.filter(smoke => smoke.cause is :in_floor).map(smoke => smoke.fire)
+    failures.push(Failure { ..blame(:smoky, blocks), furnishings: fires })
   }
 
   failures
@@ -157,7 +159,7 @@ fn RoomType.shelter_failures(self, room: Survey) -> List<Failure> {
 fn RoomType.temperature_failures(
   self,
   room: Survey,
-  contents: [Furnishing],
+  all: [Furnishing],
   layout: Layout,
   outside: Temperatures,
 ) -> List<Failure> {
@@ -165,13 +167,19 @@ fn RoomType.temperature_failures(
 
   var failures = List<Failure>()
   if @min_temperature is some(least) and room.temperature < least {
-    blocks = mending.for_cold(room, contents, layout, outside, least)
+    blocks = mending.for_cold(room, layout, outside, least)
     failures.push(blame(:too_cold(room.temperature, least), blocks))
   }
 
   if @max_temperature is some(most) and room.temperature > most {
-    blocks = mending.for_warmth(room, contents, layout, outside, most)
-    failures.push(blame(:too_warm(room.temperature, most), blocks))
+    reason = Reason.too_warm(room.temperature, most)
+    failures.push(
+      if mending.is_cooler_unheated(room, outside) {
+        Failure { reason, furnishings: room.furnishings.filter(number => all[number].heat > 0) }
+      } else {
+        blame(reason, mending.for_warmth(room, layout, outside, most))
+      }
+    )
   }
 
   failures

@@ -42,7 +42,7 @@ test "furnishings are counted by kind" {
   dormitory = RoomType { ..any_room, needs: Map.of_pairs([("bed", 2)]), forbids: ["heater"] }
   expect failures_of(dormitory, tight_hut, [bed, bed]) == []
   expect failures_of(dormitory, tight_hut, [bed, heater])
-    == only(:lacks("bed", 1, 2)) + only(:forbidden("heater"), [heater.at])
+    == only(:lacks("bed", 1, 2)) + [Failure { reason: :forbidden("heater"), furnishings: [1] }]
 }
 
 test "a roof and clear air are needed unless the type says otherwise" {
@@ -114,7 +114,8 @@ test "if the thinnest face is too little to mend, the next thinnest are blamed w
 
 test "too much warmth is blamed on the heaters, or else on what lets it in" {
   cellar = RoomType { ..any_room, needs_roof: false, max_temperature: 8 }
-  expect failures_of(cellar, tight_hut, [bed, heater]) == only(:too_warm(22, 8), [heater.at])
+  expect failures_of(cellar, tight_hut, [bed, heater])
+    == [Failure { reason: :too_warm(22, 8), furnishings: [1] }]
   expect failures_of(cellar, poor_hut, [], Temperatures { air: 20, ground: 4 })
     == only(:too_warm(18, 8), [at(1, 0, 0), at(2, 1, 1)])
 }

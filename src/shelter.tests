@@ -110,7 +110,7 @@ test "the generated cabins reach every type and every kind of failure" {
     .flat_map(check => check.failures.map(failure => failure.reason))
   expect Set.of(rooms.map(room => room.verdict.room_type)).size == cabin_types.size + 1
   expect Set.of(reasons.map(reason => copy "{reason}".cut('(').0)).size == 10
-  expect Set.of(rooms.flat_map(room => room.smoke.map(smoke => smoke.cause))).size == 3
+  expect Set.of(rooms.flat_map(room => room.smoke.map(smoke => smoke.cause))).size == 4
 }
 
 test "turning a site and its wind turns the whole report" (seed: u64, turns: Turns) {

@@ -15,6 +15,8 @@ pub type Cause =
   | trapped     // It has no way out. The block is the one over the fire, where a flue could go.
   | blown_back  // Its only ways out face the wind. The block is the nearest of them.
   | drifts_in   // It's stuck in another room. The block is where it comes in.
+  // Another room's fire is set into this one's floor. The block is the one that holds it.
+  | in_floor
 
 // Returns why each room is smoky, which is an empty list for one that's clear.
 pub fn by_room(layout: Layout, airflow: Airflow, furnishings: [Furnishing]) -> List<List<Smoke>> {
@@ -102,8 +104,9 @@ fn drift_into(
 ) -> Smoke? {
   path = try haze.path_back(try layout.rooms[room].first_where(p => haze.has_reached(p)))
   source = path[path.size - 1]
-
-  // The smoke of a fire that's set into this room's floor comes straight up from it.
-  block = path.first_where(p => layout.room_at(p) != room) else source.step(:down)
-  Smoke { fire: stuck_fires[source], cause: :drifts_in, block }
+  fire = stuck_fires[source]
+  match path.first_where(p => layout.room_at(p) != room) {
+    some(block) => Smoke { fire, cause: :drifts_in, block }
+    none => Smoke { fire, cause: :in_floor, block: source.step(:down) }
+  }
 }

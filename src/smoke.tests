@@ -75,7 +75,7 @@ test "a fire in a room's floor smokes into that room" {
     #### #### ####
     """
   expect smoke_in(picture, fire: Furnishing { ..stove, facing: :east })
-    == [because(:trapped, at(2, 1, 1)), because(:drifts_in, at(1, 1, 0))]
+    == [because(:trapped, at(2, 1, 1)), because(:in_floor, at(1, 1, 0))]
 }
 
 test "a fire outdoors bothers nobody" {

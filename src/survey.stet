@@ -17,12 +17,8 @@ pub data Survey {
   drafts: List<Draft>,  // With the strongest first.
   leaks: List<Leak>,
   smoke: List<Smoke>,
+  watts: Size,  // What its heaters give.
   temperature: Int,
-}
-
-// The furnishings that serve the room, given all of the building's.
-pub fn Survey.contents(self, all: [Furnishing]) -> List<Furnishing> {
-  @furnishings.map(number => all[number])
 }
 
 // The wind blows from the north.
@@ -68,6 +64,7 @@ pub fn of_rooms(
       drafts: drafts_in,
       leaks: if drafts_in.is_empty() { [] } else { winds.leaks_into(layout, room) },
       smoke: smoky[room],
+      watts,
       temperature: warmth.temperature(faces, strongest, watts, outside),
     }
   })
