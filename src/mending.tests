@@ -258,6 +258,23 @@ test "a hole isn't blamed for the warmth if plugging it would set a heater to wo
   expect judge(site, [cellar]).rooms[0].checks[0].failures[0].blocks == []
 }
 
+test "the crack that makes a room cold is blamed, even if a post in the room is cracked too" {
+  var site = site_of(
+    """
+      ##c## #####
+      #...# #####
+      #.?.# #####
+      #...# #####
+      ##### #####
+      """.replace("?", each("#", "c", "+")),
+    [],
+  )
+  site.temperatures.air = -2
+  cellar = RoomType { name: "cellar", min_temperature: 0 }
+  expect judge(site, [cellar]).rooms[0].checks[0].failures
+    == [Failure { reason: :too_cold(-1, 0), blocks: [at(2, 0, 0)] }]
+}
+
 test "mending what's blamed helps" (seed: u64) { expect_no_wasted_work(cabin(seed)) }
 
 test "mending what's blamed helps on a fixed run of cabins" {
