@@ -305,6 +305,28 @@ test "the cold is blamed on something whenever mending could help" {
   expect helped >= 50
 }
 
+test "a temperature is blamed on something whenever plugging the room's inlets would help" {
+  set_time_limit(120s)
+  var helped = 0
+  for seed in 0..600 {
+    var site = Site { ..cabin(u64(seed)), furnishings: [] }
+    site.wind.speed = max(site.wind.speed, 4)
+    ground = site.temperatures.ground
+    cellar = RoomType { name: "cellar", min_temperature: ground, max_temperature: ground }
+    for room in judge(site, [cellar]).rooms {
+      if room.drafts.is_empty() { continue }
+      before = room.verdict.temperature
+      after = temperature_once_mended(site, room, room.drafts.map(draft => draft.inlet))
+      if (after - ground).abs() >= (before - ground).abs() { continue }
+      failure = room.checks[0].failures.last() else panic("it isn't at the ground's temperature")
+      expect not failure.blocks.is_empty()
+      helped += 1
+    }
+  }
+
+  expect helped >= 50
+}
+
 fn can_be_improved(building: Building, p: Position) -> Bool {
   :block(material) = building.at(p) else return true
   building.is_ground(p) or material.insulation < building.best_insulation
