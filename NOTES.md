@@ -43,7 +43,7 @@
   - Smoke: the block over a trapped fire, the outlet that faces the wind, or where it drifts in.
     If it rises from another room's fire that's set into the floor, it's that fire.
   - Cold: the strongest inlets and the thinnest faces that can be improved, of those that have nothing
-    warmer beyond them. If mending the very worst isn't sure to gain a whole degree, it's the worst
+    warmer beyond them. If mending the very worst doesn't gain a whole degree, it's the worst
     two grades of each, then four, and so on. If even all of them aren't, it's no block. Nor is one
     blamed in an unheated room that would have to be warmer than both the air and the ground.
   - Warmth: the heaters, if the room is a degree cooler without them. Otherwise it's the same as for

@@ -133,9 +133,8 @@ Tested on generated cabins, in all four winds, and on ground that may leak or ve
 | Smoke that drifts in | A plug, or putting out a fire in the floor | That smoke no longer comes that way, and no fire of the room's is stopped up |
 | Cold or warmth | The best tight material, or taking the heaters away | The room is at least a degree better |
 
-The judge is cautious about the draft that's left after a mend, so it may blame no block for a
-temperature that mending could improve. That it blames some whenever mending helps is only tested for
-the cold, in a calm, with the ground as cold as the air.
+That some block is blamed for a temperature whenever mending would help is tested in two cases: for
+the cold in a calm, and for an unheated room whose inlets are plugged.
 
 Indexes and arithmetic are checked at run time where the compiler can't show that they're safe.
 

@@ -127,3 +127,49 @@ pub fn Airflow.path_to(self, end: Position) -> List<Position>? {
 
   path.reversed()
 }
+
+// The fastest air that would be left in these cells if some holes and leaks were plugged. Only the
+// air that came through those is followed again, since a building may have very many rooms.
+pub fn Airflow.fastest_once_plugged(
+  self,
+  layout: Layout,
+  cells: [Position],
+  plugs: Set<Position>,
+) -> Speed {
+  var speeds = Map.of(@fed_through(plugs), p => (p, Speed(0))), waiting = Heap<Waiting>()
+  for p, _ in speeds {
+    for direction in Direction.all {
+      at = p.step(direction)
+      if speeds.has(at) or @speed_at(at) == 0 { continue }
+      waiting.push(Waiting { at, speed: @speed_at(at), order: 0 }, goes_first)
+    }
+  }
+
+  while waiting.pop(goes_first) is some(next) {
+    for direction in Direction.all {
+      at = next.at.step(direction)
+      before = speeds.get(at) else continue
+      speed = speed_after_step(@wind, next.speed, layout.at(next.at), direction, layout.at(at))
+      if speed <= before or plugs.has(at) { continue }
+      speeds[at] = speed
+      waiting.push(Waiting { at, speed, order: 0 }, goes_first)
+    }
+  }
+
+  cells.map(p => speeds.get(p) else @speed_at(p)).max() else 0
+}
+
+// These cells, and those whose fastest air has passed one of them.
+fn Airflow.fed_through(self, sources: Set<Position>) -> List<Position> {
+  var fed = sources.keys(), index = 0
+  while fed.get(index) is some(from) {
+    for direction in Direction.all {
+      to = from.step(direction)
+      if @gust_at(to)?.last_step == direction and not sources.has(to) { fed.push(to) }
+    }
+
+    index += 1
+  }
+
+  fed
+}

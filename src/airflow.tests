@@ -1,3 +1,7 @@
+import random
+import ./building { Material }
+import ./cabins { cabin }
+import ./outdoors { Outdoors }
 import ./samples { at, layout_of }
 
 test "the wind is at full strength in the open, and at a quarter in the lee" {
@@ -29,4 +33,26 @@ test "air that stops at rooms reaches each leak from the outside" {
 
 test "nothing moves in a calm" {
   expect Airflow(layout_of(leaky_hut), 0, :through_rooms).path_to(at(1, 0, 0)) is none
+}
+
+test "the air that's foreseen for a mend is that of the mended building" {
+  set_time_limit(120s)
+  for seed in 0..200 {
+    var rng = random.new(u64(seed))
+    built = cabin(u64(seed)).building
+    layout = Layout(built, Outdoors(built).enclosed_air(built))
+    plugs = layout.rooms
+      .flat_map(
+        cells => cells.flat_map(cell => Direction.all.map(direction => cell.step(direction)))
+      )
+      .filter(p => layout.room_at(p) is none and not built.is_ground(p) and rng.below(3) == 0)
+    var mended = copy built
+    for p in plugs { mended.cells.set(p, :block(Material { insulation: 0 })) }
+    before = Airflow(layout, 800, :through_rooms)
+    after = Airflow(Layout(mended, Outdoors(mended).enclosed_air(mended)), 800, :through_rooms)
+    for cells in layout.rooms {
+      expect before.fastest_once_plugged(layout, cells, Set.of(plugs))
+        == cells.map(p => after.speed_at(p)).max()
+    }
+  }
 }

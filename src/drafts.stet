@@ -60,25 +60,6 @@ pub fn Winds.drafts_into(self, layout: Layout, room: RoomNumber) -> List<Draft> 
   strongest_at_each_inlet(drafts)
 }
 
-// A block or a hole beside a room, and the most that could come in by it.
-pub data Leak { at: Position, speed: Speed }
-
-// Unlike the drafts, these count air that has been in the room already. So none of them gets
-// stronger when others are plugged, and no new one appears.
-pub fn Winds.leaks_into(self, layout: Layout, room: RoomNumber) -> List<Leak> {
-  var leaks = List<Leak>()
-  for cell in layout.rooms[room] {
-    for direction in Direction.all {
-      at = cell.step(direction.opposite())
-      if layout.room_at(at) == room { continue }
-      speed = @fastest.speed_from(layout, at, direction)
-      if speed > 0 { leaks.push(Leak { at, speed }) }
-    }
-  }
-
-  leaks
-}
-
 // Returns none if no air comes in that way, or only air that has been in the room already.
 fn draft_from(
   airflow: Airflow,

@@ -2,32 +2,31 @@
 // that temperature by a whole degree.
 //
 // To mend a block is to put a tight one in its place, with the building's `best_insulation`.
-import ./envelope { Face }
+import ./airflow { Airflow, Speed }
+import ./envelope
 import ./layout { Layout }
 import ./space { Position }
 import ./survey { Survey }
 import ./warmth { Temperatures }
 
+// What it takes to foresee the effect of a mend.
+pub data Mender { layout: read Layout, airflow: read Airflow, outside: Temperatures }
+
 // `least` is the temperature that the room needs.
-pub fn for_cold(room: Survey, layout: Layout, outside: Temperatures, least: Int) -> List<Position> {
+pub fn Mender.for_cold(self, room: Survey, least: Int) -> List<Position> {
   // No wall can make a room warmer than all that's around it, so what it lacks is a heater.
-  if room.watts == 0 and least > max(outside.air, outside.ground) { return [] }
-  weakest_links(room, layout, outside, :warmer)
+  if room.watts == 0 and least > max(@outside.air, @outside.ground) { return [] }
+  @weakest_links(room, :warmer)
 }
 
 // `most` is the highest temperature that the room may have.
-pub fn for_warmth(
-  room: Survey,
-  layout: Layout,
-  outside: Temperatures,
-  most: Int,
-) -> List<Position> {
-  if most < min(outside.air, outside.ground) { return [] }
-  weakest_links(room, layout, outside, :cooler)
+pub fn Mender.for_warmth(self, room: Survey, most: Int) -> List<Position> {
+  if most < min(@outside.air, @outside.ground) { return [] }
+  @weakest_links(room, :cooler)
 }
 
-pub fn is_cooler_unheated(room: Survey, outside: Temperatures) -> Bool {
-  warmth.temperature(room.faces, room.drafts.first()?.speed else 0, 0, outside) < room.temperature
+pub fn Mender.is_cooler_unheated(self, room: Survey) -> Bool {
+  warmth.temperature(room.faces, room.drafts.first()?.speed else 0, 0, @outside) < room.temperature
 }
 
 type Goal = warmer | cooler
@@ -42,16 +41,11 @@ fn Goal.prefers(self, temperature: Int, over: Int) -> Bool {
 // The strongest inlets and the thinnest faces, of those that have a harmful temperature beyond
 // them. So a floor isn't blamed for the cold while the ground is what warms the room. If the very
 // worst aren't enough, it takes the worst two grades of each, then four, and so on.
-fn weakest_links(
-  room: Survey,
-  layout: Layout,
-  outside: Temperatures,
-  goal: Goal,
-) -> List<Position> {
-  inlets = room.drafts.filter(_ => is_harmful(outside.air, room.temperature, goal))
+fn Mender.weakest_links(self, room: Survey, goal: Goal) -> List<Position> {
+  inlets = room.drafts.filter(_ => is_harmful(@outside.air, room.temperature, goal))
   faces = room.faces.filter(face => {
-    is_harmful(outside.of(face.surroundings), room.temperature, goal)
-      and envelope.gain(layout, face.block) > 0
+    is_harmful(@outside.of(face.surroundings), room.temperature, goal)
+      and envelope.gain(@layout, face.block) > 0
   })
 
   var speeds = inlets.map(draft => draft.speed)
@@ -65,7 +59,10 @@ fn weakest_links(
     thickest = insulations.first_items(grades).last() else 0
     blocks = inlets.filter(draft => draft.speed >= slowest).map(draft => draft.inlet)
       + faces.filter(face => face.insulation <= thickest).map(face => face.block)
-    if is_worth_mending(Set.of(blocks), room, layout, outside, goal) { return blocks }
+    if goal.prefers(@temperature_once_mended(room, Set.of(blocks)), over: room.temperature) {
+      return blocks
+    }
+
     if grades >= max(speeds.size, insulations.size) { return [] }
     grades *= 2
   }
@@ -79,23 +76,14 @@ fn is_harmful(beyond: Int, temperature: Int, goal: Goal) -> Bool {
   }
 }
 
-// Following the wind again for each room would be too slow, so the strongest draft that's left is
-// only known to lie between two speeds. The temperature then lies between the two that they give.
-fn is_worth_mending(
-  blocks: Set<Position>,
-  room: Survey,
-  layout: Layout,
-  outside: Temperatures,
-  goal: Goal,
-) -> Bool {
-  faces = envelope.faces_once_mended(layout, room.faces, blocks)
-  at_least = room.drafts.first_where(draft => not draft.path.any(p => blocks.has(p)))?.speed else 0
-  at_most = room.leaks.filter(leak => not blocks.has(leak.at)).map(leak => leak.speed).max() else 0
+fn Mender.temperature_once_mended(self, room: Survey, blocks: Set<Position>) -> Int {
+  faces = envelope.faces_once_mended(@layout, room.faces, blocks)
   added_watts = room.in_holes.filter(item => blocks.has(item.at)).sum(item => Int(item.heat))
-  [at_least, at_most].all(draft => {
-    goal.prefers(
-      warmth.temperature(faces, draft, room.watts + added_watts, outside),
-      over: room.temperature,
-    )
-  })
+  warmth.temperature(faces, @draft_once_mended(room, blocks), room.watts + added_watts, @outside)
+}
+
+fn Mender.draft_once_mended(self, room: Survey, blocks: Set<Position>) -> Speed {
+  strongest = room.drafts.first() else return 0
+  if not strongest.path.any(p => blocks.has(p)) { return strongest.speed }
+  @airflow.fastest_once_plugged(@layout, room.cells, blocks)
 }

@@ -2,11 +2,10 @@
 import json { Json }
 import ./airflow { Speed }
 import ./furnishings { Furnishing, FurnishingNumber }
-import ./layout { Layout }
-import ./mending
+import ./mending { Mender }
 import ./space { Position }
 import ./survey { Survey }
-import ./warmth { Celsius, Temperatures }
+import ./warmth { Celsius }
 
 pub data RoomType is Json {
   name: Text,
@@ -82,15 +81,14 @@ pub fn RoomType.failures(
   self,
   room: Survey,
   furnishings: [Furnishing],
-  layout: Layout,
-  outside: Temperatures,
+  mender: Mender,
 ) -> List<Failure> {
   claim result.is_empty() == @is_met_by(room, furnishings)
 
   @size_failures(room)
     + @furnishing_failures(room, furnishings)
     + @shelter_failures(room)
-    + @temperature_failures(room, furnishings, layout, outside)
+    + @temperature_failures(room, furnishings, mender)
 }
 
 fn blame(take reason: Reason, blocks: [Position]) -> Failure {
@@ -160,24 +158,23 @@ fn RoomType.temperature_failures(
   self,
   room: Survey,
   all: [Furnishing],
-  layout: Layout,
-  outside: Temperatures,
+  mender: Mender,
 ) -> List<Failure> {
   claim result.is_empty() == @fits_temperature(room)
 
   var failures = List<Failure>()
   if @min_temperature is some(least) and room.temperature < least {
-    blocks = mending.for_cold(room, layout, outside, least)
+    blocks = mender.for_cold(room, least)
     failures.push(blame(:too_cold(room.temperature, least), blocks))
   }
 
   if @max_temperature is some(most) and room.temperature > most {
     reason = Reason.too_warm(room.temperature, most)
     failures.push(
-      if mending.is_cooler_unheated(room, outside) {
+      if mender.is_cooler_unheated(room) {
         Failure { reason, furnishings: room.furnishings.filter(number => all[number].heat > 0) }
       } else {
-        blame(reason, mending.for_warmth(room, layout, outside, most))
+        blame(reason, mender.for_warmth(room, most))
       }
     )
   }

@@ -1,4 +1,6 @@
+import ./drafts { Winds }
 import ./samples { at, layout_of }
+import ./warmth { Temperatures }
 
 const winter = Temperatures { air: -20, ground: 4 }
 const any_room = RoomType { name: "shelter" }
@@ -24,8 +26,9 @@ fn failures_of(
   outside: Temperatures = winter,
 ) -> List<Failure> {
   layout = layout_of(picture)
-  room = survey.of_rooms(layout, contents, 800, outside)[0]
-  room_type.failures(room, contents, layout, outside)
+  winds = Winds(layout, 800)
+  room = survey.of_rooms(layout, contents, winds, outside)[0]
+  room_type.failures(room, contents, Mender { layout, airflow: winds.fastest, outside })
 }
 
 fn only(take reason: Reason, take blocks: List<Position> = []) -> List<Failure> {

@@ -1,7 +1,9 @@
 // The library's entry point, which judges the rooms of a building.
 import ./airflow { Speed }
+import ./drafts { Winds }
 import ./furnishings
 import ./layout { Layout }
+import ./mending { Mender }
 import ./outdoors { Outdoors }
 import ./report { Check, Report, Room, Verdict }
 import ./room_types { RoomType }
@@ -50,7 +52,8 @@ pub fn judge(site: Site, room_types: [RoomType]) -> Report {
 // What's measured of each room in a north wind. Like `is_enclosed`, it's only for the claims.
 fn measured(site: Site) -> List<Survey> {
   layout = Layout(site.building, Outdoors(site.building).enclosed_air(site.building))
-  survey.of_rooms(layout, site.furnishings, Speed(site.wind.speed) * 100, site.temperatures)
+  winds = Winds(layout, Speed(site.wind.speed) * 100)
+  survey.of_rooms(layout, site.furnishings, winds, site.temperatures)
 }
 
 fn is_enclosed(site: Site, p: Position) -> Bool {
@@ -90,15 +93,16 @@ fn judge_in_north_wind(site: Site, room_types: [RoomType]) -> Report {
 
   outdoors = Outdoors(site.building)
   layout = Layout(site.building, outdoors.enclosed_air(site.building))
-  wind = Speed(site.wind.speed) * 100
-  surveys = survey.of_rooms(layout, site.furnishings, wind, site.temperatures)
+  winds = Winds(layout, Speed(site.wind.speed) * 100)
+  surveys = survey.of_rooms(layout, site.furnishings, winds, site.temperatures)
+  mender = Mender { layout, airflow: winds.fastest, outside: site.temperatures }
   Report {
-    rooms: surveys.map(room => judge_room(room, layout, site, room_types)),
+    rooms: surveys.map(room => judge_room(room, mender, site, room_types)),
     strays: furnishings.strays(layout, outdoors, site.furnishings),
   }
 }
 
-fn judge_room(room: Survey, layout: Layout, site: Site, room_types: [RoomType]) -> Room {
+fn judge_room(room: Survey, mender: Mender, site: Site, room_types: [RoomType]) -> Room {
   claim result.cells == room.cells and result.drafts == room.drafts
   claim result.furnishings == room.furnishings
   claim result.shows(room) and result.is_checked(room_types, room, site.furnishings)
@@ -106,7 +110,7 @@ fn judge_room(room: Survey, layout: Layout, site: Site, room_types: [RoomType]) 
 
   checks = room_types.map(room_type => Check {
     room_type: room_type.name,
-    failures: room_type.failures(room, site.furnishings, layout, site.temperatures),
+    failures: room_type.failures(room, site.furnishings, mender),
   })
 
   verdict = Verdict {

@@ -1,6 +1,5 @@
 // Gathers the facts about each room that its type depends on.
-import ./airflow { Speed }
-import ./drafts { Draft, Leak, Winds }
+import ./drafts { Draft, Winds }
 import ./envelope { Face }
 import ./furnishings { Furnishing, FurnishingNumber, are_those_serving }
 import ./layout { Layout }
@@ -15,19 +14,18 @@ pub data Survey {
   bare_ceilings: List<Position>,
   faces: List<Face>,
   drafts: List<Draft>,  // With the strongest first.
-  leaks: List<Leak>,
   smoke: List<Smoke>,
   watts: Size,  // What its heaters give.
   temperature: Int,
 }
 
-// The wind blows from the north.
 pub fn of_rooms(
   layout: Layout,
   furnished_with: [Furnishing],
-  wind: Speed,
+  winds: Winds,
   outside: Temperatures,
 ) -> List<Survey> {
+  proved require winds.blow_through(layout.building)
   claim result.size == layout.rooms.size
   claim every room, found in result { found.cells == layout.rooms[room] }
   claim every room, found in result {
@@ -44,7 +42,6 @@ pub fn of_rooms(
     every draft in found.drafts { draft.is_traced(layout.building, found.cells) }
   }
 
-  winds = Winds(layout, wind)
   served = furnishings.by_room(layout, furnished_with)
   in_holes = furnishings.in_holes(layout, furnished_with)
   smoky = smoke.by_room(layout, winds.fastest, furnished_with)
@@ -62,7 +59,6 @@ pub fn of_rooms(
       bare_ceilings: envelope.bare_ceilings(layout, room),
       faces,
       drafts: drafts_in,
-      leaks: if drafts_in.is_empty() { [] } else { winds.leaks_into(layout, room) },
       smoke: smoky[room],
       watts,
       temperature: warmth.temperature(faces, strongest, watts, outside),

@@ -7,7 +7,7 @@ test "a stove heats only its own room, and a draft cools only the one that it ge
     ####### #######
     """)
   stoves = [1, 3].map(x => Furnishing { kind: "stove", at: at(x, 1, 0), heat: 100 })
-  rooms = of_rooms(layout, stoves, 800, Temperatures { air: -20, ground: -20 })
+  rooms = of_rooms(layout, stoves, Winds(layout, 800), Temperatures { air: -20, ground: -20 })
   expect rooms.map(room => room.furnishings) == [[0], [1], []]
   expect rooms.map(room => room.drafts.size) == [1, 0, 0]
 
