@@ -275,6 +275,16 @@ test "the crack that makes a room cold is blamed, even if a post in the room is 
     == [Failure { reason: :too_cold(-1, 0), blocks: [at(2, 0, 0)] }]
 }
 
+test "the flue that a stove needs isn't blamed for the cold, though one that's unused is" {
+  heater = Furnishing { ..stove(at(1, 1, 1)), heat: 50, smokes: each(true, false) }
+  var site = site_of("### ### ###\n### #.# #f#\n### ### ###", [heater])
+  site.building.best_insulation = 35
+  sauna = RoomType { name: "sauna", min_temperature: 60 }
+  blamed = judge(site, [sauna]).rooms[0].checks[0].failures[0].blocks
+  expect not blamed.is_empty()
+  expect blamed.has(at(1, 1, 2)) != heater.smokes
+}
+
 test "mending what's blamed helps" (seed: u64) { expect_no_wasted_work(cabin(seed)) }
 
 test "mending what's blamed helps on a fixed run of cabins" {
