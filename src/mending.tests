@@ -13,6 +13,7 @@ import ./space { Bounds, Direction, Position }
 import ./warmth { Temperatures }
 
 const margin = 3
+const kiln = RoomType { name: "kiln", min_temperature: 30_000 }
 
 // The same site on a larger map, so that there's room to line the ground or to put up a windbreak.
 // The ground that the map takes in becomes filler, which adds no insulation to the ground behind
@@ -52,6 +53,7 @@ fn judged_again(room: Room, mended: Site, room_types: [RoomType] = []) -> Room {
 fn expect_mending_helps(site: Site, room: Room, room_type: RoomType, failure: Failure) {
   if failure.reason is :too_cold(_, _) | :too_warm(_, _) {
     expect_temperature_improves(site, room, failure)
+    expect_no_flue_is_lost(site, failure.blocks)
     return
   }
 
@@ -106,6 +108,19 @@ fn expect_temperature_improves(site: Site, room: Room, failure: Failure) {
   } else {
     expect failure.furnishings.is_empty()
     expect failure.blocks.is_empty() or temperature_once_mended(site, room, failure.blocks) < before
+  }
+}
+
+// A hole or a leak that smoke leaves by is still at fault, so this leaves those as they are.
+fn expect_no_flue_is_lost(site: Site, blocks: [Position]) {
+  flues = blocks.filter(p => {
+    site.building.at(p) is :block(material) and material.vents_smoke and material.leak == 0
+  })
+
+  if flues.is_empty() { return }
+  after = judge(with_blocks(site, flues, log), []).rooms
+  for number, room in judge(site, []).rooms {
+    expect after[number].smoke.is_empty() or not room.smoke.is_empty()
   }
 }
 
@@ -292,6 +307,25 @@ test "mending what's blamed helps on a fixed run of cabins" {
   for seed in 0..600 { expect_no_wasted_work(cabin(u64(seed))) }
 }
 
+// Few of the generated fires have a flue, and the ground is usually thinner than one.
+test "mending a cabin for the cold stops up no flue that it's been given" {
+  set_time_limit(120s)
+  for seed in 0..300 {
+    var site = cabin(u64(seed))
+    site.building.ground = log
+    for room in judge(site, []).rooms {
+      for smoke in room.smoke.filter(smoke => smoke.cause is :trapped) {
+        site.building.cells.set(smoke.block, :block(flue))
+      }
+    }
+
+    for room in judge(site, [kiln]).rooms {
+      cold = room.checks[0].failures.last() else panic("it isn't that hot")
+      expect_no_flue_is_lost(site, cold.blocks)
+    }
+  }
+}
+
 // Blaming nothing would pass the tests above. In a calm, with the ground as cold as the air, more
 // insulation never hurts, so mending all that's around a room is the most that a player could do.
 test "the cold is blamed on something whenever mending could help" {
@@ -301,7 +335,7 @@ test "the cold is blamed on something whenever mending could help" {
     var site = cabin(u64(seed))
     site.wind.speed = 0
     site.temperatures.ground = site.temperatures.air
-    for room in judge(site, [RoomType { name: "kiln", min_temperature: 30_000 }]).rooms {
+    for room in judge(site, [kiln]).rooms {
       around = room.cells
         .flat_map(cell => Direction.all.map(direction => cell.step(direction)))
         .filter(p => not room.cells.has(p) and can_be_improved(site.building, p))
