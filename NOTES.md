@@ -46,6 +46,7 @@
     warmer beyond them. If mending the very worst doesn't gain a whole degree, it's the worst
     two grades of each, then four, and so on. If even all of them aren't, it's no block. Nor is one
     blamed in an unheated room that would have to be warmer than both the air and the ground.
+    A tight flue that a fire's smoke passes through can't be improved.
   - Warmth: the heaters, if the room is a degree cooler without them. Otherwise it's the same as for
     cold, the other way around.
   - A forbidden furnishing: that furnishing. Size and missing furnishings blame no block.

@@ -4,13 +4,33 @@
 // To mend a block is to put a tight one in its place, with the building's `best_insulation`.
 import ./airflow { Airflow, Speed }
 import ./envelope
+import ./furnishings { Furnishing }
 import ./layout { Layout }
+import ./smoke
 import ./space { Position }
 import ./survey { Survey }
 import ./warmth { Temperatures }
 
 // What it takes to foresee the effect of a mend.
-pub data Mender { layout: read Layout, airflow: read Airflow, outside: Temperatures }
+pub type Mender {
+  layout: read Layout,
+  airflow: read Airflow,
+  outside: Temperatures,
+  flues: Set<Position>,  // To mend one of these would stop up a fire.
+}
+
+pub fn Mender.new(
+  layout: Layout,
+  airflow: Airflow,
+  furnishings: [Furnishing],
+  outside: Temperatures,
+) -> Mender {
+  Mender { layout, airflow, outside, flues: smoke.flues_in_use(layout, furnishings) }
+}
+
+fn Mender.can_improve(self, block: Position) -> Bool {
+  envelope.gain(@layout, block) > 0 and not @flues.has(block)
+}
 
 // `least` is the temperature that the room needs.
 pub fn Mender.for_cold(self, room: Survey, least: Int) -> List<Position> {
@@ -44,8 +64,7 @@ fn Goal.prefers(self, temperature: Int, over: Int) -> Bool {
 fn Mender.weakest_links(self, room: Survey, goal: Goal) -> List<Position> {
   inlets = room.drafts.filter(_ => is_harmful(@outside.air, room.temperature, goal))
   faces = room.faces.filter(face => {
-    is_harmful(@outside.of(face.surroundings), room.temperature, goal)
-      and envelope.gain(@layout, face.block) > 0
+    is_harmful(@outside.of(face.surroundings), room.temperature, goal) and @can_improve(face.block)
   })
 
   var speeds = inlets.map(draft => draft.speed)

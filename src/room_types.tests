@@ -28,7 +28,7 @@ fn failures_of(
   layout = layout_of(picture)
   winds = Winds(layout, 800)
   room = survey.of_rooms(layout, contents, winds, outside)[0]
-  room_type.failures(room, contents, Mender { layout, airflow: winds.fastest, outside })
+  room_type.failures(room, contents, Mender(layout, winds.fastest, contents, outside))
 }
 
 fn only(take reason: Reason, take blocks: List<Position> = []) -> List<Failure> {

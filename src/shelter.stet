@@ -95,7 +95,7 @@ fn judge_in_north_wind(site: Site, room_types: [RoomType]) -> Report {
   layout = Layout(site.building, outdoors.enclosed_air(site.building))
   winds = Winds(layout, Speed(site.wind.speed) * 100)
   surveys = survey.of_rooms(layout, site.furnishings, winds, site.temperatures)
-  mender = Mender { layout, airflow: winds.fastest, outside: site.temperatures }
+  mender = Mender(layout, winds.fastest, site.furnishings, site.temperatures)
   Report {
     rooms: surveys.map(room => judge_room(room, mender, site, room_types)),
     strays: furnishings.strays(layout, outdoors, site.furnishings),

@@ -32,7 +32,7 @@ pub fn by_room(layout: Layout, airflow: Airflow, furnishings: [Furnishing]) -> L
     if not fire.smokes { continue }
     room = fire.room(layout) else continue
     front = fire.front(layout)
-    starts = [fire.at.step(:up), front.step(:up)].filter(p => passes_smoke(layout, p))
+    starts = starts_of(layout, fire)
     if starts.any(p => in_wind.has_reached(p)) { continue }
 
     ways_in_calm = starts.filter_map(p => in_calm.path_back(p))
@@ -59,6 +59,25 @@ pub fn by_room(layout: Layout, airflow: Airflow, furnishings: [Furnishing]) -> L
   }
 
   smoke
+}
+
+// The tight blocks that the smoke of a room's fire passes through.
+pub fn flues_in_use(layout: Layout, furnishings: [Furnishing]) -> Set<Position> {
+  fires = furnishings.filter(fire => fire.smokes and fire.room(layout) is not none)
+  if fires.is_empty() { return Set() }
+  map = layout.building.cells.bounds
+  starts = fires.flat_map(fire => starts_of(layout, fire)).filter(p => is_indoor_passage(layout, p))
+  reach = Search(map, starts, (p, direction) => {
+    direction != :down and is_indoor_passage(layout, p.step(direction))
+  })
+
+  Set.of(map.positions().filter(p => {
+    reach.has_reached(p) and layout.at(p) is :block(material) and material.leak == 0
+  }))
+}
+
+fn starts_of(layout: Layout, fire: Furnishing) -> List<Position> {
+  [fire.at.step(:up), fire.front(layout).step(:up)].filter(p => passes_smoke(layout, p))
 }
 
 fn passes_smoke(layout: Layout, p: Position) -> Bool {
