@@ -300,6 +300,30 @@ test "the flue that a stove needs isn't blamed for the cold, though one that's u
   expect blamed.has(at(1, 1, 2)) != heater.smokes
 }
 
+// A cell in logs, which are the best material. Only the east side has no second log behind it.
+fn hut_with(east_side: Str) -> Site {
+  picture = """
+    ###### ###### ###### ###### ######
+    ###### ###### ###### ###### ######
+    ###### ###### ##.#?? ###### ######
+    ###### ###### ###### ###### ######
+    ###### ###### ###### ###### ######
+    """
+  site_of(picture.replace("??", east_side), [
+    Furnishing { kind: "lamp", at: at(2, 2, 2), heat: 30 },
+  ])
+}
+
+test "a weak outer layer is blamed for poor insulation, and not the log inside it" {
+  vault = RoomType { name: "vault", min_insulation: 40 }
+  expect judge(hut_with("~."), [vault]).rooms[0].checks[0].failures
+    == [Failure { reason: :poorly_insulated(31, 40), blocks: [at(4, 2, 2)] }]
+}
+
+test "a weak outer layer is blamed for the cold, if the log inside it can't be improved" {
+  expect judge(hut_with("~."), [kiln]).rooms[0].checks[0].failures[0].blocks == [at(4, 2, 2)]
+}
+
 test "mending what's blamed helps" (seed: u64) { expect_no_wasted_work(cabin(seed)) }
 
 test "mending what's blamed helps on a fixed run of cabins" {
