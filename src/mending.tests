@@ -1,11 +1,12 @@
 // Rule 6: these tests mend what the judge blames, and judge again.
+import random
 import ./building { Building, Cell, Material }
 import ./cabins { cabin, cabin_types }
 import ./furnishings { Furnishing, FurnishingNumber }
 import ./grid { Grid }
 import ./report { Room }
 import ./room_types { Failure, Reason, RoomType }
-import ./samples { at, drawn, flue, log }
+import ./samples { at, cloth, cracked, drawn, earth, flue, log }
 import ./shelter { judge }
 import ./site { Site, Wind }
 import ./smoke { Smoke }
@@ -393,6 +394,77 @@ test "a temperature is blamed on something whenever plugging the room's inlets w
   }
 
   expect helped >= 50
+}
+
+// Gives a cabin an outer shell of poor materials, so that every wall has several layers.
+fn clad(seed: u64) -> Site {
+  var rng = random.new(seed), site = Site { ..cabin(seed), furnishings: [] }
+  before = site.building
+  wider = before.cells.bounds.widened(1)
+  var cells =
+    Grid.filled_by(Bounds { low: wider.low.step(:down), high: wider.high }, p => before.at(p))
+  for p in cells.bounds.positions().filter(p => not before.cells.bounds.has(p)) {
+    cells.set(p, :block([cloth, earth, cracked, log][rng.below(4)]))
+  }
+
+  site.building = Building { ..before, cells, buried_layers: 0 }
+  site
+}
+
+fn improvable_blocks(building: Building) -> List<Position> {
+  building.cells.bounds.positions()
+    .filter(p => { building.at(p) is :block(_) and can_be_improved(building, p) })
+}
+
+test "poor insulation that better blocks could cure is cured by mending the blamed ones" {
+  set_time_limit(120s)
+  var cured = 0
+  for seed in 0..150 {
+    site = clad(u64(seed))
+    best = Material { insulation: site.building.best_insulation }
+    vault = RoomType { name: "vault", needs_roof: false, min_insulation: best.insulation + 10 }
+    rebuilt = judge(with_blocks(site, improvable_blocks(site.building), best), [vault]).rooms
+    for number, room in judge(site, [vault]).rooms {
+      if rebuilt[number].verdict.room_type is none { continue }
+      failure = room.checks[0].failures.first() else continue
+      expect failure.blocks.all(p => can_be_improved(site.building, p))
+      mended = with_blocks(site, failure.blocks, best)
+      expect judged_again(room, mended, [vault]).verdict.room_type == "vault"
+      cured += 1
+    }
+  }
+
+  expect cured >= 50
+}
+
+test "the cold is blamed on something whenever mending one block, in any layer, would help" {
+  set_time_limit(120s)
+  var rng = random.new(0), helped = 0
+  for seed in 0..60 {
+    var site = clad(u64(seed))
+    site.wind.speed = 0
+    site.temperatures.ground = site.temperatures.air
+    room = judge(site, []).rooms.first() else continue
+    site.furnishings = [Furnishing { kind: "heater", at: room.cells[0], heat: 2000 }]
+
+    // All but one block are made as good as any.
+    var others = improvable_blocks(site.building)
+    in_line = others.filter(p => p.y == room.cells[0].y and p.z == room.cells[0].z)
+    weak = rng.choice(in_line) else continue
+    others.retain(p => p != weak)
+    for p in others {
+      site.building.cells.set(p, :block(Material { insulation: site.building.best_insulation }))
+    }
+
+    heated = judged_again(room, site, [kiln])
+    if temperature_once_mended(site, room, [weak]) <= heated.verdict.temperature { continue }
+    cold = heated.checks[0].failures.last() else panic("it isn't that hot")
+    expect not cold.blocks.is_empty()
+    expect_temperature_improves(site, heated, cold)
+    helped += 1
+  }
+
+  expect helped >= 20
 }
 
 fn can_be_improved(building: Building, p: Position) -> Bool {
