@@ -39,13 +39,16 @@
 - What's blamed for each failure:
   - No roof: the ceiling block or the hole at the top of each bare column.
   - Poor insulation: the innermost block of each thin face, which may be the ground under the map.
+    If mending that isn't enough, it's as many of the face's layers as it takes, from the weakest. If
+    even all of them aren't, the wall has to be thicker, and the innermost block shows where.
   - A draft: each inlet that's over the limit.
   - Smoke: the block over a trapped fire, the outlet that faces the wind, or where it drifts in.
     If it rises from another room's fire that's set into the floor, it's that fire.
   - Cold: the strongest inlets and the thinnest faces that can be improved, of those that have nothing
     warmer beyond them. If mending the very worst doesn't gain a whole degree, it's the worst
-    two grades of each, then four, and so on. If even all of them aren't, it's no block. Nor is one
-    blamed in an unheated room that would have to be warmer than both the air and the ground.
+    two grades of each, then four, and so on. It tries the innermost blocks first, and then adds each
+    face's weakest layer. If even all of those don't gain a degree, it's no block. Nor is one blamed
+    in an unheated room that would have to be warmer than both the air and the ground.
     A tight flue that a fire's smoke passes through can't be improved.
   - Warmth: the heaters, if the room is a degree cooler without them. Otherwise it's the same as for
     cold, the other way around.

@@ -71,6 +71,20 @@ fn face(
   }
 }
 
+// The blocks on a face's line, from the inside out. A hole or the ground is only one of them if a
+// room sees it, since filling any other would make the wall thicker.
+pub fn layers(layout: Layout, face: Face) -> List<Position> {
+  var found = List<Position>(), p = face.block, is_seen = true
+  while layout.at(p) is not :outdoors and not layout.building.is_ground(p) {
+    is_seen = layout.at(p) is :room(_)
+    if not is_seen { found.push(p) }
+    p = p.step(face.outward)
+  }
+
+  if is_seen { found.push(p) }
+  found
+}
+
 // The insulation that's gained by mending a block. The ground is still there behind a lining.
 pub fn gain(layout: Layout, p: Position) -> Int {
   best = Int(layout.building.best_insulation)
@@ -78,14 +92,15 @@ pub fn gain(layout: Layout, p: Position) -> Int {
   if layout.building.is_ground(p) { best } else { best - material.insulation }
 }
 
-// What a room's faces would be if these blocks and holes, which are all beside it, were mended.
+// What a room's faces would be if these blocks and holes were mended.
 pub fn faces_once_mended(layout: Layout, faces: [Face], mended: Set<Position>) -> List<Face> {
   var near = Bounds { low: faces[0].block, high: faces[0].block }
+  for p in mended { near = near.including(p) }
   for before in faces { near = near.including(before.block) }
   faces.filter_map(before => face_once_mended(layout, before, mended, near))
 }
 
-// A line may cross the whole map, so this only follows the part of it that's near the room.
+// A line may cross the whole map, so this only follows it as far as the mends go.
 fn face_once_mended(layout: Layout, before: Face, mended: Set<Position>, near: Bounds) -> Face? {
   var p = before.block, insulation = before.insulation
   while near.has(p) {

@@ -48,6 +48,18 @@ test "a face has all the insulation between it and the outdoors or the ground" {
   })
 }
 
+test "a face's layers are its blocks, and a hole or the ground that a room sees" {
+  layout = layout_of("""
+    ###### ###### ######
+    #.~#.. ###### ######
+    ###### ###### ######
+    """)
+  found = faces(layout, 0).map(face => layers(layout, face))
+  expect found.has([at(2, 1, 0), at(3, 1, 0), at(5, 1, 0)])
+  expect found.has([at(1, 1, 1), at(1, 1, 2)])
+  expect found.has([at(1, 1, -1)])
+}
+
 test "a pillar loses no heat" {
   layout = layout_of("""
     ##### #####
@@ -67,8 +79,9 @@ test "the faces that are foreseen for a mend are those of the mended building" {
     layout = Layout(built, Outdoors(built).enclosed_air(built))
     for room in 0..layout.rooms.size {
       before = faces(layout, room)
-      blocks =
-        before.map(face => face.block).filter(p => not built.is_ground(p) and rng.below(2) == 0)
+      blocks = before
+        .flat_map(face => layers(layout, face))
+        .filter(p => not built.is_ground(p) and rng.below(2) == 0)
       var mended = copy built
       for p in blocks {
         mended.cells.set(p, :block(Material { insulation: built.best_insulation }))

@@ -1,9 +1,10 @@
-// Chooses what to blame for a room's temperature. Nothing is blamed unless mending it would change
-// that temperature by a whole degree.
+// Chooses the blocks to blame for a room's insulation and temperature. None is blamed for the
+// temperature unless mending it would change that by a whole degree.
 //
 // To mend a block is to put a tight one in its place, with the building's `best_insulation`.
 import ./airflow { Airflow, Speed }
-import ./envelope
+import ./drafts { Draft }
+import ./envelope { Face }
 import ./furnishings { Furnishing }
 import ./layout { Layout }
 import ./smoke
@@ -28,8 +29,26 @@ pub fn Mender.new(
   Mender { layout, airflow, outside, flues: smoke.flues_in_use(layout, furnishings) }
 }
 
-fn Mender.can_improve(self, block: Position) -> Bool {
-  envelope.gain(@layout, block) > 0 and not @flues.has(block)
+fn Mender.gain(self, block: Position) -> Int {
+  if @flues.has(block) { 0 } else { envelope.gain(@layout, block) }
+}
+
+// The layers of a face that can be improved, with the weakest first.
+fn Mender.weak_layers(self, face: Face) -> List<Position> {
+  envelope.layers(@layout, face).filter(p => @gain(p) > 0).sorted_by(p => -@gain(p))
+}
+
+// `least` is the insulation that the face needs.
+pub fn Mender.for_insulation(self, face: Face, least: Int) -> List<Position> {
+  var lacking = least - face.insulation, blocks = List<Position>()
+  if @gain(face.block) >= lacking { return [face.block] }
+  for p in @weak_layers(face) {
+    blocks.push(p)
+    lacking -= @gain(p)
+    if lacking <= 0 { return blocks }
+  }
+
+  [face.block]  // No material would do, so this shows where the wall has to be thicker.
 }
 
 // `least` is the temperature that the room needs.
@@ -58,17 +77,42 @@ fn Goal.prefers(self, temperature: Int, over: Int) -> Bool {
   }
 }
 
-// The strongest inlets and the thinnest faces, of those that have a harmful temperature beyond
-// them. So a floor isn't blamed for the cold while the ground is what warms the room. If the very
-// worst aren't enough, it takes the worst two grades of each, then four, and so on.
+// A block that could be mended, and the insulation of the face that it's part of.
+type WeakSpot { block: Position, insulation: Size }
+
+// Only looks at the inlets and faces that have a harmful temperature beyond them. So a floor isn't
+// blamed for the cold while the ground is what warms the room.
 fn Mender.weakest_links(self, room: Survey, goal: Goal) -> List<Position> {
   inlets = room.drafts.filter(_ => is_harmful(@outside.air, room.temperature, goal))
   faces = room.faces.filter(face => {
-    is_harmful(@outside.of(face.surroundings), room.temperature, goal) and @can_improve(face.block)
+    is_harmful(@outside.of(face.surroundings), room.temperature, goal)
   })
 
+  innermost = faces
+    .filter(face => @gain(face.block) > 0)
+    .map(face => WeakSpot { block: face.block, insulation: face.insulation })
+  if @worst_to_mend(room, inlets, innermost, goal) is some(blocks) { return blocks }
+
+  behind = faces.filter_map(face => {
+    block = try @weak_layers(face).first()
+    if block == face.block { none } else { WeakSpot { block, insulation: face.insulation } }
+  })
+
+  if behind.is_empty() { return [] }
+  @worst_to_mend(room, inlets, innermost + behind, goal) else []
+}
+
+// The strongest inlets and the thinnest faces. If the very worst aren't enough, it takes the worst
+// two grades of each, then four, and so on.
+fn Mender.worst_to_mend(
+  self,
+  room: Survey,
+  inlets: [Draft],
+  spots: [WeakSpot],
+  goal: Goal,
+) -> List<Position>? {
   var speeds = inlets.map(draft => draft.speed)
-  var insulations = faces.map(face => face.insulation).sorted()
+  var insulations = spots.map(spot => spot.insulation).sorted()
   speeds.dedup()
   insulations.dedup()
 
@@ -77,12 +121,10 @@ fn Mender.weakest_links(self, room: Survey, goal: Goal) -> List<Position> {
     slowest = speeds.first_items(grades).last() else 0
     thickest = insulations.first_items(grades).last() else 0
     blocks = inlets.filter(draft => draft.speed >= slowest).map(draft => draft.inlet)
-      + faces.filter(face => face.insulation <= thickest).map(face => face.block)
-    if goal.prefers(@temperature_once_mended(room, Set.of(blocks)), over: room.temperature) {
-      return blocks
-    }
-
-    if grades >= max(speeds.size, insulations.size) { return [] }
+      + spots.filter(spot => spot.insulation <= thickest).map(spot => spot.block)
+    mended = @temperature_once_mended(room, Set.of(blocks))
+    if goal.prefers(mended, over: room.temperature) { return blocks }
+    if grades >= max(speeds.size, insulations.size) { return none }
     grades *= 2
   }
 }

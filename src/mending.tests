@@ -352,7 +352,7 @@ test "mending a cabin for the cold stops up no flue that it's been given" {
 }
 
 // Blaming nothing would pass the tests above. In a calm, with the ground as cold as the air, more
-// insulation never hurts, so mending all that's around a room is the most that a player could do.
+// insulation never hurts, so this mends all that's around a room at once.
 test "the cold is blamed on something whenever mending could help" {
   set_time_limit(120s)
   var helped = 0
@@ -366,7 +366,8 @@ test "the cold is blamed on something whenever mending could help" {
         .filter(p => not room.cells.has(p) and can_be_improved(site.building, p))
       can_help = temperature_once_mended(site, room, around) > room.verdict.temperature
       cold = room.checks[0].failures.last() else panic("it isn't that hot")
-      expect cold.blocks.is_empty() != can_help
+      expect not cold.blocks.is_empty() or not can_help
+      expect_temperature_improves(site, room, cold)
       if can_help { helped += 1 }
     }
   }

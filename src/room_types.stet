@@ -87,7 +87,7 @@ pub fn RoomType.failures(
 
   @size_failures(room)
     + @furnishing_failures(room, furnishings)
-    + @shelter_failures(room)
+    + @shelter_failures(room, mender)
     + @temperature_failures(room, furnishings, mender)
 }
 
@@ -124,7 +124,7 @@ fn RoomType.furnishing_failures(self, room: Survey, all: [Furnishing]) -> List<F
   failures
 }
 
-fn RoomType.shelter_failures(self, room: Survey) -> List<Failure> {
+fn RoomType.shelter_failures(self, room: Survey, mender: Mender) -> List<Failure> {
   claim result.is_empty() == @is_sheltered(room)
 
   var failures = List<Failure>()
@@ -135,7 +135,9 @@ fn RoomType.shelter_failures(self, room: Survey) -> List<Failure> {
   thin = room.faces.filter(face => face.insulation < @min_insulation)
   if thin.min_by(face => face.insulation) is some(weakest) {
     reason = Reason.poorly_insulated(weakest.insulation, @min_insulation)
-    failures.push(blame(reason, thin.map(face => face.block)))
+    failures.push(
+      blame(reason, thin.flat_map(face => mender.for_insulation(face, @min_insulation)))
+    )
   }
 
   if @max_draft is some(most) {
