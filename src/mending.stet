@@ -2,7 +2,7 @@
 // temperature unless mending it would change that by a whole degree.
 //
 // To mend a block is to put a tight one in its place, with the building's `best_insulation`.
-import ./airflow { Airflow, Speed }
+import ./airflow { Airflow }
 import ./drafts { Draft }
 import ./envelope { Face }
 import ./furnishings { Furnishing }
@@ -122,8 +122,7 @@ fn Mender.worst_to_mend(
     thickest = insulations.first_items(grades).last() else 0
     blocks = inlets.filter(draft => draft.speed >= slowest).map(draft => draft.inlet)
       + spots.filter(spot => spot.insulation <= thickest).map(spot => spot.block)
-    mended = @temperature_once_mended(room, Set.of(blocks))
-    if goal.prefers(mended, over: room.temperature) { return blocks }
+    if @is_worth_mending(room, Set.of(blocks), goal) { return blocks }
     if grades >= max(speeds.size, insulations.size) { return none }
     grades *= 2
   }
@@ -137,14 +136,15 @@ fn is_harmful(beyond: Int, temperature: Int, goal: Goal) -> Bool {
   }
 }
 
-fn Mender.temperature_once_mended(self, room: Survey, blocks: Set<Position>) -> Int {
+fn Mender.is_worth_mending(self, room: Survey, blocks: Set<Position>, goal: Goal) -> Bool {
   faces = envelope.faces_once_mended(@layout, room.faces, blocks)
-  added_watts = room.in_holes.filter(item => blocks.has(item.at)).sum(item => Int(item.heat))
-  warmth.temperature(faces, @draft_once_mended(room, blocks), room.watts + added_watts, @outside)
-}
+  watts = room.watts + room.in_holes.filter(item => blocks.has(item.at)).sum(item => Int(item.heat))
+  in_calm = warmth.temperature(faces, 0, watts, @outside)
+  in_draft = warmth.temperature(faces, room.drafts.first()?.speed else 0, watts, @outside)
 
-fn Mender.draft_once_mended(self, room: Survey, blocks: Set<Position>) -> Speed {
-  strongest = room.drafts.first() else return 0
-  if not strongest.path.any(p => blocks.has(p)) { return strongest.speed }
-  @airflow.fastest_once_plugged(@layout, room.cells, blocks)
+  // The temperature will lie between those two, and following the wind again is slow.
+  helps_in_calm = goal.prefers(in_calm, over: room.temperature)
+  if helps_in_calm == goal.prefers(in_draft, over: room.temperature) { return helps_in_calm }
+  draft = @airflow.fastest_once_plugged(@layout, room.cells, blocks)
+  goal.prefers(warmth.temperature(faces, draft, watts, @outside), over: room.temperature)
 }
