@@ -159,6 +159,15 @@ test "a fire in the floor is named for its smoke, and not the block that holds i
   })
 }
 
+test "a stove that's set into a wall the wrong way round is said to face the outdoors"
+    with scenarios {
+  with_tool(() => {
+    write_file("backward", sample_cabin.replace("[1, 1, 0]", `[0, 1, 0], "facing": "west"`))
+    expect run_command("rules backward").stdout.lines().last()
+      == "The stove at (0,1,0) serves no room: it faces the outdoors"
+  })
+}
+
 test "the door and the window aren't blamed for the cold in a cabin that has no stove"
     with scenarios {
   with_tool(() => {
