@@ -143,6 +143,32 @@ test "each furnishing is in one room or else a stray" (seed: u64) {
   expect listed.sorted() == List.filled_by(site.furnishings.size, number => number)
 }
 
+test "the reason that's given for a stray is true of it" {
+  for seed in 0..300 {
+    site = cabin(u64(seed))
+    for stray in judge(site, []).strays {
+      item = site.furnishings[stray.furnishing]
+      front = item.at.step(item.facing?.direction else Direction.up)
+      match stray.reason {
+        :walled_in(p) => expect site.building.at(p) is :block(_) and (p == item.at or p == front)
+        :outdoors(path) => expect_way_to_sky(site, item.at, path)
+      }
+    }
+  }
+}
+
+fn expect_way_to_sky(site: Site, from: Position, path: [Position]) {
+  expect path[0] == from and path.all(p => site.building.at(p) is :air)
+  for i in 1..path.size {
+    expect Direction.all.any(direction => path[i - 1].step(direction) == path[i])
+  }
+
+  end = path[path.size - 1]
+  for z in end.z..=site.building.cells.bounds.high.z {
+    expect site.building.at(Position { ..end, z }) is :air
+  }
+}
+
 test "once they're sorted, the rooms keep their numbers when the wind changes" (seed: u64) {
   var site = cabin(seed)
   var before = judge(site, cabin_types)
