@@ -27,6 +27,7 @@
 - A hole is outdoors, so a furnishing that stands in an empty doorway serves no room.
   Once the hole is plugged it serves the side that it faces, and the blame allows for its heat.
 - A furnishing that serves no room is listed with the block that walls it in, or its way to the sky.
+  One that's set into a block and faces out is said to face the outdoors.
 - Furnishings take up no space, and several may share a cell. The command refuses one off the map.
 - No heat passes between rooms, and a face that looks back into its own room, as a pillar's does,
   loses none.

@@ -131,6 +131,8 @@ fn stray_line(stray: Stray, plan: Plan) -> Text {
     :walled_in(p) => "it's walled in by the {block(p, plan)}"
     :outdoors([_]) => "it's under the open sky"
     :outdoors(path) => "it's outdoors, with a way to the open sky {route(path)}"
+    :faces_outdoors([_]) => "it faces the outdoors"
+    :faces_outdoors(path) => "it faces the outdoors, with a way to the open sky {route(path)}"
   }
 
   "The {furnishing(stray.furnishing, plan)} serves no room: {why}"

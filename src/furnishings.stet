@@ -113,7 +113,8 @@ pub data Stray { furnishing: FurnishingNumber, reason: StrayReason }
 
 pub type StrayReason =
   | walled_in(block: Position)
-  | outdoors(path: List<Position>)  // From the furnishing's front to the open sky.
+  | outdoors(path: List<Position>)        // From the furnishing to the open sky.
+  | faces_outdoors(path: List<Position>)  // It's set into a block, and the path begins before it.
 
 pub fn strays(layout: Layout, outdoors: Outdoors, furnishings: [Furnishing]) -> List<Stray> {
   claim every stray in result { stray.furnishing < furnishings.size }
@@ -140,8 +141,11 @@ pub fn strays(layout: Layout, outdoors: Outdoors, furnishings: [Furnishing]) -> 
     reason: StrayReason = match layout.at(front) {
       :room(_) => continue
       :block(_) => :walled_in(front)
-      // The search covers the map, and the open sky is over all that's beyond it.
-      :outdoors => :outdoors(weather.path_back(front) else [front])
+      :outdoors => {
+        // The search covers the map, and the open sky is over all that's beyond it.
+        path = weather.path_back(front) else [front]
+        if front == furnishing.at { :outdoors(path) } else { :faces_outdoors(path) }
+      }
     }
 
     found.push(Stray { furnishing: number, reason })

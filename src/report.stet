@@ -188,6 +188,7 @@ fn turned_stray(stray: Stray, turns: Turns) -> Stray {
     reason: match stray.reason {
       :walled_in(block) => :walled_in(block.turned(turns))
       :outdoors(path) => :outdoors(turned_all(path, turns))
+      :faces_outdoors(path) => :faces_outdoors(turned_all(path, turns))
     },
   }
 }

@@ -61,7 +61,7 @@ test "smoke and strays are reported in the map's own positions, whatever the win
   expect report.rooms[0].smoke == [Smoke { fire: 0, cause: :trapped, block: at(1, 1, 2) }]
   expect report.strays == [
     Stray { furnishing: 2, reason: :walled_in(at(0, 2, 0)) },
-    Stray { furnishing: 3, reason: :outdoors([at(-1, 1, 0)]) },
+    Stray { furnishing: 3, reason: :faces_outdoors([at(-1, 1, 0)]) },
   ]
 }
 
@@ -152,6 +152,10 @@ test "the reason that's given for a stray is true of it" {
       match stray.reason {
         :walled_in(p) => expect site.building.at(p) is :block(_) and (p == item.at or p == front)
         :outdoors(path) => expect_way_to_sky(site, item.at, path)
+        :faces_outdoors(path) => {
+          expect site.building.at(item.at) is :block(_)
+          expect_way_to_sky(site, front, path)
+        }
       }
     }
   }
