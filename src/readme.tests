@@ -1,11 +1,5 @@
-// The library example in README.md.
-import /src/building { Building, Material }
-import /src/furnishings { Furnishing }
-import /src/room_types { RoomType }
-import /src/shelter
-import /src/site { Site, Wind }
-import /src/space { Position }
-import /src/warmth { Temperatures }
+// The library example in README.md. Importing it by name shows only what another project can use.
+import shelter { Building, Furnishing, Material, Position, RoomType, Site, Temperatures, Wind }
 
 test "a hut with a heater is a den" {
   log = Material { insulation: 28, sheds_snow: true }
