@@ -45,16 +45,12 @@ lies under the map, and beside the lowest `buried_layers`. The file also has the
 
 ## The library
 
-`shelter.judge` uses no files and keeps no state. It returns a [Report](src/report.stet).
+Add it to a Stet project with `stet add DIR studio/shelter`, where DIR is this folder and the scope
+is your own. [shelter.stet](shelter.stet) lists what you can use. `shelter.judge` uses no files and
+keeps no state. It returns a [Report](src/report.stet).
 
 ```stet
-import /src/building { Building, Material }
-import /src/furnishings { Furnishing }
-import /src/room_types { RoomType }
-import /src/shelter
-import /src/site { Site, Wind }
-import /src/space { Position }
-import /src/warmth { Temperatures }
+import studio/shelter { Building, Furnishing, Material, Position, RoomType, Site, Temperatures, Wind }
 
 test "a hut with a heater is a den" {
   log = Material { insulation: 28, sheds_snow: true }

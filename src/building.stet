@@ -49,7 +49,7 @@ pub fn Building.from_layers(
   legend: Map<Char, Material>,
   ground: Material,
   buried_layers: Size = 0,
-) -> Building {
+) -> Building fails MapError {
   symbols = layers.map(rows => rows.map(row => row.char_list()))
   bounds = bounds_of(symbols)
   if buried_layers > layers.size { fail MapError.buried_too_deep }

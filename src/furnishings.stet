@@ -22,7 +22,7 @@ pub type FurnishingNumber = Size
 
 // The cell that a furnishing is used from. One that's set into a wall serves the side that it
 // faces.
-pub fn Furnishing.front(self, layout: Layout) -> Position {
+internal fn Furnishing.front(self, layout: Layout) -> Position {
   is_built_in = layout.at(@at) is :block(_) and not layout.building.is_ground(@at)
   if is_built_in and @facing is some(side) { @at.step(side.direction) } else { @at }
 }
@@ -37,7 +37,7 @@ pub spec fn Furnishing.serves(self, building: Building, cells: [Position]) -> Bo
   }
 }
 
-pub fn Furnishing.room(self, layout: Layout) -> RoomNumber? {
+internal fn Furnishing.room(self, layout: Layout) -> RoomNumber? {
   claim every room, cells in layout.rooms { (result == room) == @serves(layout.building, cells) }
   claim if result is some(room) { room < layout.rooms.size }
 

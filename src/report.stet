@@ -94,7 +94,7 @@ pub spec fn Report.drafts_are_traced(self, building: Building) -> Bool {
 }
 
 // Whether a room is reported as it was measured, in whichever direction it was turned.
-pub spec fn Room.shows(self, measured: Survey) -> Bool {
+internal spec fn Room.shows(self, measured: Survey) -> Bool {
   @cells.size == measured.cells.size
     and @furnishings == measured.furnishings
     and @drafts.map(draft => draft.speed) == measured.drafts.map(draft => draft.speed)
@@ -104,7 +104,12 @@ pub spec fn Room.shows(self, measured: Survey) -> Bool {
 }
 
 // Whether each type has a check, which gives a failure just if the room doesn't meet the type.
-pub spec fn Room.is_checked(self, types: [RoomType], measured: Survey, all: [Furnishing]) -> Bool {
+internal spec fn Room.is_checked(
+  self,
+  types: [RoomType],
+  measured: Survey,
+  all: [Furnishing],
+) -> Bool {
   @checks.size == types.size and every i, check in @checks {
     check.room_type == types[i].name
       and check.failures.is_empty() == types[i].is_met_by(measured, all)
@@ -118,7 +123,7 @@ pub spec fn Room.counts_as_first_passed(self) -> Bool {
   }
 }
 
-pub spec fn Report.gives_types(
+internal spec fn Report.gives_types(
   self,
   types: [RoomType],
   surveys: [Survey],

@@ -42,7 +42,7 @@ pub data Failure {
 }
 
 // `all` are the building's furnishings.
-pub spec fn RoomType.is_met_by(self, room: Survey, all: [Furnishing]) -> Bool {
+internal spec fn RoomType.is_met_by(self, room: Survey, all: [Furnishing]) -> Bool {
   @fits_size(room)
     and @has_furnishings(room, all)
     and @is_sheltered(room)
@@ -77,7 +77,7 @@ spec fn RoomType.fits_temperature(self, room: Survey) -> Bool {
 }
 
 // Returns each requirement that a room fails. `furnishings` are all of the building's.
-pub fn RoomType.failures(
+internal fn RoomType.failures(
   self,
   room: Survey,
   furnishings: [Furnishing],

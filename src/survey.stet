@@ -45,14 +45,17 @@ pub fn of_rooms(
   served = furnishings.by_room(layout, furnished_with)
   in_holes = furnishings.in_holes(layout, furnished_with)
   smoky = smoke.by_room(layout, winds.fastest, furnished_with)
-  List.filled_by(layout.rooms.size, room => {
+
+  // With `List.filled_by` here, the prover can't follow this function in a library.
+  var surveys = List<Survey>()
+  for room in 0..layout.rooms.size {
     faces = envelope.faces(layout, room)
     drafts_in = winds.drafts_into(layout, room)
     watts = served[room].sum(number => Int(furnished_with[number].heat))
 
     // Only the strongest draft cools a room, so plugging a leak never makes that worse.
     strongest = drafts_in.first()?.speed else 0
-    Survey {
+    surveys.push(Survey {
       cells: layout.rooms[room],
       furnishings: served[room],
       in_holes: in_holes.get(room) else [],
@@ -62,6 +65,8 @@ pub fn of_rooms(
       smoke: smoky[room],
       watts,
       temperature: warmth.temperature(faces, strongest, watts, outside),
-    }
-  })
+    })
+  }
+
+  surveys
 }

@@ -6,7 +6,7 @@ pub type Celsius = i16 where it >= -273
 
 pub data Temperatures { air: Celsius, ground: Celsius }
 
-pub fn Temperatures.of(self, surroundings: Surroundings) -> Celsius {
+internal fn Temperatures.of(self, surroundings: Surroundings) -> Celsius {
   match surroundings {
     :air => @air
     :ground => @ground
