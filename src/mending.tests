@@ -301,6 +301,27 @@ test "the flue that a stove needs isn't blamed for the cold, though one that's u
   expect blamed.has(at(1, 1, 2)) != heater.smokes
 }
 
+test "a flue that keeps the smoke from next door out of a room isn't blamed for the cold" {
+  picture = """
+    ##### #####
+    #.+.f #####
+    ##### #####
+    """
+  heater = Furnishing { kind: "heater", at: at(3, 1, 0), heat: 500 }
+  var site = site_of(picture, [stove(at(1, 1, 0)), heater])
+  site.building.ground = log
+  room = judge(site, [kiln]).rooms[1]
+  expect room.smoke.is_empty()
+  expect not room.checks[0].failures[0].blocks.has(at(4, 1, 0))
+}
+
+test "a hole is blamed for the cold if plugging it would set the room's only heater to work" {
+  heater = Furnishing { kind: "heater", at: at(0, 1, 0), facing: :east, heat: 100 }
+  site = site_of("### ###\n..# ###\n### ###", [heater])
+  den = RoomType { name: "den", min_temperature: 16 }
+  expect judge(site, [den]).rooms[0].checks[0].failures[0].blocks == [at(0, 1, 0)]
+}
+
 // A cell in logs, which are the best material. Only the east side has no second log behind it.
 fn hut_with(east_side: Str) -> Site {
   picture = """
@@ -375,10 +396,13 @@ test "the cold is blamed on something whenever mending could help" {
   expect helped >= 50
 }
 
+// Each has a room that's just as warm as the air, and a hole between it and the cooler ground.
+const only_inlets_help: List<Int> = [7433, 10_618, 14_733, 17_003, 29_041]
+
 test "a temperature is blamed on something whenever plugging the room's inlets would help" {
   set_time_limit(120s)
   var helped = 0
-  for seed in 0..600 {
+  for seed in List.filled_by(600, seed => seed) + only_inlets_help {
     var site = Site { ..cabin(u64(seed)), furnishings: [] }
     site.wind.speed = max(site.wind.speed, 4)
     ground = site.temperatures.ground
