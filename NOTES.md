@@ -46,11 +46,11 @@
   - Smoke: the block over a trapped fire, the outlet that faces the wind, or where it drifts in.
     If it rises from another room's fire that's set into the floor, it's that fire.
   - Cold: the strongest inlets and the thinnest faces that can be improved, of those that have nothing
-    warmer beyond them. If mending the very worst doesn't gain a whole degree, it's the worst
-    two grades of each, then four, and so on. It tries the innermost blocks first, and then adds each
-    face's weakest layer. If even all of those don't gain a degree, it's no block. Nor is one blamed
-    in an unheated room that would have to be warmer than both the air and the ground.
-    A tight flue that a fire's smoke passes through can't be improved.
+    warmer beyond them. If mending the very worst doesn't gain a whole degree, it's the worst two
+    grades of each, then four, and so on. It tries the innermost blocks first, then adds each face's
+    weakest layer, and then tries any inlets alone. If none of that gains a degree, it's no block.
+    Nor is one blamed if the room would have to be warmer than both the air and the ground, and has
+    no heater, even in a hole. A tight flue that a fire's smoke could reach can't be improved.
   - Warmth: the heaters, if the room is a degree cooler without them. Otherwise it's the same as for
     cold, the other way around.
   - A forbidden furnishing: that furnishing. Size and missing furnishings blame no block.

@@ -54,7 +54,8 @@ pub fn Mender.for_insulation(self, face: Face, least: Int) -> List<Position> {
 // `least` is the temperature that the room needs.
 pub fn Mender.for_cold(self, room: Survey, least: Int) -> List<Position> {
   // No wall can make a room warmer than all that's around it, so what it lacks is a heater.
-  if room.watts == 0 and least > max(@outside.air, @outside.ground) { return [] }
+  has_heater = room.watts > 0 or room.in_holes.any(item => item.heat > 0)
+  if not has_heater and least > max(@outside.air, @outside.ground) { return [] }
   @weakest_links(room, :warmer)
 }
 
@@ -98,8 +99,13 @@ fn Mender.weakest_links(self, room: Survey, goal: Goal) -> List<Position> {
     if block == face.block { none } else { WeakSpot { block, insulation: face.insulation } }
   })
 
-  if behind.is_empty() { return [] }
-  @worst_to_mend(room, inlets, innermost + behind, goal) else []
+  if not behind.is_empty()
+      and @worst_to_mend(room, inlets, innermost + behind, goal) is some(blocks) {
+    return blocks
+  }
+
+  // Even harmless air can be at fault, since a hole cuts the room off from the ground beyond it.
+  @worst_to_mend(room, room.drafts, [], goal) else []
 }
 
 // The strongest inlets and the thinnest faces. If the very worst aren't enough, it takes the worst

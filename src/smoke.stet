@@ -61,12 +61,14 @@ pub fn by_room(layout: Layout, airflow: Airflow, furnishings: [Furnishing]) -> L
   smoke
 }
 
-// The tight blocks that the smoke of a room's fire passes through.
+// The tight blocks that the smoke of a room's fire could pass through, even if it got stuck.
 pub fn flues_in_use(layout: Layout, furnishings: [Furnishing]) -> Set<Position> {
   fires = furnishings.filter(fire => fire.smokes and fire.room(layout) is not none)
   if fires.is_empty() { return Set() }
   map = layout.building.cells.bounds
-  starts = fires.flat_map(fire => starts_of(layout, fire)).filter(p => is_indoor_passage(layout, p))
+  starts = fires
+    .flat_map(fire => starts_of(layout, fire) + [fire.front(layout)])
+    .filter(p => is_indoor_passage(layout, p))
   reach = Search(map, starts, (p, direction) => {
     direction != :down and is_indoor_passage(layout, p.step(direction))
   })
