@@ -236,6 +236,19 @@ test "a fire in a vent in the floor is blamed, and then the vent, for another fi
     == [Smoke { fire: 0, cause: :drifts_in, block: at(1, 1, 0) }]
 }
 
+test "a fire in the floor is blamed, even if its smoke also gets in lower down" {
+  site = site_of(
+    """
+      ###### ###### ######
+      #.f.## #..### ######
+      ###### ###### ######
+      """,
+    [stove(at(2, 1, 0))],
+  )
+  expect judge(site, []).rooms[0].smoke == [Smoke { fire: 0, cause: :in_floor, block: at(2, 1, 0) }]
+  expect_no_wasted_work(site)
+}
+
 test "a flue that a room's own fire needs isn't blamed for the smoke from next door" {
   site = site_of(
     """
