@@ -123,11 +123,11 @@ fn drift_into(
   haze: Search,
   stuck_fires: Map<Position, FurnishingNumber>,
 ) -> Smoke? {
-  path = try haze.path_back(try layout.rooms[room].first_where(p => haze.has_reached(p)))
-  source = path[path.size - 1]
-  fire = stuck_fires[source]
-  match path.first_where(p => layout.room_at(p) != room) {
-    some(block) => Smoke { fire, cause: :drifts_in, block }
-    none => Smoke { fire, cause: :in_floor, block: source.step(:down) }
+  if layout.rooms[room].first_where(p => stuck_fires.has(p)) is some(source) {
+    return Smoke { fire: stuck_fires[source], cause: :in_floor, block: source.step(:down) }
   }
+
+  path = try haze.path_back(try layout.rooms[room].first_where(p => haze.has_reached(p)))
+  block = path.first_where(p => layout.room_at(p) != room) else panic("it began in another room")
+  Smoke { fire: stuck_fires[path[path.size - 1]], cause: :drifts_in, block }
 }
