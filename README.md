@@ -122,17 +122,20 @@ Tested on generated cabins, in all four winds, and on ground that may leak or ve
 |-|-|-|
 | No roof | Blocks that shed snow | It's cured |
 | Poor insulation | Blocks that each meet the limit | It's cured |
+| Poor insulation of a wall with several layers | The best tight material | It's cured, if mending every block would cure it |
 | A forbidden furnishing | Taking it away | It's cured |
 | A draft | Tight blocks | The strongest draft is weaker |
 | Trapped smoke | A flue | The smoke gets past that block |
 | Smoke that's blown back | A windbreak, in a wind under 20 m/s | That fire's smoke gets out |
 | Smoke that drifts in | A plug, or putting out a fire in the floor | That smoke no longer comes that way, and no fire of the room's is stopped up |
-| Cold or warmth | The best tight material, or taking the heaters away | The room is at least a degree better |
+| Cold or warmth | The best tight material, or taking the heaters away | The room is at least a degree better, and no tight flue that's needed is lost |
 
-That some block is blamed for a temperature whenever mending would help is tested in two cases: for
-the cold in a calm, and for an unheated room whose inlets are plugged.
+That some block is blamed for a temperature whenever mending would help is only tested in two cases:
+for the cold in a calm, with the ground as cold as the air, and for plugging an unheated room's inlets.
+A mend can bring on another failure, as when the hole that's plugged was letting the smoke out.
 
 Indexes and arithmetic are checked at run time where the compiler can't show that they're safe.
 
 A cabin takes about a millisecond. A map of 100 by 100 by 100, divided into half a million rooms,
-takes seconds and about 1 GB.
+takes seconds and about 1.5 GB. If all of its walls let the whole wind through, it can take half a
+minute and 4 GB.

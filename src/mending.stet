@@ -81,7 +81,7 @@ fn Goal.prefers(self, temperature: Int, over: Int) -> Bool {
 // A block that could be mended, and the insulation of the face that it's part of.
 type WeakSpot { block: Position, insulation: Size }
 
-// Only looks at the inlets and faces that have a harmful temperature beyond them. So a floor isn't
+// Begins with the inlets and faces that have a harmful temperature beyond them. So a floor isn't
 // blamed for the cold while the ground is what warms the room.
 fn Mender.weakest_links(self, room: Survey, goal: Goal) -> List<Position> {
   inlets = room.drafts.filter(_ => is_harmful(@outside.air, room.temperature, goal))
