@@ -1,31 +1,9 @@
 # Notes
 
 ## Open questions
-- **How big a hole can a room have?** The spec doesn't say what "enclosed" means. If one missing
-  block made a cabin outdoors, there would be no room to explain and no draft to trace. So a gap
-  one block wide (a missing log, an empty doorway) is a hole in a room, and an opening of 2 by 2
-  lets the outdoors in. The price is that a deep alley one block wide is a room too, with no roof.
-  Two cabins whose empty doorways open on the same alley are one room with it, and share a stove.
-  The alternative is to call all air under the open sky outdoors, and then a room with a hole in its
-  roof would lose the column beneath it.
 - **Should a smoke hole be blamed?** A hole or a leaky vent is blamed for the roof, the draft and the
   cold, even if it's a fire's only way out. Plugging it makes the room smoky, and nothing warns that
   it takes a flue. A flue that's below `min_insulation` is blamed for that too.
-- **Should a room be warmed by the one next door?** It isn't. An alcove behind planks, in the middle
-  of a hall at 17 °C, is at -3 °C, and so can't be a bedroom without a stove of its own.
-- **Can a fire right under the ceiling use a flue one cell away?** Not today, so in a room one cell
-  high the flue has to be straight above it. The alternative is to let smoke run along a ceiling.
-- **Should a draft that's hidden by a stronger one be blamed?** An inner door that the room's own
-  draft leaves by isn't an inlet. So plugging every blamed leak can uncover a weaker draft from next
-  door, which is only blamed when the room is judged again.
-- **Which room does a stove in a shared wall serve?** The one that it faces.
-- **What if a room meets the requirements of two types?** It gets the one that's listed first.
-- **What does mending a block mean, for a room's temperature?** Putting the rulebook's best tight
-  material in its place, or lining the ground with that. If no material is tight, it's the best one,
-  with its leak stopped. Making a wall thicker isn't counted, so a cold room that's already built of
-  the best material may have no block to blame. That material needn't shed snow, or serve as a door.
-- **Can the wind blow from the northeast?** Not today. It has the four directions that a block map
-  can be turned to.
 
 ## Rules that must always hold
 1. Every enclosed air cell belongs to exactly one room.
@@ -37,18 +15,30 @@
 6. The blocks that are blamed are the ones at fault, so mending them isn't wasted work.
 
 ## Other rules
+- A gap one block wide (a missing log, an empty doorway) is a hole in a room, and an opening of 2 by 2
+  lets the outdoors in. So a deep alley one block wide is a room with no roof, and two cabins whose
+  empty doorways open on it are one room with it.
+- A stove in a wall serves the side that it faces.
+- The first type that a room meets wins.
+- The wind has four directions.
 - A hole is outdoors, so a furnishing that stands in an empty doorway serves no room.
   Once the hole is plugged it serves the side that it faces, and the blame allows for its heat.
 - A furnishing that serves no room is listed with the block that walls it in, or its way to the sky.
   One that's set into a block and faces out is said to face the outdoors.
 - Furnishings take up no space, and several may share a cell. The command refuses one off the map.
-- No heat passes between rooms, and a face that looks back into its own room, as a pillar's does,
+- For now, no heat passes between rooms. A face that looks back into its own room, as a pillar's does,
   loses none.
+- Smoke doesn't run along a ceiling from a fire that's right under it. So in a room one cell high, the
+  flue has to be straight above the fire.
 - Smoke that has a way out bothers nobody, even if that way leads through another room.
 - Smoke that's stuck also spreads at its fire's own level, but not into a cell that has a way out.
 - A fire that's set into a block can use a flue above that block, or above the cell that it faces.
 - Neither drafts nor smoke pass through the ground beyond the map, whatever it's made of.
-- A room has one draft for each inlet.
+- A room has one draft for each inlet. One that's hidden by a stronger one, as at an inner door that
+  the room's own draft leaves by, is blamed once that one is plugged.
+- To mend is to put in the rulebook's best tight material, or to line the ground with it, and not to
+  thicken a wall. If no material is tight, it's the best one, with its leak stopped. It needn't shed
+  snow, or serve as a door. A cold room that's already built of it may have no block to blame.
 - What's blamed for each failure:
   - No roof: the ceiling block or the hole at the top of each bare column.
   - Poor insulation: the innermost block of each thin face, which may be the ground under the map.
