@@ -181,6 +181,138 @@ test "the door and the window aren't blamed for the cold in a cabin that has no 
   })
 }
 
+// A rulebook with only the bedroom.
+fn bedroom_rules(min_insulation: Int = 8) -> Text {
+  (materials_and_furnishings, _) = sample_rules.cut_text(`"room_types"`)
+  """
+    {materials_and_furnishings}"room_types": [\{
+      "name": "bedroom", "needs": \{"bed": 1}, "min_cells": 12, "min_insulation": {min_insulation},
+      "max_draft": 50, "min_temperature": 16, "max_temperature": 27
+    }]}
+    """
+}
+
+const stove_and_bed: Str = `{"kind": "stove", "at": [1, 1, 0]}, {"kind": "bed", "at": [3, 3, 0]}`
+
+// A building's file, from a map whose layers are drawn side by side. The wind is from the north.
+fn winter_cabin(
+  picture: Str,
+  furnishings: Str = stove_and_bed,
+  speed: Int = 4,
+  air: Int = -20,
+) -> Text {
+  rows = picture.lines().map(line => line.words().map(word => copy word))
+  layers = List.filled_by(rows[0].size, z => rows.map(row => row[z]))
+  """
+    \{
+      "ground": "earth",
+      "layers": {json.encode(layers)},
+      "furnishings": [{furnishings}],
+      "wind": \{"from": "north", "speed": {speed}},
+      "temperatures": \{"air": {air}, "ground": 4}
+    }
+    """
+}
+
+fn printed_as_bedroom(building: Str, min_insulation: Int = 8, options: Str = "") -> Text {
+  write_file("rules", bedroom_rules(min_insulation))
+  write_file("cabin", building)
+  ran = run_command("rules cabin {options}")
+  expect ran.exit_code == 0
+  ran.stdout
+}
+
+const with_smoke_hole: Str = """
+  ##### ##### ttttt
+  #...# #...# t.ttt
+  #...# w...# ttttt
+  #...# #...# ttttt
+  ##D## ##D## ttttt
+  """
+
+test "a smoke hole that's blamed is said to need a flue" with scenarios {
+  with_tool(() => {
+    building = winter_cabin(with_smoke_hole)
+    expect printed_as_bedroom(building) == """
+      Wind from the north at 4 m/s, air -20 °C, ground 4 °C
+
+      Room 1: no type, cold (9 °C)
+        18 cells, starting at (1,1,0)
+        Has stove at (1,1,0), bed at (3,3,0)
+        Draft of 100 cm/s through the hole at (1,1,2): from (1,1,3), 2 down
+        Draft of 5 cm/s through the door at (2,4,0): from (2,5,0), 2 north
+        Draft of 5 cm/s through the door at (2,4,1): from (2,5,1), 2 north
+        Doesn't count as bedroom:
+          - snow gets in from above
+              hole at (1,1,2)
+          - poorly insulated: 0 at worst, and it needs 8
+              hole at (1,1,2)
+          - drafty: 100 cm/s, over the limit of 50
+              hole at (1,1,2)
+          - too cold: 9 °C, and it needs 16
+              hole at (1,1,2)
+          Use a flue at (1,1,2): the stove at (1,1,0) needs that way out
+
+      """
+  })
+}
+
+test "the top of an open chimney is said to need a flue" with scenarios {
+  with_tool(() => {
+    building = winter_cabin("""
+      ##### ##### ttttt .#... .#...
+      #...# #...# t.ttt #.#.. #.#..
+      #...# w...# ttttt .#... .#...
+      #...# #...# ttttt ..... .....
+      ##D## ##D## ttttt ..... .....
+      """)
+    expect printed_as_bedroom(building) == """
+      Wind from the north at 4 m/s, air -20 °C, ground 4 °C
+
+      Room 1: no type, cold (8 °C)
+        20 cells, starting at (1,1,0)
+        Has stove at (1,1,0), bed at (3,3,0)
+        Draft of 100 cm/s through the hole at (1,1,4): from (1,1,5), 2 down
+        Draft of 5 cm/s through the door at (2,4,0): from (2,5,0), 2 north
+        Draft of 5 cm/s through the door at (2,4,1): from (2,5,1), 2 north
+        Doesn't count as bedroom:
+          - snow gets in from above
+              hole at (1,1,4)
+          - poorly insulated: 0 at worst, and it needs 8
+              hole at (1,1,4)
+          - drafty: 100 cm/s, over the limit of 50
+              hole at (1,1,4)
+          - too cold: 8 °C, and it needs 16
+              hole at (1,1,4)
+          Use a flue at (1,1,4): the stove at (1,1,0) needs that way out
+
+      """
+  })
+}
+
+test "a working flue that's blamed for poor insulation is said to need a flue" with scenarios {
+  with_tool(() => {
+    building = winter_cabin(with_smoke_hole.replace("t.t", "tft"))
+    expect printed_as_bedroom(building, min_insulation: 13) == """
+      Wind from the north at 4 m/s, air -20 °C, ground 4 °C
+
+      Room 1: no type, warm (22 °C)
+        18 cells, starting at (1,1,0)
+        Has stove at (1,1,0), bed at (3,3,0)
+        Draft of 5 cm/s through the door at (2,4,0): from (2,5,0), 2 north
+        Draft of 5 cm/s through the door at (2,4,1): from (2,5,1), 2 north
+        Doesn't count as bedroom:
+          - poorly insulated: 8 at worst, and it needs 13
+              earth at (1,1,-1) (2,1,-1) (3,1,-1) (1,2,-1) (2,2,-1) (3,2,-1) and 3 more
+              door at (2,4,0) (2,4,1)
+              window at (0,2,1)
+              flue at (1,1,2)
+          Use a flue at (1,1,2): the stove at (1,1,0) needs that way out
+
+      """
+  })
+}
+
 test "a file that's missing or wrong is named, with exit code 2" with scenarios {
   with_tool(() => {
     expect run_command("rules x")
