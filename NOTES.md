@@ -13,6 +13,10 @@
 5. A room only counts as a type if it meets all of that type's requirements, and if it doesn't
    count, I'm told why.
 6. The blocks that are blamed are the ones at fault, so mending them isn't wasted work.
+7. If I fill every place that's blamed for a type, other than for smoke, except those where I'm told
+   to use a flue, then every fire whose smoke got out still has a way out.
+8. I'm only told to use a flue at a place that's blamed, and that the named fire's smoke can really
+   get out by.
 
 ## Other rules
 - A gap one block wide (a missing log, an empty doorway) is a hole in a room, and an opening of 2 by 2

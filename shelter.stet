@@ -5,6 +5,7 @@ pub module
 import ./src/airflow
 import ./src/building
 import ./src/drafts
+import ./src/flues
 import ./src/furnishings
 import ./src/grid
 import ./src/report
@@ -38,6 +39,7 @@ pub type Comfort = warmth.Comfort
 pub type Check = report.Check
 pub type Failure = room_types.Failure
 pub type Reason = room_types.Reason
+pub type Flue = flues.Flue
 pub type Draft = drafts.Draft
 pub type Smoke = smoke.Smoke
 pub type Cause = smoke.Cause

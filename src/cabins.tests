@@ -1,7 +1,7 @@
 // Generated cabins. Random blocks would seldom enclose anything, so each begins as a sound cabin,
 // and is then damaged.
 import random
-import ./building { Building }
+import ./building { Building, Cell }
 import ./furnishings { Furnishing }
 import ./room_types { RoomType }
 import ./samples { at, cracked, earth, flue, lattice, legend }
@@ -78,4 +78,22 @@ pub fn cabin(seed: u64) -> Site {
     wind: Wind { from: Compass.all[rng.below(4)], speed: [u8(0), 1, 4, 5, 12, 255][rng.below(6)] },
     temperatures: Temperatures { air: i16(rng.below(50) - 30), ground: i16(rng.below(10)) },
   }
+}
+
+// Few of a plain cabin's fires have a way out, so this one has more fires, holes and vents.
+pub fn vented_cabin(seed: u64) -> Site {
+  var rng = random.new(~seed), site = cabin(seed)
+  vent_percent = [5, 10, 20][rng.below(3)]
+  for p in site.building.cells.bounds.positions() {
+    if rng.below(100) < 8 {
+      facing = Compass.all.get(rng.below(5))
+      site.furnishings.push(Furnishing { kind: "stove", at: p, facing, heat: 50, smokes: true })
+    }
+
+    if site.building.at(p) is :block(_) and rng.below(100) < vent_percent {
+      site.building.cells.set(p, [Cell.air, :block(flue), :block(lattice)][rng.below(3)])
+    }
+  }
+
+  site
 }

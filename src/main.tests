@@ -55,7 +55,7 @@ test "--json prints the whole report" with scenarios {
     expected.sort()
     expect json.decode_strict<Report>(printed) == expected
     expect printed.contains(
-      `{"room_type":"bedroom","failures":[{"reason":{"drafty":[100,50]},"blocks":[[4,2,0]],"furnishings":[]}]}`
+      `{"room_type":"bedroom","failures":[{"reason":{"drafty":[100,50]},"blocks":[[4,2,0]],"furnishings":[]}],"flues":[]}`
     )
   })
 }

@@ -1,9 +1,10 @@
 // A slow and plain model of the rules in README.md. It shares only data types with the library, and
 // it doesn't turn the building, so it also checks that the rules are the same in every wind.
 import ./building { Material }
-import ./cabins { cabin, cabin_types }
+import ./cabins { cabin, cabin_types, vented_cabin }
 import ./drafts { Draft }
 import ./furnishings { Furnishing }
+import ./report { Check }
 import ./room_types { Reason, RoomType }
 import ./shelter
 import ./site { Site }
@@ -185,6 +186,33 @@ fn Model.smoke_from(self, starts: [Spot]) -> Set<Spot> {
 
 fn Model.gets_out(self, starts: [Spot]) -> Bool { @smoke_from(starts).any(p => @is_outdoors(p)) }
 
+fn Model.smoke_starts(self, fire: Furnishing) -> List<Spot> {
+  [plus(spot(fire.at), up), plus(@front(fire), up)]
+}
+
+// The numbers of the fires that serve a room, and whose smoke gets out.
+fn Model.clear_fires(self) -> List<Int> {
+  List.filled_by(@site.furnishings.size, number => number).filter(number => {
+    fire = @site.furnishings[number]
+    fire.smokes and @enclosed.has(@front(fire)) and @gets_out(@smoke_starts(fire))
+  })
+}
+
+// Those of them whose smoke would be stuck if these places were filled with blocks that pass none.
+fn Model.stopped_by(self, places: Set<Position>) -> List<Int> {
+  clear = @clear_fires()
+  if places.is_empty() or clear.is_empty() { return [] }
+  var filled = copy @site
+  for p in places {
+    if @map.has(spot(p)) {
+      filled.building.cells.set(p, :block(Material { insulation: 0 }))
+    }
+  }
+
+  still_clear = Model(filled).clear_fires()
+  clear.filter(number => not still_clear.has(number))
+}
+
 // Where smoke that can't get out hangs.
 fn Model.haze(self, starts: [Spot]) -> Set<Spot> {
   closure(
@@ -196,7 +224,7 @@ fn Model.haze(self, starts: [Spot]) -> Set<Spot> {
 fn Model.is_smoky(self, room: Set<Spot>) -> Bool {
   @site.furnishings.any(fire => {
     front = @front(fire)
-    above = [plus(spot(fire.at), up), plus(front, up)]
+    above = @smoke_starts(fire)
     fire.smokes
       and @enclosed.has(front)
       and not @gets_out(above)
@@ -324,4 +352,34 @@ test "the judge agrees with the model" (seed: u64) { expect_agreement(cabin(seed
 test "the judge agrees with the model on a fixed run of cabins" {
   set_time_limit(120s)
   for seed in 0..600 { expect_agreement(cabin(u64(seed))) }
+}
+
+fn blamed_apart_from_smoke(check: Check) -> Set<Position> {
+  others = check.failures.filter(failure => failure.reason is not :smoky)
+  Set.of(others.flat_map(failure => failure.blocks))
+}
+
+// Rules 7 and 8.
+fn expect_safe_advice(site: Site) {
+  model = Model(site)
+  for check in shelter.judge(site, cabin_types).rooms.flat_map(room => room.checks) {
+    blamed = blamed_apart_from_smoke(check)
+    spared = Set.of(check.flues.flat_map(flue => flue.blocks))
+    expect model.stopped_by(blamed.difference(spared)) == []
+    for flue in check.flues {
+      reach = model.smoke_from(model.smoke_starts(site.furnishings[flue.fire]))
+      for p in flue.blocks {
+        expect blamed.has(p) and reach.has(spot(p)) and model.gets_out([spot(p)])
+      }
+    }
+  }
+}
+
+test "filling what's blamed, apart from the flues, stops up no fire" (seed: u64) {
+  expect_safe_advice(vented_cabin(seed))
+}
+
+test "filling what's blamed, apart from the flues, stops up no fire on a fixed run of cabins" {
+  set_time_limit(120s)
+  for seed in 0..300 { expect_safe_advice(vented_cabin(u64(seed))) }
 }

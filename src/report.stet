@@ -4,6 +4,7 @@ part sorting
 import json { Json }
 import ./building { Building }
 import ./drafts { Draft }
+import ./flues { Flue }
 import ./furnishings { Furnishing, FurnishingNumber, Stray, are_those_serving }
 import ./room_types { Failure, RoomType }
 import ./site { Site }
@@ -26,7 +27,7 @@ pub data Room {
 pub data Verdict { room_type: Text?, comfort: Comfort, temperature: Int }
 
 // A room qualifies as the type if there are no failures.
-pub data Check { room_type: Text, failures: List<Failure> }
+pub data Check { room_type: Text, failures: List<Failure>, flues: List<Flue> = [] }
 
 pub fn Report.room_at(self, p: Position) -> read Room? {
   @rooms.first_where(room => room.cells.has(p))
@@ -176,7 +177,8 @@ fn Check.turned(self, turns: Turns) -> Check {
     Failure { ..failure, blocks: turned_all(failure.blocks, turns) }
   })
 
-  Check { room_type: @room_type, failures }
+  flues = @flues.map(flue => Flue { ..flue, blocks: turned_all(flue.blocks, turns) })
+  Check { room_type: @room_type, failures, flues }
 }
 
 fn turned_draft(draft: Draft, turns: Turns) -> Draft {
