@@ -1,5 +1,6 @@
 // Puts a report into words.
 import ./drafts { Draft }
+import ./flues { Flue }
 import ./furnishings { FurnishingNumber, Stray }
 import ./plan { Plan }
 import ./report { Check, Report, Room }
@@ -61,7 +62,13 @@ fn check_lines(check: Check, room_type: RoomType, room: Room, plan: Plan) -> Lis
   }
 
   is_heated = contents.any(item => item.heat > 0)
-  [heading] + check.failures.flat_map(failure => failure_lines(failure, is_heated, plan))
+  [heading]
+    + check.failures.flat_map(failure => failure_lines(failure, is_heated, plan))
+    + check.flues.map(flue => "    {flue_line(flue, plan)}")
+}
+
+fn flue_line(flue: Flue, plan: Plan) -> Text {
+  "Use a flue at {positions(flue.blocks)}: the {furnishing(flue.fire, plan)} needs that way out"
 }
 
 fn failure_lines(failure: Failure, is_heated: Bool, plan: Plan) -> List<Text> {

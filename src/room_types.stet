@@ -41,6 +41,16 @@ pub data Failure {
   furnishings: List<FurnishingNumber> = [],  // The furnishings to take away.
 }
 
+// What's blamed for smoke is left out, since its mend may be a flue or a windbreak.
+pub fn places_to_fill(failures: [Failure]) -> Set<Position> {
+  var places = Set<Position>()
+  for failure in failures {
+    if failure.reason is not :smoky { places.extend(failure.blocks) }
+  }
+
+  places
+}
+
 // `all` are the building's furnishings.
 internal spec fn RoomType.is_met_by(self, room: Survey, all: [Furnishing]) -> Bool {
   @fits_size(room)

@@ -1,12 +1,13 @@
 // The library's entry point, which judges the rooms of a building.
 import ./airflow { Speed }
 import ./drafts { Winds }
+import ./flues { WaysOut }
 import ./furnishings
 import ./layout { Layout }
 import ./mending { Mender }
 import ./outdoors { Outdoors }
 import ./report { Check, Report, Room, Verdict }
-import ./room_types { RoomType }
+import ./room_types { RoomType, places_to_fill }
 import ./site as sites { Site }
 import ./space { Position, Turns, undoing }
 import ./survey { Survey }
@@ -96,21 +97,29 @@ fn judge_in_north_wind(site: Site, room_types: [RoomType]) -> Report {
   winds = Winds(layout, Speed(site.wind.speed) * 100)
   surveys = survey.of_rooms(layout, site.furnishings, winds, site.temperatures)
   mender = Mender(layout, winds.fastest, site.furnishings, site.temperatures)
+  ways_out = WaysOut.find(layout, winds.fastest, site.furnishings)
   Report {
-    rooms: surveys.map(room => judge_room(room, mender, site, room_types)),
+    rooms: surveys.map(room => judge_room(room, mender, ways_out, site, room_types)),
     strays: furnishings.strays(layout, outdoors, site.furnishings),
   }
 }
 
-fn judge_room(room: Survey, mender: Mender, site: Site, room_types: [RoomType]) -> Room {
+fn judge_room(
+  room: Survey,
+  mender: Mender,
+  ways_out: WaysOut?,
+  site: Site,
+  room_types: [RoomType],
+) -> Room {
   claim result.cells == room.cells and result.drafts == room.drafts
   claim result.furnishings == room.furnishings
   claim result.shows(room) and result.is_checked(room_types, room, site.furnishings)
   claim result.counts_as_first_passed()
 
-  checks = room_types.map(room_type => Check {
-    room_type: room_type.name,
-    failures: room_type.failures(room, site.furnishings, mender),
+  checks = room_types.map(room_type => {
+    failures = room_type.failures(room, site.furnishings, mender)
+    needed = if ways_out is some(ways) { ways.flues_among(places_to_fill(failures)) } else { [] }
+    Check { room_type: room_type.name, failures, flues: needed }
   })
 
   verdict = Verdict {

@@ -22,10 +22,8 @@ pub type Cause =
 pub fn by_room(layout: Layout, airflow: Airflow, furnishings: [Furnishing]) -> List<List<Smoke>> {
   var smoke = List.filled(layout.rooms.size, List<Smoke>())
   if not furnishings.any(furnishing => furnishing.smokes) { return smoke }
-  in_calm = ways_out(layout, (_, _) => false)
-  in_wind = ways_out(layout, (exit, direction) => {
-    direction == downwind.opposite() and airflow.speed_at(exit) >= backdraft_speed
-  })
+  in_calm = ways_out(layout, (p, direction) => can_move_in_calm(layout, p, direction))
+  in_wind = ways_out_in_wind(layout, airflow)
 
   var stuck_fires = Map<Position, FurnishingNumber>()  // By the cells where their smoke gathers.
   for number, fire in furnishings {
@@ -63,7 +61,7 @@ pub fn by_room(layout: Layout, airflow: Airflow, furnishings: [Furnishing]) -> L
 
 // The tight blocks that the smoke of a room's fire could pass through, even if it got stuck.
 pub fn flues_in_use(layout: Layout, furnishings: [Furnishing]) -> Set<Position> {
-  fires = furnishings.filter(fire => fire.smokes and fire.room(layout) is not none)
+  fires = furnishings.filter(fire => is_room_fire(layout, fire))
   if fires.is_empty() { return Set() }
   map = layout.building.cells.bounds
   starts = fires
@@ -78,7 +76,11 @@ pub fn flues_in_use(layout: Layout, furnishings: [Furnishing]) -> Set<Position> 
   }))
 }
 
-fn starts_of(layout: Layout, fire: Furnishing) -> List<Position> {
+pub fn is_room_fire(layout: Layout, fire: Furnishing) -> Bool {
+  fire.smokes and fire.room(layout) is not none
+}
+
+pub fn starts_of(layout: Layout, fire: Furnishing) -> List<Position> {
   [fire.at.step(:up), fire.front(layout).step(:up)].filter(p => passes_smoke(layout, p))
 }
 
@@ -91,17 +93,28 @@ fn is_indoor_passage(layout: Layout, p: Position) -> Bool {
   passes_smoke(layout, p) and layout.at(p) is not :outdoors
 }
 
-// Searches backward from the outdoors, to reach each cell that smoke can get out from. `is_blocked`
-// is given an outdoor cell, and the direction in which the smoke would enter it.
-fn ways_out(layout: Layout, is_blocked: fn(Position, Direction) -> Bool) -> Search {
+fn can_move_in_calm(layout: Layout, from: Position, direction: Direction) -> Bool {
+  direction != :down and is_indoor_passage(layout, from)
+}
+
+// Whether smoke can go from an indoor cell into its neighbor, given that smoke passes through that.
+pub fn can_move(layout: Layout, airflow: Airflow, from: Position, direction: Direction) -> Bool {
+  to = from.step(direction)
+  can_move_in_calm(layout, from, direction)
+    and not (direction == downwind.opposite()
+      and layout.at(to) is :outdoors
+      and airflow.speed_at(to) >= backdraft_speed)
+}
+
+// Searches backward from the outdoors, to reach each cell that smoke can get out from.
+fn ways_out(layout: Layout, can_step: fn(Position, Direction) -> Bool) -> Search {
   bounds = layout.building.cells.bounds.widened(1)
   exits = bounds.positions().filter(p => layout.at(p) is :outdoors)
-  Search(bounds, exits, (p, backward) => {
-    forward = backward.opposite()
-    forward != :down
-      and is_indoor_passage(layout, p.step(backward))
-      and not (layout.at(p) is :outdoors and is_blocked(p, forward))
-  })
+  Search(bounds, exits, (p, backward) => can_step(p.step(backward), backward.opposite()))
+}
+
+pub fn ways_out_in_wind(layout: Layout, airflow: Airflow) -> Search {
+  ways_out(layout, (p, direction) => can_move(layout, airflow, p, direction))
 }
 
 // The vent or the hole at the end of a way out.

@@ -1,7 +1,7 @@
 // Puts a report in an order that doesn't follow the wind.
 part of report
 
-// Sorts the rooms, their cells and the blamed blocks.
+// Sorts the rooms, their cells, the blamed blocks and the places for flues.
 pub fn Report.sort(edit self) {
   claim @is_reordering_of(old self)
   claim @is_in_reading_order()
@@ -21,6 +21,7 @@ fn Check.sort(edit self) {
   claim @is_reordering_of(old self) and @is_in_reading_order()
 
   for edit failure in @failures { failure.blocks.sort_by(reading_order) }
+  for edit flue in @flues { flue.blocks.sort_by(reading_order) }
 }
 
 fn reading_order(p: Position) -> (Int, Int, Int) { (p.z, p.y, p.x) }
@@ -47,10 +48,11 @@ spec fn Room.is_in_reading_order(self) -> Bool {
 }
 
 spec fn Check.is_in_reading_order(self) -> Bool {
-  every failure in @failures { are_in_reading_order(failure.blocks) }
+  (every failure in @failures { are_in_reading_order(failure.blocks) })
+    and every flue in @flues { are_in_reading_order(flue.blocks) }
 }
 
-// Whether all that differs is the order of the rooms, of their cells and of the blamed blocks.
+// Whether all that differs is the order of the rooms, of their cells and of the checks' blocks.
 pub spec fn Report.is_reordering_of(self, before: Report) -> Bool {
   @strays == before.strays and any unmoved: Rooms {
     is_permutation(@rooms, unmoved.rooms) and unmoved.match_one_for_one(before.rooms)
@@ -72,6 +74,10 @@ spec fn Room.is_reordering_of(self, before: Room) -> Bool {
 
 spec fn Check.is_reordering_of(self, before: Check) -> Bool {
   @room_type == before.room_type
+    and @flues.size == before.flues.size
+    and (every i, flue in @flues {
+      flue.fire == before.flues[i].fire and is_permutation(flue.blocks, before.flues[i].blocks)
+    })
     and @failures.size == before.failures.size
     and every i, failure in @failures {
       failure == Failure { ..before.failures[i], blocks: failure.blocks }
