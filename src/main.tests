@@ -313,6 +313,201 @@ test "a working flue that's blamed for poor insulation is said to need a flue" w
   })
 }
 
+test "a fire that would keep another way out needs no flue" with scenarios {
+  with_tool(() => {
+    building = winter_cabin("""
+      ##### ##### ttttt
+      #...# #...# t.ttt
+      #...# w...# ttttt
+      #...# #...# tttft
+      ##D## ##D## ttttt
+      """)
+    expect printed_as_bedroom(building) == """
+      Wind from the north at 4 m/s, air -20 °C, ground 4 °C
+
+      Room 1: no type, cold (9 °C)
+        18 cells, starting at (1,1,0)
+        Has stove at (1,1,0), bed at (3,3,0)
+        Draft of 100 cm/s through the hole at (1,1,2): from (1,1,3), 2 down
+        Draft of 5 cm/s through the door at (2,4,0): from (2,5,0), 2 north
+        Draft of 5 cm/s through the door at (2,4,1): from (2,5,1), 2 north
+        Doesn't count as bedroom:
+          - snow gets in from above
+              hole at (1,1,2)
+          - poorly insulated: 0 at worst, and it needs 8
+              hole at (1,1,2)
+          - drafty: 100 cm/s, over the limit of 50
+              hole at (1,1,2)
+          - too cold: 9 °C, and it needs 16
+              hole at (1,1,2)
+
+      """
+  })
+}
+
+test "each fire is told of its own shortest way out, and not of the empty doorway" with scenarios {
+  with_tool(() => {
+    building = winter_cabin(
+      with_smoke_hole.replace("D", "."),
+      stove_and_bed + `, {"kind": "stove", "at": [2, 1, 0]}`,
+      air: -30,
+    )
+    expect printed_as_bedroom(building) == """
+      Wind from the north at 4 m/s, air -30 °C, ground 4 °C
+
+      Room 1: no type, chilly (13 °C)
+        18 cells, starting at (1,1,0)
+        Has stove at (1,1,0), bed at (3,3,0), stove at (2,1,0)
+        Draft of 100 cm/s through the hole at (2,4,0): from (2,5,0), 2 north
+        Draft of 100 cm/s through the hole at (1,1,2): from (1,1,3), 2 down
+        Draft of 100 cm/s through the hole at (2,4,1): from (2,5,1), 2 north
+        Doesn't count as bedroom:
+          - snow gets in from above
+              hole at (1,1,2)
+          - poorly insulated: 0 at worst, and it needs 8
+              hole at (2,4,0) (2,4,1) (1,1,2)
+          - drafty: 100 cm/s, over the limit of 50
+              hole at (2,4,0) (2,4,1) (1,1,2)
+          - too cold: 13 °C, and it needs 16
+              hole at (2,4,0) (2,4,1) (1,1,2)
+          Use a flue at (1,1,2): the stove at (1,1,0) needs that way out
+          Use a flue at (1,1,2): the stove at (2,1,0) needs that way out
+
+      """
+  })
+}
+
+test "a room is told of the flue that the stove next door needs" with scenarios {
+  with_tool(() => {
+    building = winter_cabin(
+      """
+        ######### ######### ttttttttt
+        #...#...# #...f...# tttttt.tt
+        #...D...# #...D...# ttttttttt
+        #...#...# #...#...# ttttttttt
+        ##D###### ##D###### ttttttttt
+        """,
+      stove_and_bed.replace("[3, 3, 0]", "[7, 3, 0]"),
+    )
+    expect printed_as_bedroom(building) == """
+      Wind from the north at 4 m/s, air -20 °C, ground 4 °C
+
+      Room 1: no type, warm (26 °C)
+        18 cells, starting at (1,1,0)
+        Has stove at (1,1,0)
+        Draft of 5 cm/s through the door at (2,4,0): from (2,5,0), 2 north
+        Draft of 5 cm/s through the door at (2,4,1): from (2,5,1), 2 north
+        Draft of 3 cm/s through the door at (4,2,0): from (6,1,3), 2 down, 1 south, 1 west, 1 down, 2 west
+        Draft of 3 cm/s through the door at (4,2,1): from (6,1,3), 2 down, 1 south, 3 west
+        Doesn't count as bedroom: it has no bed
+
+      Room 2: no type, freezing (-13 °C)
+        18 cells, starting at (5,1,0)
+        Has bed at (7,3,0)
+        Draft of 100 cm/s through the hole at (6,1,2): from (6,1,3), 2 down
+        Doesn't count as bedroom:
+          - snow gets in from above
+              hole at (6,1,2)
+          - poorly insulated: 0 at worst, and it needs 8
+              hole at (6,1,2)
+          - drafty: 100 cm/s, over the limit of 50
+              hole at (6,1,2)
+          - too cold: -13 °C with no heat, and it needs 16
+          Use a flue at (6,1,2): the stove at (1,1,0) needs that way out
+
+      """
+  })
+}
+
+test "a fire whose smoke is blown back already needs no flue" with scenarios {
+  with_tool(() => {
+    building = winter_cabin(
+      """
+        ##### #.### ttttt
+        #...# #...# ttttt
+        #...# w...# ttttt
+        #...# #...# ttttt
+        ##D## ##D## ttttt
+        """,
+      speed: 6,
+    )
+    expect printed_as_bedroom(building) == """
+      Wind from the north at 6 m/s, air -20 °C, ground 4 °C
+
+      Room 1: no type, freezing (-4 °C)
+        18 cells, starting at (1,1,0)
+        Has stove at (1,1,0), bed at (3,3,0)
+        Draft of 600 cm/s through the hole at (1,0,1): from (1,-1,1), 2 south
+        Draft of 7 cm/s through the door at (2,4,0): from (2,5,0), 2 north
+        Draft of 7 cm/s through the door at (2,4,1): from (2,5,1), 2 north
+        Smoke from the stove at (1,1,0) is blown back at the hole at (1,0,1)
+        Doesn't count as bedroom:
+          - poorly insulated: 0 at worst, and it needs 8
+              hole at (1,0,1)
+          - drafty: 600 cm/s, over the limit of 50
+              hole at (1,0,1)
+          - smoky
+              hole at (1,0,1)
+          - too cold: -4 °C, and it needs 16
+              hole at (1,0,1)
+
+      """
+  })
+}
+
+test "--json lists the flues last in each check" with scenarios {
+  with_tool(() => {
+    expect printed_as_bedroom(winter_cabin(with_smoke_hole), options: "--json")
+      == [
+        `{"rooms":[{"verdict":{"comfort":"cold","temperature":9},`,
+        `"cells":[[1,1,0],[2,1,0],[3,1,0],[1,2,0],[2,2,0],[3,2,0],[1,3,0],[2,3,0],[3,3,0],`,
+        `[1,1,1],[2,1,1],[3,1,1],[1,2,1],[2,2,1],[3,2,1],[1,3,1],[2,3,1],[3,3,1]],`,
+        `"furnishings":[0,1],"drafts":[`,
+        `{"speed":100,"inlet":[1,1,2],"path":[[1,1,3],[1,1,2],[1,1,1]]},`,
+        `{"speed":5,"inlet":[2,4,0],"path":[[2,5,0],[2,4,0],[2,3,0]]},`,
+        `{"speed":5,"inlet":[2,4,1],"path":[[2,5,1],[2,4,1],[2,3,1]]}],`,
+        `"smoke":[],"checks":[{"room_type":"bedroom","failures":[`,
+        `{"reason":"unroofed","blocks":[[1,1,2]],"furnishings":[]},`,
+        `{"reason":{"poorly_insulated":[0,8]},"blocks":[[1,1,2]],"furnishings":[]},`,
+        `{"reason":{"drafty":[100,50]},"blocks":[[1,1,2]],"furnishings":[]},`,
+        `{"reason":{"too_cold":[9,16]},"blocks":[[1,1,2]],"furnishings":[]}],`,
+        `"flues":[{"fire":0,"blocks":[[1,1,2]]}]}]}],"strays":[]}`,
+        "\n",
+      ].join("")
+  })
+}
+
+test "a type that's dismissed in one line only has its flues in the JSON" with scenarios {
+  with_tool(() => {
+    building = winter_cabin(with_smoke_hole, `{"kind": "stove", "at": [1, 1, 0]}`)
+    expect printed_as_bedroom(building).ends_with("Doesn't count as bedroom: it has no bed\n")
+    expect printed_as_bedroom(building, options: "--json")
+      .contains(`"flues":[{"fire":0,"blocks":[[1,1,2]]}]`)
+  })
+}
+
+test "a long flue's places are listed in reading order, and counted after the sixth"
+    with scenarios {
+  with_tool(() => {
+    building = winter_cabin(
+      """
+        ########### ########### ttttttttttt
+        ########.## ffffffff.## ttttttttttt
+        ########### ########### ttttttttttt
+        """,
+      `{"kind": "stove", "at": [8, 1, 0]}, {"kind": "bed", "at": [8, 1, 0]}`,
+    )
+    write_file("cabin", building)
+    write_file(
+      "rules",
+      bedroom_rules(270).replace(`"f", "insulation": 12,`, `"f", "insulation": 0, "leak": 1,`),
+    )
+    expect run_command("rules cabin").stdout.lines().last()
+      == "    Use a flue at (0,1,1) (1,1,1) (2,1,1) (3,1,1) (4,1,1) (5,1,1) and 2 more: "
+        + "the stove at (8,1,0) needs that way out"
+  })
+}
+
 test "a file that's missing or wrong is named, with exit code 2" with scenarios {
   with_tool(() => {
     expect run_command("rules x")
