@@ -177,11 +177,30 @@ fn Model.vents(self, p: Spot) -> Bool {
   not @is_ground(p) and (@material(p)?.vents_smoke else true)
 }
 
+fn Model.lets_smoke_in(self, to: Spot, step: Spot) -> Bool {
+  is_blown_back = @is_outdoors(to) and step == @upwind() and @outdoor_speed(to, true) >= 500
+  step != down and not @is_outdoors(plus(to, minus(step))) and @vents(to) and not is_blown_back
+}
+
 fn Model.smoke_from(self, starts: [Spot]) -> Set<Spot> {
-  closure(starts.filter(p => @vents(p)), (to, step) => {
-    is_blown_back = @is_outdoors(to) and step == @upwind() and @outdoor_speed(to, true) >= 500
-    step != down and not @is_outdoors(plus(to, minus(step))) and @vents(to) and not is_blown_back
-  })
+  closure(starts.filter(p => @vents(p)), (to, step) => @lets_smoke_in(to, step))
+}
+
+// For each of a fire's shortest ways out, those of the places that lie on it, sorted.
+fn Model.places_on_ways(self, fire: Furnishing, places: Set<Spot>) -> List<List<Spot>> {
+  var ends = Set.of(@smoke_starts(fire).filter(p => @vents(p)).map(p => (p, List<Spot>())))
+  var seen = Set<Spot>()
+  loop {
+    ways = ends.map(((p, passed)) => (p, if places.has(p) { passed + [p] } else { passed }))
+    out = ways.filter(way => @is_outdoors(way.0))
+    if not out.is_empty() or ways.is_empty() { return out.map(way => way.1.sorted()) }
+    seen.extend(ways.map(way => way.0))
+    ends = Set.of(ways.flat_map(((p, passed)) => {
+      steps
+        .filter(step => not seen.has(plus(p, step)) and @lets_smoke_in(plus(p, step), step))
+        .map(step => (plus(p, step), passed))
+    }))
+  }
 }
 
 fn Model.gets_out(self, starts: [Spot]) -> Bool { @smoke_from(starts).any(p => @is_outdoors(p)) }
@@ -360,26 +379,46 @@ fn blamed_apart_from_smoke(check: Check) -> Set<Position> {
 }
 
 // Rules 7 and 8.
-fn expect_safe_advice(site: Site) {
-  model = Model(site)
-  for check in shelter.judge(site, cabin_types).rooms.flat_map(room => room.checks) {
-    blamed = blamed_apart_from_smoke(check)
-    spared = Set.of(check.flues.flat_map(flue => flue.blocks))
-    expect model.stopped_by(blamed.difference(spared)) == []
-    for flue in check.flues {
-      reach = model.smoke_from(model.smoke_starts(site.furnishings[flue.fire]))
-      for p in flue.blocks {
-        expect blamed.has(p) and reach.has(spot(p)) and model.gets_out([spot(p)])
-      }
+fn expect_safe_advice(model: Model, check: Check) {
+  blamed = blamed_apart_from_smoke(check)
+  spared = Set.of(check.flues.flat_map(flue => flue.blocks))
+  expect model.stopped_by(blamed.difference(spared)) == []
+  for flue in check.flues {
+    reach = model.smoke_from(model.smoke_starts(model.site.furnishings[flue.fire]))
+    for p in flue.blocks {
+      expect blamed.has(p) and reach.has(spot(p)) and model.gets_out([spot(p)])
     }
   }
 }
 
-test "filling what's blamed, apart from the flues, stops up no fire" (seed: u64) {
-  expect_safe_advice(vented_cabin(seed))
+fn expect_needed_flues(model: Model, check: Check) {
+  blamed = blamed_apart_from_smoke(check)
+  expect check.flues.map(flue => flue.fire) == model.stopped_by(blamed)
+  for flue in check.flues {
+    allowed = model.places_on_ways(model.site.furnishings[flue.fire], Set.of(blamed.map(spot)))
+    expect allowed.has(flue.blocks.map(spot).sorted())
+  }
 }
 
-test "filling what's blamed, apart from the flues, stops up no fire on a fixed run of cabins" {
+// Returns how many flues were named.
+fn expect_right_flues(site: Site) -> Int {
+  model = Model(site)
+  checks = shelter.judge(site, cabin_types).rooms.flat_map(room => room.checks)
+  for check in checks {
+    expect_safe_advice(model, check)
+    expect_needed_flues(model, check)
+  }
+
+  checks.sum(check => check.flues.size)
+}
+
+test "the flues agree with the model, and filling the rest stops up no fire" (seed: u64) {
+  _ = expect_right_flues(vented_cabin(seed))
+}
+
+test "the flues agree with the model, and filling the rest stops up no fire, on a fixed run" {
   set_time_limit(120s)
-  for seed in 0..300 { expect_safe_advice(vented_cabin(u64(seed))) }
+  var named = 0
+  for seed in 0..300 { named += expect_right_flues(vented_cabin(u64(seed))) }
+  expect named >= 100
 }

@@ -1,4 +1,4 @@
-import ./cabins { cabin, cabin_types }
+import ./cabins { cabin, cabin_types, vented_cabin }
 import ./furnishings { Furnishing, Stray }
 import ./room_types { Failure }
 import ./samples { at, drawn, lattice, log }
@@ -114,7 +114,7 @@ test "the generated cabins reach every type and every kind of failure" {
 }
 
 test "turning a site and its wind turns the whole report" (seed: u64, turns: Turns) {
-  site = cabin(seed)
+  site = each(cabin(seed), vented_cabin(seed))
   expect judge(site.turned(turns), cabin_types) == judge(site, cabin_types).turned(turns)
 }
 
