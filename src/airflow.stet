@@ -99,6 +99,9 @@ fn Airflow.gust_at(self, p: Position) -> Gust? {
 
 pub fn Airflow.speed_at(self, p: Position) -> Speed { @gust_at(p)?.speed else 0 }
 
+// The speed outdoors, wherever the wind can't blow straight in.
+pub fn Airflow.lee_speed(self) -> Speed { percent_of(@wind, lee_percent) }
+
 // The speed of the air that goes from a cell into its neighbor.
 pub fn Airflow.speed_from(self, layout: Layout, p: Position, direction: Direction) -> Speed {
   gust = @gust_at(p) else return 0

@@ -4,9 +4,9 @@ import random
 import ./building { Building, Cell }
 import ./furnishings { Furnishing }
 import ./room_types { RoomType }
-import ./samples { at, cracked, earth, flue, lattice, legend }
+import ./samples { at, cracked, drawn, earth, flue, lattice, legend }
 import ./site { Site, Wind }
-import ./space { Compass }
+import ./space { Compass, Position }
 import ./warmth { Temperatures }
 
 pub const cabin_types: List<RoomType> = [
@@ -93,6 +93,39 @@ pub fn vented_cabin(seed: u64) -> Site {
     if site.building.at(p) is :block(_) and rng.below(100) < vent_percent {
       site.building.cells.set(p, [Cell.air, :block(flue), :block(lattice)][rng.below(3)])
     }
+  }
+
+  site
+}
+
+// The wind blows along a groove in the west wall, past the hole at (1,1,1) and into the flue at
+// (1,3,1). There's another hole at (2,3,2).
+pub fn grooved_hut(stoves: [Position]) -> Site {
+  Site {
+    building: drawn("""
+      .### ..## .###
+      .#.# ...# .###
+      .#.# ..## .###
+      ##.# #f.# ##.#
+      #### #### ####
+      """),
+    furnishings: stoves.map(p => Furnishing { kind: "stove", at: p, smokes: true }),
+    wind: Wind { from: :north, speed: 8 },
+    temperatures: Temperatures { air: -20, ground: 4 },
+  }
+}
+
+// The generated cabins seldom have a hole that's upwind of an outlet.
+pub fn altered_grooved_hut(seed: u64) -> Site {
+  var rng = random.new(seed)
+  var site = grooved_hut(List.filled_by(1 + rng.below(3), _ => at(2, 1 + rng.below(3), 0)))
+  site.wind.speed = [u8(4), 5, 12, 19, 20][rng.below(5)]
+  for p in site.building.cells.bounds.positions() {
+    if rng.below(100) >= 5 { continue }
+    site.building.cells.set(
+      p,
+      [Cell.air, :block(earth), :block(flue), :block(lattice)][rng.below(4)],
+    )
   }
 
   site

@@ -44,7 +44,18 @@ pub fn WaysOut.find(layout: Layout, airflow: Airflow, furnishings: [Furnishing])
 
 // The fires that need a flue among these places, in the order of the furnishings.
 pub fn WaysOut.flues_among(self, blamed: Set<Position>) -> List<Flue> {
-  @stopped_by(blamed).map(fire => Flue { fire, blocks: @way_of(fire).filter(p => blamed.has(p)) })
+  var flues = List<Flue>(), plugs = copy blamed
+
+  // A hole that's left open is no windbreak, so sparing one may stop another fire.
+  loop {
+    stopped = @stopped_by(plugs)
+    if stopped.is_empty() { return flues.sorted_by(flue => flue.fire) }
+    for fire in stopped {
+      blocks = @way_of(fire).filter(p => blamed.has(p))
+      for p in blocks { _ = plugs.swap_remove(p) }
+      flues.push(Flue { fire, blocks })
+    }
+  }
 }
 
 fn WaysOut.starts_of(self, fire: FurnishingNumber) -> List<Position> {
@@ -62,7 +73,7 @@ fn WaysOut.stopped_by(self, plugs: Set<Position>) -> List<FurnishingNumber> {
   if not plugs.any(p => @in_use.has(p)) { return [] }
   cut_off = @shortest.reached_through(plugs)
   var changes = Map.of(cut_off, p => (p, false))
-  var detours = cut_off.filter(p => {
+  var detours = smoke.outlets_sheltered_by(@layout, @airflow, plugs) + cut_off.filter(p => {
     Direction.all.any(direction => {
       @gets_out(p.step(direction), changes) and smoke.can_move(@layout, @airflow, p, direction)
     })
@@ -78,7 +89,7 @@ fn WaysOut.stopped_by(self, plugs: Set<Position>) -> List<FurnishingNumber> {
   }
 
   at_risk = Set.of(cut_off.flat_map(p => @fires.get(p) else [])).keys()
-  at_risk.filter(fire => not @starts_of(fire).any(p => @gets_out(p, changes))).sorted()
+  at_risk.filter(fire => not @starts_of(fire).any(p => @gets_out(p, changes)))
 }
 
 // `changes` has the answer for each cell where the plugs may have changed it.

@@ -1,7 +1,7 @@
 // A slow and plain model of the rules in README.md. It shares only data types with the library, and
 // it doesn't turn the building, so it also checks that the rules are the same in every wind.
 import ./building { Material }
-import ./cabins { cabin, cabin_types, vented_cabin }
+import ./cabins { altered_grooved_hut, cabin, cabin_types, vented_cabin }
 import ./drafts { Draft }
 import ./furnishings { Furnishing }
 import ./report { Check }
@@ -393,7 +393,17 @@ fn expect_safe_advice(model: Model, check: Check) {
 
 fn expect_needed_flues(model: Model, check: Check) {
   blamed = blamed_apart_from_smoke(check)
-  expect check.flues.map(flue => flue.fire) == model.stopped_by(blamed)
+
+  // By rule 7, a fire also needs one if it would be stuck once the others' places were spared.
+  var needy = model.stopped_by(blamed)
+  for _ in check.flues {
+    spared = check.flues.filter(flue => needy.has(flue.fire)).flat_map(flue => flue.blocks)
+    more = model.stopped_by(blamed.difference(Set.of(spared)))
+    if more.is_empty() { break }
+    needy += more
+  }
+
+  expect check.flues.map(flue => flue.fire) == needy.sorted()
   for flue in check.flues {
     allowed = model.places_on_ways(model.site.furnishings[flue.fire], Set.of(blamed.map(spot)))
     expect allowed.has(flue.blocks.map(spot).sorted())
@@ -413,12 +423,16 @@ fn expect_right_flues(site: Site) -> Int {
 }
 
 test "the flues agree with the model, and filling the rest stops up no fire" (seed: u64) {
-  _ = expect_right_flues(vented_cabin(seed))
+  _ = expect_right_flues(each(vented_cabin(seed), altered_grooved_hut(seed)))
 }
 
 test "the flues agree with the model, and filling the rest stops up no fire, on a fixed run" {
   set_time_limit(120s)
   var named = 0
-  for seed in 0..300 { named += expect_right_flues(vented_cabin(u64(seed))) }
-  expect named >= 100
+  for seed in 0..300 {
+    named += expect_right_flues(vented_cabin(u64(seed)))
+    named += expect_right_flues(altered_grooved_hut(u64(seed)))
+  }
+
+  expect named >= 500
 }

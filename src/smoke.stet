@@ -117,6 +117,25 @@ pub fn ways_out_in_wind(layout: Layout, airflow: Airflow) -> Search {
   ways_out(layout, (p, direction) => can_move(layout, airflow, p, direction))
 }
 
+// The cells that smoke could leave into the wind from, once plugged holes had put them in the lee.
+pub fn outlets_sheltered_by(
+  layout: Layout,
+  airflow: Airflow,
+  plugs: Set<Position>,
+) -> List<Position> {
+  if airflow.lee_speed() >= backdraft_speed { return [] }
+  plugs.keys().filter_map(hole => {
+    if layout.at(hole) is not :outdoors { return none }
+    var p = hole.step(downwind)
+    while layout.at(p) is :outdoors {
+      if plugs.has(p) or not layout.building.cells.bounds.has(p) { return none }
+      p = p.step(downwind)
+    }
+
+    if p != hole.step(downwind) and passes_smoke(layout, p) { p } else { none }
+  })
+}
+
 // The vent or the hole at the end of a way out.
 fn outlet(layout: Layout, path: [Position]) -> Position {
   [.., last_indoors, exit] = path else panic("a way out that can be blocked starts indoors")
