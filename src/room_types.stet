@@ -42,8 +42,8 @@ pub data Failure {
 }
 
 // What's blamed for smoke is left out, since its mend may be a flue or a windbreak.
-pub fn places_to_fill(failures: [Failure]) -> Set<Position> {
-  var places = Set<Position>()
+pub fn places_to_fill(failures: [Failure]) -> List<Position> {
+  var places = List<Position>()
   for failure in failures {
     if failure.reason is not :smoky { places.extend(failure.blocks) }
   }

@@ -54,21 +54,6 @@ pub fn Search.step_back(self, p: Position) -> Position? {
   p.step(direction.opposite())
 }
 
-// The cells whose paths back pass one of these, even at an end.
-pub fn Search.reached_through(self, cells: Set<Position>) -> List<Position> {
-  var found = cells.keys().filter(p => @has_reached(p)), index = 0
-  while found.get(index) is some(from) {
-    for direction in Direction.all {
-      to = from.step(direction)
-      if @step_back(to) == from and not cells.has(to) { found.push(to) }
-    }
-
-    index += 1
-  }
-
-  found
-}
-
 test "a search goes around a wall, and leads back to the nearest start" {
   bounds = Bounds { low: Position { x: 0, y: 0, z: 0 }, high: Position { x: 5, y: 1, z: 0 } }
   wall = Position { x: 1, y: 0, z: 0 }
@@ -77,7 +62,4 @@ test "a search goes around a wall, and leads back to the nearest start" {
   expect search.path_back(bounds.low)?.size == 1
   path = search.path_back(Position { x: 1, y: 1, z: 0 }) else panic("not reached")
   expect "{path}" == "[(1,1,0), (0,1,0), (0,0,0)]"
-  via = each(bounds.positions())
-  expect Set.of(search.reached_through(Set.of([via])))
-    == Set.of(bounds.positions().filter(p => (search.path_back(p) else []).has(via)))
 }

@@ -84,7 +84,7 @@ pub fn starts_of(layout: Layout, fire: Furnishing) -> List<Position> {
   [fire.at.step(:up), fire.front(layout).step(:up)].filter(p => passes_smoke(layout, p))
 }
 
-fn passes_smoke(layout: Layout, p: Position) -> Bool {
+pub fn passes_smoke(layout: Layout, p: Position) -> Bool {
   :block(material) = layout.at(p) else return true
   material.vents_smoke and not layout.building.is_ground(p)
 }
