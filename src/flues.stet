@@ -12,6 +12,10 @@ pub data Flue {
   blocks: List<Position>,  // The blamed blocks and holes on its shortest way out.
 }
 
+spec fn Flue.is_among(self, places: [Position]) -> Bool {
+  @blocks.size > 0 and every p in @blocks { places.has(p) }
+}
+
 // How the smoke of the rooms' fires gets out, as things are now.
 pub type WaysOut {
   layout: read Layout,
@@ -42,6 +46,8 @@ pub fn WaysOut.find(layout: Layout, airflow: Airflow, furnishings: [Furnishing])
 
 // The fires that need a flue among these places, in the order of the furnishings.
 pub fn WaysOut.flues_among(self, blamed: [Position]) -> List<Flue> {
+  claim every flue in result { flue.is_among(blamed) }
+
   if not blamed.any(p => @users.has(p)) { return [] }
   var plugs = Set.of(blamed)
   var at_risk = @fires_passing(plugs), needed = List<Flue>()
@@ -65,6 +71,10 @@ pub fn WaysOut.flues_among(self, blamed: [Position]) -> List<Flue> {
 
 // Each fire whose shortest way out passes any of these places, with those that it passes.
 fn WaysOut.fires_passing(self, places: Set<Position>) -> List<Flue> {
+  claim every flue in result {
+    flue.blocks.size > 0 and every p in flue.blocks { places.has(p) }
+  }
+
   var passed = Map<FurnishingNumber, List<Position>>()
   for p in places {
     fires = @users.get(p) else continue

@@ -6,7 +6,7 @@ import ./building { Building }
 import ./drafts { Draft }
 import ./flues { Flue }
 import ./furnishings { Furnishing, FurnishingNumber, Stray, are_those_serving }
-import ./room_types { Failure, RoomType }
+import ./room_types { Failure, RoomType, is_to_be_filled }
 import ./site { Site }
 import ./smoke { Smoke }
 import ./space { Flood, Position, Turns, are_joined, has_no_repeats, is_unbroken, touch, undoing }
@@ -124,6 +124,19 @@ pub spec fn Room.counts_as_first_passed(self) -> Bool {
   }
 }
 
+// Each flue names some places, and a failure of its own check blames each, for more than smoke.
+pub spec fn Report.flues_are_blamed(self) -> Bool {
+  every room in @rooms {
+    every check in room.checks { check.flues_are_blamed() }
+  }
+}
+
+internal spec fn Check.flues_are_blamed(self) -> Bool {
+  every flue in @flues {
+    flue.blocks.size > 0 and every p in flue.blocks { is_to_be_filled(@failures, p) }
+  }
+}
+
 internal spec fn Report.gives_types(
   self,
   types: [RoomType],
@@ -150,6 +163,7 @@ pub fn Report.turned(self, turns: Turns) -> Report {
   claim if @shares_no_cell() { result.shares_no_cell() }
   claim if @lists_cells_once() { result.lists_cells_once() }
   claim if @shares_no_furnishing() { result.shares_no_furnishing() }
+  claim if @flues_are_blamed() { result.flues_are_blamed() }
   claim result.has_verdicts_of(self)
 
   Report {
@@ -173,6 +187,8 @@ fn Room.turned(self, turns: Turns) -> Room {
 }
 
 fn Check.turned(self, turns: Turns) -> Check {
+  claim if @flues_are_blamed() { result.flues_are_blamed() }
+
   failures = @failures.map(failure => {
     Failure { ..failure, blocks: turned_all(failure.blocks, turns) }
   })

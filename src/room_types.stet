@@ -41,8 +41,14 @@ pub data Failure {
   furnishings: List<FurnishingNumber> = [],  // The furnishings to take away.
 }
 
+pub spec fn is_to_be_filled(failures: [Failure], p: Position) -> Bool {
+  any failure in failures { failure.reason is not :smoky and failure.blocks.has(p) }
+}
+
 // What's blamed for smoke is left out, since its mend may be a flue or a windbreak.
 pub fn places_to_fill(failures: [Failure]) -> List<Position> {
+  claim every p in result { is_to_be_filled(failures, p) }
+
   var places = List<Position>()
   for failure in failures {
     if failure.reason is not :smoky { places.extend(failure.blocks) }

@@ -40,6 +40,9 @@ pub fn judge(site: Site, room_types: [RoomType]) -> Report {
   // one.
   claim result.gives_types(room_types, measured(site.turned(to_north)), site.furnishings)
 
+  // A flue is only asked for at a place that's blamed.
+  claim result.flues_are_blamed()
+
   bearing = site.wind.from.bearing()
   turned_site = site.turned(undoing(bearing))
   found = judge_in_north_wind(turned_site, room_types)
@@ -91,6 +94,7 @@ fn judge_in_north_wind(site: Site, room_types: [RoomType]) -> Report {
   claim result.shares_no_furnishing()
   claim result.places_furnishings(site.furnishings, site.building)
   claim result.gives_types(room_types, measured(site), site.furnishings)
+  claim result.flues_are_blamed()
 
   outdoors = Outdoors(site.building)
   layout = Layout(site.building, outdoors.enclosed_air(site.building))
@@ -115,6 +119,7 @@ fn judge_room(
   claim result.furnishings == room.furnishings
   claim result.shows(room) and result.is_checked(room_types, room, site.furnishings)
   claim result.counts_as_first_passed()
+  claim every check in result.checks { check.flues_are_blamed() }
 
   checks = room_types.map(room_type => {
     failures = room_type.failures(room, site.furnishings, mender)
