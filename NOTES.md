@@ -1,9 +1,11 @@
 # Notes
 
 ## Open questions
-- **Should a smoke hole be blamed?** A hole or a leaky vent is blamed for the roof, the draft and the
-  cold, even if it's a fire's only way out. Plugging it makes the room smoky, and nothing warns that
-  it takes a flue. A flue that's below `min_insulation` is blamed for that too.
+- **What if a flue in a named hole wouldn't draw?** Smoke is out as soon as it's in a hole, but it has
+  to leave a flue too. So a hole in the windward wall, right over a stove that's set into that wall,
+  works in a wind of 5 m/s, and a flue there is blown back. The hole is still named.
+- **Should a fire that stands in a hole be warned of?** It serves no room, so it needs no flue, and
+  rule 7 leaves it out. But once the hole is filled it serves the side that it faces, and may smoke.
 
 ## Rules that must always hold
 1. Every enclosed air cell belongs to exactly one room.
@@ -60,9 +62,15 @@
   - Warmth: the heaters, if the room is a degree cooler without them. Otherwise it's the same as for
     cold, the other way around.
   - A forbidden furnishing: that furnishing. Size and missing furnishings blame no block.
+- A filled hole may keep the wind off an outlet behind it, and that counts as another way out. If the
+  hole has to stay open for a second fire, the first fire is told of its own way too, by rule 7.
+- A check names the flues for any room's fire, even if its type allows smoke. A fire whose smoke is
+  stuck already needs none. Of equally short ways out, any may be named, and it turns with the building.
 - The library's rooms come in an order that depends on the wind. The command sorts them by their
-  lowest cell, so their numbers stay the same when the wind changes.
+  lowest cell, so their numbers stay the same when the wind changes. It puts blamed blocks and a flue's
+  places in reading order too, and a game can do the same with `Report.sort`.
 - The command's text lists six blamed blocks of each material, and counts the rest. For a type that a
-  room has none of the furnishings for, it says only that. `--json` leaves nothing out.
+  room has none of the furnishings for, it says only that, and names no flue. A flue's places are
+  also counted after the sixth. `--json` leaves nothing out.
 - A rulebook is refused for an unknown field, a repeated symbol or type name, an unknown furnishing,
   a minimum above its maximum, or a furnishing that one type both needs and forbids.

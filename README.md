@@ -90,6 +90,11 @@ test "a hut with a heater is a den" {
   improve it by a degree. The library takes that material from the legend. [NOTES.md](NOTES.md) says
   what's blamed for each failure. A failure lists the `blocks` to mend, by position, and the
   `furnishings` to take away, by their place in the list that was given.
+- **Flues.** Suppose that all that's blamed for a type, other than for smoke, were filled with blocks
+  that pass no smoke. A fire needs a flue if it serves a room, its smoke gets out now, and it then
+  wouldn't. Each check lists those in `flues`, with the `fire`'s number, and as `blocks` the blamed
+  places on its shortest way out. The text gives them after the type's failures, as in
+  `Use a flue at (1,1,2): the stove at (1,1,0) needs that way out`.
 
 ## What's proved, and what's tested
 
@@ -107,16 +112,20 @@ Proved of the library's `judge`, for every call that returns:
 - A room gets the first type whose requirements its measurements meet, and each type that it doesn't
   meet has at least one failure. Measuring its roof, insulation, drafts, smoke and temperature is
   only tested, and so is what each failure says.
+- Each flue names at least one place, and the same check blames each of those for something other than
+  smoke. Which fires need a flue, and that their smoke gets out by those places, are only tested.
 
 Proved of the command: the report that it puts into words or JSON is the judge's, with its rooms,
-their cells and the blamed blocks in reading order, and nothing else changed. Reading the files and
-the options, and the words and the JSON themselves, are only tested.
+their cells, the blamed blocks and the flues' places in reading order, and nothing else changed.
+Reading the files and the options, and the words and the JSON themselves, are only tested.
 
 Tested on generated cabins, in all four winds, and on ground that may leak or vent smoke:
 - A slow, plain model has to agree on the rooms, their furnishings, every inlet and its speed, the
   speed that each draft's path gives, the smoke, the temperature and the reason for each failure.
   Where air that has been in a room ties with fresh air at an inlet, it accepts the draft of either.
-- What's blamed is mended, and the site is judged again. Nothing about blame is proved.
+- The model also has to agree on which fires need a flue, and that the named places are the blamed
+  ones on a shortest way out. With the other blamed places filled, no room's fire may lose its way out.
+- What's blamed is mended, and the site is judged again. Nothing about what's blamed is proved.
 
 | Failure | The mend | What has to follow |
 |-|-|-|
@@ -132,10 +141,11 @@ Tested on generated cabins, in all four winds, and on ground that may leak or ve
 
 That some block is blamed for a temperature whenever mending would help is only tested in two cases:
 for the cold in a calm, with the ground as cold as the air, and for plugging an unheated room's inlets.
-A mend can bring on another failure, as when the hole that's plugged was letting the smoke out.
+A mend can bring on another failure. The report only warns of that where it would stop up a fire.
 
 Indexes and arithmetic are checked at run time where the compiler can't show that they're safe.
 
 A cabin takes about a millisecond. A map of 100 by 100 by 100, divided into half a million rooms,
 takes seconds and about 1.5 GB. If all of its walls let the whole wind through, it can take half a
-minute and 4 GB.
+minute and 4 GB. Finding the flues adds 15% to 80% on maps of that size. If smoke has to pass through
+a long row of rooms, the work grows with the square of their number, and 2,000 take under a second.
