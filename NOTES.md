@@ -1,11 +1,11 @@
 # Notes
 
 ## Open questions
-- **What if a flue in a named hole wouldn't draw?** Smoke is out as soon as it's in a hole, but it has
-  to leave a flue too. So a hole in the windward wall, right over a stove that's set into that wall,
-  works in a wind of 5 m/s, and a flue there is blown back. The hole is still named.
-- **Should a fire that stands in a hole be warned of?** It serves no room, so it needs no flue, and
-  rule 7 leaves it out. But once the hole is filled it serves the side that it faces, and may smoke.
+- **Is a room without neighbors judged as before, if a plug would give it one?** Two rooms that face
+  each other across a hole aren't neighbors until it's plugged. That mend is judged with both rooms
+  settled again, since rule 11 could fail otherwise. So such a room's blame may differ from before.
+- **Can a leaky wall between rooms be improved, if no tight material insulates better?** It's taken
+  that it can, since the mend stops the warm air. So it may be blamed, as a leaky inlet is.
 
 ## Rules that must always hold
 1. Every enclosed air cell belongs to exactly one room.
@@ -19,6 +19,12 @@
    to use a flue, then every fire whose smoke got out still has a way out.
 8. I'm only told to use a flue at a place that's blamed, and that the named fire's smoke can really
    get out by.
+9. Heat is never made or lost between rooms. What one gains from another, the other loses, and it
+   never flows from colder to warmer.
+10. No room is colder than both the air and the ground, and one without a heater is never warmer than
+    the warmest of the air, the ground and its neighbors.
+11. If I mend what's blamed for a temperature and judge the whole building again, that room is at
+    least a degree better.
 
 ## Other rules
 - A gap one block wide (a missing log, an empty doorway) is a hole in a room, and an opening of 2 by 2
@@ -32,8 +38,13 @@
 - A furnishing that serves no room is listed with the block that walls it in, or its way to the sky.
   One that's set into a block and faces out is said to face the outdoors.
 - Furnishings take up no space, and several may share a cell. The command refuses one off the map.
-- For now, no heat passes between rooms. A face that looks back into its own room, as a pillar's does,
-  loses none.
+- A face that looks straight back into its own room, as a pillar's does, loses no heat. If it meets
+  another room first, it passes heat to that one, but still has no insulation to meet.
+- All rooms settle together, and only then are their temperatures rounded down. Before that, a room
+  with neighbors may be off by a thousandth of a degree.
+- The watts between two neighbors come from their unrounded temperatures, over all faces between them,
+  and are rounded to the nearest, with halves away from zero. Neighbors are listed in the order of
+  their numbers. The text has no line for 0 W, and never says "no heat" of a room with a "Gains" line.
 - Smoke doesn't run along a ceiling from a fire that's right under it. So in a room one cell high, the
   flue has to be straight above the fire.
 - Smoke that has a way out bothers nobody, even if that way leads through another room.
@@ -57,11 +68,18 @@
     warmer beyond them. If mending the very worst doesn't gain a whole degree, it's the worst two
     grades of each, then four, and so on. It tries the innermost blocks first, then adds each face's
     weakest layer, and then tries any inlets alone. If none of that gains a degree, it's no block.
-    Nor is one blamed if the room would have to be warmer than both the air and the ground, and has
-    no heater, even in a hole. A tight flue that a fire's smoke could reach can't be improved.
-  - Warmth: the heaters, if the room is a degree cooler without them. Otherwise it's the same as for
-    cold, the other way around.
+    Nor is one blamed if the room would have to be warmer than the air, the ground and each neighbor,
+    and has no heater, even in a hole. A tight flue that a fire's smoke could reach can't be improved.
+    A face between neighbors has just the blocks in between as its layers, and the neighbor's reported
+    temperature beyond it. No block between the room and a neighbor that's reported warmer is blamed,
+    even as an inlet or as part of another face. Nor are another room's faces, inlets or heaters.
+  - Warmth: the room's own heaters, if it's a degree cooler without them. Otherwise it's the same as
+    for cold, the other way around.
   - A forbidden furnishing: that furnishing. Size and missing furnishings blame no block.
+- Whether a mend gains a degree is judged with every room settled again. Where more than 100 rooms are
+  joined as neighbors, a mend that isn't sure to gain one is passed over, as if it didn't.
+- A hole that smoke gets out by is named for a flue even if a flue there would be blown back. A fire
+  that stands in a hole gets no warning, though it may smoke once the hole is filled.
 - A filled hole may keep the wind off an outlet behind it, and that counts as another way out. If the
   hole has to stay open for a second fire, the first fire is told of its own way too, by rule 7.
 - A check names the flues for any room's fire, even if its type allows smoke. A fire whose smoke is
