@@ -80,6 +80,59 @@ pub fn cabin(seed: u64) -> Site {
   }
 }
 
+// Few of the cabins have more than two rooms, so this is divided into several, and then damaged.
+pub fn house(seed: u64) -> Site {
+  var rng = random.new(~seed), site = cabin(seed)
+  across = walls(1 + rng.below(4), edit rng)
+  along = walls(1 + rng.below(3), edit rng)
+  floors = walls(1 + rng.below(2), edit rng)
+  inner = ["#", "#e", "e~c", "c+"][rng.below(4)]
+  damage_percent = [1, 3, 8, 15][rng.below(4)]
+
+  // With the roof off a thick wall, a gap in its top is a hole that two rooms may face across.
+  has_gutters = rng.below(3) == 0
+
+  layers = List.filled_by(floors.size - 1, z => List.filled_by(along.size, y => {
+    var row = ""
+    for x, is_wall in across {
+      is_shell = x % (across.size - 1) == 0 or y % (along.size - 1) == 0 or z == floors.size - 2
+      is_thick = is_wall and (across.get(x - 1) == true or across.get(x + 1) == true)
+      symbols: Str = if has_gutters and is_thick and z >= floors.size - 3 {
+        if z == floors.size - 2 { "." } else { ".#e" }
+      } else if rng.below(100) < damage_percent {
+        "....e~cf+"
+      } else if is_shell {
+        "#"
+      } else if is_wall or along[y] or floors[z + 1] {
+        inner
+      } else {
+        "."
+      }
+
+      row.push_char(Char(symbols[rng.below(symbols.size)]))
+    }
+
+    row
+  }))
+
+  built = Building.from_layers(layers, legend, site.building.ground, rng.below(2))
+  site.building = Building { ..built, best_insulation: site.building.best_insulation }
+  places = built.cells.bounds.positions()
+  for edit item in site.furnishings { item.at = places[rng.below(places.size)] }
+  site
+}
+
+// Which cells of a line through some rooms are walls.
+fn walls(rooms: Int, edit rng: random.Rng) -> List<Bool> {
+  var line: List<Bool> = [true]
+  for _ in 0..rooms {
+    line.grow_by(1 + rng.below(2), false)
+    line.grow_by(1 + rng.below(4) / 3, true)
+  }
+
+  line
+}
+
 // Few of a plain cabin's fires have a way out, so this one has more fires, holes and vents.
 pub fn vented_cabin(seed: u64) -> Site {
   var rng = random.new(~seed), site = cabin(seed)

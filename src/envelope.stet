@@ -1,4 +1,5 @@
 // The roof and the insulation around a room.
+import ./building { Percent }
 import ./layout { Layout, RoomNumber }
 import ./space { Bounds, Direction, Position }
 
@@ -25,7 +26,7 @@ fn is_roofed(layout: Layout, cell: Position) -> Bool {
 }
 
 // What the heat that leaves through a face ends up in.
-pub type Surroundings = air | ground
+pub type Surroundings = air | ground | room(RoomNumber)
 
 // One side of a cell, through which its room loses heat.
 pub data Face {
@@ -33,33 +34,47 @@ pub data Face {
   outward: Direction,
   insulation: Size,
   surroundings: Surroundings,
+  leak: Percent = 0,  // The smallest among its blocks, if it ends in a room.
 }
 
-pub fn faces(layout: Layout, room: RoomNumber) -> List<Face> {
+// How far a face's line is followed. Heat stops at the next room, but a type's least insulation is
+// measured right through it, so that a hall or an attic counts.
+pub type Extent = to_outside | to_next_room
+
+pub fn faces(layout: Layout, room: RoomNumber, extent: Extent) -> List<Face> {
   layout.rooms[room].flat_map(cell => {
-    Direction.all.filter_map(outward => face(layout, room, cell.step(outward), outward, _ => false))
+    Direction.all.filter_map(outward => {
+      face(layout, room, cell.step(outward), outward, extent, _ => false)
+    })
   })
 }
 
-// Adds up the blocks on a straight line out of the room, so a thick wall insulates more, and so
-// does a hall or an attic. A line that comes back into the room, as through a pillar, loses no
-// heat.
+// Adds up the blocks on a straight line out of the room, so a thick wall insulates more. A line
+// that comes back into the room, as through a pillar, loses no heat.
 fn face(
   layout: Layout,
   room: RoomNumber,
   block: Position,
   outward: Direction,
+  extent: Extent,
   is_mended: fn(Position) -> Bool,
 ) -> Face? {
-  var p = block, insulation: Size = 0
+  var p = block, insulation: Size = 0, leak: Percent = 100
   loop {
     if is_mended(p) {
       insulation += layout.building.best_insulation
+      leak = 0
     } else {
       match layout.at(p) {
         :outdoors => return Face { block, outward, insulation, surroundings: :air }
-        :room(number) => if number == room { return none }
-        :block(material) => insulation += material.insulation
+        :room(number) if number == room => return none
+        :room(number) => if extent is :to_next_room {
+          return Face { block, outward, insulation, surroundings: :room(number), leak }
+        }
+        :block(material) => {
+          insulation += material.insulation
+          leak = min(leak, material.leak)
+        }
       }
 
       if layout.building.is_ground(p) {
@@ -77,6 +92,7 @@ pub fn layers(layout: Layout, face: Face) -> List<Position> {
   var found = List<Position>(), p = face.block, is_seen = true
   while layout.at(p) is not :outdoors and not layout.building.is_ground(p) {
     is_seen = layout.at(p) is :room(_)
+    if is_seen and face.surroundings is :room(_) { return found }
     if not is_seen { found.push(p) }
     p = p.step(face.outward)
   }
@@ -110,7 +126,14 @@ fn face_once_mended(layout: Layout, before: Face, mended: Set<Position>, near: B
       // The line ended here, and now it goes on.
       cell = before.block.step(before.outward.opposite())
       room = layout.room_at(cell) else panic("a face belongs to a room")
-      return face(layout, room, before.block, before.outward, q => near.has(q) and mended.has(q))
+      return face(
+        layout,
+        room,
+        before.block,
+        before.outward,
+        :to_outside,
+        q => near.has(q) and mended.has(q),
+      )
     }
 
     if mended.has(p) { insulation += gain(layout, p) }
@@ -118,4 +141,31 @@ fn face_once_mended(layout: Layout, before: Face, mended: Set<Position>, near: B
   }
 
   Face { ..before, insulation }
+}
+
+// A face as far as the next room, before and after a mend. It's none while it loses no heat.
+pub data MendedFace { room: RoomNumber, before: Face?, after: Face? }
+
+// Each face, of any room, whose heat passes through one of these blocks or holes.
+pub fn faces_through(layout: Layout, mended: Set<Position>) -> List<MendedFace> {
+  var found = List<MendedFace>()
+  for start in mended {
+    for outward in Direction.all {
+      // Stopping at another mended block leaves the face to that one, so it's only found once.
+      var block = start, p = start.step(outward.opposite())
+      while layout.at(p) is :block(_) and not layout.building.is_ground(p) and not mended.has(p) {
+        block = p
+        p = p.step(outward.opposite())
+      }
+
+      room = layout.room_at(p) else continue
+      found.push(MendedFace {
+        room,
+        before: face(layout, room, block, outward, :to_next_room, _ => false),
+        after: face(layout, room, block, outward, :to_next_room, q => mended.has(q)),
+      })
+    }
+  }
+
+  found
 }

@@ -49,7 +49,7 @@ pub fn of_rooms(
   // With `List.filled_by` here, the prover can't follow this function in a library.
   var surveys = List<Survey>()
   for room in 0..layout.rooms.size {
-    faces = envelope.faces(layout, room)
+    faces = envelope.faces(layout, room, :to_outside)
     drafts_in = winds.drafts_into(layout, room)
     watts = served[room].sum(number => Int(furnished_with[number].heat))
 

@@ -10,6 +10,7 @@ internal fn Temperatures.of(self, surroundings: Surroundings) -> Celsius {
   match surroundings {
     :air => @air
     :ground => @ground
+    :room(_) => panic("a face to the outside ends in no room")
   }
 }
 
