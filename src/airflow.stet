@@ -131,14 +131,13 @@ pub fn Airflow.path_to(self, end: Position) -> List<Position>? {
   path.reversed()
 }
 
-// The fastest air that would be left in these cells if some holes and leaks were plugged. Only the
+// The new speed in each cell that could be slower if some holes and leaks were plugged. Only the
 // air that came through those is followed again, since a building may have very many rooms.
-pub fn Airflow.fastest_once_plugged(
+pub fn Airflow.speeds_once_plugged(
   self,
   layout: Layout,
-  cells: [Position],
   plugs: Set<Position>,
-) -> Speed {
+) -> Map<Position, Speed> {
   var speeds = Map.of(@fed_through(plugs), p => (p, Speed(0))), waiting = Heap<Waiting>()
   for p, _ in speeds {
     for direction in Direction.all {
@@ -159,12 +158,12 @@ pub fn Airflow.fastest_once_plugged(
     }
   }
 
-  cells.map(p => speeds.get(p) else @speed_at(p)).max() else 0
+  speeds
 }
 
-// These cells, and those whose fastest air has passed one of them.
+// Those of these cells that have any air, and those whose fastest air has passed one of them.
 fn Airflow.fed_through(self, sources: Set<Position>) -> List<Position> {
-  var fed = sources.keys(), index = 0
+  var fed = sources.keys().filter(p => @speed_at(p) > 0), index = 0
   while fed.get(index) is some(from) {
     for direction in Direction.all {
       to = from.step(direction)

@@ -1,7 +1,7 @@
 // The roof and the insulation around a room.
 import ./building { Percent }
 import ./layout { Layout, RoomNumber }
-import ./space { Bounds, Direction, Position }
+import ./space { Direction, Position }
 
 // Returns the ceiling over each column of a room that has nothing above it to shed the snow.
 pub fn bare_ceilings(layout: Layout, room: RoomNumber) -> List<Position> {
@@ -106,41 +106,6 @@ pub fn gain(layout: Layout, p: Position) -> Int {
   best = Int(layout.building.best_insulation)
   :block(material) = layout.at(p) else return best
   if layout.building.is_ground(p) { best } else { best - material.insulation }
-}
-
-// What a room's faces would be if these blocks and holes were mended.
-pub fn faces_once_mended(layout: Layout, faces: [Face], mended: Set<Position>) -> List<Face> {
-  var near = Bounds { low: faces[0].block, high: faces[0].block }
-  for p in mended { near = near.including(p) }
-  for before in faces { near = near.including(before.block) }
-  faces.filter_map(before => face_once_mended(layout, before, mended, near))
-}
-
-// A line may cross the whole map, so this only follows it as far as the mends go.
-fn face_once_mended(layout: Layout, before: Face, mended: Set<Position>, near: Bounds) -> Face? {
-  var p = before.block, insulation = before.insulation
-  while near.has(p) {
-    if layout.at(p) is :outdoors or layout.building.is_ground(p) {
-      if not mended.has(p) { break }
-
-      // The line ended here, and now it goes on.
-      cell = before.block.step(before.outward.opposite())
-      room = layout.room_at(cell) else panic("a face belongs to a room")
-      return face(
-        layout,
-        room,
-        before.block,
-        before.outward,
-        :to_outside,
-        q => near.has(q) and mended.has(q),
-      )
-    }
-
-    if mended.has(p) { insulation += gain(layout, p) }
-    p = p.step(before.outward)
-  }
-
-  Face { ..before, insulation }
 }
 
 // A face as far as the next room, before and after a mend. It's none while it loses no heat.

@@ -101,40 +101,17 @@ test "a pillar loses no heat" {
   expect faces(layout, 0, :to_outside).size == 8 + 8 + 12
 }
 
-test "the faces that are foreseen for a mend are those of the mended building" {
-  set_time_limit(120s)
-  for seed in 0..200 {
-    var rng = random.new(u64(seed))
-    built = cabin(u64(seed)).building
-    layout = Layout(built, Outdoors(built).enclosed_air(built))
-    for room in 0..layout.rooms.size {
-      before = faces(layout, room, :to_outside)
-      blocks = before
-        .flat_map(face => layers(layout, face))
-        .filter(p => not built.is_ground(p) and rng.below(2) == 0)
-      var mended = copy built
-      for p in blocks {
-        mended.cells.set(p, :block(Material { insulation: built.best_insulation }))
-      }
-
-      after = Layout(mended, Outdoors(mended).enclosed_air(mended))
-      expect after.rooms == layout.rooms
-      expect faces_once_mended(layout, before, Set.of(blocks)) == faces(after, room, :to_outside)
-    }
-  }
-}
-
 test "a mend changes just the faces that are foreseen, in every room" {
   set_time_limit(120s)
   var joined = 0
   for seed in 0..600 {
     var rng = random.new(u64(seed))
-    built = house(u64(seed)).building
+    built = (if seed % 3 == 0 { cabin(u64(seed / 3)) } else { house(u64(seed)) }).building
     layout = Layout(built, Outdoors(built).enclosed_air(built))
     before = List.filled_by(layout.rooms.size, room => faces(layout, room, :to_next_room))
     blocks = before
       .flat_map(of_room => of_room.flat_map(face => layers(layout, face)))
-      .filter(p => not built.is_ground(p) and rng.below(4) == 0)
+      .filter(p => not built.is_ground(p) and rng.below(2 + seed % 2 * 2) == 0)
     var mended = copy built
     for p in blocks {
       mended.cells.set(p, :block(Material { insulation: built.best_insulation }))

@@ -392,7 +392,7 @@ test "a room is told of the flue that the stove next door needs" with scenarios 
     expect printed_as_bedroom(building) == """
       Wind from the north at 4 m/s, air -20 °C, ground 4 °C
 
-      Room 1: no type, warm (26 °C)
+      Room 1: no type, warm (19 °C)
         18 cells, starting at (1,1,0)
         Has stove at (1,1,0)
         Draft of 5 cm/s through the door at (2,4,0): from (2,5,0), 2 north
@@ -401,7 +401,7 @@ test "a room is told of the flue that the stove next door needs" with scenarios 
         Draft of 3 cm/s through the door at (4,2,1): from (6,1,3), 2 down, 1 south, 3 west
         Doesn't count as bedroom: it has no bed
 
-      Room 2: no type, freezing (-13 °C)
+      Room 2: no type, freezing (-5 °C)
         18 cells, starting at (5,1,0)
         Has bed at (7,3,0)
         Draft of 100 cm/s through the hole at (6,1,2): from (6,1,3), 2 down
@@ -412,7 +412,8 @@ test "a room is told of the flue that the stove next door needs" with scenarios 
               hole at (6,1,2)
           - drafty: 100 cm/s, over the limit of 50
               hole at (6,1,2)
-          - too cold: -13 °C with no heat, and it needs 16
+          - too cold: -5 °C with no heat, and it needs 16
+              hole at (6,1,2)
           Use a flue at (6,1,2): the stove at (1,1,0) needs that way out
 
       """

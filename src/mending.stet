@@ -4,7 +4,8 @@
 // To mend a block is to put a tight one in its place, with the building's `best_insulation`.
 import ./airflow { Airflow }
 import ./drafts { Draft }
-import ./envelope { Face }
+import ./envelope { Face, Surroundings }
+import ./forecast { Forecast, Goal }
 import ./furnishings { Furnishing }
 import ./layout { Layout }
 import ./smoke
@@ -12,21 +13,21 @@ import ./space { Position }
 import ./survey { Survey }
 import ./warmth { Temperatures }
 
-// What it takes to foresee the effect of a mend.
 pub type Mender {
   layout: read Layout,
-  airflow: read Airflow,
-  outside: Temperatures,
+  forecast: Forecast,
   flues: Set<Position>,  // To mend one of these would stop up a fire.
 }
 
 pub fn Mender.new(
   layout: Layout,
   airflow: Airflow,
+  rooms: [Survey],
   furnishings: [Furnishing],
   outside: Temperatures,
 ) -> Mender {
-  Mender { layout, airflow, outside, flues: smoke.flues_in_use(layout, furnishings) }
+  forecast = Forecast { layout, airflow, rooms, outside }
+  Mender { layout, forecast, flues: smoke.flues_in_use(layout, furnishings) }
 }
 
 fn Mender.gain(self, block: Position) -> Int {
@@ -54,27 +55,26 @@ pub fn Mender.for_insulation(self, face: Face, least: Int) -> List<Position> {
 // `least` is the temperature that the room needs.
 pub fn Mender.for_cold(self, room: Survey, least: Int) -> List<Position> {
   // No wall can make a room warmer than all that's around it, so what it lacks is a heater.
-  has_heater = room.watts > 0 or room.in_holes.any(item => item.heat > 0)
-  if not has_heater and least > max(@outside.air, @outside.ground) { return [] }
+  has_heater = room.balance.watts > 0 or room.in_holes.any(item => item.heat > 0)
+  around = [Surroundings.air, :ground] + room.heat_faces.map(face => face.surroundings)
+  if not has_heater and around.all(beyond => least > @temperature_of(beyond)) { return [] }
   @weakest_links(room, :warmer)
 }
 
 // `most` is the highest temperature that the room may have.
 pub fn Mender.for_warmth(self, room: Survey, most: Int) -> List<Position> {
-  if most < min(@outside.air, @outside.ground) { return [] }
+  // No neighbor is colder than both of these.
+  if most < min(@temperature_of(:air), @temperature_of(:ground)) { return [] }
   @weakest_links(room, :cooler)
 }
 
-pub fn Mender.is_cooler_unheated(self, room: Survey) -> Bool {
-  warmth.temperature(room.faces, room.drafts.first()?.speed else 0, 0, @outside) < room.temperature
-}
+pub fn Mender.is_cooler_unheated(self, room: Survey) -> Bool { @forecast.is_cooler_unheated(room) }
 
-type Goal = warmer | cooler
-
-fn Goal.prefers(self, temperature: Int, over: Int) -> Bool {
-  match self {
-    :warmer => temperature > over
-    :cooler => temperature < over
+fn Mender.temperature_of(self, surroundings: Surroundings) -> Int {
+  match surroundings {
+    :air => @forecast.outside.air
+    :ground => @forecast.outside.ground
+    :room(number) => @forecast.rooms[number].temperature
   }
 }
 
@@ -84,9 +84,9 @@ type WeakSpot { block: Position, insulation: Size }
 // Begins with the inlets and faces that have a harmful temperature beyond them. So a floor isn't
 // blamed for the cold while the ground is what warms the room.
 fn Mender.weakest_links(self, room: Survey, goal: Goal) -> List<Position> {
-  inlets = room.drafts.filter(_ => is_harmful(@outside.air, room.temperature, goal))
-  faces = room.faces.filter(face => {
-    is_harmful(@outside.of(face.surroundings), room.temperature, goal)
+  inlets = room.drafts.filter(_ => is_harmful(@temperature_of(:air), room.temperature, goal))
+  faces = room.heat_faces.filter(face => {
+    is_harmful(@temperature_of(face.surroundings), room.temperature, goal)
   })
 
   innermost = faces
@@ -128,7 +128,7 @@ fn Mender.worst_to_mend(
     thickest = insulations.first_items(grades).last() else 0
     blocks = inlets.filter(draft => draft.speed >= slowest).map(draft => draft.inlet)
       + spots.filter(spot => spot.insulation <= thickest).map(spot => spot.block)
-    if @is_worth_mending(room, Set.of(blocks), goal) { return blocks }
+    if @forecast.is_worth_mending(room, Set.of(blocks), goal) { return blocks }
     if grades >= max(speeds.size, insulations.size) { return none }
     grades *= 2
   }
@@ -140,17 +140,4 @@ fn is_harmful(beyond: Int, temperature: Int, goal: Goal) -> Bool {
     :warmer => beyond <= temperature
     :cooler => beyond > temperature
   }
-}
-
-fn Mender.is_worth_mending(self, room: Survey, blocks: Set<Position>, goal: Goal) -> Bool {
-  faces = envelope.faces_once_mended(@layout, room.faces, blocks)
-  watts = room.watts + room.in_holes.filter(item => blocks.has(item.at)).sum(item => Int(item.heat))
-  in_calm = warmth.temperature(faces, 0, watts, @outside)
-  in_draft = warmth.temperature(faces, room.drafts.first()?.speed else 0, watts, @outside)
-
-  // The temperature will lie between those two, and following the wind again is slow.
-  helps_in_calm = goal.prefers(in_calm, over: room.temperature)
-  if helps_in_calm == goal.prefers(in_draft, over: room.temperature) { return helps_in_calm }
-  draft = @airflow.fastest_once_plugged(@layout, room.cells, blocks)
-  goal.prefers(warmth.temperature(faces, draft, watts, @outside), over: room.temperature)
 }

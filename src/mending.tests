@@ -1,7 +1,7 @@
 // Rule 6: these tests mend what the judge blames, and judge again.
 import random
 import ./building { Building, Cell, Material }
-import ./cabins { cabin, cabin_types }
+import ./cabins { cabin, cabin_types, house }
 import ./furnishings { Furnishing, FurnishingNumber }
 import ./grid { Grid }
 import ./report { Room }
@@ -102,9 +102,10 @@ fn expect_temperature_improves(site: Site, room: Room, failure: Failure) {
     return
   }
 
-  unheated = Site { ..site, furnishings: [] }
+  heaters = room.furnishings.filter(item => site.furnishings[item].heat > 0)
+  unheated = without_furnishings(site, heaters)
   if judged_again(room, unheated).verdict.temperature < before {
-    expect failure.furnishings == room.furnishings.filter(item => site.furnishings[item].heat > 0)
+    expect failure.furnishings == heaters
     expect failure.blocks.is_empty()
   } else {
     expect failure.furnishings.is_empty()
@@ -366,6 +367,11 @@ test "mending what's blamed helps on a fixed run of cabins" {
   for seed in 0..600 { expect_no_wasted_work(cabin(u64(seed))) }
 }
 
+test "mending what's blamed helps on a fixed run of houses" {
+  set_time_limit(120s)
+  for seed in 0..60 { expect_no_wasted_work(house(u64(seed))) }
+}
+
 // Few of the generated fires have a flue, and the ground is usually thinner than one.
 test "mending a cabin for the cold stops up no flue that it's been given" {
   set_time_limit(120s)
@@ -385,21 +391,46 @@ test "mending a cabin for the cold stops up no flue that it's been given" {
   }
 }
 
+// The blocks on each straight line from a room to another, with that other's temperature.
+fn walls_to_neighbors(site: Site, rooms: [Room], room: Room) -> List<(List<Position>, Int)> {
+  room.cells.flat_map(cell => Direction.all.filter_map(outward => {
+    var p = cell.step(outward), wall = List<Position>()
+    while site.building.at(p) is :block(_) and not site.building.is_ground(p) {
+      wall.push(p)
+      p = p.step(outward)
+    }
+
+    other = try rooms.first_where(other => other.cells.has(p) and not room.cells.has(p))
+    (wall, other.verdict.temperature)
+  }))
+}
+
 // Blaming nothing would pass the tests above. In a calm, with the ground as cold as the air, more
-// insulation never hurts, so this mends all that's around a room at once.
+// insulation only hurts toward a warmer neighbor, so this mends all else around a room at once.
 test "the cold is blamed on something whenever mending could help" {
   set_time_limit(120s)
   var helped = 0
-  for seed in 0..300 {
-    var site = cabin(u64(seed))
+  for seed in 0..360 {
+    var site = if seed < 300 { cabin(u64(seed)) } else { house(u64(seed)) }
     site.wind.speed = 0
     site.temperatures.ground = site.temperatures.air
-    for room in judge(site, [kiln]).rooms {
+    rooms = judge(site, []).rooms
+    for room in rooms {
+      before = room.verdict.temperature
+      toward_warmer = walls_to_neighbors(site, rooms, room)
+        .filter(((_, beyond)) => beyond > before)
+        .flat_map(((wall, _)) => wall)
       around = room.cells
         .flat_map(cell => Direction.all.map(direction => cell.step(direction)))
         .filter(p => not room.cells.has(p) and can_be_improved(site.building, p))
-      can_help = temperature_once_mended(site, room, around) > room.verdict.temperature
-      cold = room.checks[0].failures.last() else panic("it isn't that hot")
+        .filter(p => not toward_warmer.has(p))
+      is_warmed = not toward_warmer.is_empty()
+        or site.furnishings.any(item => item.heat > 0 and is_in_or_facing(item, room))
+      can_help = is_warmed and temperature_once_mended(site, room, around) > before
+
+      warmer = RoomType { name: "warmer", min_temperature: i16(before + 1) }
+      cold =
+        judged_again(room, site, [warmer]).checks[0].failures.last() else panic("it's too cold")
       expect not cold.blocks.is_empty() or not can_help
       expect_temperature_improves(site, room, cold)
       if can_help { helped += 1 }
@@ -407,6 +438,11 @@ test "the cold is blamed on something whenever mending could help" {
   }
 
   expect helped >= 50
+}
+
+fn is_in_or_facing(item: Furnishing, room: Room) -> Bool {
+  room.cells.has(item.at)
+    or (item.facing is some(side) and room.cells.has(item.at.step(side.direction)))
 }
 
 // Each has a room that's just as warm as the air, and a hole between it and the cooler ground.

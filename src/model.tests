@@ -1,7 +1,7 @@
 // A slow and plain model of the rules in README.md. It shares only data types with the library, and
 // it doesn't turn the building, so it also checks that the rules are the same in every wind.
 import ./building { Material }
-import ./cabins { altered_grooved_hut, cabin, cabin_types, vented_cabin }
+import ./cabins { altered_grooved_hut, cabin, cabin_types, house, vented_cabin }
 import ./drafts { Draft }
 import ./furnishings { Furnishing }
 import ./report { Check }
@@ -251,20 +251,83 @@ fn Model.is_smoky(self, room: Set<Spot>) -> Bool {
   })
 }
 
-// Each face's insulation, and the temperature beyond it.
-fn Model.faces(self, room: Set<Spot>) -> List<(Int, Int)> {
+// Each face's insulation, as far as the outside.
+fn Model.insulations(self, room: Set<Spot>) -> List<Int> {
   room.keys().flat_map(cell => steps.filter_map(step => {
     var p = plus(cell, step), insulation = 0
     while not room.has(p) {
-      if @is_outdoors(p) { return (insulation, Int(@site.temperatures.air)) }
       insulation += Int(@material(p)?.insulation else 0)
-      if @is_ground(p) { return (insulation, Int(@site.temperatures.ground)) }
+      if @is_outdoors(p) or @is_ground(p) { return insulation }
       p = plus(p, step)
     }
 
     none
   }))
 }
+
+// What each face of a room, and its strongest draft, loses heat to: a conductance, and either a
+// temperature outside or a cell of another room.
+type Beyond = outside(Int) | cell(Spot)
+
+fn Model.losses(self, room: Set<Spot>) -> List<(Int, Beyond)> {
+  air = Beyond.outside(Int(@site.temperatures.air))
+  through_faces = room.keys().flat_map(cell => steps.filter_map(step => {
+    var p = plus(cell, step), between = List<Material>()
+    while not @is_ground(p) and @material(p) is some(material) {
+      between.push(material)
+      p = plus(p, step)
+    }
+
+    if @is_ground(p) { between.push(@site.building.ground) }
+    through = 10_000.ceil_div(between.sum(material => Int(material.insulation)) + 2)
+    if room.has(p) { return none }
+    if @is_ground(p) {
+      return (through, Beyond.outside(Int(@site.temperatures.ground)))
+    }
+
+    if @is_outdoors(p) { return (through, air) }
+    (through + 500 * between.map(material => Int(material.leak)).sorted()[0], Beyond.cell(p))
+  }))
+
+  through_faces + [(50 * room.map(p => @speeds[p]).sorted()[room.size - 1], air)]
+}
+
+// Each room's unrounded temperature, by Gaussian elimination. A row has a factor for each room's
+// temperature, and then the heat that they add up to.
+fn Model.settle(self, rooms: [Set<Spot>]) -> List<F64> {
+  last = rooms.size
+  var rows = List.filled(rooms.size, List.filled(last + 1, 0.0))
+  for i, room in rooms {
+    contents = @site.furnishings.filter(item => room.has(@front(item)))
+    rows[i][last] = F64(contents.sum(item => Int(item.heat) * 1000))
+    for (conductance, beyond) in @losses(room) {
+      rows[i][i] += F64(conductance)
+      match beyond {
+        :outside(degrees) => rows[i][last] += F64(conductance * degrees)
+        :cell(p) => {
+          j = rooms.find_where(other => other.has(p)) else panic("it's in a room")
+          rows[i][j] -= F64(conductance)
+        }
+      }
+    }
+  }
+
+  for i in 0..last {
+    pivot = rows[i].map(factor => factor / rows[i][i])
+    for edit row in rows {
+      row = List.filled_by(last + 1, j => row[j] - row[i] * pivot[j])
+    }
+
+    rows[i] = pivot
+  }
+
+  rows.map(row => row[last])
+}
+
+// Far more than the elimination's errors. It keeps a whole number from being rounded down.
+const nudge = 1e-8
+
+fn rounded_down(number: F64) -> Int { (number + nudge).floor().to_int() else panic("it's finite") }
 
 data Measurements {
   size: Int,
@@ -276,15 +339,9 @@ data Measurements {
   temperature: Int,
 }
 
-fn Model.measure(self, room: Set<Spot>) -> Measurements {
+fn Model.measure(self, room: Set<Spot>, temperature: Int) -> Measurements {
   contents = @site.furnishings.filter(item => room.has(@front(item)))
   draft = room.map(p => @speeds[p]).sorted()[room.size - 1]
-  faces = @faces(room)
-  losses = faces.map(((insulation, beyond)) => (10_000.ceil_div(insulation + 2), beyond))
-    + [(50 * draft, Int(@site.temperatures.air))]
-  temperature = (
-    contents.sum(item => Int(item.heat) * 1000) + losses.sum(loss => loss.0 * loss.1)
-  ).floor_div(losses.sum(loss => loss.0))
   is_roofed = room.all(p => {
     @blocks.any((q, material) => material.sheds_snow and q.0 == p.0 and q.1 == p.1 and q.2 > p.2)
   })
@@ -293,7 +350,7 @@ fn Model.measure(self, room: Set<Spot>) -> Measurements {
     size: room.size,
     kinds: contents.map(item => item.kind),
     is_roofed,
-    insulation: faces.sorted()[0].0,
+    insulation: @insulations(room).sorted()[0],
     draft,
     is_smoky: @is_smoky(room),
     temperature,
@@ -345,7 +402,8 @@ fn expect_agreement(site: Site) {
   rooms = shelter.judge(site, cabin_types).rooms
   expect rooms.flat_map(room => room.cells.map(spot)).sorted() == model.enclosed.keys().sorted()
 
-  for room in rooms {
+  settled = model.settle(rooms.map(room => Set.of(room.cells.map(spot))))
+  for index, room in rooms {
     cells = room.cells.map(spot)
     expect Set.of(cells) == closure(cells[..1], (to, _) => model.enclosed.has(to))
     expect_drafts(model, Set.of(cells), room.drafts)
@@ -353,7 +411,7 @@ fn expect_agreement(site: Site) {
       expect room.furnishings.has(number) == cells.has(model.front(item))
     }
 
-    expected = model.measure(Set.of(cells))
+    expected = model.measure(Set.of(cells), rounded_down(settled[index]))
     expect Int(room.drafts.first()?.speed else 0) == expected.draft
     expect room.smoke.is_empty() != expected.is_smoky
     expect room.verdict.temperature == expected.temperature
@@ -366,11 +424,18 @@ fn expect_agreement(site: Site) {
   }
 }
 
-test "the judge agrees with the model" (seed: u64) { expect_agreement(cabin(seed)) }
+test "the judge agrees with the model" (seed: u64) {
+  expect_agreement(each(cabin(seed), house(seed)))
+}
 
 test "the judge agrees with the model on a fixed run of cabins" {
   set_time_limit(120s)
   for seed in 0..600 { expect_agreement(cabin(u64(seed))) }
+}
+
+test "the judge agrees with the model on a fixed run of houses" {
+  set_time_limit(120s)
+  for seed in 0..200 { expect_agreement(house(u64(seed))) }
 }
 
 fn blamed_apart_from_smoke(check: Check) -> Set<Position> {

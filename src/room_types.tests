@@ -27,8 +27,8 @@ fn failures_of(
 ) -> List<Failure> {
   layout = layout_of(picture)
   winds = Winds(layout, 800)
-  room = survey.of_rooms(layout, contents, winds, outside)[0]
-  room_type.failures(room, contents, Mender(layout, winds.fastest, contents, outside))
+  rooms = survey.of_rooms(layout, contents, winds, outside)
+  room_type.failures(rooms[0], contents, Mender(layout, winds.fastest, rooms, contents, outside))
 }
 
 fn only(take reason: Reason, take blocks: List<Position> = []) -> List<Failure> {

@@ -100,7 +100,7 @@ fn judge_in_north_wind(site: Site, room_types: [RoomType]) -> Report {
   layout = Layout(site.building, outdoors.enclosed_air(site.building))
   winds = Winds(layout, Speed(site.wind.speed) * 100)
   surveys = survey.of_rooms(layout, site.furnishings, winds, site.temperatures)
-  mender = Mender(layout, winds.fastest, site.furnishings, site.temperatures)
+  mender = Mender(layout, winds.fastest, surveys, site.furnishings, site.temperatures)
   ways_out = WaysOut.find(layout, winds.fastest, site.furnishings)
   Report {
     rooms: surveys.map(room => judge_room(room, mender, ways_out, site, room_types)),

@@ -1,23 +1,28 @@
 // Gathers the facts about each room that its type depends on.
+import ./airflow { Speed }
 import ./drafts { Draft, Winds }
 import ./envelope { Face }
 import ./furnishings { Furnishing, FurnishingNumber, are_those_serving }
-import ./layout { Layout }
+import ./layout { Layout, RoomNumber }
 import ./smoke { Smoke }
 import ./space { Position }
-import ./warmth { Temperatures }
+import ./warmth { Balance, Temperatures }
 
 pub data Survey {
+  number: RoomNumber,
   cells: List<Position>,
   furnishings: List<FurnishingNumber>,
   in_holes: List<Furnishing>,
   bare_ceilings: List<Position>,
-  faces: List<Face>,
-  drafts: List<Draft>,  // With the strongest first.
+  faces: List<Face>,       // As far as the outside.
+  heat_faces: List<Face>,  // As far as the next room.
+  drafts: List<Draft>,     // With the strongest first.
   smoke: List<Smoke>,
-  watts: Size,  // What its heaters give.
+  balance: Balance,
   temperature: Int,
 }
+
+pub fn Survey.strongest_draft(self) -> Speed { @drafts.first()?.speed else 0 }
 
 pub fn of_rooms(
   layout: Layout,
@@ -49,24 +54,28 @@ pub fn of_rooms(
   // With `List.filled_by` here, the prover can't follow this function in a library.
   var surveys = List<Survey>()
   for room in 0..layout.rooms.size {
-    faces = envelope.faces(layout, room, :to_outside)
+    heat_faces = envelope.faces(layout, room, :to_next_room)
     drafts_in = winds.drafts_into(layout, room)
     watts = served[room].sum(number => Int(furnished_with[number].heat))
 
     // Only the strongest draft cools a room, so plugging a leak never makes that worse.
-    strongest = drafts_in.first()?.speed else 0
+    balance = Balance(heat_faces, drafts_in.first()?.speed else 0, watts)
     surveys.push(Survey {
+      number: room,
       cells: layout.rooms[room],
       furnishings: served[room],
       in_holes: in_holes.get(room) else [],
       bare_ceilings: envelope.bare_ceilings(layout, room),
-      faces,
+      faces: envelope.faces(layout, room, :to_outside),
+      heat_faces,
       drafts: drafts_in,
       smoke: smoky[room],
-      watts,
-      temperature: warmth.temperature(faces, strongest, watts, outside),
+      balance,
+      temperature: 0,  // That depends on the other rooms.
     })
   }
 
+  settled = warmth.settle(surveys.map(room => room.balance), outside)
+  for number, edit room in surveys { room.temperature = warmth.rounded(settled[number]) }
   surveys
 }

@@ -1,6 +1,6 @@
 import ./samples { at, layout_of }
 
-test "a stove heats only its own room, and a draft cools only the one that it gets into" {
+test "a stove serves only its own room, and its heat passes on to the others" {
   layout = layout_of("""
     #c##### #######
     #.#.#.# #######
@@ -11,6 +11,6 @@ test "a stove heats only its own room, and a draft cools only the one that it ge
   expect rooms.map(room => room.furnishings) == [[0], [1], []]
   expect rooms.map(room => room.drafts.size) == [1, 0, 0]
 
-  // The middle room loses 1 W/K through its floor and 1.348 W/K through its logs.
-  expect rooms.map(room => room.temperature) == [-16, 22, -20]
+  // The middle room loses 1 W/K through its floor and 0.334 W/K through each of its five logs.
+  expect rooms.map(room => room.temperature) == [-16, 18, -16]
 }

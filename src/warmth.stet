@@ -1,20 +1,12 @@
 // The temperatures that the rooms settle at, and how those feel.
 import ./airflow { Speed }
-import ./envelope { Face, Surroundings }
+import ./envelope { Face }
 import ./layout { RoomNumber }
 import ./network { Network, Wire }
 
 pub type Celsius = i16 where it >= -273
 
 pub data Temperatures { air: Celsius, ground: Celsius }
-
-internal fn Temperatures.of(self, surroundings: Surroundings) -> Celsius {
-  match surroundings {
-    :air => @air
-    :ground => @ground
-    :room(_) => panic("a face to the outside ends in no room")
-  }
-}
 
 // A temperature before it's rounded down, in trillionths of a degree.
 pub type Unrounded = i128
@@ -201,11 +193,6 @@ fn at_most_warmest(
   var warmest = degree * max(outside.air, outside.ground)
   for link in room.to_rooms { warmest = max(warmest, found[link.room]) }
   min(own, warmest)
-}
-
-// The temperature, rounded down, at which a room loses as much heat as it's given.
-pub fn temperature(faces: [Face], draft: Speed, watts: Size, outside: Temperatures) -> Int {
-  rounded(Balance(faces, draft, watts).alone(outside))
 }
 
 pub type Comfort = freezing | cold | chilly | warm | hot

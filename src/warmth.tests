@@ -1,3 +1,4 @@
+import ./envelope { Surroundings }
 import ./samples { at }
 
 const winter = Temperatures { air: -20, ground: 4 }
@@ -5,6 +6,10 @@ const winter = Temperatures { air: -20, ground: 4 }
 // Each of these faces loses 1 W/K.
 fn facing(surroundings: Surroundings, count: Size) -> List<Face> {
   List.filled(count, Face { block: at(0, 0, 0), outward: :up, insulation: 8, surroundings })
+}
+
+fn temperature(faces: [Face], draft: Speed, watts: Size, outside: Temperatures) -> Int {
+  settled([Balance(faces, draft, watts)], outside)[0]
 }
 
 test "a heater warms a room until it loses as much as it gets" {
