@@ -9,11 +9,15 @@ import ./warmth { Balance, Link, Temperatures, Unrounded, slack }
 
 pub type Goal = warmer | cooler
 
-fn Goal.is_met_at(self, temperature: Unrounded, room: Survey) -> Bool {
+pub fn Goal.prefers(self, temperature: Int, over: Int) -> Bool {
   match self {
-    :warmer => warmth.rounded(temperature) > room.temperature
-    :cooler => warmth.rounded(temperature) < room.temperature
+    :warmer => temperature > over
+    :cooler => temperature < over
   }
+}
+
+fn Goal.is_met_at(self, temperature: Unrounded, room: Survey) -> Bool {
+  @prefers(warmth.rounded(temperature), over: room.temperature)
 }
 
 pub data Forecast {

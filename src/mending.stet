@@ -34,9 +34,14 @@ fn Mender.gain(self, block: Position) -> Int {
   if @flues.has(block) { 0 } else { envelope.gain(@layout, block) }
 }
 
+// Warm air passes through a leaky wall between rooms, and any mend stops that.
+fn Mender.can_improve(self, face: Face, block: Position) -> Bool {
+  @gain(block) > 0 or face.leak > 0
+}
+
 // The layers of a face that can be improved, with the weakest first.
 fn Mender.weak_layers(self, face: Face) -> List<Position> {
-  envelope.layers(@layout, face).filter(p => @gain(p) > 0).sorted_by(p => -@gain(p))
+  envelope.layers(@layout, face).filter(p => @can_improve(face, p)).sorted_by(p => -@gain(p))
 }
 
 // `least` is the insulation that the face needs.
@@ -84,18 +89,20 @@ type WeakSpot { block: Position, insulation: Size }
 // Begins with the inlets and faces that have a harmful temperature beyond them. So a floor isn't
 // blamed for the cold while the ground is what warms the room.
 fn Mender.weakest_links(self, room: Survey, goal: Goal) -> List<Position> {
-  inlets = room.drafts.filter(_ => is_harmful(@temperature_of(:air), room.temperature, goal))
+  spared = @walls_to_better_neighbors(room, goal)
+  drafts = room.drafts.filter(draft => not spared.has(draft.inlet))
+  inlets = drafts.filter(_ => is_harmful(@temperature_of(:air), room.temperature, goal))
   faces = room.heat_faces.filter(face => {
     is_harmful(@temperature_of(face.surroundings), room.temperature, goal)
   })
 
   innermost = faces
-    .filter(face => @gain(face.block) > 0)
+    .filter(face => @can_improve(face, face.block) and not spared.has(face.block))
     .map(face => WeakSpot { block: face.block, insulation: face.insulation })
   if @worst_to_mend(room, inlets, innermost, goal) is some(blocks) { return blocks }
 
   behind = faces.filter_map(face => {
-    block = try @weak_layers(face).first()
+    block = try @weak_layers(face).first_where(p => not spared.has(p))
     if block == face.block { none } else { WeakSpot { block, insulation: face.insulation } }
   })
 
@@ -105,7 +112,16 @@ fn Mender.weakest_links(self, room: Survey, goal: Goal) -> List<Position> {
   }
 
   // Even harmless air can be at fault, since a hole cuts the room off from the ground beyond it.
-  @worst_to_mend(room, room.drafts, [], goal) else []
+  @worst_to_mend(room, drafts, [], goal) else []
+}
+
+// The blocks between a room and each neighbor that's warmer, or cooler if that's the goal.
+fn Mender.walls_to_better_neighbors(self, room: Survey, goal: Goal) -> Set<Position> {
+  Set.of(room.heat_faces.flat_map(face => {
+    is_better = face.surroundings is :room(_)
+      and goal.prefers(@temperature_of(face.surroundings), over: room.temperature)
+    if is_better { envelope.layers(@layout, face) } else { [] }
+  }))
 }
 
 // The strongest inlets and the thinnest faces. If the very worst aren't enough, it takes the worst

@@ -391,18 +391,87 @@ test "mending a cabin for the cold stops up no flue that it's been given" {
   }
 }
 
-// The blocks on each straight line from a room to another, with that other's temperature.
-fn walls_to_neighbors(site: Site, rooms: [Room], room: Room) -> List<(List<Position>, Int)> {
-  room.cells.flat_map(cell => Direction.all.filter_map(outward => {
+// The blocks on each straight line from a room to a warmer one, or with a sign of -1, a cooler one.
+fn walls_to_neighbors(site: Site, rooms: [Room], room: Room, sign: Int) -> List<Position> {
+  room.cells.flat_map(cell => Direction.all.flat_map(outward => {
     var p = cell.step(outward), wall = List<Position>()
     while site.building.at(p) is :block(_) and not site.building.is_ground(p) {
       wall.push(p)
       p = p.step(outward)
     }
 
-    other = try rooms.first_where(other => other.cells.has(p) and not room.cells.has(p))
-    (wall, other.verdict.temperature)
+    other = rooms.first_where(other => other.cells.has(p)) else return []
+    if (other.verdict.temperature - room.verdict.temperature).sign() == sign { wall } else { [] }
   }))
+}
+
+// Whether a room's heat passes a place on its way to the outside or to the next room.
+fn is_on_own_face(site: Site, room: Room, block: Position) -> Bool {
+  Direction.all.any(inward => {
+    var p = block.step(inward)
+    while site.building.at(p) is :block(_) and not site.building.is_ground(p) { p = p.step(inward) }
+    room.cells.has(p)
+  })
+}
+
+test "a temperature is only blamed on a room's own faces, and not on those to a better neighbor" {
+  set_time_limit(120s)
+  var spared = 0
+  for seed in 0..600 {
+    site = house(u64(seed))
+    rooms = judge(site, cabin_types).rooms
+    for room in rooms {
+      for failure in room.checks.flat_map(check => check.failures) {
+        sign = match failure.reason {
+          :too_cold(_, _) => 1
+          :too_warm(_, _) => -1
+          else => continue
+        }
+
+        expect failure.blocks.all(p => is_on_own_face(site, room, p))
+        walls = walls_to_neighbors(site, rooms, room, sign)
+        expect not walls.any(p => failure.blocks.has(p))
+        if not walls.is_empty() and not failure.blocks.is_empty() { spared += 1 }
+      }
+    }
+  }
+
+  expect spared >= 200
+}
+
+fn heating(place: Position, heat: u16) -> Furnishing {
+  Furnishing { kind: "heater", at: place, heat }
+}
+
+test "an inner door that a draft comes through is only blamed for the cold if no warmth does" {
+  is_heated = each(true, false)
+  site = site_of(
+    """
+      #+### #####
+      #.c.# #####
+      ##### #####
+      """,
+    [heating(at(3, 1, 0), 100), heating(at(1, 1, 0), if is_heated { 5000 } else { 0 })],
+  )
+  room = judge(site, [kiln]).room_at(at(3, 1, 0)) else panic("no room")
+  expect room.drafts.map(draft => draft.inlet) == [at(2, 1, 0)]
+  expect room.checks[0].failures[0].blocks.has(at(2, 1, 0)) != is_heated
+}
+
+test "a leaky wall to a colder room is blamed, even if it insulates as well as any" {
+  var site = site_of("##### #####\n#.c.# #####\n##### #####", [heating(at(1, 1, 0), 100)])
+  site.building.ground = log
+  site.building.best_insulation = cracked.insulation
+  expect judge(site, [kiln]).rooms[0].checks[0].failures[0].blocks == [at(2, 1, 0)]
+}
+
+test "an unheated room's cold is blamed just if it needn't be warmer than its warmest neighbor" {
+  site = site_of("##### #####\n#.~.~ #####\n##### #####", [heating(at(1, 1, 0), 200)])
+  kitchen = judge(site, []).rooms[0].verdict.temperature
+  least = each(kitchen, kitchen + 1)
+  den = RoomType { name: "den", min_temperature: i16(least) }
+  expect judge(site, [den]).rooms[1].checks[0].failures[0].blocks
+    == if least == kitchen { [at(4, 1, 0)] } else { [] }
 }
 
 // Blaming nothing would pass the tests above. In a calm, with the ground as cold as the air, more
@@ -417,9 +486,7 @@ test "the cold is blamed on something whenever mending could help" {
     rooms = judge(site, []).rooms
     for room in rooms {
       before = room.verdict.temperature
-      toward_warmer = walls_to_neighbors(site, rooms, room)
-        .filter(((_, beyond)) => beyond > before)
-        .flat_map(((wall, _)) => wall)
+      toward_warmer = walls_to_neighbors(site, rooms, room, 1)
       around = room.cells
         .flat_map(cell => Direction.all.map(direction => cell.step(direction)))
         .filter(p => not room.cells.has(p) and can_be_improved(site.building, p))
@@ -456,10 +523,13 @@ test "a temperature is blamed on something whenever plugging the room's inlets w
     site.wind.speed = max(site.wind.speed, 4)
     ground = site.temperatures.ground
     cellar = RoomType { name: "cellar", min_temperature: ground, max_temperature: ground }
-    for room in judge(site, [cellar]).rooms {
+    rooms = judge(site, [cellar]).rooms
+    for room in rooms {
       if room.drafts.is_empty() { continue }
       before = room.verdict.temperature
-      after = temperature_once_mended(site, room, room.drafts.map(draft => draft.inlet))
+      spared = walls_to_neighbors(site, rooms, room, (ground - before).sign())
+      inlets = room.drafts.map(draft => draft.inlet).filter(p => not spared.has(p))
+      after = temperature_once_mended(site, room, inlets)
       if (after - ground).abs() >= (before - ground).abs() { continue }
       failure = room.checks[0].failures.last() else panic("it isn't at the ground's temperature")
       expect not failure.blocks.is_empty()
