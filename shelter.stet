@@ -8,6 +8,7 @@ import ./src/drafts
 import ./src/flues
 import ./src/furnishings
 import ./src/grid
+import ./src/neighbors
 import ./src/report
 import ./src/room_types
 import ./src/shelter as judging
@@ -40,6 +41,7 @@ pub type Check = report.Check
 pub type Failure = room_types.Failure
 pub type Reason = room_types.Reason
 pub type Flue = flues.Flue
+pub type Neighbor = neighbors.Neighbor
 pub type Draft = drafts.Draft
 pub type Smoke = smoke.Smoke
 pub type Cause = smoke.Cause

@@ -2,6 +2,7 @@
 import ./drafts { Draft }
 import ./flues { Flue }
 import ./furnishings { FurnishingNumber, Stray }
+import ./neighbors { Neighbor }
 import ./plan { Plan }
 import ./report { Check, Report, Room }
 import ./room_types { Failure, Reason, RoomType }
@@ -39,6 +40,7 @@ fn room_lines(number: Int, room: Room, plan: Plan, room_types: [RoomType]) -> Li
 
   out += room.drafts.map(draft => "  {draft_line(draft, plan)}")
   out += room.smoke.map(smoke => "  {smoke_line(smoke, plan)}")
+  out += room.neighbors.filter(other => other.watts != 0).map(other => "  {neighbor_line(other)}")
   for index, check in room.checks { out += check_lines(check, room_types[index], room, plan) }
   out
 }
@@ -61,7 +63,7 @@ fn check_lines(check: Check, room_type: RoomType, room: Room, plan: Plan) -> Lis
     return ["{heading} it has no {needed.join(" and no ")}"]
   }
 
-  is_heated = contents.any(item => item.heat > 0)
+  is_heated = contents.any(item => item.heat > 0) or room.neighbors.any(other => other.watts > 0)
   [heading]
     + check.failures.flat_map(failure => failure_lines(failure, is_heated, plan))
     + check.flues.map(flue => "    {flue_line(flue, plan)}")
@@ -131,6 +133,14 @@ fn smoke_line(smoke: Smoke, plan: Plan) -> Text {
   }
 
   "Smoke from the {furnishing(smoke.fire, plan)} {fate} the {block(smoke.block, plan)}"
+}
+
+fn neighbor_line(neighbor: Neighbor) -> Text {
+  if neighbor.watts > 0 {
+    "Gains {neighbor.watts} W from room {neighbor.room + 1}"
+  } else {
+    "Loses {-neighbor.watts} W to room {neighbor.room + 1}"
+  }
 }
 
 fn stray_line(stray: Stray, plan: Plan) -> Text {

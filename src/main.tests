@@ -399,12 +399,14 @@ test "a room is told of the flue that the stove next door needs" with scenarios 
         Draft of 5 cm/s through the door at (2,4,1): from (2,5,1), 2 north
         Draft of 3 cm/s through the door at (4,2,0): from (6,1,3), 2 down, 1 south, 1 west, 1 down, 2 west
         Draft of 3 cm/s through the door at (4,2,1): from (6,1,3), 2 down, 1 south, 3 west
+        Loses 195 W to room 2
         Doesn't count as bedroom: it has no bed
 
       Room 2: no type, freezing (-5 °C)
         18 cells, starting at (5,1,0)
         Has bed at (7,3,0)
         Draft of 100 cm/s through the hole at (6,1,2): from (6,1,3), 2 down
+        Gains 195 W from room 1
         Doesn't count as bedroom:
           - snow gets in from above
               hole at (6,1,2)
@@ -412,7 +414,7 @@ test "a room is told of the flue that the stove next door needs" with scenarios 
               hole at (6,1,2)
           - drafty: 100 cm/s, over the limit of 50
               hole at (6,1,2)
-          - too cold: -5 °C with no heat, and it needs 16
+          - too cold: -5 °C, and it needs 16
               hole at (6,1,2)
           Use a flue at (6,1,2): the stove at (1,1,0) needs that way out
 
@@ -472,7 +474,7 @@ test "--json lists the flues last in each check" with scenarios {
         `{"reason":{"poorly_insulated":[0,8]},"blocks":[[1,1,2]],"furnishings":[]},`,
         `{"reason":{"drafty":[100,50]},"blocks":[[1,1,2]],"furnishings":[]},`,
         `{"reason":{"too_cold":[9,16]},"blocks":[[1,1,2]],"furnishings":[]}],`,
-        `"flues":[{"fire":0,"blocks":[[1,1,2]]}]}]}],"strays":[]}`,
+        `"flues":[{"fire":0,"blocks":[[1,1,2]]}]}],"neighbors":[]}],"strays":[]}`,
         "\n",
       ].join("")
   })

@@ -4,6 +4,7 @@ import ./building { Material }
 import ./cabins { altered_grooved_hut, cabin, cabin_types, house, vented_cabin }
 import ./drafts { Draft }
 import ./furnishings { Furnishing }
+import ./neighbors { Neighbor }
 import ./report { Check }
 import ./room_types { Reason, RoomType }
 import ./shelter
@@ -329,6 +330,16 @@ const nudge = 1e-8
 
 fn rounded_down(number: F64) -> Int { (number + nudge).floor().to_int() else panic("it's finite") }
 
+fn Model.neighbors(self, rooms: [Set<Spot>], settled: [F64], own: Int) -> List<Neighbor> {
+  losses = @losses(rooms[own])
+  List.filled_by(rooms.size, room => room).filter_map(room => {
+    shared = losses.filter(((_, beyond)) => beyond is :cell(p) and rooms[room].has(p))
+    if shared.is_empty() { return none }
+    watts = F64(shared.sum(loss => loss.0)) / 1000.0 * (settled[room] - settled[own])
+    Neighbor { room, watts: rounded_down(watts.abs() + 0.5) * if watts < 0.0 { -1 } else { 1 } }
+  })
+}
+
 data Measurements {
   size: Int,
   kinds: List<Text>,
@@ -397,12 +408,15 @@ fn expect_drafts(model: Model, room: Set<Spot>, drafts: [Draft]) {
   }
 }
 
-fn expect_agreement(site: Site) {
+fn expect_agreement(site: Site, is_sorted: Bool = false) {
   model = Model(site)
-  rooms = shelter.judge(site, cabin_types).rooms
+  var report = shelter.judge(site, cabin_types)
+  if is_sorted { report.sort() }
+  rooms = report.rooms
   expect rooms.flat_map(room => room.cells.map(spot)).sorted() == model.enclosed.keys().sorted()
 
-  settled = model.settle(rooms.map(room => Set.of(room.cells.map(spot))))
+  spaces = rooms.map(room => Set.of(room.cells.map(spot)))
+  settled = model.settle(spaces)
   for index, room in rooms {
     cells = room.cells.map(spot)
     expect Set.of(cells) == closure(cells[..1], (to, _) => model.enclosed.has(to))
@@ -415,6 +429,7 @@ fn expect_agreement(site: Site) {
     expect Int(room.drafts.first()?.speed else 0) == expected.draft
     expect room.smoke.is_empty() != expected.is_smoky
     expect room.verdict.temperature == expected.temperature
+    expect room.neighbors == model.neighbors(spaces, settled, index)
     expect Int(room.verdict.comfort) == [0, 10, 18, 28].count(band => band <= expected.temperature)
 
     reasons = cabin_types.map(rules => expected.reasons(rules))
@@ -435,7 +450,7 @@ test "the judge agrees with the model on a fixed run of cabins" {
 
 test "the judge agrees with the model on a fixed run of houses" {
   set_time_limit(120s)
-  for seed in 0..200 { expect_agreement(house(u64(seed))) }
+  for seed in 0..200 { expect_agreement(house(u64(seed)), is_sorted: seed % 2 == 0) }
 }
 
 fn blamed_apart_from_smoke(check: Check) -> Set<Position> {

@@ -6,6 +6,7 @@ import ./building { Building }
 import ./drafts { Draft }
 import ./flues { Flue }
 import ./furnishings { Furnishing, FurnishingNumber, Stray, are_those_serving }
+import ./neighbors { Neighbor }
 import ./room_types { Failure, RoomType, is_to_be_filled }
 import ./site { Site }
 import ./smoke { Smoke }
@@ -21,7 +22,8 @@ pub data Room {
   furnishings: List<FurnishingNumber>,
   drafts: List<Draft>,  // With the strongest first.
   smoke: List<Smoke>,
-  checks: List<Check>,  // One for each room type, in the order that they were given.
+  checks: List<Check>,             // One for each room type, in the order that they were given.
+  neighbors: List<Neighbor> = [],  // In the order of their places.
 }
 
 pub data Verdict { room_type: Text?, comfort: Comfort, temperature: Int }
@@ -100,6 +102,7 @@ internal spec fn Room.shows(self, measured: Survey) -> Bool {
     and @furnishings == measured.furnishings
     and @drafts.map(draft => draft.speed) == measured.drafts.map(draft => draft.speed)
     and @smoke.size == measured.smoke.size
+    and @neighbors == measured.neighbors
     and @verdict.temperature == measured.temperature
     and @verdict.comfort == warmth.comfort(measured.temperature)
 }
@@ -183,6 +186,7 @@ fn Room.turned(self, turns: Turns) -> Room {
     drafts: @drafts.map(draft => turned_draft(draft, turns)),
     smoke: @smoke.map(smoke => Smoke { ..smoke, block: smoke.block.turned(turns) }),
     checks: @checks.map(check => check.turned(turns)),
+    neighbors: @neighbors,
   }
 }
 

@@ -140,5 +140,6 @@ fn judge_room(
     drafts: room.drafts,
     smoke: room.smoke,
     checks,
+    neighbors: room.neighbors,
   }
 }

@@ -1,13 +1,35 @@
 // Puts a report in an order that doesn't follow the wind.
 part of report
 
-// Sorts the rooms, their cells, the blamed blocks and the places for flues.
+// Sorts the rooms, their cells, the blamed blocks and the places for flues. Each neighbor is given
+// its room's new place.
 pub fn Report.sort(edit self) {
   claim @is_reordering_of(old self)
   claim @is_in_reading_order()
 
   for edit room in @rooms { room.sort() }
-  @rooms.sort_by(room => reading_order(room.cells[0]))
+  places = sort_rooms(edit @rooms)
+  for edit room in @rooms { room.renumber(places) }
+}
+
+// Returns where each room went.
+fn sort_rooms(edit rooms: List<Room>) -> List<Size> {
+  var numbered = List<(Size, Room)>()
+  for room in take replace(edit rooms, []) { numbered.push((numbered.size, room)) }
+  numbered.sort_by(entry => reading_order(entry.1.cells[0]))
+
+  var places = List.filled(numbered.size, Size(0))
+  for (before, room) in take numbered {
+    places[before] = rooms.size
+    rooms.push(room)
+  }
+
+  places
+}
+
+fn Room.renumber(edit self, places: [Size]) {
+  for edit neighbor in @neighbors { neighbor.room = places[neighbor.room] }
+  @neighbors.sort_by(neighbor => neighbor.room)
 }
 
 fn Room.sort(edit self) {

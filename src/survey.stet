@@ -4,6 +4,7 @@ import ./drafts { Draft, Winds }
 import ./envelope { Face }
 import ./furnishings { Furnishing, FurnishingNumber, are_those_serving }
 import ./layout { Layout, RoomNumber }
+import ./neighbors { Neighbor }
 import ./smoke { Smoke }
 import ./space { Position }
 import ./warmth { Balance, Temperatures }
@@ -19,7 +20,10 @@ pub data Survey {
   drafts: List<Draft>,     // With the strongest first.
   smoke: List<Smoke>,
   balance: Balance,
-  temperature: Int,
+
+  // These depend on the other rooms, so they're filled in last.
+  temperature: Int = 0,
+  neighbors: List<Neighbor> = [],
 }
 
 pub fn Survey.strongest_draft(self) -> Speed { @drafts.first()?.speed else 0 }
@@ -71,11 +75,16 @@ pub fn of_rooms(
       drafts: drafts_in,
       smoke: smoky[room],
       balance,
-      temperature: 0,  // That depends on the other rooms.
     })
   }
 
-  settled = warmth.settle(surveys.map(room => room.balance), outside)
-  for number, edit room in surveys { room.temperature = warmth.rounded(settled[number]) }
+  balances = surveys.map(room => room.balance)
+  settled = warmth.settle(balances, outside)
+  beside = neighbors.by_room(balances, settled)
+  for number, edit room in surveys {
+    room.temperature = warmth.rounded(settled[number])
+    room.neighbors = beside[number]
+  }
+
   surveys
 }
