@@ -133,12 +133,15 @@ pub fn Airflow.path_to(self, end: Position) -> List<Position>? {
 
 // The new speed in each cell that could be slower if some holes and leaks were plugged. Only the
 // air that came through those is followed again, since a building may have very many rooms.
+// Returns none if that's more than `most_cells`.
 pub fn Airflow.speeds_once_plugged(
   self,
   layout: Layout,
   plugs: Set<Position>,
-) -> Map<Position, Speed> {
-  var speeds = Map.of(@fed_through(plugs), p => (p, Speed(0))), waiting = Heap<Waiting>()
+  most_cells: Int? = none,
+) -> Map<Position, Speed>? {
+  fed = try @fed_through(plugs, most_cells)
+  var speeds = Map.of(fed, p => (p, Speed(0))), waiting = Heap<Waiting>()
   for p, _ in speeds {
     for direction in Direction.all {
       at = p.step(direction)
@@ -162,9 +165,10 @@ pub fn Airflow.speeds_once_plugged(
 }
 
 // Those of these cells that have any air, and those whose fastest air has passed one of them.
-fn Airflow.fed_through(self, sources: Set<Position>) -> List<Position> {
+fn Airflow.fed_through(self, sources: Set<Position>, most_cells: Int?) -> List<Position>? {
   var fed = sources.keys().filter(p => @speed_at(p) > 0), index = 0
   while fed.get(index) is some(from) {
+    if most_cells is some(most) and fed.size > most { return none }
     for direction in Direction.all {
       to = from.step(direction)
       if @gust_at(to)?.last_step == direction and not sources.has(to) { fed.push(to) }

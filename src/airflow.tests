@@ -50,7 +50,7 @@ test "the air that's foreseen for a mend is that of the mended building" {
     for p in plugs { mended.cells.set(p, :block(Material { insulation: 0 })) }
     before = Airflow(layout, 800, :through_rooms)
     after = Airflow(Layout(mended, Outdoors(mended).enclosed_air(mended)), 800, :through_rooms)
-    speeds = before.speeds_once_plugged(layout, Set.of(plugs))
+    speeds = before.speeds_once_plugged(layout, Set.of(plugs)) else panic("it has no limit")
     for cells in layout.rooms {
       for p in cells {
         expect (speeds.get(p) else before.speed_at(p)) == after.speed_at(p)

@@ -26,7 +26,7 @@ pub fn Mender.new(
   furnishings: [Furnishing],
   outside: Temperatures,
 ) -> Mender {
-  forecast = Forecast { layout, airflow, rooms, outside }
+  forecast = Forecast(layout, airflow, rooms, outside)
   Mender { layout, forecast, flues: smoke.flues_in_use(layout, furnishings) }
 }
 

@@ -7,7 +7,7 @@ import ./layout { Layout, RoomNumber }
 import ./neighbors { Neighbor }
 import ./smoke { Smoke }
 import ./space { Position }
-import ./warmth { Balance, Temperatures }
+import ./warmth { Balance, Temperatures, Unrounded }
 
 pub data Survey {
   number: RoomNumber,
@@ -22,6 +22,7 @@ pub data Survey {
   balance: Balance,
 
   // These depend on the other rooms, so they're filled in last.
+  unrounded: Unrounded = 0,
   temperature: Int = 0,
   neighbors: List<Neighbor> = [],
 }
@@ -82,6 +83,7 @@ pub fn of_rooms(
   settled = warmth.settle(balances, outside)
   beside = neighbors.by_room(balances, settled)
   for number, edit room in surveys {
+    room.unrounded = settled[number]
     room.temperature = warmth.rounded(settled[number])
     room.neighbors = beside[number]
   }

@@ -61,6 +61,10 @@ pub fn Balance.add_faces(edit self, face: Face, count: Int) {
 
 pub fn Balance.add_draft(edit self, speed: Int) { @to_air += conductance_per_speed * speed }
 
+pub fn Balance.conductance(self) -> Int {
+  @to_air + @to_ground + @to_rooms.sum(link => link.conductance)
+}
+
 pub fn Balance.plus(self, change: Balance) -> Balance {
   Balance {
     watts: @watts + change.watts,
