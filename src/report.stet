@@ -6,13 +6,13 @@ import ./building { Building }
 import ./drafts { Draft }
 import ./flues { Flue }
 import ./furnishings { Furnishing, FurnishingNumber, Stray, are_those_serving }
-import ./neighbors { Neighbor }
+import ./neighbors { Neighbor, gives }
 import ./room_types { Failure, RoomType, is_to_be_filled }
 import ./site { Site }
 import ./smoke { Smoke }
 import ./space { Flood, Position, Turns, are_joined, has_no_repeats, is_unbroken, touch, undoing }
 import ./survey { Survey }
-import ./warmth { Comfort }
+import ./warmth { Comfort, Temperatures }
 
 pub data Report is Json { rooms: List<Room>, strays: List<Stray> }
 
@@ -96,6 +96,32 @@ pub spec fn Report.drafts_are_traced(self, building: Building) -> Bool {
   }
 }
 
+// What one room gains from another, the other loses, and the other is no colder.
+pub spec fn Report.passes_heat_fairly(self) -> Bool {
+  every number, room in @rooms {
+    every other in room.neighbors {
+      other.room < @rooms.size
+        and other.room != number
+        and gives(@rooms[other.room].neighbors, number, other.watts)
+        and (other.watts <= 0 or @rooms[other.room].verdict.temperature >= room.verdict.temperature)
+    }
+  }
+}
+
+// No room is colder than both the air and the ground, and one without a heater is no warmer than
+// the warmest of the air, the ground and its neighbors.
+pub spec fn Report.is_within_bounds(self, all: [Furnishing], outside: Temperatures) -> Bool {
+  every room in @rooms {
+    own = room.verdict.temperature
+    own >= min(outside.air, outside.ground)
+      and ((any number in room.furnishings { number < all.size and all[number].heat > 0 })
+        or own <= max(outside.air, outside.ground)
+        or any other in room.neighbors {
+          other.room < @rooms.size and own <= @rooms[other.room].verdict.temperature
+        })
+  }
+}
+
 // Whether a room is reported as it was measured, in whichever direction it was turned.
 internal spec fn Room.shows(self, measured: Survey) -> Bool {
   @cells.size == measured.cells.size
@@ -167,6 +193,7 @@ pub fn Report.turned(self, turns: Turns) -> Report {
   claim if @lists_cells_once() { result.lists_cells_once() }
   claim if @shares_no_furnishing() { result.shares_no_furnishing() }
   claim if @flues_are_blamed() { result.flues_are_blamed() }
+  claim if @passes_heat_fairly() { result.passes_heat_fairly() }
   claim result.has_verdicts_of(self)
 
   Report {

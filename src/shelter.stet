@@ -43,6 +43,12 @@ pub fn judge(site: Site, room_types: [RoomType]) -> Report {
   // A flue is only asked for at a place that's blamed.
   claim result.flues_are_blamed()
 
+  // Heat is never made or lost between rooms, and it never flows from colder to warmer.
+  claim result.passes_heat_fairly()
+
+  // No room is colder than all that's around it, and only a heater makes it warmer than that.
+  claim result.is_within_bounds(site.furnishings, site.temperatures)
+
   bearing = site.wind.from.bearing()
   turned_site = site.turned(undoing(bearing))
   found = judge_in_north_wind(turned_site, room_types)
@@ -95,6 +101,8 @@ fn judge_in_north_wind(site: Site, room_types: [RoomType]) -> Report {
   claim result.places_furnishings(site.furnishings, site.building)
   claim result.gives_types(room_types, measured(site), site.furnishings)
   claim result.flues_are_blamed()
+  claim result.passes_heat_fairly()
+  claim result.is_within_bounds(site.furnishings, site.temperatures)
 
   outdoors = Outdoors(site.building)
   layout = Layout(site.building, outdoors.enclosed_air(site.building))

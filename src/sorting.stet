@@ -8,26 +8,86 @@ pub fn Report.sort(edit self) {
   claim @is_in_reading_order()
 
   for edit room in @rooms { room.sort() }
+  spec unmoved = @rooms
   places = sort_rooms(edit @rooms)
-  for edit room in @rooms { room.renumber(places) }
+  spec moved = @rooms
+  renumber(edit @rooms, places)
+  proof moving_is_reordering(old @rooms, unmoved, moved, @rooms, places)
+}
+
+proof fn moving_is_reordering(
+  before: List<Room>,
+  unmoved: List<Room>,
+  moved: List<Room>,
+  after: List<Room>,
+  places: List<Size>,
+) {
+  require unmoved.size == before.size and moved.size == before.size and after.size == before.size
+  require are_places(places, before.size)
+  require every i, room in unmoved {
+    room.is_reordering_of(before[i]) and moved[places[i]] == room
+  }
+
+  require every i, room in after { room.is_renumbering_of(moved[i], places) }
+  claim any moves: Moves { moves.lead(before, after) }
+
+  prove Moves { places }.lead(before, after)
 }
 
 // Returns where each room went.
 fn sort_rooms(edit rooms: List<Room>) -> List<Size> {
+  claim rooms.size == (old rooms).size and are_places(result, rooms.size)
+  claim every before, room in old rooms { rooms[result[before]] == room }
+  claim are_sorted(rooms) and every room in rooms { (old rooms).has(room) }
+
   var numbered = List<(Size, Room)>()
   for room in take replace(edit rooms, []) { numbered.push((numbered.size, room)) }
+  spec unsorted = numbered
+  prove unsorted.size == (old rooms).size
+    and every i, entry in unsorted { entry == (i, (old rooms)[i]) }
   numbered.sort_by(entry => reading_order(entry.1.cells[0]))
+  prove every entry in numbered { entry.0 < numbered.size and entry.1 == (old rooms)[entry.0] }
+  prove every i in 0..numbered.size {
+    any entry in numbered { entry.0 == i }
+  } by {
+    prove numbered.has(unsorted[i])
+  }
 
-  var places = List.filled(numbered.size, Size(0))
-  for (before, room) in take numbered {
-    places[before] = rooms.size
-    rooms.push(room)
+  places = places_in(numbered.map(entry => entry.0))
+  spec sorted = numbered
+  for entry in take numbered { rooms.push(entry.1) }
+  prove rooms == sorted.map(entry => entry.1)
+  places
+}
+
+// Where each number is in a list of them all.
+fn places_in(order: [Size]) -> List<Size> {
+  proved require every number in 0..order.size { order.has(number) }
+  claim are_places(result, order.size) and every number, place in result { order[place] == number }
+
+  var places = List.filled(order.size, Size(0))
+  for place, number in order {
+    invariant places.size == order.size and every earlier in order[..place] {
+      earlier < places.size and places[earlier] < place and order[places[earlier]] == earlier
+    }
+
+    places[number] = place
   }
 
   places
 }
 
+fn renumber(edit rooms: List<Room>, places: [Size]) {
+  claim rooms.size == (old rooms).size and every i, room in rooms {
+    room.is_renumbering_of((old rooms)[i], places) and are_by_place(room.neighbors)
+  }
+
+  for edit room in rooms { room.renumber(places) }
+}
+
 fn Room.renumber(edit self, places: [Size]) {
+  claim @is_renumbering_of(old self, places) and are_by_place(@neighbors)
+
   for edit neighbor in @neighbors { neighbor.room = places[neighbor.room] }
   @neighbors.sort_by(neighbor => neighbor.room)
 }
@@ -58,11 +118,20 @@ spec fn are_in_reading_order(cells: [Position]) -> Bool {
 }
 
 pub spec fn Report.is_in_reading_order(self) -> Bool {
-  (every room in @rooms { room.is_in_reading_order() }) and every i in 1..@rooms.size {
-    if @rooms[i - 1].cells.first() is some(a) and @rooms[i].cells.first() is some(b) {
+  are_sorted(@rooms)
+    and every room in @rooms { room.is_in_reading_order() and are_by_place(room.neighbors) }
+}
+
+spec fn are_sorted(rooms: [Room]) -> Bool {
+  every i in 1..rooms.size {
+    if rooms[i - 1].cells.first() is some(a) and rooms[i].cells.first() is some(b) {
       comes_no_later(a, b)
     }
   }
+}
+
+spec fn are_by_place(neighbors: [Neighbor]) -> Bool {
+  every i in 1..neighbors.size { neighbors[i - 1].room <= neighbors[i].room }
 }
 
 spec fn Room.is_in_reading_order(self) -> Bool {
@@ -74,17 +143,38 @@ spec fn Check.is_in_reading_order(self) -> Bool {
     and every flue in @flues { are_in_reading_order(flue.blocks) }
 }
 
-// Whether all that differs is the order of the rooms, of their cells and of the checks' blocks.
+// Whether all that differs is the order of the rooms, of their cells and neighbors and of the
+// checks' blocks. Each neighbor has to name the same room as before, by its new place.
 pub spec fn Report.is_reordering_of(self, before: Report) -> Bool {
-  @strays == before.strays and any unmoved: Rooms {
-    is_permutation(@rooms, unmoved.rooms) and unmoved.match_one_for_one(before.rooms)
+  @strays == before.strays and any moves: Moves { moves.lead(before.rooms, @rooms) }
+}
+
+// Where each room went.
+spec data Moves { places: List<Size> }
+
+spec fn Moves.lead(self, before: [Room], after: [Room]) -> Bool {
+  after.size == before.size and are_places(@places, before.size) and every i, room in before {
+    moved = after[@places[i]]
+    Room { ..moved, neighbors: room.neighbors }.is_reordering_of(room)
+      and are_renumbered(moved.neighbors, room.neighbors, @places)
   }
 }
 
-spec data Rooms { rooms: List<Room> }
+// Whether each of that many rooms has a place of its own.
+spec fn are_places(places: [Size], count: Int) -> Bool {
+  places.size == count
+    and places.all_distinct(place => place)
+    and every place in places { place < count }
+}
 
-spec fn Rooms.match_one_for_one(self, before: [Room]) -> Bool {
-  @rooms.size == before.size and every i, room in @rooms { room.is_reordering_of(before[i]) }
+spec fn Room.is_renumbering_of(self, before: Room, places: [Size]) -> Bool {
+  self == Room { ..before, neighbors: @neighbors }
+    and are_renumbered(@neighbors, before.neighbors, places)
+}
+
+spec fn are_renumbered(after: [Neighbor], before: [Neighbor], places: [Size]) -> Bool {
+  (every other in before { other.room < places.size })
+    and is_permutation(after, before.map(other => Neighbor { ..other, room: places[other.room] }))
 }
 
 spec fn Room.is_reordering_of(self, before: Room) -> Bool {

@@ -4,7 +4,7 @@ import ./drafts { Draft, Winds }
 import ./envelope { Face }
 import ./furnishings { Furnishing, FurnishingNumber, are_those_serving }
 import ./layout { Layout, RoomNumber }
-import ./neighbors { Neighbor }
+import ./neighbors { Neighbor, gives }
 import ./smoke { Smoke }
 import ./space { Position }
 import ./warmth { Balance, Temperatures, Unrounded }
@@ -29,6 +29,29 @@ pub data Survey {
 
 pub fn Survey.strongest_draft(self) -> Speed { @drafts.first()?.speed else 0 }
 
+// What one room gains from another, the other loses, and the other is no colder.
+pub spec fn pass_heat_fairly(rooms: [Survey]) -> Bool {
+  every number, room in rooms {
+    every other in room.neighbors {
+      other.room < rooms.size
+        and other.room != number
+        and gives(rooms[other.room].neighbors, number, other.watts)
+        and (other.watts <= 0 or rooms[other.room].temperature >= room.temperature)
+    }
+  }
+}
+
+pub spec fn are_within_bounds(rooms: [Survey], outside: Temperatures) -> Bool {
+  every room in rooms {
+    room.temperature >= min(outside.air, outside.ground)
+      and (room.balance.watts != 0
+        or room.temperature <= max(outside.air, outside.ground)
+        or any other in room.neighbors {
+          other.room < rooms.size and room.temperature <= rooms[other.room].temperature
+        })
+  }
+}
+
 pub fn of_rooms(
   layout: Layout,
   furnished_with: [Furnishing],
@@ -50,6 +73,11 @@ pub fn of_rooms(
 
   claim every found in result {
     every draft in found.drafts { draft.is_traced(layout.building, found.cells) }
+  }
+
+  claim pass_heat_fairly(result) and are_within_bounds(result, outside)
+  claim every found in result {
+    found.balance.watts == 0 or any number in found.furnishings { furnished_with[number].heat > 0 }
   }
 
   served = furnishings.by_room(layout, furnished_with)
@@ -79,14 +107,30 @@ pub fn of_rooms(
     })
   }
 
-  balances = surveys.map(room => room.balance)
+  settle(edit surveys, outside)
+  surveys
+}
+
+fn settle(edit rooms: List<Survey>, outside: Temperatures) {
+  claim pass_heat_fairly(rooms) and are_within_bounds(rooms, outside)
+  claim rooms.size == (old rooms).size
+    and every number, room in rooms { room.is_settled_from((old rooms)[number]) }
+
+  balances = rooms.map(room => room.balance)
   settled = warmth.settle(balances, outside)
   beside = neighbors.by_room(balances, settled)
-  for number, edit room in surveys {
+  for number, edit room in rooms {
     room.unrounded = settled[number]
     room.temperature = warmth.rounded(settled[number])
     room.neighbors = beside[number]
   }
+}
 
-  surveys
+spec fn Survey.is_settled_from(self, before: Survey) -> Bool {
+  identical(self, Survey {
+    ..before,
+    unrounded: @unrounded,
+    temperature: @temperature,
+    neighbors: @neighbors,
+  })
 }

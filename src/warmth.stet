@@ -193,6 +193,11 @@ fn at_most_warmest(
   found: [Unrounded],
   outside: Temperatures,
 ) -> Unrounded {
+  claim result == own or degree * max(outside.air, outside.ground) <= result < own
+  claim room.watts != 0
+    or result <= degree * max(outside.air, outside.ground)
+    or any link in room.to_rooms { link.room < found.size and result <= found[link.room] }
+
   if room.watts != 0 { return own }
   var warmest = degree * max(outside.air, outside.ground)
   for link in room.to_rooms { warmest = max(warmest, found[link.room]) }
