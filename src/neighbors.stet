@@ -38,8 +38,6 @@ pub fn by_room(rooms: [Balance], settled: [Unrounded]) -> List<List<Neighbor>> {
     invariant are_fair(found, settled)
 
     for link in room.to_rooms {
-      invariant are_fair(found, settled)
-
       if link.room <= number { continue }
       watts = gain(Size(link.conductance), settled[link.room] - settled[number])
       found[number].push(Neighbor { room: link.room, watts })

@@ -8,30 +8,8 @@ pub fn Report.sort(edit self) {
   claim @is_in_reading_order()
 
   for edit room in @rooms { room.sort() }
-  spec unmoved = @rooms
   places = sort_rooms(edit @rooms)
-  spec moved = @rooms
   renumber(edit @rooms, places)
-  proof moving_is_reordering(old @rooms, unmoved, moved, @rooms, places)
-}
-
-proof fn moving_is_reordering(
-  before: List<Room>,
-  unmoved: List<Room>,
-  moved: List<Room>,
-  after: List<Room>,
-  places: List<Size>,
-) {
-  require unmoved.size == before.size and moved.size == before.size and after.size == before.size
-  require are_places(places, before.size)
-  require every i, room in unmoved {
-    room.is_reordering_of(before[i]) and moved[places[i]] == room
-  }
-
-  require every i, room in after { room.is_renumbering_of(moved[i], places) }
-  claim any moves: Moves { moves.lead(before, after) }
-
-  prove Moves { places }.lead(before, after)
 }
 
 // Returns where each room went.
@@ -47,11 +25,6 @@ fn sort_rooms(edit rooms: List<Room>) -> List<Size> {
     and every i, entry in unsorted { entry == (i, (old rooms)[i]) }
   numbered.sort_by(entry => reading_order(entry.1.cells[0]))
   prove every entry in numbered { entry.0 < numbered.size and entry.1 == (old rooms)[entry.0] }
-  prove every i in 0..numbered.size {
-    any entry in numbered { entry.0 == i }
-  } by {
-    prove numbered.has(unsorted[i])
-  }
 
   places = places_in(numbered.map(entry => entry.0))
   spec sorted = numbered
