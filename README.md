@@ -84,12 +84,21 @@ test "a hut with a heater is a den" {
   and each room where it hangs is smoky.
 - **Temperature** is where a room's heaters balance its losses. A face loses 10 / (insulation + 2)
   W/K to the air or the ground, and the strongest draft loses 5 W/K for each m/s.
+- **Neighbors.** For heat, a face's line stops at the first other room. It passes heat to that room
+  instead, by the same formula for the blocks in between. If all of those leak, it adds 0.5 W/K for each
+  percent of the smallest leak. All rooms settle together, and are then rounded down. Each room lists
+  its `neighbors`, with the `room`'s place in `rooms` and the `watts` that it gains from it, which are
+  negative for a loss. `Report.sort` keeps those places right. The text has `Gains 292 W from room 3`.
 - **Comfort** is freezing below 0 °C, cold from 0, chilly from 10, warm from 18 and hot from 28.
 - **Type.** A room gets the first type in the rulebook whose requirements it meets.
 - **Blame.** Blocks are only blamed for a temperature if the best tight material in their place would
   improve it by a degree. The library takes that material from the legend. [NOTES.md](NOTES.md) says
   what's blamed for each failure. A failure lists the `blocks` to mend, by position, and the
   `furnishings` to take away, by their place in the list that was given.
+- **The limit of 100 rooms.** A mend is judged with every room settled again. But where more than 100
+  rooms are joined as neighbors, only the nearer ones are settled, and a mend is passed over unless it's
+  sure to gain a degree. So what's blamed still helps, but may be more blocks than it takes, or none.
+  That also goes for a plug that would join a room to such a house.
 - **Flues.** Suppose that all that's blamed for a type, other than for smoke, were filled with blocks
   that pass no smoke. A fire needs a flue if it serves a room, its smoke gets out now, and it then
   wouldn't. Each check lists those in `flues`, with the `fire`'s number, and as `blocks` the blamed
@@ -114,18 +123,28 @@ Proved of the library's `judge`, for every call that returns:
   only tested, and so is what each failure says.
 - Each flue names at least one place, and the same check blames each of those for something other than
   smoke. Which fires need a flue, and that their smoke gets out by those places, are only tested.
+- If a room gains some watts from a neighbor, that neighbor lists the same loss to it, and isn't
+  reported as colder. Which rooms are neighbors, and how many watts pass, are only tested.
+- No room is colder than both the air and the ground, and one without a heater is no warmer than the
+  warmest of the air, the ground and its neighbors. The solver's answer is held within those bounds, and
+  that two rooms each find the other is checked on every call. That the heat balances is only tested.
 
 Proved of the command: the report that it puts into words or JSON is the judge's, with its rooms,
-their cells, the blamed blocks and the flues' places in reading order, and nothing else changed.
+their cells, the blamed blocks and the flues' places in reading order. Each neighbor names the same
+room by its new place, in the order of those places, and nothing else is changed.
 Reading the files and the options, and the words and the JSON themselves, are only tested.
 
-Tested on generated cabins, in all four winds, and on ground that may leak or vent smoke:
+Tested on generated cabins and houses, in all four winds, and on ground that may leak or vent smoke:
 - A slow, plain model has to agree on the rooms, their furnishings, every inlet and its speed, the
-  speed that each draft's path gives, the smoke, the temperature and the reason for each failure.
+  speed that each draft's path gives, the smoke, the temperature, the neighbors and their watts, and
+  the reason for each failure.
   Where air that has been in a room ties with fresh air at an inlet, it accepts the draft of either.
 - The model also has to agree on which fires need a flue, and that the named places are the blamed
   ones on a shortest way out. With the other blamed places filled, no room's fire may lose its way out.
 - What's blamed is mended, and the site is judged again. Nothing about what's blamed is proved.
+- For random mends of a house, the forecast of a degree's gain has to agree with judging it again. The
+  shortcut for more than 100 rooms may never promise too much, and has to find 95% of the gains in these
+  small houses. A script also mends some of what's blamed in a house of 1,000 rooms.
 
 | Failure | The mend | What has to follow |
 |-|-|-|
@@ -145,7 +164,8 @@ A mend can bring on another failure. The report only warns of that where it woul
 
 Indexes and arithmetic are checked at run time where the compiler can't show that they're safe.
 
-A cabin takes about a millisecond. A map of 100 by 100 by 100, divided into half a million rooms,
-takes seconds and about 1.5 GB. If all of its walls let the whole wind through, it can take half a
-minute and 4 GB. Finding the flues adds 15% to 80% on maps of that size. If smoke has to pass through
-a long row of rooms, the work grows with the square of their number, and 2,000 take under a second.
+A cabin takes about a millisecond, and a house of 1,000 rooms under a second. A map of 100 by 100 by
+100, divided into half a million rooms, takes about 15 seconds and 1.5 GB. If all of its walls let a
+gale of 255 m/s through, it can take half a minute, and the drafts' paths up to 15 GB.
+Finding the flues adds 15% to 80% on maps of that size. If smoke has to pass through a long row of
+rooms, the work grows with the square of their number, and 2,000 take under a second.

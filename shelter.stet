@@ -8,6 +8,7 @@ import ./src/drafts
 import ./src/flues
 import ./src/furnishings
 import ./src/grid
+import ./src/layout
 import ./src/neighbors
 import ./src/report
 import ./src/room_types
@@ -58,4 +59,5 @@ pub type Turns = space.Turns
 pub type Percent = building.Percent
 pub type Celsius = warmth.Celsius
 pub type Speed = airflow.Speed
+pub type RoomNumber = layout.RoomNumber
 pub type FurnishingNumber = furnishings.FurnishingNumber
