@@ -222,6 +222,7 @@ fn Forecast.surely_helps(self, room: Survey, changes: Changes, goal: Goal) -> Bo
     }
 
     if effort == effort_before { return false }
+    effort -= surplus.size  // A hall may have very many neighbors to look through each time.
   }
 }
 
