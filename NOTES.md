@@ -1,11 +1,13 @@
 # Notes
 
 ## Open questions
-- **Is a room without neighbors judged as before, if a plug would give it one?** Two rooms that face
-  each other across a hole aren't neighbors until it's plugged. That mend is judged with both rooms
-  settled again, since rule 11 could fail otherwise. So such a room's blame may differ from before.
-- **Can a leaky wall between rooms be improved, if no tight material insulates better?** It's taken
-  that it can, since the mend stops the warm air. So it may be blamed, as a leaky inlet is.
+- **Which room does a built-in furnishing with no facing serve, if its block touches several?** By
+  rule 4 it's only one. It's taken to be the room above the block, or else the one below, since a facing
+  can't point at those. So a hearth over a cellar heats the cabin, but a lamp in a ceiling one block
+  thick serves the loft. Otherwise it's the largest room beside the block.
+- **And if the largest rooms beside it are the same size?** It serves the one on the wind's side, or
+  the next clockwise from there, so it can change rooms with the wind unless it's given a facing. A fixed
+  side would break rule 3. The other choice is to leave it walled in, with a room's air right beside it.
 
 ## Rules that must always hold
 1. Every enclosed air cell belongs to exactly one room.
@@ -25,16 +27,22 @@
     the warmest of the air, the ground and its neighbors.
 11. If I mend what's blamed for a temperature and judge the whole building again, that room is at
     least a degree better.
+12. A furnishing that isn't set into a block serves only the room that it stands in. One that's set into
+    a block and has a facing serves only the room that it faces.
+13. No furnishing serves a room through a second block, or across an edge or a corner.
 
 ## Other rules
 - A gap one block wide (a missing log, an empty doorway) is a hole in a room, and an opening of 2 by 2
   lets the outdoors in. So a deep alley one block wide is a room with no roof, and two cabins whose
   empty doorways open on it are one room with it.
-- A stove in a wall serves the side that it faces.
+- A furnishing that's set into a block of the map, and has no facing, serves the room that the block
+  touches on any of its six sides, even if it also touches the outdoors. If it touches no room, it's
+  walled in. So is one in the ground beyond the map.
 - The first type that a room meets wins.
 - The wind has four directions.
 - A hole is outdoors, so a furnishing that stands in an empty doorway serves no room.
-  Once the hole is plugged it serves the side that it faces, and the blame allows for its heat.
+  Once the hole is plugged it's set into a block, with or without a facing, and the blame allows for
+  its heat.
 - A furnishing that serves no room is listed with the block that walls it in, or its way to the sky.
   One that's set into a block and faces out is said to face the outdoors.
 - Furnishings take up no space, and several may share a cell. The command refuses one off the map.
@@ -50,6 +58,8 @@
 - Smoke that has a way out bothers nobody, even if that way leads through another room.
 - Smoke that's stuck also spreads at its fire's own level, but not into a cell that has a way out.
 - A fire that's set into a block can use a flue above that block, or above the cell that it faces.
+  With no facing, it smokes as if it faced each cell of its own room that the block touches. If it's
+  trapped, the block over any one of those may be named. For a fire in a ceiling, that's its own block.
 - Neither drafts nor smoke pass through the ground beyond the map, whatever it's made of.
 - A room has one draft for each inlet. One that's hidden by a stronger one, as at an inner door that
   the room's own draft leaves by, is blamed once that one is plugged.
@@ -68,6 +78,7 @@
     warmer beyond them. If mending the very worst doesn't gain a whole degree, it's the worst two
     grades of each, then four, and so on. It tries the innermost blocks first, then adds each face's
     weakest layer, and then tries any inlets alone. If none of that gains a degree, it's no block.
+    A leaky wall between rooms can be improved, even if no tight material insulates better.
     Nor is one blamed if the room would have to be warmer than the air, the ground and each neighbor,
     and has no heater, even in a hole. A tight flue that a fire's smoke could reach can't be improved.
     A face between neighbors has just the blocks in between as its layers, and the neighbor's reported
@@ -78,6 +89,7 @@
   - A forbidden furnishing: that furnishing. Size and missing furnishings blame no block.
 - Whether a mend gains a degree is judged with every room settled again. Where more than 100 rooms are
   joined as neighbors, a mend that isn't sure to gain one is passed over, as if it didn't.
+  A plug that gives a room its first neighbor is judged with both of them settled.
 - A hole that smoke gets out by is named for a flue even if a flue there would be blown back. A fire
   that stands in a hole gets no warning, though it may smoke once the hole is filled.
 - A filled hole may keep the wind off an outlet behind it, and that counts as another way out. If the
