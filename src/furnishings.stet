@@ -3,7 +3,7 @@ import ./building { Building }
 import ./layout { Layout, RoomNumber }
 import ./outdoors { Outdoors }
 import ./search { Search }
-import ./space { Compass, Direction, Position, Turns, is_step }
+import ./space { Compass, Direction, Position, Turns, is_step, touch }
 
 pub data Furnishing {
   kind: Text,
@@ -20,31 +20,79 @@ pub fn Furnishing.turned(self, turns: Turns) -> Furnishing {
 // A furnishing is known by its place in the list that was given.
 pub type FurnishingNumber = Size
 
-// The cell that a furnishing is used from. One that's set into a wall serves the side that it
-// faces.
+// The cell that a furnishing is used from.
 internal fn Furnishing.front(self, layout: Layout) -> Position {
   is_built_in = layout.at(@at) is :block(_) and not layout.building.is_ground(@at)
-  if is_built_in and @facing is some(side) { @at.step(side.direction) } else { @at }
+  if is_built_in { @front_from_block(layout) } else { @at }
+}
+
+// One that's set into a block serves the side that it faces, or if it has no facing, a room that
+// the block touches.
+fn Furnishing.front_from_block(self, layout: Layout) -> Position {
+  if @facing is some(side) { return @at.step(side.direction) }
+  cell_served_from(layout, @at) else @at
+}
+
+// Of several rooms, those that a facing can't point at come first, and then the largest. The wind
+// is from the north here, so a tie goes to its side, and turns with the building.
+fn cell_served_from(layout: Layout, block: Position) -> Position? {
+  claim if result is some(p) { touch(block, p) and layout.room_at(p) is not none }
+  claim if result is none {
+    every p: Position {
+      if touch(block, p) { layout.room_at(p) is none }
+    }
+  }
+
+  if layout.room_at(block.step(:up)) is not none { return block.step(:up) }
+  if layout.room_at(block.step(:down)) is not none { return block.step(:down) }
+  var found: Position? = none, most_cells = 0
+  for side in Compass.all {
+    p = block.step(side.direction)
+    if layout.room_at(p) is some(room) and layout.rooms[room].size > most_cells {
+      found = p
+      most_cells = layout.rooms[room].size
+    }
+  }
+
+  found
+}
+
+spec fn Furnishing.is_set_into(self, building: Building) -> Bool {
+  building.cells.bounds.has(@at) and building.at(@at) is :block(_)
 }
 
 // Whether a furnishing stands in one of these cells, or is set into a block of the map and faces
-// one.
-pub spec fn Furnishing.serves(self, building: Building, cells: [Position]) -> Bool {
-  if building.cells.bounds.has(@at) and building.at(@at) is :block(_) and @facing is some(side) {
+// one, or has no facing and is set into a block that shares a face with one.
+pub spec fn Furnishing.reaches(self, building: Building, cells: [Position]) -> Bool {
+  if not @is_set_into(building) {
+    cells.has(@at)
+  } else if @facing is some(side) {
     any p in cells { is_step(@at, side.direction, p) }
   } else {
-    cells.has(@at)
+    any p in cells { touch(@at, p) }
   }
 }
 
+spec fn Furnishing.may_reach_several(self, building: Building) -> Bool {
+  @is_set_into(building) and @facing is none
+}
+
 internal fn Furnishing.room(self, layout: Layout) -> RoomNumber? {
-  claim every room, cells in layout.rooms { (result == room) == @serves(layout.building, cells) }
-  claim if result is some(room) { room < layout.rooms.size }
+  claim if result is some(room) {
+    room < layout.rooms.size and @reaches(layout.building, layout.rooms[room])
+  }
+
+  claim every room, cells in layout.rooms {
+    if @reaches(layout.building, cells) {
+      result == room or (result is not none and @may_reach_several(layout.building))
+    }
+  }
 
   layout.room_at(@front(layout))
 }
 
-// Whether `numbers` lists each furnishing that serves these cells once, and nothing else.
+// Whether `numbers` lists each furnishing that reaches these cells once, and nothing else. It may
+// leave out one that could serve another room instead.
 pub spec fn are_those_serving(
   numbers: [FurnishingNumber],
   furnishings: [Furnishing],
@@ -53,7 +101,8 @@ pub spec fn are_those_serving(
 ) -> Bool {
   (every number in numbers { number < furnishings.size })
     and every number, furnishing in furnishings {
-      numbers.count_of(number) == Int(furnishing.serves(building, cells))
+      numbers.count_of(number) == Int(furnishing.reaches(building, cells))
+        or (numbers.count_of(number) == 0 and furnishing.may_reach_several(building))
     }
 }
 
@@ -90,18 +139,17 @@ pub fn by_room(layout: Layout, furnishings: [Furnishing]) -> List<List<Furnishin
   served
 }
 
-// Returns the furnishings that stand in a hole and face each room. One would serve that room if its
-// hole were plugged, since it would then be set into a block.
+// Returns the furnishings that would serve each room if the holes that they stand in were plugged,
+// since they would then be set into blocks.
 pub fn in_holes(layout: Layout, furnishings: [Furnishing]) -> Map<RoomNumber, List<Furnishing>> {
   var found = Map<RoomNumber, List<Furnishing>>()
   for furnishing in furnishings {
-    side = furnishing.facing else continue
     if layout.at(furnishing.at) is not :outdoors
         or not layout.building.cells.bounds.has(furnishing.at) {
       continue
     }
 
-    room = layout.room_at(furnishing.at.step(side.direction)) else continue
+    room = layout.room_at(furnishing.front_from_block(layout)) else continue
     found.get_or_insert(room, []).push(furnishing)
   }
 
@@ -120,7 +168,7 @@ pub fn strays(layout: Layout, outdoors: Outdoors, furnishings: [Furnishing]) -> 
   claim every stray in result { stray.furnishing < furnishings.size }
   claim every number, furnishing in furnishings {
     result.count(stray => stray.furnishing == number)
-      == Int(every cells in layout.rooms { not furnishing.serves(layout.building, cells) })
+      == Int(every cells in layout.rooms { not furnishing.reaches(layout.building, cells) })
   }
 
   if furnishings.all(furnishing => furnishing.room(layout) is not none) { return [] }
@@ -130,13 +178,12 @@ pub fn strays(layout: Layout, outdoors: Outdoors, furnishings: [Furnishing]) -> 
     invariant every stray in found { stray.furnishing < number }
     invariant every n in 0..number {
       found.count(stray => stray.furnishing == n)
-        == Int(every cells in layout.rooms { not furnishings[n].serves(layout.building, cells) })
+        == Int(every cells in layout.rooms { not furnishings[n].reaches(layout.building, cells) })
     }
 
     front = furnishing.front(layout)
-    prove every room, cells in layout.rooms {
-      (layout.room_at(front) == room) == furnishing.serves(layout.building, cells)
-    }
+    prove (layout.room_at(front) is none)
+      == every cells in layout.rooms { not furnishing.reaches(layout.building, cells) }
 
     reason: StrayReason = match layout.at(front) {
       :room(_) => continue

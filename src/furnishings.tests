@@ -24,11 +24,47 @@ test "a stove in a shared wall serves only the room that it faces" {
 }
 
 test "a furnishing in a wall that faces no air is walled in" {
-  stove = Furnishing { kind: "stove", at: at(2, 1, 0) }
-  expect strays_in(layout_of(two_rooms), [stove, Furnishing { ..stove, facing: :north }]) == [
-    Stray { furnishing: 0, reason: :walled_in(at(2, 1, 0)) },
-    Stray { furnishing: 1, reason: :walled_in(at(2, 0, 0)) },
-  ]
+  stove = Furnishing { kind: "stove", at: at(2, 1, 0), facing: :north }
+  expect strays_in(layout_of(two_rooms), [stove])
+    == [Stray { furnishing: 0, reason: :walled_in(at(2, 0, 0)) }]
+}
+
+fn lamp(place: Position) -> Furnishing { Furnishing { kind: "lamp", at: place } }
+
+test "with no facing, it serves a room from just the six blocks that touch it" {
+  layout = layout_of("""
+    ##### ##### ##### ##### #####
+    ##### ##### ##### ##### #####
+    ##### ##### ##.## ##### #####
+    ##### ##### ##### ##### #####
+    ##### ##### ##### ##### #####
+    """)
+  for p in layout.building.cells.bounds.positions() {
+    if (p.x - 2).abs() + (p.y - 2).abs() + (p.z - 2).abs() <= 1 {
+      expect by_room(layout, [lamp(p)]) == [[0]]
+      expect strays_in(layout, [lamp(p)]).is_empty()
+    } else {
+      expect by_room(layout, [lamp(p)]) == [[]]
+      expect strays_in(layout, [lamp(p)]) == [Stray { furnishing: 0, reason: :walled_in(p) }]
+    }
+  }
+}
+
+test "one in the ground under the map is walled in, though a room is right above it" {
+  expect strays_in(layout_of(two_rooms), [lamp(at(1, 1, -1))])
+    == [Stray { furnishing: 0, reason: :walled_in(at(1, 1, -1)) }]
+}
+
+test "of several rooms, it serves the one above, or else the one below, or else the largest" {
+  picture = """
+    ######## ######## ######## ########
+    ###b#### #..#...# ###a#### ########
+    ######## ######## ######## ########
+    """
+  (above, below, served) =
+    each((".", ".", at(3, 1, 2)), ("#", ".", at(3, 1, 0)), ("#", "#", at(4, 1, 1)))
+  layout = layout_of(picture.replace("a", above).replace("b", below))
+  expect lamp(at(3, 1, 1)).room(layout) is some(room) and layout.rooms[room].has(served)
 }
 
 test "a bed that's outdoors is traced through the wide opening, and not the nearer hole" {

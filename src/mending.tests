@@ -10,7 +10,7 @@ import ./samples { at, cloth, cracked, drawn, earth, flue, log }
 import ./shelter { judge }
 import ./site { Site, Wind }
 import ./smoke { Smoke }
-import ./space { Bounds, Direction, Position }
+import ./space { Bounds, Compass, Direction, Position }
 import ./warmth { Temperatures }
 
 const margin = 3
@@ -284,7 +284,8 @@ test "a hole isn't blamed for the warmth if plugging it would set a heater to wo
   site.temperatures.air = 20
   cellar = RoomType { name: "cellar", max_temperature: 8 }
   expect judge(site, [cellar]).rooms[0].checks[0].failures[0].blocks == [at(0, 1, 0)]
-  site.furnishings = [Furnishing { kind: "heater", at: at(0, 1, 0), facing: :east, heat: 100 }]
+  facing: Compass? = each(Compass.east, none)
+  site.furnishings = [Furnishing { kind: "heater", at: at(0, 1, 0), facing, heat: 100 }]
   expect judge(site, [cellar]).rooms[0].checks[0].failures[0].blocks == []
 }
 
@@ -330,7 +331,8 @@ test "a flue that keeps the smoke from next door out of a room isn't blamed for 
 }
 
 test "a hole is blamed for the cold if plugging it would set the room's only heater to work" {
-  heater = Furnishing { kind: "heater", at: at(0, 1, 0), facing: :east, heat: 100 }
+  facing: Compass? = each(Compass.east, none)
+  heater = Furnishing { kind: "heater", at: at(0, 1, 0), facing, heat: 100 }
   site = site_of("### ###\n..# ###\n### ###", [heater])
   den = RoomType { name: "den", min_temperature: 16 }
   expect judge(site, [den]).rooms[0].checks[0].failures[0].blocks == [at(0, 1, 0)]
@@ -492,6 +494,7 @@ test "the cold is blamed on something whenever mending could help" {
         .filter(p => not room.cells.has(p) and can_be_improved(site.building, p))
         .filter(p => not toward_warmer.has(p))
       is_warmed = not toward_warmer.is_empty()
+        or room.furnishings.any(number => site.furnishings[number].heat > 0)
         or site.furnishings.any(item => item.heat > 0 and is_in_or_facing(item, room))
       can_help = is_warmed and temperature_once_mended(site, room, around) > before
 

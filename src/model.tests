@@ -171,7 +171,18 @@ fn Model.speed_along(self, path: [Spot]) -> Int {
 
 fn Model.front(self, item: Furnishing) -> Spot {
   p = spot(item.at)
-  if @blocks.has(p) and item.facing is some(side) { plus(p, sides[Int(side)]) } else { p }
+  if not @blocks.has(p) { return p }
+  if item.facing is some(side) { return plus(p, sides[Int(side)]) }
+  beside = List
+    .filled_by(4, i => plus(p, sides[(Int(@site.wind.from) + i) % 4]))
+    .filter(q => @enclosed.has(q))
+    .sorted_by(q => -@room_around(q).size)
+  choices = [up, down].map(step => plus(p, step)) + beside
+  choices.first_where(q => @enclosed.has(q)) else p
+}
+
+fn Model.room_around(self, cell: Spot) -> Set<Spot> {
+  closure([cell], (to, _) => @enclosed.has(to))
 }
 
 fn Model.vents(self, p: Spot) -> Bool {
@@ -419,7 +430,7 @@ fn expect_agreement(site: Site, is_sorted: Bool = false) {
   settled = model.settle(spaces)
   for index, room in rooms {
     cells = room.cells.map(spot)
-    expect Set.of(cells) == closure(cells[..1], (to, _) => model.enclosed.has(to))
+    expect Set.of(cells) == model.room_around(cells[0])
     expect_drafts(model, Set.of(cells), room.drafts)
     for number, item in site.furnishings {
       expect room.furnishings.has(number) == cells.has(model.front(item))

@@ -78,7 +78,7 @@ pub spec fn Report.shares_no_furnishing(self) -> Bool {
   }
 }
 
-// Each furnishing is listed once: by the room that it serves, or as a stray if it serves none.
+// Each furnishing is listed by a room that it reaches, or as a stray if it reaches none.
 pub spec fn Report.places_furnishings(self, all: [Furnishing], building: Building) -> Bool {
   (every room in @rooms {
     are_those_serving(room.furnishings, all, building, room.cells)
@@ -86,7 +86,11 @@ pub spec fn Report.places_furnishings(self, all: [Furnishing], building: Buildin
     and (every stray in @strays { stray.furnishing < all.size })
     and every number, furnishing in all {
       @strays.count(stray => stray.furnishing == number)
-        == Int(every room in @rooms { not furnishing.serves(building, room.cells) })
+        == Int(every room in @rooms { not furnishing.reaches(building, room.cells) })
+    }
+    and every number, furnishing in all {
+      (any room in @rooms { room.furnishings.has(number) })
+        or every room in @rooms { not furnishing.reaches(building, room.cells) }
     }
 }
 
@@ -362,8 +366,8 @@ pub proof fn turning_keeps_furnishings(report: Report, site: Site, turns: Turns)
   after = report.turned(turns)
   prove every i, room in report.rooms {
     every number, furnishing in site.furnishings {
-      furnishing.serves(site.building, after.rooms[i].cells)
-        == before.furnishings[number].serves(before.building, room.cells)
+      furnishing.reaches(site.building, after.rooms[i].cells)
+        == before.furnishings[number].reaches(before.building, room.cells)
     }
   } by {
     turning_keeps_serving(furnishing, room.cells, before.building, site.building, turns)
@@ -383,8 +387,8 @@ proof fn turning_keeps_serving(
   turns: Turns,
 ) {
   require is_turned(before, after, turns)
-  claim furnishing.serves(after, turned_all(cells, turns))
-    == furnishing.turned(undoing(turns)).serves(before, cells)
+  claim furnishing.reaches(after, turned_all(cells, turns))
+    == furnishing.turned(undoing(turns)).reaches(before, cells)
 }
 
 // `report` is about the site as it was before it was turned by `turns`.

@@ -53,14 +53,14 @@ test "smoke and strays are reported in the map's own positions, whatever the win
   var site = cracked_cabin(each(Compass.all))
   site.building.cells.set(at(1, 1, 2), :block(log))
   site.furnishings += [
-    Furnishing { kind: "shelf", at: at(0, 2, 0) },
+    Furnishing { kind: "shelf", at: at(0, 3, 0) },
     Furnishing { kind: "bench", at: at(0, 1, 0), facing: :west },
   ]
 
   report = judge(site, [])
   expect report.rooms[0].smoke == [Smoke { fire: 0, cause: :trapped, block: at(1, 1, 2) }]
   expect report.strays == [
-    Stray { furnishing: 2, reason: :walled_in(at(0, 2, 0)) },
+    Stray { furnishing: 2, reason: :walled_in(at(0, 3, 0)) },
     Stray { furnishing: 3, reason: :faces_outdoors([at(-1, 1, 0)]) },
   ]
 }
@@ -181,5 +181,32 @@ test "once they're sorted, the rooms keep their numbers when the wind changes" (
   before.sort()
   after.sort()
   expect after.rooms.map(room => room.cells) == before.rooms.map(room => room.cells)
-  expect after.rooms.map(room => room.furnishings) == before.rooms.map(room => room.furnishings)
+  is_tied = site.furnishings.map(item => is_between_equals(item, before))
+  expect after.rooms.map(room => room.furnishings.filter(number => not is_tied[number]))
+    == before.rooms.map(room => room.furnishings.filter(number => not is_tied[number]))
+}
+
+// Whether nothing but the wind can choose a furnishing's room.
+fn is_between_equals(item: Furnishing, found: Report) -> Bool {
+  sizes = found.rooms
+    .filter(room => Compass.all.any(side => room.cells.has(item.at.step(side.direction))))
+    .map(room => room.cells.size)
+  item.facing is none
+    and found.room_at(item.at.step(:up)) is none
+    and found.room_at(item.at.step(:down)) is none
+    and sizes.count(size => size == sizes.max()) > 1
+}
+
+test "a shelf between equal rooms serves the first one clockwise from the wind's side" {
+  site = Site {
+    ..cracked_cabin(each(Compass.all)),
+    building: drawn("##### #####\n#.#.# #####\n##### #####"),
+    furnishings: [Furnishing { kind: "shelf", at: at(2, 1, 0) }],
+  }
+
+  var report = judge(site, [])
+  report.sort()
+  expect report.strays.is_empty()
+  expect report.rooms.map(room => room.furnishings)
+    == if site.wind.from is :north | :east { [[], [0]] } else { [[0], []] }
 }
