@@ -3,6 +3,7 @@
 import random
 import ./building { Building, Cell }
 import ./furnishings { Furnishing }
+import ./outdoors { Outdoors }
 import ./room_types { RoomType }
 import ./samples { at, cracked, drawn, earth, flue, lattice, legend }
 import ./site { Site, Wind }
@@ -145,6 +146,25 @@ pub fn vented_cabin(seed: u64) -> Site {
 
     if site.building.at(p) is :block(_) and rng.below(100) < vent_percent {
       site.building.cells.set(p, [Cell.air, :block(flue), :block(lattice)][rng.below(3)])
+    }
+  }
+
+  site
+}
+
+// Few of the other cabins' blocks touch a room on several sides. This one has blocks put into its
+// rooms, and fires with no facing set into those and into its walls.
+pub fn pillared_cabin(seed: u64) -> Site {
+  var rng = random.new(seed), site = Site { ..vented_cabin(seed), furnishings: [] }
+  enclosed = Outdoors(site.building).enclosed_air(site.building)
+  for p in site.building.cells.bounds.positions() {
+    is_pillar = enclosed.at(p) and rng.below(100) < 20
+    if is_pillar {
+      site.building.cells.set(p, :block([earth, earth, flue][rng.below(3)]))
+    }
+
+    if rng.below(100) < if is_pillar { 70 } else { 2 } {
+      site.furnishings.push(Furnishing { kind: "stove", at: p, heat: 150, smokes: true })
     }
   }
 

@@ -26,6 +26,15 @@ internal fn Furnishing.front(self, layout: Layout) -> Position {
   if is_built_in { @front_from_block(layout) } else { @at }
 }
 
+// Its front, and if it's set into a block with no facing, the room's other cells that the block
+// touches.
+internal fn Furnishing.fronts(self, layout: Layout) -> List<Position> {
+  front = @front(layout)
+  if @facing is not none or front == @at { return [front] }
+  room = layout.room_at(front)
+  Direction.all.map(direction => @at.step(direction)).filter(p => layout.room_at(p) == room)
+}
+
 // One that's set into a block serves the side that it faces, or if it has no facing, a room that
 // the block touches.
 fn Furnishing.front_from_block(self, layout: Layout) -> Position {

@@ -1,7 +1,7 @@
 // Rule 6: these tests mend what the judge blames, and judge again.
 import random
 import ./building { Building, Cell, Material }
-import ./cabins { cabin, cabin_types, house }
+import ./cabins { cabin, cabin_types, house, pillared_cabin }
 import ./furnishings { Furnishing, FurnishingNumber }
 import ./grid { Grid }
 import ./report { Room }
@@ -372,6 +372,11 @@ test "mending what's blamed helps on a fixed run of cabins" {
 test "mending what's blamed helps on a fixed run of houses" {
   set_time_limit(120s)
   for seed in 0..60 { expect_no_wasted_work(house(u64(seed))) }
+}
+
+test "mending what's blamed helps on a fixed run of cabins with fires in pillars" {
+  set_time_limit(120s)
+  for seed in 0..200 { expect_no_wasted_work(pillared_cabin(u64(seed))) }
 }
 
 // Few of the generated fires have a flue, and the ground is usually thinner than one.

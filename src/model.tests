@@ -1,7 +1,7 @@
 // A slow and plain model of the rules in README.md. It shares only data types with the library, and
 // it doesn't turn the building, so it also checks that the rules are the same in every wind.
 import ./building { Material }
-import ./cabins { altered_grooved_hut, cabin, cabin_types, house, vented_cabin }
+import ./cabins { altered_grooved_hut, cabin, cabin_types, house, pillared_cabin, vented_cabin }
 import ./drafts { Draft }
 import ./furnishings { Furnishing }
 import ./neighbors { Neighbor }
@@ -185,6 +185,13 @@ fn Model.room_around(self, cell: Spot) -> Set<Spot> {
   closure([cell], (to, _) => @enclosed.has(to))
 }
 
+// The cells that a fire smokes as if it faced.
+fn Model.faced(self, fire: Furnishing) -> List<Spot> {
+  p = spot(fire.at)
+  if not @blocks.has(p) or fire.facing is not none { return [@front(fire)] }
+  @room_around(@front(fire)).keys().filter(cell => steps.has(plus(cell, minus(p))))
+}
+
 fn Model.vents(self, p: Spot) -> Bool {
   not @is_ground(p) and (@material(p)?.vents_smoke else true)
 }
@@ -218,7 +225,7 @@ fn Model.places_on_ways(self, fire: Furnishing, places: Set<Spot>) -> List<List<
 fn Model.gets_out(self, starts: [Spot]) -> Bool { @smoke_from(starts).any(p => @is_outdoors(p)) }
 
 fn Model.smoke_starts(self, fire: Furnishing) -> List<Spot> {
-  [plus(spot(fire.at), up), plus(@front(fire), up)]
+  [plus(spot(fire.at), up)] + @faced(fire).map(cell => plus(cell, up))
 }
 
 // The numbers of the fires that serve a room, and whose smoke gets out.
@@ -254,12 +261,11 @@ fn Model.haze(self, starts: [Spot]) -> Set<Spot> {
 
 fn Model.is_smoky(self, room: Set<Spot>) -> Bool {
   @site.furnishings.any(fire => {
-    front = @front(fire)
     above = @smoke_starts(fire)
     fire.smokes
-      and @enclosed.has(front)
+      and @enclosed.has(@front(fire))
       and not @gets_out(above)
-      and @haze(above + [front]).has_any(room)
+      and @haze(above + @faced(fire)).has_any(room)
   })
 }
 
@@ -462,6 +468,18 @@ test "the judge agrees with the model on a fixed run of cabins" {
 test "the judge agrees with the model on a fixed run of houses" {
   set_time_limit(120s)
   for seed in 0..200 { expect_agreement(house(u64(seed)), is_sorted: seed % 2 == 0) }
+}
+
+test "the judge agrees with the model on fires in pillars, and on their flues" {
+  set_time_limit(120s)
+  var named = 0
+  for seed in 0..300 {
+    site = pillared_cabin(u64(seed))
+    expect_agreement(site)
+    named += expect_right_flues(site)
+  }
+
+  expect named >= 100
 }
 
 fn blamed_apart_from_smoke(check: Check) -> Set<Position> {

@@ -42,7 +42,7 @@ pub fn by_room(layout: Layout, airflow: Airflow, furnishings: [Furnishing]) -> L
       }
     )
 
-    for p in starts + [front] { stuck_fires[p] = number }
+    for p in starts + fire.fronts(layout) { stuck_fires[p] = number }
   }
 
   // Smoke that gets to a way out takes it. So a vent that another fire needs is never blamed.
@@ -65,7 +65,7 @@ pub fn flues_in_use(layout: Layout, furnishings: [Furnishing]) -> Set<Position> 
   if fires.is_empty() { return Set() }
   map = layout.building.cells.bounds
   starts = fires
-    .flat_map(fire => starts_of(layout, fire) + [fire.front(layout)])
+    .flat_map(fire => starts_of(layout, fire) + fire.fronts(layout))
     .filter(p => is_indoor_passage(layout, p))
   reach = Search(map, starts, (p, direction) => {
     direction != :down and is_indoor_passage(layout, p.step(direction))
@@ -81,7 +81,7 @@ pub fn is_room_fire(layout: Layout, fire: Furnishing) -> Bool {
 }
 
 pub fn starts_of(layout: Layout, fire: Furnishing) -> List<Position> {
-  [fire.at.step(:up), fire.front(layout).step(:up)].filter(p => passes_smoke(layout, p))
+  ([fire.at] + fire.fronts(layout)).map(p => p.step(:up)).filter(p => passes_smoke(layout, p))
 }
 
 pub fn passes_smoke(layout: Layout, p: Position) -> Bool {

@@ -1,4 +1,5 @@
-import ./samples { at, layout_of }
+import ./outdoors { Outdoors }
+import ./samples { at, drawn, flue, layout_of }
 
 const stove = Furnishing { kind: "stove", at: at(1, 1, 0), smokes: true }
 
@@ -76,6 +77,43 @@ test "a fire in a room's floor smokes into that room" {
     """
   expect smoke_in(picture, fire: Furnishing { ..stove, facing: :east })
     == [because(:trapped, at(2, 1, 1)), because(:in_floor, at(1, 1, 0))]
+}
+
+test "a fire in a pillar can use a flue above it or above any side, but not above a corner" {
+  var building = drawn("""
+    ##### #####
+    #...# #####
+    #.#.# #####
+    #...# #####
+    ##### #####
+    """)
+  vent = at(each(1..4), each(1..4), 1)
+  building.cells.set(vent, :block(flue))
+  layout = Layout(building, Outdoors(building).enclosed_air(building))
+  fire = Furnishing { ..stove, at: at(2, 2, 0) }
+  expect by_room(layout, Airflow(layout, 0, :through_rooms), [fire])
+    == if vent.x == 2 or vent.y == 2 { [[]] } else { [because(:trapped, at(2, 1, 1))] }
+}
+
+test "a fire with no facing can't use a flue above a room that it doesn't serve" {
+  picture = """
+    ###### ######
+    #..#.# ####f#
+    ###### ######
+    """
+  expect smoke_in(picture, fire: Furnishing { ..stove, at: at(3, 1, 0) })
+    == [because(:trapped, at(2, 1, 1)), []]
+}
+
+test "a fire in a ceiling smokes into the open air above its block, or else is trapped" {
+  picture = """
+    ### ### ???
+    #.# ### ???
+    ### ### ???
+    """
+  fire = Furnishing { ..stove, at: at(1, 1, 1) }
+  expect smoke_in(picture.replace("?", "."), fire: fire) == [[]]
+  expect smoke_in(picture.replace("?", "#"), fire: fire) == [because(:trapped, at(1, 1, 1))]
 }
 
 test "a fire outdoors bothers nobody" {
