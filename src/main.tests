@@ -806,6 +806,263 @@ test "rooms with the outdoors between them aren't neighbors" with scenarios {
   })
 }
 
+// What the command prints for a building that's dug in, with only a cellar in the rulebook.
+fn printed_as_cellar(building: Str, options: Str = "") -> Text {
+  with_lamp = sample_rules.replace(`"bed": {},`, `"bed": {}, "lamp": {"heat": 20},`)
+  (materials_and_furnishings, _) = with_lamp.cut_text(`"room_types"`)
+  write_file(
+    "rules",
+    """
+      {materials_and_furnishings}"room_types": [\{
+        "name": "food cellar", "needs": \{"shelf": 2}, "forbids": ["stove"],
+        "max_draft": 50, "min_temperature": 0, "max_temperature": 8
+      }]}
+      """,
+  )
+  write_file("cellar", building.replace(`"layers"`, `"buried_layers": 2, "layers"`))
+  ran = run_command("rules cellar {options}")
+  expect ran.exit_code == 0
+  ran.stdout
+}
+
+test "a stove in a wall heats the room without a facing" with scenarios {
+  with_tool(() => {
+    building = winter_cabin(
+      """
+        ##### ##### ttttt
+        #...# #...# tfttt
+        #...# w...# ttttt
+        #...# #...# ttttt
+        ##D## ##D## ttttt
+        """,
+      `{"kind": "stove", "at": [0, 1, 0]}, {"kind": "bed", "at": [3, 3, 0]}`,
+    )
+    expect printed_as_bedroom(building) == """
+      Wind from the north at 4 m/s, air -20 °C, ground 4 °C
+
+      Room 1: bedroom, warm (22 °C)
+        18 cells, starting at (1,1,0)
+        Has stove at (0,1,0), bed at (3,3,0)
+        Draft of 5 cm/s through the door at (2,4,0): from (2,5,0), 2 north
+        Draft of 5 cm/s through the door at (2,4,1): from (2,5,1), 2 north
+
+      """
+  })
+}
+
+test "a hearth in the floor heats the room above it" with scenarios {
+  with_tool(() => {
+    building = winter_cabin(
+      """
+        ##### ##### ##### ttttt
+        ##### #...# #...# tfttt
+        ##### #...# w...# ttttt
+        ##### #...# #...# ttttt
+        ##### ##D## ##D## ttttt
+        """,
+      `{"kind": "stove", "at": [2, 2, 0]}, {"kind": "bed", "at": [3, 3, 1]}`,
+      air: -30,
+    )
+    expect printed_as_bedroom(building) == """
+      Wind from the north at 4 m/s, air -30 °C, ground 4 °C
+
+      Room 1: bedroom, warm (22 °C)
+        18 cells, starting at (1,1,1)
+        Has stove at (2,2,0), bed at (3,3,1)
+        Draft of 5 cm/s through the door at (2,4,1): from (2,5,1), 2 north
+        Draft of 5 cm/s through the door at (2,4,2): from (2,5,2), 2 north
+
+      """
+  })
+}
+
+test "a hearth's smoke is trapped under the roof, and a bed in a wall still counts" with scenarios {
+  with_tool(() => {
+    building = winter_cabin(
+      """
+        ##### ##### ##### ttttt
+        ##### #...# #...# ttttt
+        ##### #...# w...# ttttt
+        ##### #...# #...# ttttt
+        ##### ##D## ##D## ttttt
+        """,
+      `{"kind": "stove", "at": [2, 2, 0]}, {"kind": "bed", "at": [4, 3, 1]}`,
+      air: -32,
+    )
+    expect printed_as_bedroom(building) == """
+      Wind from the north at 4 m/s, air -32 °C, ground 4 °C
+
+      Room 1: no type, warm (22 °C)
+        18 cells, starting at (1,1,1)
+        Has stove at (2,2,0), bed at (4,3,1)
+        Draft of 5 cm/s through the door at (2,4,1): from (2,5,1), 2 north
+        Draft of 5 cm/s through the door at (2,4,2): from (2,5,2), 2 north
+        Smoke from the stove at (2,2,0) is trapped under the turf at (2,2,3)
+        Doesn't count as bedroom:
+          - smoky
+              turf at (2,2,3)
+
+      """
+  })
+}
+
+test "--json lists shelves in the walls and a lamp in the ceiling with their room" with scenarios {
+  with_tool(() => {
+    building = winter_cabin(
+      """
+        eeeee eeeee ttttt
+        e...e e...e ttttt
+        e...e e...e ttttt
+        eeeee eeeee ttttt
+        """,
+      """
+        \{"kind": "shelf", "at": [0, 1, 0]},
+        \{"kind": "shelf", "at": [2, 3, 1]},
+        \{"kind": "lamp", "at": [2, 1, 2]}
+        """,
+      air: -10,
+    )
+    expect printed_as_cellar(building, "--json")
+      == `{"rooms":[{"verdict":{"room_type":"food cellar","comfort":"cold","temperature":3},`
+        + `"cells":[[1,1,0],[2,1,0],[3,1,0],[1,2,0],[2,2,0],[3,2,0],`
+        + `[1,1,1],[2,1,1],[3,1,1],[1,2,1],[2,2,1],[3,2,1]],`
+        + `"furnishings":[0,1,2],"drafts":[],"smoke":[],`
+        + `"checks":[{"room_type":"food cellar","failures":[],"flues":[]}],`
+        + `"neighbors":[]}],"strays":[]}`
+        + "\n"
+  })
+}
+
+test "a stove in a wall is blamed at its own position" with scenarios {
+  with_tool(() => {
+    building = winter_cabin(
+      """
+        eeeee eeeee ttttt
+        e...e e...e tfttt
+        e...e e...e ttttt
+        eeeee eeeee ttttt
+        """,
+      `{"kind": "shelf", "at": [3, 2, 0]}, {"kind": "stove", "at": [1, 0, 0]}`,
+      air: -10,
+    )
+    expect printed_as_cellar(building) == """
+      Wind from the north at 4 m/s, air -10 °C, ground 4 °C
+
+      Room 1: no type, hot (38 °C)
+        12 cells, starting at (1,1,0)
+        Has shelf at (3,2,0), stove at (1,0,0)
+        Doesn't count as food cellar:
+          - missing shelf: it has 1, and needs 2
+          - no stove is allowed
+              stove at (1,0,0)
+          - too warm: 38 °C, over the limit of 8
+              stove at (1,0,0)
+
+      """
+  })
+}
+
+test "a stove in a pillar uses the flue over one of its sides" with scenarios {
+  with_tool(() => {
+    building = winter_cabin(
+      """
+        ####### ttttttt
+        #.....# ttttttt
+        #.....# ttttttt
+        #..#..# ttttftt
+        #.....# ttttttt
+        ###D### ttttttt
+        """,
+      `{"kind": "stove", "at": [3, 3, 0]}, {"kind": "bed", "at": [1, 1, 0]}`,
+      air: -35,
+    )
+    expect printed_as_bedroom(building) == """
+      Wind from the north at 4 m/s, air -35 °C, ground 4 °C
+
+      Room 1: no type, chilly (11 °C)
+        19 cells, starting at (1,1,0)
+        Has stove at (3,3,0), bed at (1,1,0)
+        Draft of 5 cm/s through the door at (3,5,0): from (3,6,0), 2 north
+        Doesn't count as bedroom:
+          - too cold: 11 °C, and it needs 16
+              earth at (1,1,-1) (2,1,-1) (3,1,-1) (4,1,-1) (5,1,-1) (1,2,-1) and 13 more
+              door at (3,5,0)
+
+      """
+  })
+}
+
+test "nothing serves a room through a second block, across an edge or against its facing"
+    with scenarios {
+  with_tool(() => {
+    building = winter_cabin(
+      """
+        ####### ####### ttttttt
+        ####### ####### ttttttt
+        ##...## ##...## ttttttt
+        ##...## ##...## ttttttt
+        ####### ####### ttttttt
+        """,
+      """
+        \{"kind": "stove", "at": [0, 2, 0]},
+        \{"kind": "stove", "at": [1, 1, 0]},
+        \{"kind": "stove", "at": [3, 4, 0], "facing": "south"},
+        \{"kind": "bed", "at": [1, 3, 0]}
+        """,
+      air: -8,
+    )
+    expect printed_as_bedroom(building) == """
+      Wind from the north at 4 m/s, air -8 °C, ground 4 °C
+
+      Room 1: no type, freezing (-3 °C)
+        12 cells, starting at (2,2,0)
+        Has bed at (1,3,0)
+        Doesn't count as bedroom:
+          - too cold: -3 °C with no heat, and it needs 16
+
+      The stove at (0,2,0) serves no room: it's walled in by the log at (0,2,0)
+      The stove at (1,1,0) serves no room: it's walled in by the log at (1,1,0)
+      The stove at (3,4,0) serves no room: it faces the outdoors
+
+      """
+  })
+}
+
+test "a stove in a wall is said to need a flue" with scenarios {
+  with_tool(() => {
+    building = winter_cabin(
+      """
+        ##### ##### ttttt
+        #...# #...# t.ttt
+        #...# w...# ttttt
+        #...# #...# ttttt
+        ##D## ##D## ttttt
+        """,
+      `{"kind": "stove", "at": [1, 0, 0]}, {"kind": "bed", "at": [3, 3, 0]}`,
+      air: -8,
+    )
+    expect printed_as_bedroom(building) == """
+      Wind from the north at 4 m/s, air -8 °C, ground 4 °C
+
+      Room 1: no type, warm (18 °C)
+        18 cells, starting at (1,1,0)
+        Has stove at (1,0,0), bed at (3,3,0)
+        Draft of 100 cm/s through the hole at (1,1,2): from (1,1,3), 2 down
+        Draft of 5 cm/s through the door at (2,4,0): from (2,5,0), 2 north
+        Draft of 5 cm/s through the door at (2,4,1): from (2,5,1), 2 north
+        Doesn't count as bedroom:
+          - snow gets in from above
+              hole at (1,1,2)
+          - poorly insulated: 0 at worst, and it needs 8
+              hole at (1,1,2)
+          - drafty: 100 cm/s, over the limit of 50
+              hole at (1,1,2)
+          Use a flue at (1,1,2): the stove at (1,0,0) needs that way out
+
+      """
+  })
+}
+
 test "a file that's missing or wrong is named, with exit code 2" with scenarios {
   with_tool(() => {
     expect run_command("rules x")
