@@ -132,6 +132,11 @@ pub fn by_room(layout: Layout, furnishings: [Furnishing]) -> List<List<Furnishin
     are_those_serving(numbers, furnishings, layout.building, layout.rooms[room])
   }
 
+  claim every number, furnishing in furnishings {
+    (any numbers in result { numbers.has(number) })
+      or every cells in layout.rooms { not furnishing.reaches(layout.building, cells) }
+  }
+
   var served = List.filled(layout.rooms.size, List<FurnishingNumber>())
   for number, furnishing in furnishings {
     invariant every room, numbers in served {

@@ -67,6 +67,11 @@ pub fn of_rooms(
     }
   }
 
+  claim every number, furnishing in furnished_with {
+    (any found in result { found.furnishings.has(number) })
+      or every cells in layout.rooms { not furnishing.reaches(layout.building, cells) }
+  }
+
   claim every found in result {
     are_those_serving(found.furnishings, furnished_with, layout.building, found.cells)
   }
@@ -108,6 +113,7 @@ pub fn of_rooms(
   }
 
   settle(edit surveys, outside)
+  prove every room, numbers in served { surveys[room].furnishings == numbers }
   surveys
 }
 
