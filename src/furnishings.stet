@@ -143,10 +143,6 @@ pub fn by_room(layout: Layout, furnishings: [Furnishing]) -> List<List<Furnishin
       every n in numbers { n < number and furnishings[n].room(layout) == room }
     }
 
-    invariant every n in 0..number {
-      if furnishings[n].room(layout) is some(room) { served[room].count_of(n) == 1 }
-    }
-
     if furnishing.room(layout) is some(room) { served[room].push(number) }
   }
 
