@@ -73,6 +73,10 @@ test "a hut with a heater is a den" {
   it. The rest is enclosed, and enclosed cells that share a face are one room. So a missing block
   leaves a room with a hole in it. A door is a block, usually one that leaks.
 - **Furnishings** serve the room that they stand in, or the one that they face if set into a block.
+  One that's set into a block with no `facing`, like a hearth in the floor or a lamp in the ceiling,
+  serves the room that the block touches on any of its six sides. Of several rooms, that's the one
+  above, or else the one below, or else the largest. Between equally large ones it's the first clockwise
+  from the wind's side, so give a furnishing in a shared wall a facing to keep it in one room.
 - **Roofing.** Each cell needs a block that sheds snow somewhere above it.
 - **Insulation.** Each face of a room has the sum of the blocks on a straight line from it to the
   outdoors or the ground, even across other rooms. Every face has to reach `min_insulation`.
@@ -81,7 +85,8 @@ test "a hut with a heater is a den" {
   cell of a room.
 - **Smoke** starts above its fire, and goes up or sideways through air and blocks that vent it. It
   can't leave into a wind of 5 m/s or more. If it can't get out, it fills its room and spreads,
-  and each room where it hangs is smoky.
+  and each room where it hangs is smoky. From a fire in a block, it may also start above the cell that
+  the fire faces, or with no facing, above any cell of its room that the block touches.
 - **Temperature** is where a room's heaters balance its losses. A face loses 10 / (insulation + 2)
   W/K to the air or the ground, and the strongest draft loses 5 W/K for each m/s.
 - **Neighbors.** For heat, a face's line stops at the first other room. It passes heat to that room
@@ -117,7 +122,9 @@ Proved of the library's `judge`, for every call that returns:
 - Turning the building, its furnishings and the wind together by quarter turns changes no verdict.
   That the blamed blocks turn with them is only tested.
 - Each furnishing is listed exactly once: by the room that it stands in, or that it faces from a
-  block, or else as a stray. The reason that's given for a stray is only tested.
+  block, or if it's in a block with no facing, by a room that shares a face with that very block. It's
+  a stray just if there's no such room. Which of several rooms is chosen, and the reason that's given
+  for a stray, are only tested.
 - A room gets the first type whose requirements its measurements meet, and each type that it doesn't
   meet has at least one failure. Measuring its roof, insulation, drafts, smoke and temperature is
   only tested, and so is what each failure says.
