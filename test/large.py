@@ -65,5 +65,7 @@ assert judge(lambda x, y, z: ".") == 0
 assert judge(hall) == 1
 assert judge(leaky_honeycomb) == (SIZE // 3) ** 3
 assert judge(checkerboard) == (SIZE - 2) ** 2 * (SIZE - 1) // 2
-assert flues(hall_with_smoke_hole) == (SIZE - 2) ** 2
-assert flues(village) == 4 * (SIZE // 3) ** 2
+
+# Every stove needs one, even in a wall, except those where two walls meet, which touch no room.
+assert flues(hall_with_smoke_hole) == SIZE**2 - 4
+assert flues(village) == SIZE**2 - (SIZE // 3 + 1) ** 2
