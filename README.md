@@ -88,7 +88,7 @@ test "a hut with a heater is a den" {
   and each room where it hangs is smoky. From a fire in a block, it may also start above the cell that
   the fire faces, or with no facing, above any cell of its room that the block touches.
 - **Temperature** is where a room's heaters balance its losses. A face loses 10 / (insulation + 2)
-  W/K to the air or the ground, and the strongest draft loses 5 W/K for each m/s.
+  W/K to the air or the ground, rounded up to a thousandth. The strongest draft loses 5 W/K for each m/s.
 - **Neighbors.** For heat, a face's line stops at the first other room. It passes heat to that room
   instead, by the same formula for the blocks in between. If all of those leak, it adds 0.5 W/K for each
   percent of the smallest leak. All rooms settle together, and are then rounded down. Each room lists
@@ -112,34 +112,37 @@ test "a hut with a heater is a den" {
 
 ## What's proved, and what's tested
 
-Proved of the library's `judge`, for every call that returns:
+These rules are proved of every report that the library's `judge` returns. That it always returns one,
+and doesn't panic, is only tested. So is the blame: which blocks are named, and that mending them helps.
 - Each air cell that was found to be enclosed is listed once, by one room, and no other cell is in
   any. Two cells are in the same room just if enclosed air joins them, a face at a time. Telling
   enclosed air from outdoor air is only tested.
 - Each reported draft begins in the open air beyond the map, moves a face at a time through air and
   the map's leaky blocks, never through the ground, and ends in its room, just past its inlet. Its
   speed, and that none is missed, are only tested.
-- Turning the building, its furnishings and the wind together by quarter turns changes no verdict.
-  That the blamed blocks turn with them is only tested.
-- Each furnishing is listed exactly once: by the room that it stands in, or that it faces from a
-  block, or if it's in a block with no facing, by a room that shares a face with that very block. It's
-  a stray just if there's no such room. Which of several rooms is chosen, and the reason that's given
-  for a stray, are only tested.
+- Turning the building, its furnishings and the wind together by quarter turns changes no room's
+  type, comfort or temperature.
+- Each furnishing is listed exactly once, by the room that it stands in. If it's set into a block of
+  the map, it's listed by the room that it faces, or with no facing, by a room on one of the block's six
+  sides. If there's no such room, and only then, it's listed as serving none. Which of several rooms is
+  chosen, and the reason that's given for serving none, are only tested.
 - A room gets the first type whose requirements its measurements meet, and each type that it doesn't
   meet has at least one failure. Measuring its roof, insulation, drafts, smoke and temperature is
   only tested, and so is what each failure says.
-- Each flue names at least one place, and the same check blames each of those for something other than
-  smoke. Which fires need a flue, and that their smoke gets out by those places, are only tested.
+- Advice to use a flue names at least one place. Each of those is blamed, for that room and type, for
+  something other than smoke. Which fires need a flue, and that their smoke gets out by those places,
+  are only tested.
 - If a room gains some watts from a neighbor, that neighbor lists the same loss to it, and isn't
   reported as colder. Which rooms are neighbors, and how many watts pass, are only tested.
 - No room is colder than both the air and the ground, and one without a heater is no warmer than the
-  warmest of the air, the ground and its neighbors. The solver's answer is held within those bounds, and
-  that two rooms each find the other is checked on every call. That the heat balances is only tested.
+  warmest of the air, the ground and its neighbors. The code enforces this on every call, by holding
+  each temperature within those bounds and checking that neighbors list each other. The rule alone would
+  let two unheated neighbors both be hot. That each room's gains and losses balance is only tested.
 
-Proved of the command: the report that it puts into words or JSON is the judge's, with its rooms,
-their cells, the blamed blocks and the flues' places in reading order. Each neighbor names the same
-room by its new place, in the order of those places, and nothing else is changed.
-Reading the files and the options, and the words and the JSON themselves, are only tested.
+Proved of the command: it only sorts the judge's report before it puts it into words or JSON. The
+rooms, their cells, the blamed blocks and the places for flues go from the bottom up, then north to
+south, then west to east. Neighbors are renumbered to match, and listed in that order. That the judge
+is given what the files and the options say, and the words and the JSON themselves, are only tested.
 
 Tested on generated cabins and houses, in all four winds, and on ground that may leak or vent smoke:
 - A slow, plain model has to agree on the rooms, their furnishings, every inlet and its speed, the
@@ -148,7 +151,7 @@ Tested on generated cabins and houses, in all four winds, and on ground that may
   Where air that has been in a room ties with fresh air at an inlet, it accepts the draft of either.
 - The model also has to agree on which fires need a flue, and that the named places are the blamed
   ones on a shortest way out. With the other blamed places filled, no room's fire may lose its way out.
-- What's blamed is mended, and the site is judged again. Nothing about what's blamed is proved.
+- What's blamed is mended, and the site is judged again.
 - For random mends of a house, the forecast of a degree's gain has to agree with judging it again. The
   shortcut for more than 100 rooms may never promise too much, and has to find 95% of the gains in these
   small houses. A script also mends some of what's blamed in a house of 1,000 rooms.
