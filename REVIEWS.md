@@ -37,8 +37,8 @@ the rulebook is samples/rules.json, on earth, in a calm, with air at -8 °C and 
    (2,2,3), and not the 18 cells below. No facing can mend that, and the ticket asked for ceiling lamps.
    Should a shaft or an attic ever win over a larger room?
 2. **A stove in the wall between two equal rooms changes rooms with the wind, even at 0 m/s.** With two
-   cabins that share a wall, and a stove with no facing in it at (4,2,0), the west room is 33 °C in a west
-   wind and 1 °C in an east wind. The report doesn't say that there was a tie.
+   cabins that share a wall, flues at (3,2,2) and (5,2,2), and a stove with no facing at (4,2,0), the west
+   room is 33 °C in a west wind and 1 °C in an east wind. The report doesn't say that there was a tie.
 3. **For a fire in a thick ceiling, the blamed block needn't be mended.** Give the cabin a second layer
    of turf, and a stove with no facing at (2,2,2). Its smoke is "trapped under the turf at (2,2,2)". A flue
    there leaves it smoky, while a flue at (2,2,3) alone cures it. The ticket allows that block to be
