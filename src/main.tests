@@ -1063,6 +1063,99 @@ test "a stove in a wall is said to need a flue" with scenarios {
   })
 }
 
+// The sample rulebook, with just one room type.
+fn rules_for(room_type: Str) -> Text {
+  (materials_and_furnishings, _) = sample_rules.cut_text(`"room_types"`)
+  "{materials_and_furnishings}\"room_types\": [{room_type}]}"
+}
+
+fn printed_by(rules: Str, building: Str, options: Str = "") -> Text {
+  write_file("rules", rules)
+  write_file("cabin", building)
+  ran = run_command("rules cabin {options}")
+  expect ran.exit_code == 0
+  ran.stdout
+}
+
+test "a fireplace heats the cabin, and not its chimney" with scenarios {
+  with_tool(() => {
+    building = winter_cabin(
+      """
+        ####### ####### ttttttt .###... .###...
+        ####### ##.#### tt.tttt .#.#... .#.#...
+        #.....# ####### ttttttt .###... .###...
+        #.....# #.....# ttttttt ....... .......
+        #.....# #.....# ttttttt ....... .......
+        ###D### ###D### ttttttt ....... .......
+        """,
+      `{"kind": "stove", "at": [2, 1, 0]}, {"kind": "bed", "at": [4, 4, 0]}`,
+      air: -18,
+    )
+    expect printed_by(sample_rules, building) == """
+      Wind from the north at 4 m/s, air -18 °C, ground 4 °C
+
+      Room 1: bedroom, warm (19 °C)
+        25 cells, starting at (1,2,0)
+        Has stove at (2,1,0), bed at (4,4,0)
+        Draft of 5 cm/s through the door at (3,5,0): from (3,6,0), 2 north
+        Draft of 5 cm/s through the door at (3,5,1): from (3,6,1), 2 north
+        Loses 12 W to room 2
+        Doesn't count as sauna: it has no sauna stove and no bench
+        Doesn't count as food cellar: it has no shelf
+
+      Room 2: no type, freezing (-17 °C)
+        3 cells, starting at (2,1,1)
+        Draft of 100 cm/s through the hole at (2,1,4): from (2,1,5), 2 down
+        Gains 12 W from room 1
+        Doesn't count as sauna: it has no sauna stove and no bench
+        Doesn't count as bedroom: it has no bed
+        Doesn't count as food cellar: it has no shelf
+
+      """
+  })
+}
+
+test "a ceiling lamp serves the room below a tiny attic, and a hearth the one above its equal"
+    with scenarios {
+  with_tool(() => {
+    building = winter_cabin(
+      """
+        eeeee ##### ##### ttttt ttttt ttttt
+        e...e ##### #...# ttttt ttttt ttttt
+        e...e ##### #...# ttttt tt.tt ttttt
+        e...e ##### #...# ttttt ttttt ttttt
+        eeeee ##### ##### ttttt ttttt ttttt
+        """,
+      `{"kind": "lamp", "at": [2, 2, 3]}, {"kind": "brazier", "at": [1, 1, 1]}`,
+      speed: 0,
+      air: -8,
+    )
+    rules = rules_for(`{"name": "den", "needs": {"lamp": 1, "brazier": 1}}`)
+      .replace(`"bed": {},`, `"lamp": {"heat": 20}, "brazier": {"heat": 400},`)
+    dug_in = building.replace(`"layers"`, `"buried_layers": 1, "layers"`)
+    expect printed_by(rules, dug_in) == """
+      Wind from the north at 0 m/s, air -8 °C, ground 4 °C
+
+      Room 1: no type, chilly (11 °C)
+        9 cells, starting at (1,1,0)
+        Gains 121 W from room 2
+        Doesn't count as den: it has no lamp and no brazier
+
+      Room 2: den, hot (52 °C)
+        9 cells, starting at (1,1,2)
+        Has lamp at (2,2,3), brazier at (1,1,1)
+        Loses 121 W to room 1
+        Loses 12 W to room 3
+
+      Room 3: no type, cold (6 °C)
+        1 cell, starting at (2,2,4)
+        Gains 12 W from room 2
+        Doesn't count as den: it has no lamp and no brazier
+
+      """
+  })
+}
+
 test "a file that's missing or wrong is named, with exit code 2" with scenarios {
   with_tool(() => {
     expect run_command("rules x")
