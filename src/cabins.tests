@@ -123,6 +123,17 @@ pub fn house(seed: u64) -> Site {
   site
 }
 
+// Few of a house's furnishings could serve several rooms, so this one has many with no facing.
+pub fn fitted_house(seed: u64) -> Site {
+  var rng = random.new(seed), site = house(seed)
+  places = site.building.cells.bounds.positions().filter(_ => rng.below(100) < 15)
+  site.furnishings = places.map(p => {
+    Furnishing { kind: "stove", at: p, heat: 30, smokes: rng.below(4) == 0 }
+  })
+
+  site
+}
+
 // Which cells of a line through some rooms are walls.
 fn walls(rooms: Int, edit rng: random.Rng) -> List<Bool> {
   var line: List<Bool> = [true]

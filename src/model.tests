@@ -1,7 +1,9 @@
 // A slow and plain model of the rules in README.md. It shares only data types with the library, and
 // it doesn't turn the building, so it also checks that the rules are the same in every wind.
 import ./building { Material }
-import ./cabins { altered_grooved_hut, cabin, cabin_types, house, pillared_cabin, vented_cabin }
+import ./cabins {
+  altered_grooved_hut, cabin, cabin_types, fitted_house, house, pillared_cabin, vented_cabin,
+}
 import ./drafts { Draft }
 import ./furnishings { Furnishing }
 import ./neighbors { Neighbor }
@@ -173,12 +175,9 @@ fn Model.front(self, item: Furnishing) -> Spot {
   p = spot(item.at)
   if not @blocks.has(p) { return p }
   if item.facing is some(side) { return plus(p, sides[Int(side)]) }
-  beside = List
-    .filled_by(4, i => plus(p, sides[(Int(@site.wind.from) + i) % 4]))
-    .filter(q => @enclosed.has(q))
-    .sorted_by(q => -@room_around(q).size)
-  choices = [up, down].map(step => plus(p, step)) + beside
-  choices.first_where(q => @enclosed.has(q)) else p
+  beside = List.filled_by(4, i => sides[(Int(@site.wind.from) + i) % 4])
+  touched = ([up, down] + beside).map(step => plus(p, step)).filter(q => @enclosed.has(q))
+  touched.sorted_by(q => -@room_around(q).size).first() else p
 }
 
 fn Model.room_around(self, cell: Spot) -> Set<Spot> {
@@ -468,6 +467,11 @@ test "the judge agrees with the model on a fixed run of cabins" {
 test "the judge agrees with the model on a fixed run of houses" {
   set_time_limit(120s)
   for seed in 0..200 { expect_agreement(house(u64(seed)), is_sorted: seed % 2 == 0) }
+}
+
+test "the judge agrees with the model on furnishings that are built in between rooms" {
+  set_time_limit(120s)
+  for seed in 0..100 { expect_agreement(fitted_house(u64(seed))) }
 }
 
 test "the judge agrees with the model on fires in pillars, and on their flues" {
