@@ -1,11 +1,7 @@
 # Notes
 
 ## Open questions
-- **Which room does a built-in furnishing with no facing serve, if its block touches several?** By
-  rule 4 it's only one. It's taken to be the room above the block, or else the one below, since a facing
-  can't point at those. So a hearth over a cellar heats the cabin, but a lamp in a ceiling one block
-  thick serves the loft. Otherwise it's the largest room beside the block.
-- **And if the largest rooms beside it are the same size?** It serves the one on the wind's side, or
+- **What if the largest rooms beside a built-in furnishing are the same size?** It serves the one on the wind's side, or
   the next clockwise from there, so it can change rooms with the wind unless it's given a facing. A fixed
   side would break rule 3. The other choice is to leave it walled in, with a room's air right beside it.
 

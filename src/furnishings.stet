@@ -42,8 +42,11 @@ fn Furnishing.front_from_block(self, layout: Layout) -> Position {
   cell_served_from(layout, @at) else @at
 }
 
-// Of several rooms, those that a facing can't point at come first, and then the largest. The wind
-// is from the north here, so a tie goes to its side, and turns with the building.
+// The sides of a block. Those that a facing can't point at come first, since they win a tie.
+const sides: List<Direction> = [:up, :down, :north, :east, :south, :west]
+
+// Of several rooms, it's the largest. The wind is from the north here, so a tie beside the block
+// goes to its side, and turns with the building.
 fn cell_served_from(layout: Layout, block: Position) -> Position? {
   claim if result is some(p) { touch(block, p) and layout.room_at(p) is not none }
   claim if result is none {
@@ -52,11 +55,9 @@ fn cell_served_from(layout: Layout, block: Position) -> Position? {
     }
   }
 
-  if layout.room_at(block.step(:up)) is not none { return block.step(:up) }
-  if layout.room_at(block.step(:down)) is not none { return block.step(:down) }
   var found: Position? = none, most_cells = 0
-  for side in Compass.all {
-    p = block.step(side.direction)
+  for side in sides {
+    p = block.step(side)
     if layout.room_at(p) is some(room) and layout.rooms[room].size > most_cells {
       found = p
       most_cells = layout.rooms[room].size

@@ -55,11 +55,12 @@ test "one in the ground under the map is walled in, though a room is right above
     == [Stray { furnishing: 0, reason: :walled_in(at(1, 1, -1)) }]
 }
 
-test "of several rooms, it serves the one above, or else the one below, or else the largest" {
+test "of several rooms, it serves the largest, and in a tie the one above, or else the one below" {
   picture = """
-    ######## ######## ######## ########
-    ###b#### #..#...# ###a#### ########
-    ######## ######## ######## ########
+    ####### ####### ####### #######
+    ###.### ##.#..# ###.### #######
+    ###b### ####### ###a### #######
+    ####### ####### ####### #######
     """
   (above, below, served) =
     each((".", ".", at(3, 1, 2)), ("#", ".", at(3, 1, 0)), ("#", "#", at(4, 1, 1)))
