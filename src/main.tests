@@ -1156,6 +1156,53 @@ test "a ceiling lamp serves the room below a tiny attic, and a hearth the one ab
   })
 }
 
+test "a stove between twin rooms serves neither in any wind, and asks for a facing" with scenarios {
+  with_tool(() => {
+    building = winter_cabin(
+      """
+        ######### ######### ttttttttt
+        #...#...# #...#...# tttfttttt
+        #...#...# w...#...w ttttttttt
+        #...#...# #...#...# ttttttttt
+        ##D###D## ##D###D## ttttttttt
+        """,
+      """
+        \{"kind": "stove", "at": [4, 1, 0]},
+        \{"kind": "bed", "at": [1, 3, 0]},
+        \{"kind": "bed", "at": [7, 3, 0]}
+        """,
+      air: -18,
+    )
+    wind = each("west", "north")
+    expect printed_by(sample_rules, building, "--wind {wind}") == """
+      Wind from the {wind} at 4 m/s, air -18 °C, ground 4 °C
+
+      Room 1: no type, freezing (-8 °C)
+        18 cells, starting at (1,1,0)
+        Has bed at (1,3,0)
+        Draft of 5 cm/s through the door at (2,4,0): from (2,5,0), 2 north
+        Draft of 5 cm/s through the door at (2,4,1): from (2,5,1), 2 north
+        Doesn't count as sauna: it has no sauna stove and no bench
+        Doesn't count as bedroom:
+          - too cold: -8 °C with no heat, and it needs 16
+        Doesn't count as food cellar: it has no shelf
+
+      Room 2: no type, freezing (-8 °C)
+        18 cells, starting at (5,1,0)
+        Has bed at (7,3,0)
+        Draft of 5 cm/s through the door at (6,4,0): from (6,5,0), 2 north
+        Draft of 5 cm/s through the door at (6,4,1): from (6,5,1), 2 north
+        Doesn't count as sauna: it has no sauna stove and no bench
+        Doesn't count as bedroom:
+          - too cold: -8 °C with no heat, and it needs 16
+        Doesn't count as food cellar: it has no shelf
+
+      The stove at (4,1,0) serves no room: it's between rooms of the same size, and needs a facing
+
+      """
+  })
+}
+
 test "a file that's missing or wrong is named, with exit code 2" with scenarios {
   with_tool(() => {
     expect run_command("rules x")
