@@ -175,9 +175,17 @@ fn Model.front(self, item: Furnishing) -> Spot {
   p = spot(item.at)
   if not @blocks.has(p) { return p }
   if item.facing is some(side) { return plus(p, sides[Int(side)]) }
-  beside = List.filled_by(4, i => sides[(Int(@site.wind.from) + i) % 4])
-  touched = ([up, down] + beside).map(step => plus(p, step)).filter(q => @enclosed.has(q))
-  touched.sorted_by(q => -@room_around(q).size).first() else p
+  largest = @largest_beside(p)
+  if largest.first_where(q => q.2 != p.2) is some(above_or_below) { return above_or_below }
+  first = largest.first() else return p
+  if largest.all(q => @room_around(first).has(q)) { first } else { p }
+}
+
+// The cells that a block touches of its largest rooms, with any that's above it first.
+fn Model.largest_beside(self, block: Spot) -> List<Spot> {
+  touched = ([up, down] + sides).map(step => plus(block, step)).filter(q => @enclosed.has(q))
+  most_cells = touched.map(q => @room_around(q).size).max()
+  touched.filter(q => @room_around(q).size == most_cells)
 }
 
 fn Model.room_around(self, cell: Spot) -> Set<Spot> {

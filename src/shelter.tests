@@ -1,4 +1,4 @@
-import ./cabins { cabin, cabin_types, vented_cabin }
+import ./cabins { cabin, cabin_types, fitted_house, vented_cabin }
 import ./furnishings { Furnishing, Stray }
 import ./room_types { Failure }
 import ./samples { at, drawn, lattice, log }
@@ -173,28 +173,26 @@ fn expect_way_to_sky(site: Site, from: Position, path: [Position]) {
   }
 }
 
-test "once they're sorted, the rooms keep their numbers when the wind changes" (seed: u64) {
-  var site = cabin(seed)
+fn expect_wind_moves_nothing(take site: Site, from: Compass) {
   var before = judge(site, cabin_types)
-  site.wind.from = each(Compass.all)
+  site.wind = Wind { from, speed: site.wind.speed / 2 }
   var after = judge(site, cabin_types)
   before.sort()
   after.sort()
   expect after.rooms.map(room => room.cells) == before.rooms.map(room => room.cells)
-  is_tied = site.furnishings.map(item => is_between_equals(item, before))
-  expect after.rooms.map(room => room.furnishings.filter(number => not is_tied[number]))
-    == before.rooms.map(room => room.furnishings.filter(number => not is_tied[number]))
+  expect after.rooms.map(room => room.furnishings) == before.rooms.map(room => room.furnishings)
 }
 
-// Whether nothing but the wind can choose a furnishing's room.
-fn is_between_equals(item: Furnishing, found: Report) -> Bool {
-  sizes = found.rooms
-    .filter(room => Compass.all.any(side => room.cells.has(item.at.step(side.direction))))
-    .map(room => room.cells.size)
-  item.facing is none
-    and found.room_at(item.at.step(:up)) is none
-    and found.room_at(item.at.step(:down)) is none
-    and sizes.count(size => size == sizes.max()) > 1
+test "once they're sorted, the rooms keep their numbers and furnishings when the wind changes" (
+  seed: u64,
+) {
+  expect_wind_moves_nothing(each(cabin(seed), fitted_house(seed)), each(Compass.all))
+}
+
+test "the wind moves no furnishing on a fixed run of houses" {
+  set_time_limit(120s)
+  from = each(Compass.all)
+  for seed in 0..100 { expect_wind_moves_nothing(fitted_house(u64(seed)), from) }
 }
 
 test "a shelf between equal rooms serves the first one clockwise from the wind's side" {
