@@ -1,10 +1,5 @@
 # Notes
 
-## Open questions
-- **What if the largest rooms beside a built-in furnishing are the same size?** It serves the one on the wind's side, or
-  the next clockwise from there, so it can change rooms with the wind unless it's given a facing. A fixed
-  side would break rule 3. The other choice is to leave it walled in, with a room's air right beside it.
-
 ## Rules that must always hold
 1. Every enclosed air cell belongs to exactly one room.
 2. A reported draft always follows an unbroken open path to the outside.
@@ -26,14 +21,15 @@
 12. A furnishing that isn't set into a block serves only the room that it stands in. One that's set into
     a block and has a facing serves only the room that it faces.
 13. No furnishing serves a room through a second block, or across an edge or a corner.
+14. Changing the wind never changes which room a furnishing serves.
 
 ## Other rules
 - A gap one block wide (a missing log, an empty doorway) is a hole in a room, and an opening of 2 by 2
   lets the outdoors in. So a deep alley one block wide is a room with no roof, and two cabins whose
   empty doorways open on it are one room with it.
-- A furnishing that's set into a block of the map, and has no facing, serves the room that the block
-  touches on any of its six sides, even if it also touches the outdoors. If it touches no room, it's
-  walled in. So is one in the ground beyond the map.
+- A furnishing that's set into a block of the map, and has no facing, serves a room even if the
+  block also touches the outdoors. If it touches no room, it's walled in. So is one in the ground beyond
+  the map. One between rooms that tie serves none, even if a smaller room is above or below it.
 - The first type that a room meets wins.
 - The wind has four directions.
 - A hole is outdoors, so a furnishing that stands in an empty doorway serves no room.

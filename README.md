@@ -76,8 +76,8 @@ test "a hut with a heater is a den" {
   One that's set into a block with no `facing`, like a hearth in the floor or a lamp in the ceiling,
   serves the room that the block touches on any of its six sides. Of several rooms, that's the one
   with the most cells. So a hearth over a larger cellar serves the cellar, unless you stand it on the
-  floor. If several tie for largest, the one above wins, and then the one below. Otherwise it's the first
-  clockwise from the wind's side, so give a furnishing in a shared wall a facing to keep it in one room.
+  floor. If several tie for largest, the one above wins, and then the one below. If they're all beside the
+  block, it serves no room until it's given a facing, and its reason in the JSON is `between_rooms`.
 - **Roofing.** Each cell needs a block that sheds snow somewhere above it.
 - **Insulation.** Each face of a room has the sum of the blocks on a straight line from it to the
   outdoors or the ground, even across other rooms. Every face has to reach `min_insulation`.

@@ -150,6 +150,7 @@ fn stray_line(stray: Stray, plan: Plan) -> Text {
     :outdoors(path) => "it's outdoors, with a way to the open sky {route(path)}"
     :faces_outdoors([_]) => "it faces the outdoors"
     :faces_outdoors(path) => "it faces the outdoors, with a way to the open sky {route(path)}"
+    :between_rooms(_) => "it's between rooms of the same size, and needs a facing"
   }
 
   "The {furnishing(stray.furnishing, plan)} serves no room: {why}"

@@ -45,26 +45,31 @@ fn Furnishing.front_from_block(self, layout: Layout) -> Position {
 // The sides of a block. Those that a facing can't point at come first, since they win a tie.
 const sides: List<Direction> = [:up, :down, :north, :east, :south, :west]
 
-// Of several rooms, it's the largest. The wind is from the north here, so a tie beside the block
-// goes to its side, and turns with the building.
+// Of several rooms, it's the largest. It's none if those tie and are all beside the block, since
+// only the wind could choose between them in a way that turns with the building.
 fn cell_served_from(layout: Layout, block: Position) -> Position? {
-  claim if result is some(p) { touch(block, p) and layout.room_at(p) is not none }
-  claim if result is none {
-    every p: Position {
-      if touch(block, p) { layout.room_at(p) is none }
-    }
-  }
-
-  var found: Position? = none, most_cells = 0
+  var found: Position? = none, most_cells = 0, is_tied = false
   for side in sides {
     p = block.step(side)
-    if layout.room_at(p) is some(room) and layout.rooms[room].size > most_cells {
+    room = layout.room_at(p) else continue
+    cells = layout.rooms[room].size
+    if cells > most_cells {
       found = p
-      most_cells = layout.rooms[room].size
+      most_cells = cells
+      is_tied = false
+    } else if cells == most_cells and found is some(first) and first.z == block.z {
+      is_tied = is_tied or layout.room_at(first) != room
     }
   }
 
-  found
+  if is_tied { none } else { found }
+}
+
+// Whether one that serves no room would serve one if it had a facing to choose it by.
+fn Furnishing.is_between_rooms(self, layout: Layout) -> Bool {
+  @facing is none
+    and not layout.building.is_ground(@at)
+    and sides.any(side => layout.room_at(@at.step(side)) is not none)
 }
 
 spec fn Furnishing.is_set_into(self, building: Building) -> Bool {
@@ -83,36 +88,58 @@ pub spec fn Furnishing.reaches(self, building: Building, cells: [Position]) -> B
   }
 }
 
-spec fn Furnishing.may_reach_several(self, building: Building) -> Bool {
-  @is_set_into(building) and @facing is none
+// Whether these cells are more than the others, or as many and better placed.
+pub spec fn Furnishing.prefers(self, cells: [Position], others: [Position]) -> Bool {
+  cells.size > others.size or (cells.size == others.size and @rank_of(cells) > @rank_of(others))
+}
+
+spec fn Furnishing.rank_of(self, cells: [Position]) -> Int {
+  if any p in cells { is_step(@at, :up, p) } {
+    2
+  } else if any p in cells { is_step(@at, :down, p) } {
+    1
+  } else {
+    0
+  }
+}
+
+// Whether it reaches a room, and prefers that to each other one that it reaches. `rooms` has the
+// cells of them all. Neither the wind nor the compass comes into this.
+pub spec fn Furnishing.serves(
+  self,
+  building: Building,
+  rooms: [List<Position>],
+  room: Int,
+) -> Bool {
+  0 <= room < rooms.size and @reaches(building, rooms[room]) and every other, cells in rooms {
+    other == room or not @reaches(building, cells) or @prefers(rooms[room], cells)
+  }
+}
+
+pub spec fn Furnishing.serves_none(self, building: Building, rooms: [List<Position>]) -> Bool {
+  every room in 0..rooms.size { not @serves(building, rooms, room) }
 }
 
 internal fn Furnishing.room(self, layout: Layout) -> RoomNumber? {
-  claim if result is some(room) {
-    room < layout.rooms.size and @reaches(layout.building, layout.rooms[room])
-  }
-
-  claim every room, cells in layout.rooms {
-    if @reaches(layout.building, cells) {
-      result == room or (result is not none and @may_reach_several(layout.building))
-    }
+  claim if result is some(room) { room < layout.rooms.size }
+  claim every room in 0..layout.rooms.size {
+    (result == room) == @serves(layout.building, layout.rooms, room)
   }
 
   layout.room_at(@front(layout))
 }
 
-// Whether `numbers` lists each furnishing that reaches these cells once, and nothing else. It may
-// leave out one that could serve another room instead.
+// Whether `numbers` lists each furnishing that serves a room once, and nothing else.
 pub spec fn are_those_serving(
   numbers: [FurnishingNumber],
   furnishings: [Furnishing],
   building: Building,
-  cells: [Position],
+  rooms: [List<Position>],
+  room: Int,
 ) -> Bool {
   (every number in numbers { number < furnishings.size })
     and every number, furnishing in furnishings {
-      numbers.count_of(number) == Int(furnishing.reaches(building, cells))
-        or (numbers.count_of(number) == 0 and furnishing.may_reach_several(building))
+      numbers.count_of(number) == Int(furnishing.serves(building, rooms, room))
     }
 }
 
@@ -130,12 +157,7 @@ pub fn by_room(layout: Layout, furnishings: [Furnishing]) -> List<List<Furnishin
   }
 
   claim every room, numbers in result {
-    are_those_serving(numbers, furnishings, layout.building, layout.rooms[room])
-  }
-
-  claim every number, furnishing in furnishings {
-    (any numbers in result { numbers.has(number) })
-      or every cells in layout.rooms { not furnishing.reaches(layout.building, cells) }
+    are_those_serving(numbers, furnishings, layout.building, layout.rooms, room)
   }
 
   var served = List.filled(layout.rooms.size, List<FurnishingNumber>())
@@ -174,12 +196,13 @@ pub type StrayReason =
   | walled_in(block: Position)
   | outdoors(path: List<Position>)        // From the furnishing to the open sky.
   | faces_outdoors(path: List<Position>)  // It's set into a block, and the path begins before it.
+  | between_rooms(block: Position)        // It has no facing, and the largest rooms beside it tie.
 
 pub fn strays(layout: Layout, outdoors: Outdoors, furnishings: [Furnishing]) -> List<Stray> {
   claim every stray in result { stray.furnishing < furnishings.size }
   claim every number, furnishing in furnishings {
     result.count(stray => stray.furnishing == number)
-      == Int(every cells in layout.rooms { not furnishing.reaches(layout.building, cells) })
+      == Int(furnishing.serves_none(layout.building, layout.rooms))
   }
 
   if furnishings.all(furnishing => furnishing.room(layout) is not none) { return [] }
@@ -189,15 +212,15 @@ pub fn strays(layout: Layout, outdoors: Outdoors, furnishings: [Furnishing]) -> 
     invariant every stray in found { stray.furnishing < number }
     invariant every n in 0..number {
       found.count(stray => stray.furnishing == n)
-        == Int(every cells in layout.rooms { not furnishings[n].reaches(layout.building, cells) })
+        == Int(furnishings[n].serves_none(layout.building, layout.rooms))
     }
 
     front = furnishing.front(layout)
-    prove (layout.room_at(front) is none)
-      == every cells in layout.rooms { not furnishing.reaches(layout.building, cells) }
+    prove (layout.room_at(front) is none) == furnishing.serves_none(layout.building, layout.rooms)
 
     reason: StrayReason = match layout.at(front) {
       :room(_) => continue
+      :block(_) if furnishing.is_between_rooms(layout) => :between_rooms(front)
       :block(_) => :walled_in(front)
       :outdoors => {
         // The search covers the map, and the open sky is over all that's beyond it.

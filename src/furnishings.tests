@@ -68,6 +68,19 @@ test "of several rooms, it serves the largest, and in a tie the one above, or el
   expect lamp(at(3, 1, 1)).room(layout) is some(room) and layout.rooms[room].has(served)
 }
 
+test "rooms beside it only tie if they're the largest, and a room doesn't tie with itself" {
+  layout = layout_of("""
+    ###### ######
+    #.#.## ######
+    ##.### ######
+    ##..## ######
+    ###### ######
+    """)
+  expect lamp(at(2, 1, 0)).room(layout) == layout.room_at(at(2, 2, 0))
+  expect by_room(layout_of("#### ####\n#..# ####\n#.## ####\n#### ####"), [lamp(at(2, 2, 0))])
+    == [[0]]
+}
+
 test "a bed that's outdoors is traced through the wide opening, and not the nearer hole" {
   layout = layout_of("""
     #.## #### ####

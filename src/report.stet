@@ -78,19 +78,17 @@ pub spec fn Report.shares_no_furnishing(self) -> Bool {
   }
 }
 
-// Each furnishing is listed by a room that it reaches, or as a stray if it reaches none.
+spec fn Report.cells_by_room(self) -> [List<Position>] { @rooms.map(room => room.cells) }
+
+// Each furnishing is listed by the room that it serves, or as a stray if it serves none.
 pub spec fn Report.places_furnishings(self, all: [Furnishing], building: Building) -> Bool {
-  (every room in @rooms {
-    are_those_serving(room.furnishings, all, building, room.cells)
+  (every i, room in @rooms {
+    are_those_serving(room.furnishings, all, building, @cells_by_room(), i)
   })
     and (every stray in @strays { stray.furnishing < all.size })
     and every number, furnishing in all {
       @strays.count(stray => stray.furnishing == number)
-        == Int(every room in @rooms { not furnishing.reaches(building, room.cells) })
-    }
-    and every number, furnishing in all {
-      (any room in @rooms { room.furnishings.has(number) })
-        or every room in @rooms { not furnishing.reaches(building, room.cells) }
+        == Int(furnishing.serves_none(building, @cells_by_room()))
     }
 }
 
@@ -247,6 +245,7 @@ fn turned_stray(stray: Stray, turns: Turns) -> Stray {
       :walled_in(block) => :walled_in(block.turned(turns))
       :outdoors(path) => :outdoors(turned_all(path, turns))
       :faces_outdoors(path) => :faces_outdoors(turned_all(path, turns))
+      :between_rooms(block) => :between_rooms(block.turned(turns))
     },
   }
 }

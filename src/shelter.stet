@@ -32,7 +32,7 @@ pub fn judge(site: Site, room_types: [RoomType]) -> Report {
   // A reported draft always follows an unbroken open path to the outside.
   claim result.drafts_are_traced(site.building)
 
-  // Each furnishing serves only one room.
+  // Each furnishing serves only one room, and the rooms' shapes decide which, whatever the wind.
   claim result.shares_no_furnishing()
   claim result.places_furnishings(site.furnishings, site.building)
 

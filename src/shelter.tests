@@ -144,13 +144,24 @@ test "each furnishing is in one room or else a stray" (seed: u64) {
 }
 
 test "the reason that's given for a stray is true of it" {
-  for seed in 0..300 {
-    site = cabin(u64(seed))
-    for stray in judge(site, []).strays {
+  for seed in 0..400 {
+    site = if seed < 300 { cabin(u64(seed)) } else { fitted_house(u64(seed)) }
+    report = judge(site, [])
+    for stray in report.strays {
       item = site.furnishings[stray.furnishing]
       front = item.at.step(item.facing?.direction else Direction.up)
+      sizes = report.rooms
+        .filter(room => Direction.all.any(side => room.cells.has(item.at.step(side))))
+        .map(room => room.cells.size)
       match stray.reason {
-        :walled_in(p) => expect site.building.at(p) is :block(_) and (p == item.at or p == front)
+        :walled_in(p) => {
+          expect site.building.at(p) is :block(_) and (p == item.at or p == front)
+          expect item.facing is not none or sizes.is_empty()
+        }
+        :between_rooms(p) => {
+          expect site.building.at(p) is :block(_) and p == item.at and item.facing is none
+          expect sizes.count(size => size == sizes.max()) > 1
+        }
         :outdoors(path) => expect_way_to_sky(site, item.at, path)
         :faces_outdoors(path) => {
           expect site.building.at(item.at) is :block(_)
@@ -195,16 +206,14 @@ test "the wind moves no furnishing on a fixed run of houses" {
   for seed in 0..100 { expect_wind_moves_nothing(fitted_house(u64(seed)), from) }
 }
 
-test "a shelf between equal rooms serves the first one clockwise from the wind's side" {
+test "a shelf between equal rooms serves neither, whatever the wind" {
   site = Site {
     ..cracked_cabin(each(Compass.all)),
     building: drawn("##### #####\n#.#.# #####\n##### #####"),
     furnishings: [Furnishing { kind: "shelf", at: at(2, 1, 0) }],
   }
 
-  var report = judge(site, [])
-  report.sort()
-  expect report.strays.is_empty()
-  expect report.rooms.map(room => room.furnishings)
-    == if site.wind.from is :north | :east { [[], [0]] } else { [[0], []] }
+  report = judge(site, [])
+  expect report.strays == [Stray { furnishing: 0, reason: :between_rooms(at(2, 1, 0)) }]
+  expect report.rooms.map(room => room.furnishings) == [[], []]
 }

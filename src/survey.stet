@@ -67,13 +67,8 @@ pub fn of_rooms(
     }
   }
 
-  claim every number, furnishing in furnished_with {
-    (any found in result { found.furnishings.has(number) })
-      or every cells in layout.rooms { not furnishing.reaches(layout.building, cells) }
-  }
-
-  claim every found in result {
-    are_those_serving(found.furnishings, furnished_with, layout.building, found.cells)
+  claim every room, found in result {
+    are_those_serving(found.furnishings, furnished_with, layout.building, layout.rooms, room)
   }
 
   claim every found in result {
