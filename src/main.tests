@@ -1203,6 +1203,93 @@ test "a stove between twin rooms serves neither in any wind, and asks for a faci
   })
 }
 
+test "both storeys blame the roof that traps the smoke, and not the flue between them"
+    with scenarios {
+  with_tool(() => {
+    building = winter_cabin(
+      """
+        ##### ##### ##### ##### ##### ttttt
+        #...# #...# ##### #...# #...# ttttt
+        #...# #...# ##f## #...# #...# ttttt
+        #...# #...# ##### #...# #...# ttttt
+        ##### ##### ##### ##### ##### ttttt
+        """,
+      """
+        \{"kind": "stove", "at": [2, 2, 0]},
+        \{"kind": "bed", "at": [1, 1, 0]},
+        \{"kind": "bed", "at": [3, 3, 3]}
+        """,
+      speed: 0,
+    )
+    rules = rules_for(`{"name": "bedroom", "needs": {"bed": 1}}`)
+    expect printed_by(rules, building) == """
+      Wind from the north at 0 m/s, air -20 °C, ground 4 °C
+
+      Room 1: no type, warm (26 °C)
+        18 cells, starting at (1,1,0)
+        Has stove at (2,2,0), bed at (1,1,0)
+        Smoke from the stove at (2,2,0) is trapped under the turf at (2,2,5)
+        Loses 120 W to room 2
+        Doesn't count as bedroom:
+          - smoky
+              turf at (2,2,5)
+
+      Room 2: no type, freezing (-9 °C)
+        18 cells, starting at (1,1,3)
+        Has bed at (3,3,3)
+        Smoke from the stove at (2,2,0) drifts in through the flue at (2,2,2)
+        Gains 120 W from room 1
+        Doesn't count as bedroom:
+          - smoky
+              turf at (2,2,5)
+
+      """
+  })
+}
+
+test "both storeys blame the outlet that the smoke is blown back at" with scenarios {
+  with_tool(() => {
+    building = winter_cabin(
+      """
+        ##### ##### ##### ##### ##f## ttttt
+        #...# #...# ##### #...# #...# ttttt
+        #...# #...# ##f## #...# #...# ttttt
+        #...# #...# ##### #...# #...# ttttt
+        ##### ##### ##### ##### ##### ttttt
+        """,
+      """
+        \{"kind": "stove", "at": [2, 2, 0]},
+        \{"kind": "bed", "at": [1, 1, 0]},
+        \{"kind": "bed", "at": [3, 3, 3]}
+        """,
+      speed: 6,
+    )
+    rules = rules_for(`{"name": "bedroom", "needs": {"bed": 1}}`)
+    expect printed_by(rules, building) == """
+      Wind from the north at 6 m/s, air -20 °C, ground 4 °C
+
+      Room 1: no type, warm (26 °C)
+        18 cells, starting at (1,1,0)
+        Has stove at (2,2,0), bed at (1,1,0)
+        Smoke from the stove at (2,2,0) is blown back at the flue at (2,0,4)
+        Loses 121 W to room 2
+        Doesn't count as bedroom:
+          - smoky
+              flue at (2,0,4)
+
+      Room 2: no type, freezing (-9 °C)
+        18 cells, starting at (1,1,3)
+        Has bed at (3,3,3)
+        Smoke from the stove at (2,2,0) drifts in through the flue at (2,2,2)
+        Gains 121 W from room 1
+        Doesn't count as bedroom:
+          - smoky
+              flue at (2,0,4)
+
+      """
+  })
+}
+
 test "a file that's missing or wrong is named, with exit code 2" with scenarios {
   with_tool(() => {
     expect run_command("rules x")
