@@ -22,6 +22,8 @@
     a block and has a facing serves only the room that it faces.
 13. No furnishing serves a room through a second block, or across an edge or a corner.
 14. Changing the wind never changes which room a furnishing serves.
+15. In a calm, if I keep putting flues in all blocks that are blamed for smoke, the smoke clears, and
+    none of those flues is blamed for smoke.
 
 ## Other rules
 - A gap one block wide (a missing log, an empty doorway) is a hole in a room, and an opening of 2 by 2

@@ -1,7 +1,7 @@
 // Rule 6: these tests mend what the judge blames, and judge again.
 import random
 import ./building { Building, Cell, Material }
-import ./cabins { cabin, cabin_types, house, pillared_cabin }
+import ./cabins { cabin, cabin_types, fitted_house, house, pillared_cabin, vented_cabin }
 import ./furnishings { Furnishing, FurnishingNumber }
 import ./grid { Grid }
 import ./report { Room }
@@ -377,6 +377,42 @@ test "mending what's blamed helps on a fixed run of houses" {
 test "mending what's blamed helps on a fixed run of cabins with fires in pillars" {
   set_time_limit(120s)
   for seed in 0..200 { expect_no_wasted_work(pillared_cabin(u64(seed))) }
+}
+
+fn blamed_for_smoke(rooms: [Room]) -> Set<Position> {
+  failures = rooms.flat_map(room => room.checks).flat_map(check => check.failures)
+  Set.of(failures.filter(failure => failure.reason is :smoky).flat_map(failure => failure.blocks))
+}
+
+// Rule 15. Each round puts in a new flue, so they come to an end. Returns how many rooms smoke
+// drifted into on the way.
+fn expect_flues_clear_the_smoke(take site: Site) -> Int {
+  site.wind.speed = 0
+  var put_in = Set<Position>(), drifts = 0
+  loop {
+    rooms = judge(site, [RoomType { name: "shed" }]).rooms
+    if rooms.all(room => room.smoke.is_empty()) { return drifts }
+    blamed = blamed_for_smoke(rooms)
+    expect not blamed.is_empty() and not blamed.has_any(put_in)
+    for p in blamed { site.building.cells.set(p, :block(flue)) }
+    put_in.add_all(blamed)
+    drifts += rooms.count(room => room.smoke.any(smoke => smoke.cause is :drifts_in))
+  }
+}
+
+test "in a calm, flues in all that's blamed for smoke clear it, and aren't blamed" (seed: u64) {
+  _ = expect_flues_clear_the_smoke(each(vented_cabin(seed), fitted_house(seed)))
+}
+
+test "in a calm, flues in all that's blamed for smoke clear it on a fixed run" {
+  set_time_limit(120s)
+  var drifts = 0
+  for seed in 0..200 {
+    drifts += expect_flues_clear_the_smoke(pillared_cabin(u64(seed)))
+    drifts += expect_flues_clear_the_smoke(fitted_house(u64(seed)))
+  }
+
+  expect drifts >= 100
 }
 
 // Few of the generated fires have a flue, and the ground is usually thinner than one.
