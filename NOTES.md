@@ -66,7 +66,8 @@
     If mending that isn't enough, it's as many of the face's layers as it takes, from the weakest. If
     even all of them aren't, the wall has to be thicker, and the innermost block shows where.
   - A draft: each inlet that's over the limit.
-  - Smoke: the block over a trapped fire, the outlet that faces the wind, or where it drifts in.
+  - Smoke: the block over a trapped fire, or the outlet that faces the wind. A room that it drifts into
+    blames that same block, though its report says where it comes in.
     If it rises from another room's fire that's set into the floor, it's that fire.
   - Cold: the strongest inlets and the thinnest faces that can be improved, of those that have nothing
     warmer beyond them. If mending the very worst doesn't gain a whole degree, it's the worst two

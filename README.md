@@ -166,7 +166,9 @@ Tested on generated cabins and houses, in all four winds, and on ground that may
 | A draft | Tight blocks | The strongest draft is weaker |
 | Trapped smoke | A flue | The smoke gets past that block |
 | Smoke that's blown back | A windbreak, in a wind under 20 m/s | That fire's smoke gets out |
-| Smoke that drifts in | A plug, or putting out a fire in the floor | That smoke no longer comes that way, and no fire of the room's is stopped up |
+| Smoke that drifts in | The same as in the fire's own room | The same block is blamed there |
+| Smoke from a fire in the floor | Putting it out | That smoke no longer comes that way |
+| Any smoke, in a calm | Flues in all that's blamed, round after round | It clears, and none of those flues is blamed for smoke |
 | Cold or warmth | The best tight material, or taking the heaters away | The room is at least a degree better, and no tight flue that's needed is lost |
 
 That some block is blamed for a temperature whenever mending would help is only tested in two cases:

@@ -1,12 +1,12 @@
-// Chooses the blocks to blame for a room's insulation and temperature. None is blamed for the
-// temperature unless mending it would change that by a whole degree.
+// Chooses the blocks to blame for a room's insulation, smoke and temperature. None is blamed for
+// the temperature unless mending it would change that by a whole degree.
 //
 // To mend a block is to put a tight one in its place, with the building's `best_insulation`.
 import ./airflow { Airflow }
 import ./drafts { Draft }
 import ./envelope { Face, Surroundings }
 import ./forecast { Forecast, Goal }
-import ./furnishings { Furnishing }
+import ./furnishings { Furnishing, FurnishingNumber }
 import ./layout { Layout }
 import ./smoke
 import ./space { Position }
@@ -16,7 +16,8 @@ import ./warmth { Temperatures }
 pub type Mender {
   layout: read Layout,
   forecast: Forecast,
-  flues: Set<Position>,  // To mend one of these would stop up a fire.
+  flues: Set<Position>,                        // To mend one of these would stop up a fire.
+  obstacles: Map<FurnishingNumber, Position>,  // What keeps each stuck fire's smoke in.
 }
 
 pub fn Mender.new(
@@ -27,7 +28,9 @@ pub fn Mender.new(
   outside: Temperatures,
 ) -> Mender {
   forecast = Forecast(layout, airflow, rooms, outside)
-  Mender { layout, forecast, flues: smoke.flues_in_use(layout, furnishings) }
+  stuck = rooms.flat_map(room => room.smoke.filter(own => own.cause is :trapped | :blown_back))
+  obstacles = Map.of(stuck, own => (own.fire, own.block))
+  Mender { layout, forecast, flues: smoke.flues_in_use(layout, furnishings), obstacles }
 }
 
 fn Mender.gain(self, block: Position) -> Int {
@@ -55,6 +58,11 @@ pub fn Mender.for_insulation(self, face: Face, least: Int) -> List<Position> {
   }
 
   [face.block]  // No material would do, so this shows where the wall has to be thicker.
+}
+
+// Wherever a stuck fire's smoke hangs, the same block is blamed as in the fire's own room.
+pub fn Mender.for_smoke(self, fire: FurnishingNumber) -> Position {
+  @obstacles.get(fire) else panic("smoke only spreads from a fire that's stuck in its own room")
 }
 
 // `least` is the temperature that the room needs.

@@ -61,8 +61,9 @@ fn expect_mending_helps(site: Site, room: Room, room_type: RoomType, failure: Fa
   if failure.reason is :smoky {
     fires = room.smoke.filter(smoke => is_from_the_floor(site, room, smoke))
     expect failure.furnishings == fires.map(smoke => smoke.fire)
+    others = room.smoke.filter(smoke => not fires.has(smoke))
     expect Set.of(failure.blocks)
-      == Set.of(room.smoke.filter(smoke => not fires.has(smoke)).map(smoke => smoke.block))
+      == Set.of(others.map(smoke => in_own_room(site, smoke.fire).block))
     for smoke in room.smoke { expect_smoke_clears(site, room, smoke) }
     return
   }
@@ -126,6 +127,12 @@ fn expect_no_flue_is_lost(site: Site, blocks: [Position]) {
   }
 }
 
+// What's reported of a stuck fire's smoke in the room that it serves.
+fn in_own_room(site: Site, fire: FurnishingNumber) -> Smoke {
+  own = judge(site, []).rooms.first_where(room => room.furnishings.has(fire)) else panic("a stray")
+  own.smoke.first_where(smoke => smoke.fire == fire) else panic("its own room is clear")
+}
+
 fn is_from_the_floor(site: Site, room: Room, smoke: Smoke) -> Bool {
   fire = site.furnishings[smoke.fire]
   not room.furnishings.has(smoke.fire)
@@ -155,8 +162,8 @@ fn expect_smoke_clears(site: Site, room: Room, smoke: Smoke) {
       sheltered.building.cells.set(windbreak, :block(log))
       expect judged_again(room, sheltered).smoke.all(other => other.fire != smoke.fire)
     }
-    // It's a fire to take out of the floor, or a vent to plug. There may be another way in, or
-    // another fire whose smoke comes the same way.
+    // It's a fire to take out of the floor, or the vent that the smoke really comes in by. There
+    // may be another way in, or another fire whose smoke comes the same way.
     :drifts_in | :in_floor => {
       mended = if is_from_the_floor(site, room, smoke) {
         var put_out = with_margin(site)
@@ -201,7 +208,7 @@ fn site_of(picture: Str, take furnishings: List<Furnishing>) -> Site {
 }
 
 // The generated cabins seldom have these.
-test "smoke that drifts in is blamed on the vent, even one that holds the fire" {
+test "smoke that drifts in is traced to the vent, even one that holds the fire" {
   site = site_of(
     """
       ##### ##### #####
@@ -221,7 +228,7 @@ test "smoke from a fire in the floor is blamed on that fire" {
   expect_no_wasted_work(site)
 }
 
-test "a fire in a vent in the floor is blamed, and then the vent, for another fire's smoke" {
+test "a fire in a vent in the floor is named, and then the vent, for another fire's smoke" {
   var site = site_of(
     """
       ##### ##### #####

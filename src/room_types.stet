@@ -164,7 +164,9 @@ fn RoomType.shelter_failures(self, room: Survey, mender: Mender) -> List<Failure
   }
 
   if not @allows_smoke and not room.smoke.is_empty() {
-    blocks = room.smoke.filter(smoke => smoke.cause is not :in_floor).map(smoke => smoke.block)
+    blocks = room.smoke
+      .filter(smoke => smoke.cause is not :in_floor)
+      .map(smoke => mender.for_smoke(smoke.fire))
     fires = room.smoke.filter(smoke => smoke.cause is :in_floor).map(smoke => smoke.fire)
     failures.push(Failure { ..blame(:smoky, blocks), furnishings: fires })
   }
