@@ -1290,6 +1290,39 @@ test "both storeys blame the outlet that the smoke is blown back at" with scenar
   })
 }
 
+test "smoke doesn't get out by a hole in the floor of an overhang" with scenarios {
+  with_tool(() => {
+    building = winter_cabin(
+      """
+        ..##### ..##### ####### ####### ttttttt
+        ..#...# ..#...# #...### #.....# ttttttt
+        ..#...# ..#...# ####### #.....# ttttttt
+        ..##### ..##### ####### ####### ttttttt
+        """,
+      `{"kind": "stove", "at": [3, 1, 0]}, {"kind": "bed", "at": [5, 2, 0]}`,
+      speed: 0,
+    )
+    expect printed_by(sample_rules, building) == """
+      Wind from the north at 0 m/s, air -20 °C, ground 4 °C
+
+      Room 1: no type, cold (6 °C)
+        24 cells, starting at (3,1,0)
+        Has stove at (3,1,0), bed at (5,2,0)
+        Smoke from the stove at (3,1,0) is trapped under the turf at (3,1,4)
+        Doesn't count as sauna: it has no sauna stove and no bench
+        Doesn't count as bedroom:
+          - poorly insulated: 0 at worst, and it needs 8
+              hole at (1,1,2)
+          - smoky
+              turf at (3,1,4)
+          - too cold: 6 °C, and it needs 16
+              hole at (1,1,2)
+        Doesn't count as food cellar: it has no shelf
+
+      """
+  })
+}
+
 test "a file that's missing or wrong is named, with exit code 2" with scenarios {
   with_tool(() => {
     expect run_command("rules x")
