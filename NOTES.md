@@ -24,6 +24,8 @@
 14. Changing the wind never changes which room a furnishing serves.
 15. In a calm, if I keep putting flues in all blocks that are blamed for smoke, the smoke clears, and
     none of those flues is blamed for smoke.
+16. In a calm, flues where I'm told to use them let that fire's smoke out, with the other blamed places
+    filled.
 
 ## Other rules
 - A gap one block wide (a missing log, an empty doorway) is a hole in a room, and an opening of 2 by 2

@@ -214,3 +214,42 @@ pub fn altered_grooved_hut(seed: u64) -> Site {
 
   site
 }
+
+// Like the grooved hut, but the groove ends in a hole at (1,3,2) that only opens downward. The wind
+// passes the hole at (1,1,2) first, and there's another at (3,3,3).
+pub fn overhung_hut() -> Site {
+  Site {
+    ..grooved_hut([at(3, 3, 1)]),
+    building: drawn("""
+      .#### .#### ..### .####
+      .#### .#..# ...## .####
+      .#### .##.# ..### .####
+      ..### ..#.# #.f.# ###.#
+      ..### ..### ##### #####
+      """),
+  }
+}
+
+// The other cabins seldom have the weather under them. This one's upper storey juts out, and has
+// holes and vents in its floor.
+pub fn overhung_cabin(seed: u64) -> Site {
+  var rng = random.new(seed), site = overhung_hut()
+  if rng.below(3) > 0 {
+    site.building = drawn("""
+      ..#### ..#### ###### ###### ######
+      ..#..# ..#..# ##...# #....# ######
+      ..#..# ..#..# ##...# #....# ######
+      ..#..# ..#..# ##...# ###..# ######
+      ..#### ..#### ###### ###### ######
+      """)
+  }
+
+  site.wind.speed = [u8(0), 4, 5, 12, 19, 20][rng.below(6)]
+  for p in site.building.cells.bounds.positions() {
+    if site.building.at(p) is :air { continue }
+    if rng.below(100) >= if p.z == 2 and p.x <= 1 { 35 } else { 3 } { continue }
+    site.building.cells.set(p, [Cell.air, :air, :block(flue), :block(lattice)][rng.below(4)])
+  }
+
+  site
+}

@@ -1,7 +1,9 @@
 // Rule 6: these tests mend what the judge blames, and judge again.
 import random
 import ./building { Building, Cell, Material }
-import ./cabins { cabin, cabin_types, fitted_house, house, pillared_cabin, vented_cabin }
+import ./cabins {
+  cabin, cabin_types, fitted_house, house, overhung_cabin, pillared_cabin, vented_cabin,
+}
 import ./furnishings { Furnishing, FurnishingNumber }
 import ./grid { Grid }
 import ./report { Room }
@@ -417,9 +419,40 @@ test "in a calm, flues in all that's blamed for smoke clear it on a fixed run" {
   for seed in 0..200 {
     drifts += expect_flues_clear_the_smoke(pillared_cabin(u64(seed)))
     drifts += expect_flues_clear_the_smoke(fitted_house(u64(seed)))
+    drifts += expect_flues_clear_the_smoke(overhung_cabin(u64(seed)))
   }
 
   expect drifts >= 100
+}
+
+// Rule 16. Returns how many fires were said to need a flue.
+fn expect_advised_flues_work(take site: Site) -> Int {
+  site.wind.speed = 0
+  checks = judge(site, cabin_types).rooms.flat_map(room => room.checks)
+  for check in checks.filter(check => not check.flues.is_empty()) {
+    filled = with_blocks(site, check.failures.flat_map(failure => failure.blocks), log)
+    for advice in check.flues {
+      left = judge(with_blocks(filled, advice.blocks, flue), []).rooms.flat_map(room => room.smoke)
+      expect left.all(smoke => smoke.fire != advice.fire)
+    }
+  }
+
+  checks.sum(check => check.flues.size)
+}
+
+test "in a calm, flues where they're advised let the smoke out" (seed: u64) {
+  _ = expect_advised_flues_work(overhung_cabin(seed))
+}
+
+test "in a calm, flues where they're advised let the smoke out on a fixed run" {
+  set_time_limit(120s)
+  var named = 0
+  for seed in 0..150 {
+    named += expect_advised_flues_work(vented_cabin(u64(seed)))
+    named += expect_advised_flues_work(overhung_cabin(u64(seed)))
+  }
+
+  expect named >= 200
 }
 
 // Few of the generated fires have a flue, and the ground is usually thinner than one.

@@ -2,7 +2,8 @@
 // it doesn't turn the building, so it also checks that the rules are the same in every wind.
 import ./building { Material }
 import ./cabins {
-  altered_grooved_hut, cabin, cabin_types, fitted_house, house, pillared_cabin, vented_cabin,
+  altered_grooved_hut, cabin, cabin_types, fitted_house, house, overhung_cabin, pillared_cabin,
+  vented_cabin,
 }
 import ./drafts { Draft }
 import ./furnishings { Furnishing }
@@ -56,6 +57,7 @@ type Model {
   site: Site,
   map: Set<Spot>,
   blocks: Map<Spot, Material>,
+  filled: Set<Spot> = Set(),
   enclosed: Set<Spot> = Set(),
   speeds: Map<Spot, Int> = Map(),
 }
@@ -73,11 +75,11 @@ fn Model.new(site: Site) -> Model {
     room_to_move.has(to) and box(to, plus(to, (1, 1, 1))).all(p => model.material(p) is none)
   })
 
-  filled = Set.of(cubes.keys().flat_map(corner => box(corner, plus(corner, (1, 1, 1)))))
+  model.filled = Set.of(cubes.keys().flat_map(corner => box(corner, plus(corner, (1, 1, 1)))))
   model.enclosed = Set.of(model.map.keys().filter(p => {
     not model.blocks.has(p)
-      and not filled.has(p)
-      and steps.all(step => not filled.has(plus(p, step)))
+      and not model.filled.has(p)
+      and steps.all(step => not model.filled.has(plus(p, step)))
   }))
 
   model.speeds = model.blow(Map())
@@ -203,9 +205,13 @@ fn Model.vents(self, p: Spot) -> Bool {
   not @is_ground(p) and (@material(p)?.vents_smoke else true)
 }
 
+fn Model.is_way_out(self, p: Spot) -> Bool {
+  @is_outdoors(p) and steps.filter(step => @filled.has(plus(p, step))) != [down]
+}
+
 fn Model.lets_smoke_in(self, to: Spot, step: Spot) -> Bool {
-  is_blown_back = @is_outdoors(to) and step == @upwind() and @outdoor_speed(to, true) >= 500
-  step != down and not @is_outdoors(plus(to, minus(step))) and @vents(to) and not is_blown_back
+  is_blown_back = @is_way_out(to) and step == @upwind() and @outdoor_speed(to, true) >= 500
+  step != down and not @is_way_out(plus(to, minus(step))) and @vents(to) and not is_blown_back
 }
 
 fn Model.smoke_from(self, starts: [Spot]) -> Set<Spot> {
@@ -218,7 +224,7 @@ fn Model.places_on_ways(self, fire: Furnishing, places: Set<Spot>) -> List<List<
   var seen = Set<Spot>()
   loop {
     ways = ends.map(((p, passed)) => (p, if places.has(p) { passed + [p] } else { passed }))
-    out = ways.filter(way => @is_outdoors(way.0))
+    out = ways.filter(way => @is_way_out(way.0))
     if not out.is_empty() or ways.is_empty() { return out.map(way => way.1.sorted()) }
     seen.extend(ways.map(way => way.0))
     ends = Set.of(ways.flat_map(((p, passed)) => {
@@ -229,7 +235,7 @@ fn Model.places_on_ways(self, fire: Furnishing, places: Set<Spot>) -> List<List<
   }
 }
 
-fn Model.gets_out(self, starts: [Spot]) -> Bool { @smoke_from(starts).any(p => @is_outdoors(p)) }
+fn Model.gets_out(self, starts: [Spot]) -> Bool { @smoke_from(starts).any(p => @is_way_out(p)) }
 
 fn Model.smoke_starts(self, fire: Furnishing) -> List<Spot> {
   [plus(spot(fire.at), up)] + @faced(fire).map(cell => plus(cell, up))
@@ -487,6 +493,18 @@ test "the judge agrees with the model on fires in pillars, and on their flues" {
   var named = 0
   for seed in 0..300 {
     site = pillared_cabin(u64(seed))
+    expect_agreement(site)
+    named += expect_right_flues(site)
+  }
+
+  expect named >= 100
+}
+
+test "the judge agrees with the model on holes in overhangs, and on their flues" {
+  set_time_limit(120s)
+  var named = 0
+  for seed in 0..300 {
+    site = overhung_cabin(u64(seed))
     expect_agreement(site)
     named += expect_right_flues(site)
   }
