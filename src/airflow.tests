@@ -1,7 +1,6 @@
 import random
 import ./building { Material }
 import ./cabins { cabin }
-import ./outdoors { Outdoors }
 import ./samples { at, layout_of }
 
 test "the wind is at full strength in the open, and at a quarter in the lee" {
@@ -40,7 +39,7 @@ test "the air that's foreseen for a mend is that of the mended building" {
   for seed in 0..200 {
     var rng = random.new(u64(seed))
     built = cabin(u64(seed)).building
-    layout = Layout(built, Outdoors(built).enclosed_air(built))
+    layout = Layout(built)
     plugs = layout.rooms
       .flat_map(
         cells => cells.flat_map(cell => Direction.all.map(direction => cell.step(direction)))
@@ -49,7 +48,7 @@ test "the air that's foreseen for a mend is that of the mended building" {
     var mended = copy built
     for p in plugs { mended.cells.set(p, :block(Material { insulation: 0 })) }
     before = Airflow(layout, 800, :through_rooms)
-    after = Airflow(Layout(mended, Outdoors(mended).enclosed_air(mended)), 800, :through_rooms)
+    after = Airflow(Layout(mended), 800, :through_rooms)
     speeds = before.speeds_once_plugged(layout, Set.of(plugs)) else panic("it has no limit")
     for cells in layout.rooms {
       for p in cells {

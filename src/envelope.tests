@@ -1,7 +1,6 @@
 import random
 import ./building { Material }
 import ./cabins { cabin, house }
-import ./outdoors { Outdoors }
 import ./samples { at, layout_of }
 
 test "cloth and holes are no roof, unless there's one higher up" {
@@ -107,7 +106,7 @@ test "a mend changes just the faces that are foreseen, in every room" {
   for seed in 0..600 {
     var rng = random.new(u64(seed))
     built = (if seed % 3 == 0 { cabin(u64(seed / 3)) } else { house(u64(seed)) }).building
-    layout = Layout(built, Outdoors(built).enclosed_air(built))
+    layout = Layout(built)
     before = List.filled_by(layout.rooms.size, room => faces(layout, room, :to_next_room))
     blocks = before
       .flat_map(of_room => of_room.flat_map(face => layers(layout, face)))
@@ -117,7 +116,7 @@ test "a mend changes just the faces that are foreseen, in every room" {
       mended.cells.set(p, :block(Material { insulation: built.best_insulation }))
     }
 
-    after = Layout(mended, Outdoors(mended).enclosed_air(mended))
+    after = Layout(mended)
     expect after.rooms == layout.rooms
     changes = faces_through(layout, Set.of(blocks))
     for room in 0..layout.rooms.size {

@@ -2,17 +2,12 @@ import random
 import ./building { Material }
 import ./cabins { house }
 import ./drafts { Winds }
-import ./outdoors { Outdoors }
 import ./samples { drawn }
 import ./site { Site, Wind }
 import ./survey
 
-fn layout_of(site: Site) -> Layout {
-  Layout(site.building, Outdoors(site.building).enclosed_air(site.building))
-}
-
 fn temperatures_of(site: Site) -> List<Int> {
-  layout = layout_of(site)
+  layout = Layout(site.building)
   winds = Winds(layout, Speed(site.wind.speed) * 100)
   survey.of_rooms(layout, site.furnishings, winds, site.temperatures).map(room => room.temperature)
 }
@@ -22,7 +17,7 @@ fn temperatures_of(site: Site) -> List<Int> {
 fn expect_right_forecasts(seed: u64) -> (Int, Int) {
   var rng = random.new(seed)
   site = house(seed)
-  layout = layout_of(site)
+  layout = Layout(site.building)
   winds = Winds(layout, Speed(site.wind.speed) * 100)
   rooms = survey.of_rooms(layout, site.furnishings, winds, site.temperatures)
   exact = Forecast(layout, winds.fastest, rooms, site.temperatures)
@@ -78,7 +73,7 @@ test "up to 100 joined rooms are all settled again" {
     temperatures: Temperatures { air: -20, ground: 4 },
   }
 
-  layout = layout_of(site)
+  layout = Layout(site.building)
   winds = Winds(layout, 0)
   rooms = survey.of_rooms(layout, [], winds, site.temperatures)
   expect Forecast(layout, winds.fastest, rooms, site.temperatures).is_crowded

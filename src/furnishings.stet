@@ -1,7 +1,6 @@
 // What stands in a building, and which room it serves.
 import ./building { Building }
 import ./layout { Layout, RoomNumber }
-import ./outdoors { Outdoors }
 import ./search { Search }
 import ./space { Compass, Direction, Position, Turns, is_step, touch }
 
@@ -198,7 +197,7 @@ pub type StrayReason =
   | faces_outdoors(path: List<Position>)  // It's set into a block, and the path begins before it.
   | between_rooms(block: Position)        // It has no facing, and the largest rooms beside it tie.
 
-pub fn strays(layout: Layout, outdoors: Outdoors, furnishings: [Furnishing]) -> List<Stray> {
+pub fn strays(layout: Layout, furnishings: [Furnishing]) -> List<Stray> {
   claim every stray in result { stray.furnishing < furnishings.size }
   claim every number, furnishing in furnishings {
     result.count(stray => stray.furnishing == number)
@@ -206,7 +205,7 @@ pub fn strays(layout: Layout, outdoors: Outdoors, furnishings: [Furnishing]) -> 
   }
 
   if furnishings.all(furnishing => furnishing.room(layout) is not none) { return [] }
-  weather = weather_from_sky(layout, outdoors)
+  weather = weather_from_sky(layout)
   var found = List<Stray>()
   for number, furnishing in furnishings {
     invariant every stray in found { stray.furnishing < number }
@@ -237,18 +236,18 @@ pub fn strays(layout: Layout, outdoors: Outdoors, furnishings: [Furnishing]) -> 
 
 // Only goes on from cells that the weather fills, so a path shows the opening that lets the
 // outdoors in, and not a small hole that happens to be nearer.
-fn weather_from_sky(layout: Layout, outdoors: Outdoors) -> Search {
+fn weather_from_sky(layout: Layout) -> Search {
   bounds = layout.building.cells.bounds.widened(1)
   var under_sky = List<Position>()
   for top in bounds.positions().filter(p => p.z == bounds.high.z) {
     var p = top
-    while outdoors.fills(p) {
+    while layout.outdoors.fills(p) {
       under_sky.push(p)
       p = p.step(Direction.down)
     }
   }
 
   Search(bounds, under_sky, (p, direction) => {
-    outdoors.fills(p) and layout.at(p.step(direction)) is :outdoors
+    layout.outdoors.fills(p) and layout.at(p.step(direction)) is :outdoors
   })
 }

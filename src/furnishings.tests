@@ -1,9 +1,5 @@
 import ./samples { at, layout_of }
 
-fn strays_in(layout: Layout, furnishings: [Furnishing]) -> List<Stray> {
-  strays(layout, Outdoors(layout.building), furnishings)
-}
-
 const two_rooms = """
   ##### #####
   #.#.# #####
@@ -13,7 +9,7 @@ const two_rooms = """
 test "a furnishing serves the room that it stands in, whichever way it faces" {
   bed = Furnishing { kind: "bed", at: at(3, 1, 0), facing: each(Compass.all) }
   expect by_room(layout_of(two_rooms), [bed, bed]) == [[], [0, 1]]
-  expect strays_in(layout_of(two_rooms), [bed]).is_empty()
+  expect strays(layout_of(two_rooms), [bed]).is_empty()
 }
 
 test "a stove in a shared wall serves only the room that it faces" {
@@ -25,7 +21,7 @@ test "a stove in a shared wall serves only the room that it faces" {
 
 test "a furnishing in a wall that faces no air is walled in" {
   stove = Furnishing { kind: "stove", at: at(2, 1, 0), facing: :north }
-  expect strays_in(layout_of(two_rooms), [stove])
+  expect strays(layout_of(two_rooms), [stove])
     == [Stray { furnishing: 0, reason: :walled_in(at(2, 0, 0)) }]
 }
 
@@ -42,16 +38,16 @@ test "with no facing, it serves a room from just the six blocks that touch it" {
   for p in layout.building.cells.bounds.positions() {
     if (p.x - 2).abs() + (p.y - 2).abs() + (p.z - 2).abs() <= 1 {
       expect by_room(layout, [lamp(p)]) == [[0]]
-      expect strays_in(layout, [lamp(p)]).is_empty()
+      expect strays(layout, [lamp(p)]).is_empty()
     } else {
       expect by_room(layout, [lamp(p)]) == [[]]
-      expect strays_in(layout, [lamp(p)]) == [Stray { furnishing: 0, reason: :walled_in(p) }]
+      expect strays(layout, [lamp(p)]) == [Stray { furnishing: 0, reason: :walled_in(p) }]
     }
   }
 }
 
 test "one in the ground under the map is walled in, though a room is right above it" {
-  expect strays_in(layout_of(two_rooms), [lamp(at(1, 1, -1))])
+  expect strays(layout_of(two_rooms), [lamp(at(1, 1, -1))])
     == [Stray { furnishing: 0, reason: :walled_in(at(1, 1, -1)) }]
 }
 
@@ -88,7 +84,7 @@ test "a bed that's outdoors is traced through the wide opening, and not the near
     #..# #..# ####
     #..# #..# ####
     """)
-  expect strays_in(layout, [Furnishing { kind: "bed", at: at(1, 1, 0) }]) == [
+  expect strays(layout, [Furnishing { kind: "bed", at: at(1, 1, 0) }]) == [
     Stray {
       furnishing: 0,
       reason: :outdoors([at(1, 1, 0), at(1, 2, 0), at(1, 3, 0), at(1, 4, 0)]),
@@ -98,6 +94,6 @@ test "a bed that's outdoors is traced through the wide opening, and not the near
 
 test "a furnishing on the roof or beyond the map is under the open sky" {
   place = each(at(1, 1, 2), at(-40, 7, 0))
-  expect strays_in(layout_of(two_rooms), [Furnishing { kind: "bed", at: place }])
+  expect strays(layout_of(two_rooms), [Furnishing { kind: "bed", at: place }])
     == [Stray { furnishing: 0, reason: :outdoors([place]) }]
 }

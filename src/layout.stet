@@ -1,6 +1,7 @@
 // Divides the enclosed air into rooms. Two cells of it that share a face are in the same room.
 import ./building { Building, Material }
 import ./grid { Grid }
+import ./outdoors { Outdoors }
 import ./space { Direction, Flood, Position, are_joined, has_no_repeats, is_step, touch }
 
 pub type RoomNumber = Size
@@ -9,6 +10,7 @@ pub type Place = outdoors | room(RoomNumber) | block(Material)
 
 pub type Layout {
   pub readonly building: Building,
+  pub readonly outdoors: Outdoors,
   pub readonly rooms: List<List<Position>>,  // Each room's cells, in reading order.
   numbers: Grid<RoomNumber?>,
 }
@@ -30,17 +32,16 @@ pub type Layout {
   claim every cells in @rooms { are_joined(cells) }
   claim rooms_are_apart(@numbers)
 
-pub fn Layout.new(building: Building, enclosed: Grid<Bool>) -> Layout {
-  proved require every p: Position {
-    if enclosed.bounds.has(p) and enclosed.at(p) { building.at(p) is :air }
-  }
-
+pub fn Layout.new(building: Building) -> Layout {
+  spec enclosed_air = Outdoors(building).enclosed_air(building)
   claim identical(result.building, building)
 
   claim every p: Position {
-    (result.room_at(p) is not none) == (enclosed.bounds.has(p) and enclosed.at(p))
+    (result.room_at(p) is not none) == (enclosed_air.bounds.has(p) and enclosed_air.at(p))
   }
 
+  outdoors = Outdoors(building)
+  enclosed = outdoors.enclosed_air(building)
   var numbers: Grid<RoomNumber?> = Grid.filled_by(enclosed.bounds, _ => none)
   var rooms = List<List<Position>>()
   spec var floods = List<Flood>()
@@ -77,7 +78,7 @@ pub fn Layout.new(building: Building, enclosed: Grid<Bool>) -> Layout {
   }
 
   prove every room, cells in rooms { are_joined(cells) } by { prove floods[room].fills(cells) }
-  Layout { building, rooms, numbers }
+  Layout { building, outdoors, rooms, numbers }
 }
 
 // Gives a number to a cell, and to all of the enclosed air that's joined to it. The result is

@@ -1,7 +1,6 @@
 // Materials and buildings that the tests share.
 import ./building { Building, Material }
 import ./layout { Layout }
-import ./outdoors { Outdoors }
 import ./space { Position }
 
 pub const log = Material { insulation: 28, sheds_snow: true }
@@ -31,5 +30,5 @@ pub fn drawn(picture: Str) -> Building {
 
 pub fn layout_of(picture: Str) -> Layout {
   building = drawn(picture)
-  Layout(building, Outdoors(building).enclosed_air(building))
+  Layout(building)
 }

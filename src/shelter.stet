@@ -61,7 +61,7 @@ pub fn judge(site: Site, room_types: [RoomType]) -> Report {
 
 // What's measured of each room in a north wind. Like `is_enclosed`, it's only for the claims.
 fn measured(site: Site) -> List<Survey> {
-  layout = Layout(site.building, Outdoors(site.building).enclosed_air(site.building))
+  layout = Layout(site.building)
   winds = Winds(layout, Speed(site.wind.speed) * 100)
   survey.of_rooms(layout, site.furnishings, winds, site.temperatures)
 }
@@ -104,15 +104,14 @@ fn judge_in_north_wind(site: Site, room_types: [RoomType]) -> Report {
   claim result.passes_heat_fairly()
   claim result.is_within_bounds(site.furnishings, site.temperatures)
 
-  outdoors = Outdoors(site.building)
-  layout = Layout(site.building, outdoors.enclosed_air(site.building))
+  layout = Layout(site.building)
   winds = Winds(layout, Speed(site.wind.speed) * 100)
   surveys = survey.of_rooms(layout, site.furnishings, winds, site.temperatures)
   mender = Mender(layout, winds.fastest, surveys, site.furnishings, site.temperatures)
   ways_out = WaysOut.find(layout, winds.fastest, site.furnishings)
   Report {
     rooms: surveys.map(room => judge_room(room, mender, ways_out, site, room_types)),
-    strays: furnishings.strays(layout, outdoors, site.furnishings),
+    strays: furnishings.strays(layout, site.furnishings),
   }
 }
 

@@ -1,4 +1,3 @@
-import ./outdoors { Outdoors }
 import ./samples { at, drawn, flue, layout_of }
 
 const stove = Furnishing { kind: "stove", at: at(1, 1, 0), smokes: true }
@@ -89,7 +88,7 @@ test "a fire in a pillar can use a flue above it or above any side, but not abov
     """)
   vent = at(each(1..4), each(1..4), 1)
   building.cells.set(vent, :block(flue))
-  layout = Layout(building, Outdoors(building).enclosed_air(building))
+  layout = Layout(building)
   fire = Furnishing { ..stove, at: at(2, 2, 0) }
   expect by_room(layout, Airflow(layout, 0, :through_rooms), [fire])
     == if vent.x == 2 or vent.y == 2 { [[]] } else { [because(:trapped, at(2, 1, 1))] }
