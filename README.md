@@ -85,9 +85,10 @@ test "a hut with a heater is a den" {
   quarter of it elsewhere outdoors. A draft keeps `leak` percent in each block, and 90% after each
   cell of a room.
 - **Smoke** starts above its fire, and goes up or sideways through air and blocks that vent it. It
-  can't leave into a wind of 5 m/s or more. If it can't get out, it fills its room and spreads,
-  and each room where it hangs is smoky. From a fire in a block, it may also start above the cell that
-  the fire faces, or with no facing, above any cell of its room that the block touches.
+  can't leave into a wind of 5 m/s or more. A hole is no way out if the cube of outdoor air touches only
+  its underside, and smoke passes through that as through a flue. If smoke can't get out, it fills its
+  room and spreads, and each room where it hangs is smoky. From a fire in a block, it may also start
+  above the cell that the fire faces, or with no facing, above any cell of its room that the block touches.
 - **Temperature** is where a room's heaters balance its losses. A face loses 10 / (insulation + 2)
   W/K to the air or the ground, rounded up to a thousandth. The strongest draft loses 5 W/K for each m/s.
 - **Neighbors.** For heat, a face's line stops at the first other room. It passes heat to that room
@@ -152,6 +153,7 @@ Tested on generated cabins and houses, in all four winds, and on ground that may
   Where air that has been in a room ties with fresh air at an inlet, it accepts the draft of either.
 - The model also has to agree on which fires need a flue, and that the named places are the blamed
   ones on a shortest way out. With the other blamed places filled, no room's fire may lose its way out.
+  In a calm, real flues in the named places have to let that fire's smoke out.
 - What's blamed is mended, and the site is judged again.
 - For random mends of a house, the forecast of a degree's gain has to agree with judging it again. The
   shortcut for more than 100 rooms may never promise too much, and has to find 95% of the gains in these

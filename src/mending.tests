@@ -6,6 +6,7 @@ import ./cabins {
 }
 import ./furnishings { Furnishing, FurnishingNumber }
 import ./grid { Grid }
+import ./outdoors { Outdoors }
 import ./report { Room }
 import ./room_types { Failure, Reason, RoomType }
 import ./samples { at, cloth, cracked, drawn, earth, flue, log }
@@ -172,7 +173,11 @@ fn expect_smoke_clears(site: Site, room: Room, smoke: Smoke) {
         put_out.furnishings[smoke.fire].smokes = false
         put_out
       } else {
-        expect site.building.at(smoke.block) is :block(material) and material.vents_smoke
+        expect match site.building.at(smoke.block) {
+          :block(material) => material.vents_smoke
+          :air => Outdoors(site.building).only_touches_underside(smoke.block)
+        }
+
         with_blocks(site, [smoke.block], log)
       }
 
@@ -386,6 +391,11 @@ test "mending what's blamed helps on a fixed run of houses" {
 test "mending what's blamed helps on a fixed run of cabins with fires in pillars" {
   set_time_limit(120s)
   for seed in 0..200 { expect_no_wasted_work(pillared_cabin(u64(seed))) }
+}
+
+test "mending what's blamed helps on a fixed run of cabins with overhangs" {
+  set_time_limit(120s)
+  for seed in 0..200 { expect_no_wasted_work(overhung_cabin(u64(seed))) }
 }
 
 fn blamed_for_smoke(rooms: [Room]) -> Set<Position> {

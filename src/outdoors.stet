@@ -51,6 +51,11 @@ pub fn Outdoors.touches(self, p: Position) -> Bool {
   @fills(p) or Direction.all.any(direction => @fills(p.step(direction)))
 }
 
+// Whether the weather touches a cell's underside, and no other.
+pub fn Outdoors.only_touches_underside(self, p: Position) -> Bool {
+  not @fills(p) and Direction.all.all(side => @fills(p.step(side)) == (side == :down))
+}
+
 // Whether each cell of the map is air that the weather can't touch.
 pub fn Outdoors.enclosed_air(self, building: Building) -> Grid<Bool> {
   claim result.bounds == building.cells.bounds

@@ -89,8 +89,13 @@ pub fn passes_smoke(layout: Layout, p: Position) -> Bool {
   material.vents_smoke and not layout.building.is_ground(p)
 }
 
+// Smoke can't sink out of a hole that only opens downward, so that's no more than a flue to it.
+pub fn is_way_out(layout: Layout, p: Position) -> Bool {
+  layout.at(p) is :outdoors and not layout.outdoors.only_touches_underside(p)
+}
+
 fn is_indoor_passage(layout: Layout, p: Position) -> Bool {
-  passes_smoke(layout, p) and layout.at(p) is not :outdoors
+  passes_smoke(layout, p) and not is_way_out(layout, p)
 }
 
 fn can_move_in_calm(layout: Layout, from: Position, direction: Direction) -> Bool {
@@ -102,14 +107,14 @@ pub fn can_move(layout: Layout, airflow: Airflow, from: Position, direction: Dir
   to = from.step(direction)
   can_move_in_calm(layout, from, direction)
     and not (direction == downwind.opposite()
-      and layout.at(to) is :outdoors
+      and is_way_out(layout, to)
       and airflow.speed_at(to) >= backdraft_speed)
 }
 
 // Searches backward from the outdoors, to reach each cell that smoke can get out from.
 fn ways_out(layout: Layout, can_step: fn(Position, Direction) -> Bool) -> Search {
   bounds = layout.building.cells.bounds.widened(1)
-  exits = bounds.positions().filter(p => layout.at(p) is :outdoors)
+  exits = bounds.positions().filter(p => is_way_out(layout, p))
   Search(bounds, exits, (p, backward) => can_step(p.step(backward), backward.opposite()))
 }
 
@@ -124,22 +129,24 @@ pub fn outlets_sheltered_by(
   plugs: Set<Position>,
 ) -> List<Position> {
   if airflow.lee_speed() >= backdraft_speed { return [] }
-  plugs.keys().filter_map(hole => {
-    if layout.at(hole) is not :outdoors { return none }
+  var outlets = List<Position>()
+  for hole in plugs {
+    if layout.at(hole) is not :outdoors { continue }
     var p = hole.step(downwind)
-    while layout.at(p) is :outdoors {
-      if plugs.has(p) or not layout.building.cells.bounds.has(p) { return none }
-      p = p.step(downwind)
+    while layout.at(p) is :outdoors and layout.building.cells.bounds.has(p) and not plugs.has(p) {
+      behind = p.step(downwind)
+      if is_way_out(layout, p) and is_indoor_passage(layout, behind) { outlets.push(behind) }
+      p = behind
     }
+  }
 
-    if p != hole.step(downwind) and passes_smoke(layout, p) { p } else { none }
-  })
+  outlets
 }
 
 // The vent or the hole at the end of a way out.
 fn outlet(layout: Layout, path: [Position]) -> Position {
   [.., last_indoors, exit] = path else panic("a way out that can be blocked starts indoors")
-  if layout.at(last_indoors) is :block(_) { last_indoors } else { exit }
+  if layout.room_at(last_indoors) is none { last_indoors } else { exit }
 }
 
 // The block that stops smoke from rising straight out. The caller knows that there is one.

@@ -115,6 +115,32 @@ test "a fire in a ceiling smokes into the open air above its block, or else is t
   expect smoke_in(picture.replace("?", "#"), fire: fire) == [because(:trapped, at(1, 1, 1))]
 }
 
+test "smoke passes through a hole that only opens downward as it does through a flue" {
+  picture = """
+    ..### ..### #n### #####
+    ..#.# ..#.# #?..# #####
+    ..### ..### #s### #####
+    ..### ..### ##### #####
+    ..### ..### ##### #####
+    """.replace("?", each(".", "f"))
+  fire = Furnishing { ..stove, at: at(3, 1, 0) }
+  with_hole_beyond = picture.replace("n", ".").replace("s", "#")
+  expect smoke_in(with_hole_beyond, 499, fire) == [[]]
+  expect smoke_in(with_hole_beyond, 500, fire) == [because(:blown_back, at(1, 1, 2))]
+  expect smoke_in(picture.replace("n", "#").replace("s", each("#", ".")), 0, fire)
+    == [because(:trapped, at(3, 1, 3))]
+}
+
+test "smoke drifts into another room through a hole that only opens downward" {
+  picture = """
+    ..### ..### ##### ##### #####
+    ..#.# ..#.# #...# #.### #####
+    ..### ..### ##### ##### #####
+    """
+  expect smoke_in(picture, fire: Furnishing { ..stove, at: at(3, 1, 0) })
+    == [because(:trapped, at(3, 1, 3)), because(:drifts_in, at(1, 1, 2))]
+}
+
 test "a fire outdoors bothers nobody" {
   expect smoke_in("### ###\n#.# ###\n### ###", fire: Furnishing { ..stove, at: at(1, 1, 2) })
     == [[]]

@@ -8,7 +8,7 @@ import ./space { Compass, Direction, Position }
 
 // A vent, a cell outdoors, or all of a room's air that's joined on one level.
 type Stop {
-  is_outdoors: Bool,
+  is_way_out: Bool,
   onward: List<StopNumber> = [],  // With those on the shortest ways out last.
 }
 
@@ -44,7 +44,7 @@ fn SmokeMap.number_at(self, p: Position) -> StopNumber? {
 
 fn SmokeMap.add_stop(edit self, layout: Layout, first: Position) {
   number = @stops.size
-  @stops.push(Stop { is_outdoors: layout.at(first) is :outdoors })
+  @stops.push(Stop { is_way_out: smoke.is_way_out(layout, first) })
   @numbers.set(first, number)
   if layout.room_at(first) is none { return }
   var waiting: List<Position> = [first]
@@ -84,7 +84,7 @@ pub fn Trial.has_way_out(edit self, starts: [Position]) -> Bool {
     known = @gets_out.get(number)
     if known == false or came_from.has(number) { continue }
     came_from[number] = from
-    if known == true or @map.stops[number].is_outdoors {
+    if known == true or @map.stops[number].is_way_out {
       var passed: StopNumber? = number
       while passed is some(on_way) {
         @gets_out[on_way] = true
