@@ -1323,6 +1323,68 @@ test "smoke doesn't get out by a hole in the floor of an overhang" with scenario
   })
 }
 
+test "walls that no material would cure are said to be too thin" with scenarios {
+  with_tool(() => {
+    building = winter_cabin(
+      """
+        #####. #####. tttttt
+        #...== #...== tttttt
+        #...== #...== tttttt
+        #####. #####. tttttt
+        """,
+      "",
+      speed: 0,
+      air: -8,
+    )
+    rules = rules_for(`{"name": "den", "min_insulation": 40}`)
+    expect printed_by(rules, building) == """
+      Wind from the north at 0 m/s, air -8 °C, ground 4 °C
+
+      Room 1: no type, freezing (-4 °C)
+        12 cells, starting at (1,1,0)
+        Doesn't count as den:
+          - poorly insulated: 8 at worst, and it needs 40
+              earth at (1,1,-1) (2,1,-1) (3,1,-1) (1,2,-1) (2,2,-1) (3,2,-1)
+              plank at (4,1,0) (4,2,0) (4,1,1) (4,2,1)
+          - too thin: 28 at worst, and it needs 40, so build it thicker
+              log at (1,0,0) (2,0,0) (3,0,0) (0,1,0) (0,2,0) (1,3,0) and 10 more
+              turf at (1,1,2) (2,1,2) (3,1,2) (1,2,2) (2,2,2) (3,2,2)
+
+      """
+  })
+}
+
+test "--json gives the reasons for thin walls and for a furnishing between rooms" with scenarios {
+  with_tool(() => {
+    building = winter_cabin(
+      """
+        ##### ttttt
+        #.#.# ttttt
+        ##### ttttt
+        """,
+      `{"kind": "bed", "at": [2, 1, 0]}`,
+      speed: 0,
+      air: -8,
+    )
+    rules = rules_for(`{"name": "den", "min_insulation": 40}`)
+    expect printed_by(rules, building, "--json")
+      == `{"rooms":[{"verdict":{"comfort":"freezing","temperature":-3},`
+        + `"cells":[[1,1,0]],"furnishings":[],"drafts":[],"smoke":[],`
+        + `"checks":[{"room_type":"den","failures":[`
+        + `{"reason":{"poorly_insulated":[8,40]},"blocks":[[1,1,-1]],"furnishings":[]},`
+        + `{"reason":{"too_thin":[28,40]},"blocks":[[1,0,0],[0,1,0],[1,2,0],[1,1,1]],"furnishings":[]}],`
+        + `"flues":[]}],"neighbors":[{"room":1,"watts":0}]},`
+        + `{"verdict":{"comfort":"freezing","temperature":-3},`
+        + `"cells":[[3,1,0]],"furnishings":[],"drafts":[],"smoke":[],`
+        + `"checks":[{"room_type":"den","failures":[`
+        + `{"reason":{"poorly_insulated":[8,40]},"blocks":[[3,1,-1]],"furnishings":[]},`
+        + `{"reason":{"too_thin":[28,40]},"blocks":[[3,0,0],[4,1,0],[3,2,0],[3,1,1]],"furnishings":[]}],`
+        + `"flues":[]}],"neighbors":[{"room":0,"watts":0}]}],`
+        + `"strays":[{"furnishing":0,"reason":{"between_rooms":[2,1,0]}}]}`
+        + "\n"
+  })
+}
+
 test "a file that's missing or wrong is named, with exit code 2" with scenarios {
   with_tool(() => {
     expect run_command("rules x")
