@@ -675,6 +675,37 @@ test "poor insulation that better blocks could cure is cured by mending the blam
   expect cured >= 50
 }
 
+// Returns how many rooms were cured.
+fn expect_poor_insulation_is_curable(site: Site, least: Size) -> Int {
+  best = Material { insulation: site.building.best_insulation }
+  vault = RoomType { name: "vault", needs_roof: false, allows_smoke: true, min_insulation: least }
+  var cured = 0
+  for room in judge(site, [vault]).rooms {
+    failures = room.checks[0].failures
+    poor = failures.first_where(failure => failure.reason is :poorly_insulated(_, _)) else continue
+    expect poor.blocks.all(p => can_be_improved(site.building, p))
+    if failures.size > 1 { continue }
+    mended = with_blocks(site, poor.blocks, best)
+    expect judged_again(room, mended, [vault]).verdict.room_type == "vault"
+    cured += 1
+  }
+
+  cured
+}
+
+test "whatever the limit, mending what's blamed cures a room that's only poorly insulated" {
+  set_time_limit(120s)
+  var cured = 0
+  for seed in 0..150 {
+    least = Size(20 + seed % 60)
+    for site in [clad(u64(seed)), house(u64(seed)), vented_cabin(u64(seed))] {
+      cured += expect_poor_insulation_is_curable(site, least)
+    }
+  }
+
+  expect cured >= 100
+}
+
 test "the cold is blamed on something whenever mending one block, in any layer, would help" {
   set_time_limit(120s)
   var rng = random.new(0), helped = 0
