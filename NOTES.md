@@ -1,5 +1,10 @@
 # Notes
 
+## Open questions
+- **Is a flue that's in use a layer that can be improved, when a face is judged too thin?** It's taken to
+  be, since the case from the ticket about flues has one that's "poorly insulated". So the player is told
+  to mend it and to use a flue there, even if the rulebook has no better flue, and only a taller one would do.
+
 ## Rules that must always hold
 1. Every enclosed air cell belongs to exactly one room.
 2. A reported draft always follows an unbroken open path to the outside.
@@ -64,9 +69,11 @@
   snow, or serve as a door. A cold room that's already built of it may have no block to blame.
 - What's blamed for each failure:
   - No roof: the ceiling block or the hole at the top of each bare column.
-  - Poor insulation: the innermost block of each thin face, which may be the ground under the map.
-    If mending that isn't enough, it's as many of the face's layers as it takes, from the weakest. If
-    even all of them aren't, the wall has to be thicker, and the innermost block shows where.
+  - Poor insulation: the innermost block of each poor face, which may be the ground under the map.
+    If mending that isn't enough, it's as many of the face's layers as it takes, from the weakest. A
+    tight flue that a fire's smoke could reach is only one of them if the others aren't enough.
+  - Too thin: the innermost block of each face that mending all of its layers wouldn't cure. A plugged
+    hole also adds the blocks behind it, as they are.
   - A draft: each inlet that's over the limit.
   - Smoke: the block over a trapped fire, or the outlet that faces the wind. A room that it drifts into
     blames that same block, though its report says where it comes in.

@@ -80,7 +80,9 @@ test "a hut with a heater is a den" {
   block, it serves no room until it's given a facing, and its reason in the JSON is `between_rooms`.
 - **Roofing.** Each cell needs a block that sheds snow somewhere above it.
 - **Insulation.** Each face of a room has the sum of the blocks on a straight line from it to the
-  outdoors or the ground, even across other rooms. Every face has to reach `min_insulation`.
+  outdoors or the ground, even across other rooms. Every face has to reach `min_insulation`. One that
+  doesn't is poorly insulated, or too thin if it still wouldn't with every layer mended that can be
+  improved. Those are two failures, and each gives the worst of its own faces.
 - **Drafts.** The wind has its full speed where it blows straight in from the map's edge, and a
   quarter of it elsewhere outdoors. A draft keeps `leak` percent in each block, and 90% after each
   cell of a room.
@@ -149,7 +151,7 @@ is given what the files and the options say, and the words and the JSON themselv
 Tested on generated cabins and houses, in all four winds, and on ground that may leak or vent smoke:
 - A slow, plain model has to agree on the rooms, their furnishings, every inlet and its speed, the
   speed that each draft's path gives, the smoke, the temperature, the neighbors and their watts, and
-  the reason for each failure.
+  the reason for each failure, and which faces are too thin.
   Where air that has been in a room ties with fresh air at an inlet, it accepts the draft of either.
 - The model also has to agree on which fires need a flue, and that the named places are the blamed
   ones on a shortest way out. With the other blamed places filled, no room's fire may lose its way out.
@@ -163,7 +165,7 @@ Tested on generated cabins and houses, in all four winds, and on ground that may
 |-|-|-|
 | No roof | Blocks that shed snow | It's cured |
 | Poor insulation | Blocks that each meet the limit | It's cured |
-| Poor insulation of a wall with several layers | The best tight material | It's cured, if mending every block would cure it |
+| Poor insulation, with no face too thin | The best tight material | It's cured, whatever the limit |
 | A forbidden furnishing | Taking it away | It's cured |
 | A draft | Tight blocks | The strongest draft is weaker |
 | Trapped smoke | A flue | The smoke gets past that block |

@@ -29,6 +29,9 @@ pub const cabin_types: List<RoomType> = [
   RoomType { name: "nook", needs_roof: false, max_draft: 300 },
 ]
 
+// One block of the best material meets the limits above, so no wall is too thin for those.
+pub const thick_walled = RoomType { name: "vault", min_insulation: 40 }
+
 pub fn cabin(seed: u64) -> Site {
   var rng = random.new(seed)
   margin = rng.below(2)

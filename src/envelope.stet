@@ -108,6 +108,17 @@ pub fn gain(layout: Layout, p: Position) -> Int {
   if layout.building.is_ground(p) { best } else { best - material.insulation }
 }
 
+// What else a face gains once a hole that it ends in is plugged, since its line then goes on. It's
+// none if that leads back into the room.
+pub fn insulation_behind(
+  layout: Layout,
+  room: RoomNumber,
+  hole: Position,
+  outward: Direction,
+) -> Size? {
+  face(layout, room, hole.step(outward), outward, :to_outside, _ => false)?.insulation
+}
+
 // A face as far as the next room, before and after a mend. It's none while it loses no heat.
 pub data MendedFace { room: RoomNumber, before: Face?, after: Face? }
 

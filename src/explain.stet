@@ -94,6 +94,8 @@ fn reason_text(reason: Reason, is_heated: Bool) -> Text {
     :unroofed => "snow gets in from above"
     :poorly_insulated(weakest, least) =>
       "poorly insulated: {weakest} at worst, and it needs {least}"
+    :too_thin(weakest, least) =>
+      "too thin: {weakest} at worst, and it needs {least}, so build it thicker"
     :drafty(speed, most) => "drafty: {speed} cm/s, over the limit of {most}"
     :smoky => "smoky"
     :too_cold(temperature, least) if is_heated => "too cold: {temperature} °C, and it needs {least}"

@@ -47,17 +47,40 @@ fn Mender.weak_layers(self, face: Face) -> List<Position> {
   envelope.layers(@layout, face).filter(p => @can_improve(face, p)).sorted_by(p => -@gain(p))
 }
 
-// `least` is the insulation that the face needs.
-pub fn Mender.for_insulation(self, face: Face, least: Int) -> List<Position> {
-  var lacking = least - face.insulation, blocks = List<Position>()
+// A block or a hole on a face's line, and what mending it would add to the face's insulation.
+type Layer { block: Position, gain: Int }
+
+// `least` is the insulation that the face needs. Returns none if it's too thin to get there.
+pub fn Mender.for_insulation(self, room: Survey, face: Face, least: Int) -> List<Position>? {
+  lacking = least - face.insulation
   if @gain(face.block) >= lacking { return [face.block] }
-  for p in @weak_layers(face) {
-    blocks.push(p)
-    lacking -= @gain(p)
-    if lacking <= 0 { return blocks }
+  var layers =
+    envelope.layers(@layout, face).map(p => Layer { block: p, gain: envelope.gain(@layout, p) })
+  if edit layers.last_where(layer => @layout.at(layer.block) is :outdoors) is some(hole) {
+    hole.gain += envelope.insulation_behind(@layout, room.number, hole.block, face.outward)
+      else lacking
   }
 
-  [face.block]  // No material would do, so this shows where the wall has to be thicker.
+  // A flue that's in use is only blamed if the face can't do without mending it.
+  others = layers.filter(layer => not @flues.has(layer.block))
+  enough_of(others, face, lacking) else enough_of(layers, face, lacking)
+}
+
+// The innermost layer if that makes up what a face lacks, or else as many as it takes, from the
+// weakest.
+fn enough_of(layers: [Layer], face: Face, lacking: Int) -> List<Position>? {
+  if layers.any(layer => layer.block == face.block and layer.gain >= lacking) {
+    return [face.block]
+  }
+
+  var gained = 0, blocks = List<Position>()
+  for layer in layers.filter(layer => layer.gain > 0).sorted_by(layer => -layer.gain) {
+    blocks.push(layer.block)
+    gained += layer.gain
+    if gained >= lacking { return blocks }
+  }
+
+  none
 }
 
 // Wherever a stuck fire's smoke hangs, the same block is blamed as in the fire's own room.

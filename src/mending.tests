@@ -75,7 +75,8 @@ fn expect_mending_helps(site: Site, room: Room, room_type: RoomType, failure: Fa
     == (failure.reason is :too_small(_, _) | :too_large(_, _) | :lacks(_, _, _) | :forbidden(_))
   expect failure.furnishings.is_empty() != (failure.reason is :forbidden(_))
   mended = match failure.reason {
-    :unroofed | :poorly_insulated(_, _) | :drafty(_, _) => with_blocks(site, failure.blocks, log)
+    :unroofed | :poorly_insulated(_, _) | :too_thin(_, _) | :drafty(_, _) =>
+      with_blocks(site, failure.blocks, log)
     :forbidden(_) => without_furnishings(site, failure.furnishings)
     :too_small(_, _) | :too_large(_, _) | :lacks(_, _, _) => return
     :smoky | :too_cold(_, _) | :too_warm(_, _) => return
@@ -89,6 +90,7 @@ table is_cured(mended: Reason, left: Reason) -> Bool {
   :forbidden(kind)        | :forbidden(other)       => kind != other
   :unroofed               | :unroofed               => false
   :poorly_insulated(_, _) | :poorly_insulated(_, _) => false
+  :too_thin(_, _)         | :too_thin(_, _)         => false
   :drafty(before, _)      | :drafty(after, _)       => after < before
   _                       | _                       => true
 }
@@ -370,6 +372,40 @@ test "a weak outer layer is blamed for poor insulation, and not the log inside i
   vault = RoomType { name: "vault", min_insulation: 40 }
   expect judge(hut_with("~."), [vault]).rooms[0].checks[0].failures
     == [Failure { reason: :poorly_insulated(31, 40), blocks: [at(4, 2, 2)] }]
+}
+
+test "a face is only too thin once its best mend falls short" {
+  least = each(56, 57)
+  vault = RoomType { name: "vault", min_insulation: least }
+  failure = judge(hut_with("~."), [vault]).rooms[0].checks[0].failures[0]
+  expect failure.reason == if least == 56 { :poorly_insulated(31, 56) } else { :too_thin(31, 57) }
+  expect failure.blocks.has(at(4, 2, 2)) == (least == 56)
+  expect failure.blocks.has(at(3, 2, 2)) == (least == 57)
+}
+
+test "a hole isn't too thin if the block behind it makes up the rest once it's plugged" {
+  site = site_of("#### ##..\n#..# ##..\n#### ##..", [])
+  vault = RoomType { name: "vault", min_insulation: 56 }
+  failures = judge(site, [vault]).rooms[0].checks[0].failures
+  expect failures[0] == Failure { reason: :poorly_insulated(0, 56), blocks: [at(2, 1, 0)] }
+  expect failures[1].reason == :too_thin(8, 56) and not failures[1].blocks.has(at(2, 1, 0))
+}
+
+test "a flue that's in use is only blamed for poor insulation if the other layers aren't enough" {
+  site = site_of("### ### ### ###\n#.# #.# #f# #+#\n### ### ### ###", [stove(at(1, 1, 0))])
+  least = each(46, 47)
+  vault = RoomType { name: "vault", min_insulation: least }
+  check = judge(site, [vault]).rooms[0].checks[0]
+  expect check.failures[0].reason == :poorly_insulated(18, least)
+  expect check.failures[0].blocks.has(at(1, 1, 2)) == (least == 47)
+}
+
+test "a hole that's too thin is said to need a flue" {
+  site = site_of("### ### ###\n#.# #.# #.#\n### ### ###", [stove(at(1, 1, 0))])
+  vault = RoomType { name: "vault", needs_roof: false, min_insulation: 40 }
+  check = judge(site, [vault]).rooms[0].checks[0]
+  expect check.failures.map(failure => failure.reason) == [:too_thin(0, 40)]
+  expect check.flues.map(advice => advice.blocks) == [[at(1, 1, 2)]]
 }
 
 test "a weak outer layer is blamed for the cold, if the log inside it can't be improved" {

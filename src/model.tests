@@ -3,7 +3,7 @@
 import ./building { Material }
 import ./cabins {
   altered_grooved_hut, cabin, cabin_types, fitted_house, house, overhung_cabin, pillared_cabin,
-  vented_cabin,
+  thick_walled, vented_cabin,
 }
 import ./drafts { Draft }
 import ./furnishings { Furnishing }
@@ -15,6 +15,8 @@ import ./site { Site }
 import ./space { Position }
 
 type Spot = (Int, Int, Int)
+
+const types: List<RoomType> = cabin_types + [thick_walled]
 
 const up: Spot = (0, 0, 1)
 const down: Spot = (0, 0, -1)
@@ -282,19 +284,43 @@ fn Model.is_smoky(self, room: Set<Spot>) -> Bool {
   })
 }
 
-// Each face's insulation, as far as the outside.
-fn Model.insulations(self, room: Set<Spot>) -> List<Int> {
+// A face's innermost block, and its insulation now and with every layer mended that can be
+// improved. That's none if it would then lead back into the room.
+data Wall { innermost: Spot, insulation: Int, mended: Int? }
+
+fn Model.walls(self, room: Set<Spot>) -> List<Wall> {
+  best = Int(@site.building.best_insulation)
   room.keys().flat_map(cell => steps.filter_map(step => {
-    var p = plus(cell, step), insulation = 0
-    while not room.has(p) {
-      insulation += Int(@material(p)?.insulation else 0)
-      if @is_outdoors(p) or @is_ground(p) { return insulation }
-      p = plus(p, step)
+    line = try @line(room, plus(cell, step), step)
+    end = line[line.size - 1]
+    replaced = line.sum(p => max(@insulation(p), if @blocks.has(p) { best } else { 0 }))
+    var mended: Int? = replaced
+
+    // The hole or the ground that it ends in can be plugged or lined, if that's next to a room.
+    if @enclosed.has(plus(end, minus(step))) {
+      behind: List<Spot>? = if @is_ground(end) { [] } else { @line(room, plus(end, step), step) }
+      mended = behind.map(rest => replaced + best + rest.sum(p => @insulation(p)))
     }
 
-    none
+    Wall { innermost: line[0], insulation: line.sum(p => @insulation(p)), mended }
   }))
 }
+
+// The cells on a straight line as far as the outside, or none if it comes back into the room.
+fn Model.line(self, room: Set<Spot>, start: Spot, step: Spot) -> List<Spot>? {
+  var p = start, line = List<Spot>()
+  while not room.has(p) {
+    line.push(p)
+    if @is_outdoors(p) or @is_ground(p) { return line }
+    p = plus(p, step)
+  }
+
+  none
+}
+
+fn Model.insulation(self, p: Spot) -> Int { Int(@material(p)?.insulation else 0) }
+
+fn Wall.is_too_thin(self, least: Int) -> Bool { @mended is some(at_best) and at_best < least }
 
 // What each face of a room, and its strongest draft, loses heat to: a conductance, and either a
 // temperature outside or a cell of another room.
@@ -374,7 +400,7 @@ data Measurements {
   size: Int,
   kinds: List<Text>,
   is_roofed: Bool,
-  insulation: Int,
+  walls: List<Wall>,
   draft: Int,
   is_smoky: Bool,
   temperature: Int,
@@ -391,7 +417,7 @@ fn Model.measure(self, room: Set<Spot>, temperature: Int) -> Measurements {
     size: room.size,
     kinds: contents.map(item => item.kind),
     is_roofed,
-    insulation: @insulations(room).sorted()[0],
+    walls: @walls(room),
     draft,
     is_smoky: @is_smoky(room),
     temperature,
@@ -410,10 +436,14 @@ fn Measurements.reasons(self, rules: RoomType) -> List<Reason> {
 
   reasons += rules.forbids.filter(kind => @kinds.has(kind)).map(kind => Reason.forbidden(kind))
   if rules.needs_roof and not @is_roofed { reasons.push(:unroofed) }
-  if @insulation < rules.min_insulation {
-    reasons.push(:poorly_insulated(@insulation, rules.min_insulation))
+  least_insulation = rules.min_insulation
+  poor = @walls.filter(wall => not wall.is_too_thin(least_insulation)).map(wall => wall.insulation)
+  if poor.min() is some(worst) and worst < least_insulation {
+    reasons.push(:poorly_insulated(worst, least_insulation))
   }
 
+  thin = @walls.filter(wall => wall.is_too_thin(least_insulation)).map(wall => wall.insulation)
+  if thin.min() is some(worst) { reasons.push(:too_thin(worst, least_insulation)) }
   if rules.max_draft is some(most) and @draft > most { reasons.push(:drafty(@draft, most)) }
   if @is_smoky and not rules.allows_smoke { reasons.push(:smoky) }
   if rules.min_temperature is some(least) and @temperature < least {
@@ -440,7 +470,7 @@ fn expect_drafts(model: Model, room: Set<Spot>, drafts: [Draft]) {
 
 fn expect_agreement(site: Site, is_sorted: Bool = false) {
   model = Model(site)
-  var report = shelter.judge(site, cabin_types)
+  var report = shelter.judge(site, types)
   if is_sorted { report.sort() }
   rooms = report.rooms
   expect rooms.flat_map(room => room.cells.map(spot)).sorted() == model.enclosed.keys().sorted()
@@ -462,10 +492,15 @@ fn expect_agreement(site: Site, is_sorted: Bool = false) {
     expect room.neighbors == model.neighbors(spaces, settled, index)
     expect Int(room.verdict.comfort) == [0, 10, 18, 28].count(band => band <= expected.temperature)
 
-    reasons = cabin_types.map(rules => expected.reasons(rules))
+    reasons = types.map(rules => expected.reasons(rules))
     expect room.checks.map(check => check.failures.map(failure => failure.reason)) == reasons
     expect room.verdict.room_type
-      == reasons.find_where(found => found.is_empty()).map(i => cabin_types[i].name)
+      == reasons.find_where(found => found.is_empty()).map(i => types[i].name)
+    for failure in room.checks.flat_map(check => check.failures) {
+      :too_thin(_, least) = failure.reason else continue
+      thin = expected.walls.filter(wall => wall.is_too_thin(least))
+      expect Set.of(failure.blocks.map(spot)) == Set.of(thin.map(wall => wall.innermost))
+    }
   }
 }
 
@@ -552,7 +587,7 @@ fn expect_needed_flues(model: Model, check: Check) {
 // Returns how many flues were named.
 fn expect_right_flues(site: Site) -> Int {
   model = Model(site)
-  checks = shelter.judge(site, cabin_types).rooms.flat_map(room => room.checks)
+  checks = shelter.judge(site, types).rooms.flat_map(room => room.checks)
   for check in checks {
     expect_safe_advice(model, check)
     expect_needed_flues(model, check)

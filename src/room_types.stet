@@ -1,6 +1,7 @@
 // What a room needs to count as a type, and which blocks are to blame if it doesn't.
 import json { Json }
 import ./airflow { Speed }
+import ./envelope { Face }
 import ./furnishings { Furnishing, FurnishingNumber }
 import ./mending { Mender }
 import ./space { Position }
@@ -28,6 +29,7 @@ pub type Reason =
   | forbidden(kind: Text)
   | unroofed
   | poorly_insulated(weakest: Int, least: Int)
+  | too_thin(weakest: Int, least: Int)  // Of the faces that better blocks wouldn't cure.
   | drafty(speed: Int, most: Int)
   | smoky
   | too_cold(temperature: Int, least: Int)
@@ -148,14 +150,7 @@ fn RoomType.shelter_failures(self, room: Survey, mender: Mender) -> List<Failure
     failures.push(blame(:unroofed, room.bare_ceilings))
   }
 
-  thin = room.faces.filter(face => face.insulation < @min_insulation)
-  if thin.min_by(face => face.insulation) is some(weakest) {
-    reason = Reason.poorly_insulated(weakest.insulation, @min_insulation)
-    failures.push(
-      blame(reason, thin.flat_map(face => mender.for_insulation(face, @min_insulation)))
-    )
-  }
-
+  failures += @insulation_failures(room, mender)
   if @max_draft is some(most) {
     strong = room.drafts.filter(draft => draft.speed > most)
     if strong.first() is some(worst) {
@@ -169,6 +164,33 @@ fn RoomType.shelter_failures(self, room: Survey, mender: Mender) -> List<Failure
       .map(smoke => mender.for_smoke(smoke.fire))
     fires = room.smoke.filter(smoke => smoke.cause is :in_floor).map(smoke => smoke.fire)
     failures.push(Failure { ..blame(:smoky, blocks), furnishings: fires })
+  }
+
+  failures
+}
+
+fn RoomType.insulation_failures(self, room: Survey, mender: Mender) -> List<Failure> {
+  claim result.is_empty() == every face in room.faces { face.insulation >= @min_insulation }
+
+  var poor = List<Face>(), thin = List<Face>(), to_mend = List<Position>()
+  for face in room.faces {
+    if face.insulation >= @min_insulation { continue }
+    if mender.for_insulation(room, face, @min_insulation) is some(blocks) {
+      poor.push(face)
+      to_mend.extend(blocks)
+    } else {
+      thin.push(face)
+    }
+  }
+
+  var failures = List<Failure>()
+  if poor.min_by(face => face.insulation) is some(weakest) {
+    failures.push(blame(:poorly_insulated(weakest.insulation, @min_insulation), to_mend))
+  }
+
+  if thin.min_by(face => face.insulation) is some(weakest) {
+    innermost = thin.map(face => face.block)
+    failures.push(blame(:too_thin(weakest.insulation, @min_insulation), innermost))
   }
 
   failures

@@ -1,4 +1,4 @@
-import ./cabins { cabin, cabin_types, fitted_house, vented_cabin }
+import ./cabins { cabin, cabin_types, fitted_house, thick_walled, vented_cabin }
 import ./furnishings { Furnishing, Stray }
 import ./room_types { Failure }
 import ./samples { at, drawn, lattice, log }
@@ -103,13 +103,13 @@ test "neither drafts nor smoke pass through the ground, even if its material let
 }
 
 test "the generated cabins reach every type and every kind of failure" {
-  rooms =
-    List.filled_by(500, seed => judge(cabin(u64(seed)), cabin_types)).flat_map(found => found.rooms)
+  types = [thick_walled] + cabin_types
+  rooms = List.filled_by(500, seed => judge(cabin(u64(seed)), types)).flat_map(found => found.rooms)
   reasons = rooms
     .flat_map(room => room.checks)
     .flat_map(check => check.failures.map(failure => failure.reason))
-  expect Set.of(rooms.map(room => room.verdict.room_type)).size == cabin_types.size + 1
-  expect Set.of(reasons.map(reason => copy "{reason}".cut('(').0)).size == 10
+  expect Set.of(rooms.map(room => room.verdict.room_type)).size == types.size + 1
+  expect Set.of(reasons.map(reason => copy "{reason}".cut('(').0)).size == 11
   expect Set.of(rooms.flat_map(room => room.smoke.map(smoke => smoke.cause))).size == 4
 }
 
