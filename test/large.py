@@ -68,4 +68,6 @@ assert judge(checkerboard) == (SIZE - 2) ** 2 * (SIZE - 1) // 2
 
 # Every stove needs one, even in a wall, except those where two walls meet, which touch no room.
 assert flues(hall_with_smoke_hole) == SIZE**2 - 4
-assert flues(village) == SIZE**2 - (SIZE // 3 + 1) ** 2
+
+# Nor do those in the walls between two huts, which serve neither. Each hut has 4 cells of floor.
+assert flues(village) == 4 * (SIZE // 3) ** 2 + 4 * 2 * (SIZE // 3)
