@@ -47,6 +47,16 @@ const sides: List<Direction> = [:up, :down, :north, :east, :south, :west]
 // Of several rooms, it's the largest. It's none if those tie and are all beside the block, since
 // only the wind could choose between them in a way that turns with the building.
 fn cell_served_from(layout: Layout, block: Position) -> Position? {
+  claim if result is some(p) {
+    touch(block, p) and layout.room_at(p) is not none and wins(layout, block, p)
+  }
+
+  claim if result is none {
+    every p: Position {
+      if touch(block, p) and layout.room_at(p) is not none { not wins(layout, block, p) }
+    }
+  }
+
   var found: Position? = none, most_cells = 0, is_tied = false
   for side in sides {
     p = block.step(side)
@@ -62,6 +72,19 @@ fn cell_served_from(layout: Layout, block: Position) -> Position? {
   }
 
   if is_tied { none } else { found }
+}
+
+// Whether a cell's room is larger than each other one that a block touches, or as large and on a
+// better side of it.
+spec fn wins(layout: Layout, block: Position, p: Position) -> Bool {
+  every q: Position {
+    if touch(block, q) and layout.room_at(p) is some(own) and layout.room_at(q) is some(other) {
+      own == other
+        or layout.rooms[own].size > layout.rooms[other].size
+        or (layout.rooms[own].size == layout.rooms[other].size
+          and (p.z > block.z or (p.z < block.z and q.z == block.z)))
+    }
+  }
 }
 
 // Whether one that serves no room would serve one if it had a facing to choose it by.
@@ -88,11 +111,12 @@ pub spec fn Furnishing.reaches(self, building: Building, cells: [Position]) -> B
 }
 
 // Whether these cells are more than the others, or as many and better placed.
-pub spec fn Furnishing.prefers(self, cells: [Position], others: [Position]) -> Bool {
+spec fn Furnishing.prefers(self, cells: [Position], others: [Position]) -> Bool {
   cells.size > others.size or (cells.size == others.size and @rank_of(cells) > @rank_of(others))
 }
 
-spec fn Furnishing.rank_of(self, cells: [Position]) -> Int {
+// In a tie, a room above wins, and then one below.
+pub spec fn Furnishing.rank_of(self, cells: [Position]) -> Int {
   if any p in cells { is_step(@at, :up, p) } {
     2
   } else if any p in cells { is_step(@at, :down, p) } {
@@ -125,7 +149,29 @@ internal fn Furnishing.room(self, layout: Layout) -> RoomNumber? {
     (result == room) == @serves(layout.building, layout.rooms, room)
   }
 
+  prove every room in 0..layout.rooms.size {
+    if @is_set_into(layout.building) and @facing is none {
+      @serves(layout.building, layout.rooms, room) == any p: Position {
+        touch(@at, p) and layout.room_at(p) == room and wins(layout, @at, p)
+      }
+    }
+  } by {
+    serves_the_winner(self, layout, room)
+  }
+
   layout.room_at(@front(layout))
+}
+
+proof fn serves_the_winner(furnishing: Furnishing, layout: Layout, room: RoomNumber) {
+  spec at = furnishing.at
+
+  require room < layout.rooms.size
+
+  claim if furnishing.is_set_into(layout.building) and furnishing.facing is none {
+    furnishing.serves(layout.building, layout.rooms, room) == any p: Position {
+      touch(at, p) and layout.room_at(p) == room and wins(layout, at, p)
+    }
+  }
 }
 
 // Whether `numbers` lists each furnishing that serves a room once, and nothing else.
@@ -214,11 +260,10 @@ pub fn strays(layout: Layout, furnishings: [Furnishing]) -> List<Stray> {
         == Int(furnishings[n].serves_none(layout.building, layout.rooms))
     }
 
+    if furnishing.room(layout) is not none { continue }
     front = furnishing.front(layout)
-    prove (layout.room_at(front) is none) == furnishing.serves_none(layout.building, layout.rooms)
-
     reason: StrayReason = match layout.at(front) {
-      :room(_) => continue
+      :room(_) => panic("it would serve that room")
       :block(_) if furnishing.is_between_rooms(layout) => :between_rooms(front)
       :block(_) => :walled_in(front)
       :outdoors => {

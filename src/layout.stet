@@ -1,7 +1,7 @@
 // Divides the enclosed air into rooms. Two cells of it that share a face are in the same room.
 import ./building { Building, Material }
 import ./grid { Grid }
-import ./outdoors { Outdoors }
+import ./outdoors { Outdoors, is_enclosed }
 import ./space { Direction, Flood, Position, are_joined, has_no_repeats, is_step, touch }
 
 pub type RoomNumber = Size
@@ -33,12 +33,8 @@ pub type Layout {
   claim rooms_are_apart(@numbers)
 
 pub fn Layout.new(building: Building) -> Layout {
-  spec enclosed_air = Outdoors(building).enclosed_air(building)
   claim identical(result.building, building)
-
-  claim every p: Position {
-    (result.room_at(p) is not none) == (enclosed_air.bounds.has(p) and enclosed_air.at(p))
-  }
+  claim every p: Position { (result.room_at(p) is not none) == is_enclosed(building, p) }
 
   outdoors = Outdoors(building)
   enclosed = outdoors.enclosed_air(building)

@@ -65,3 +65,9 @@ pub fn Outdoors.enclosed_air(self, building: Building) -> Grid<Bool> {
 
   Grid.filled_by(building.cells.bounds, p => building.at(p) is :air and not @touches(p))
 }
+
+// It's only for the claims, since it finds all of the outdoors again.
+internal fn is_enclosed(building: Building, p: Position) -> Bool {
+  enclosed = Outdoors(building).enclosed_air(building)
+  enclosed.bounds.has(p) and enclosed.at(p)
+}

@@ -363,13 +363,18 @@ pub proof fn turning_keeps_furnishings(report: Report, site: Site, turns: Turns)
   claim report.turned(turns).places_furnishings(site.furnishings, site.building)
 
   after = report.turned(turns)
-  prove every i, room in report.rooms {
-    every number, furnishing in site.furnishings {
-      furnishing.reaches(site.building, after.rooms[i].cells)
-        == before.furnishings[number].reaches(before.building, room.cells)
+  prove every number, furnishing in site.furnishings {
+    every i in 0..report.rooms.size {
+      furnishing.serves(site.building, after.cells_by_room(), i)
+        == before.furnishings[number].serves(before.building, report.cells_by_room(), i)
     }
   } by {
-    turning_keeps_serving(furnishing, room.cells, before.building, site.building, turns)
+    turning_keeps_serving(furnishing, report, before.building, site.building, turns)
+  }
+
+  prove every number, furnishing in site.furnishings {
+    furnishing.serves_none(site.building, after.cells_by_room())
+      == before.furnishings[number].serves_none(before.building, report.cells_by_room())
   }
 
   prove every number in 0..site.furnishings.size {
@@ -380,14 +385,44 @@ pub proof fn turning_keeps_furnishings(report: Report, site: Site, turns: Turns)
 
 proof fn turning_keeps_serving(
   furnishing: Furnishing,
+  report: Report,
+  before: Building,
+  after: Building,
+  turns: Turns,
+) {
+  spec unturned = furnishing.turned(undoing(turns))
+  spec rooms = report.cells_by_room()
+  spec turned_rooms = report.turned(turns).cells_by_room()
+
+  require is_turned(before, after, turns)
+
+  claim every i in 0..report.rooms.size {
+    furnishing.serves(after, turned_rooms, i) == unturned.serves(before, rooms, i)
+  }
+
+  prove turned_rooms.size == rooms.size
+  prove every i, cells in rooms {
+    turned_rooms[i].size == cells.size
+      and furnishing.reaches(after, turned_rooms[i]) == unturned.reaches(before, cells)
+      and furnishing.rank_of(turned_rooms[i]) == unturned.rank_of(cells)
+  } by {
+    turning_keeps_reach(furnishing, cells, before, after, turns)
+  }
+}
+
+proof fn turning_keeps_reach(
+  furnishing: Furnishing,
   cells: List<Position>,
   before: Building,
   after: Building,
   turns: Turns,
 ) {
+  spec unturned = furnishing.turned(undoing(turns))
+
   require is_turned(before, after, turns)
-  claim furnishing.reaches(after, turned_all(cells, turns))
-    == furnishing.turned(undoing(turns)).reaches(before, cells)
+
+  claim furnishing.reaches(after, turned_all(cells, turns)) == unturned.reaches(before, cells)
+  claim furnishing.rank_of(turned_all(cells, turns)) == unturned.rank_of(cells)
 }
 
 // `report` is about the site as it was before it was turned by `turns`.

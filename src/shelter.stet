@@ -5,7 +5,7 @@ import ./flues { WaysOut }
 import ./furnishings
 import ./layout { Layout }
 import ./mending { Mender }
-import ./outdoors { Outdoors }
+import ./outdoors { is_enclosed }
 import ./report { Check, Report, Room, Verdict }
 import ./room_types { RoomType, places_to_fill }
 import ./site as sites { Site }
@@ -21,7 +21,7 @@ pub fn judge(site: Site, room_types: [RoomType]) -> Report {
   // Every enclosed air cell belongs to exactly one room, and no other cell belongs to any.
   spec to_north = undoing(site.wind.from.bearing())
   claim every p: Position {
-    result.has_room_at(p) == is_enclosed(site.turned(to_north), p.turned(to_north))
+    result.has_room_at(p) == is_enclosed(site.turned(to_north).building, p.turned(to_north))
   }
 
   claim result.shares_no_cell() and result.lists_cells_once()
@@ -66,11 +66,6 @@ fn measured(site: Site) -> List<Survey> {
   survey.of_rooms(layout, site.furnishings, winds, site.temperatures)
 }
 
-fn is_enclosed(site: Site, p: Position) -> Bool {
-  enclosed = Outdoors(site.building).enclosed_air(site.building)
-  enclosed.bounds.has(p) and enclosed.at(p)
-}
-
 // Rotating the building and the wind together never changes a verdict.
 pub proof fn turning_changes_no_verdict(site: Site, room_types: [RoomType], turns: Turns) {
   claim if judge(site, room_types) returns before
@@ -93,7 +88,7 @@ pub proof fn turning_changes_no_verdict(site: Site, room_types: [RoomType], turn
 
 fn judge_in_north_wind(site: Site, room_types: [RoomType]) -> Report {
   require site.wind.from == :north
-  claim every p: Position { result.has_room_at(p) == is_enclosed(site, p) }
+  claim every p: Position { result.has_room_at(p) == is_enclosed(site.building, p) }
   claim result.shares_no_cell() and result.lists_cells_once()
   claim result.rooms_are_joined() and result.rooms_are_apart()
   claim result.drafts_are_traced(site.building)
