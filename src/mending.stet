@@ -61,9 +61,11 @@ pub fn Mender.for_insulation(self, room: Survey, face: Face, least: Int) -> List
       else lacking
   }
 
+  blocks = try enough_of(layers, face, lacking)
+  if not blocks.any(p => @flues.has(p)) { return blocks }
+
   // A flue that's in use is only blamed if the face can't do without mending it.
-  others = layers.filter(layer => not @flues.has(layer.block))
-  enough_of(others, face, lacking) else enough_of(layers, face, lacking)
+  enough_of(layers.filter(layer => not @flues.has(layer.block)), face, lacking) else blocks
 }
 
 // The innermost layer if that makes up what a face lacks, or else as many as it takes, from the
