@@ -82,7 +82,8 @@ test "a hut with a heater is a den" {
 - **Insulation.** Each face of a room has the sum of the blocks on a straight line from it to the
   outdoors or the ground, even across other rooms. Every face has to reach `min_insulation`. One that
   doesn't is poorly insulated, or too thin if it still wouldn't with every layer mended that can be
-  improved. Those are two failures, and each gives the worst of its own faces.
+  improved. Those are two failures, `poorly_insulated` and `too_thin`, and each gives the worst of its
+  own faces.
 - **Drafts.** The wind has its full speed where it blows straight in from the map's edge, and a
   quarter of it elsewhere outdoors. A draft keeps `leak` percent in each block, and 90% after each
   cell of a room.
@@ -127,9 +128,10 @@ and doesn't panic, is only tested. So is the blame: which blocks are named, and 
 - Turning the building, its furnishings and the wind together by quarter turns changes no room's
   type, comfort or temperature.
 - Each furnishing is listed exactly once, by the room that it stands in. If it's set into a block of
-  the map, it's listed by the room that it faces, or with no facing, by a room on one of the block's six
-  sides. If there's no such room, and only then, it's listed as serving none. Which of several rooms is
-  chosen, and the reason that's given for serving none, are only tested.
+  the map, it's listed by the room that it faces, or with no facing, by the largest room on the block's
+  six sides. In a tie that's the one above, or else the one below. If that leaves no room or several,
+  and only then, it's listed as serving none. So the wind has no say in it, given the same rooms. That the
+  wind doesn't change the rooms, and the reason that's given for serving none, are only tested.
 - A room gets the first type whose requirements its measurements meet, and each type that it doesn't
   meet has at least one failure. Measuring its roof, insulation, drafts, smoke and temperature is
   only tested, and so is what each failure says.
