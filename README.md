@@ -105,15 +105,27 @@ test "a hut with a heater is a den" {
   improve it by a degree. The library takes that material from the legend. [NOTES.md](NOTES.md) says
   what's blamed for each failure. A failure lists the `blocks` to mend, by position, and the
   `furnishings` to take away, by their place in the list that was given.
-- **The limit of 100 rooms.** A mend is judged with every room settled again. But where more than 100
-  rooms are joined as neighbors, only the nearer ones are settled, and a mend is passed over unless it's
-  sure to gain a degree. So what's blamed still helps, but may be more blocks than it takes, or none.
-  That also goes for a plug that would join a room to such a house.
 - **Flues.** Suppose that all that's blamed for a type, other than for smoke, were filled with blocks
   that pass no smoke. A fire needs a flue if it serves a room, its smoke gets out now, and it then
   wouldn't. Each check lists those in `flues`, with the `fire`'s number, and as `blocks` the blamed
   places on its shortest way out. The text gives them after the type's failures, as in
   `Use a flue at (1,1,2): the stove at (1,1,0) needs that way out`.
+
+## Known limits
+
+- A flue that's in use counts as a layer that can be improved, even if the rulebook has no better flue.
+  So a player may be told both to mend it for poor insulation and to use a flue there.
+- A fire in a thick ceiling has its own block blamed first, though only the one above needs the flue. In
+  a roof one block thick, it needs no flue.
+- A temperature may blame nothing where some other mend would help, as for a plank behind a cracked log.
+- Walls that face each other across a narrow roofless gap, in a U-shaped room, needn't meet
+  `min_insulation`.
+- Smoke that has a way out bothers nobody, so it may cross a bedroom unnoticed.
+- Nothing can be set into the ground under the map. To put a hearth in the floor, draw the floor as a layer.
+- Where drafts tie, an inlet's speed can depend on the empty air around the map.
+- Where more than 100 rooms are joined as neighbors, or a plug would join a room to such a house, a mend
+  is judged with only the nearer rooms settled again. It's passed over unless it's sure to gain a degree.
+  So what's blamed for a temperature still helps, but may be more blocks than it takes, or none.
 
 ## What's proved, and what's tested
 

@@ -439,7 +439,7 @@ fn blamed_for_smoke(rooms: [Room]) -> Set<Position> {
   Set.of(failures.filter(failure => failure.reason is :smoky).flat_map(failure => failure.blocks))
 }
 
-// Rule 15. Each round puts in a new flue, so they come to an end. Returns how many rooms smoke
+// Rule 6. Each round puts in a new flue, so they come to an end. Returns how many rooms smoke
 // drifted into on the way.
 fn expect_flues_clear_the_smoke(take site: Site) -> Int {
   site.wind.speed = 0
@@ -471,7 +471,7 @@ test "in a calm, flues in all that's blamed for smoke clear it on a fixed run" {
   expect drifts >= 100
 }
 
-// Rule 16. Returns how many fires were said to need a flue.
+// Rule 7. Returns how many fires were said to need a flue.
 fn expect_advised_flues_work(take site: Site) -> Int {
   site.wind.speed = 0
   checks = judge(site, cabin_types).rooms.flat_map(room => room.checks)

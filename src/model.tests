@@ -552,7 +552,7 @@ fn blamed_apart_from_smoke(check: Check) -> Set<Position> {
   Set.of(others.flat_map(failure => failure.blocks))
 }
 
-// Rules 7 and 8.
+// Rule 7.
 fn expect_safe_advice(model: Model, check: Check) {
   blamed = blamed_apart_from_smoke(check)
   spared = Set.of(check.flues.flat_map(flue => flue.blocks))
