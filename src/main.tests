@@ -2,6 +2,7 @@
 import tasks
 import server/scenarios { CommandResult, run_command, start_command, write_file }
 import ./report { Report }
+import ./samples { layers_of }
 
 const sample_rules: Str = embed "../samples/rules.json"
 const sample_cabin: Str = embed "../samples/cabin.json"
@@ -13,6 +14,61 @@ fn with_tool(scene: fn()) {
     files: [("rules", sample_rules), ("cabin", sample_cabin)],
     scene,
   )
+}
+
+// What the command prints for these two files, which it has to accept.
+fn printed(rules: Str, building: Str, options: Str = "") -> Text {
+  write_file("rules", rules)
+  write_file("cabin", building)
+  ran = run_command("rules cabin {options}")
+  expect ran.exit_code == 0
+  ran.stdout
+}
+
+// The sample rulebook, with any room types in place of its own, and with any more materials and
+// kinds of furnishing.
+fn rules_file(room_types: Str = "", materials: Str = "", kinds: Str = "") -> Text {
+  var rules = copy sample_rules
+  if not room_types.is_empty() {
+    rules = "{sample_rules.cut_text(`"room_types"`).0}\"room_types\": [{room_types}]}"
+  }
+
+  for (opening, added) in [(`"materials": {`, materials), (`"furnishings": {`, kinds)] {
+    if not added.is_empty() { rules = rules.replace(opening, "{opening}{added},") }
+  }
+
+  rules
+}
+
+const bedroom: Str = """
+  \{
+    "name": "bedroom", "needs": \{"bed": 1}, "min_cells": 12, "min_insulation": 8,
+    "max_draft": 50, "min_temperature": 16, "max_temperature": 27
+  }
+  """
+
+const bedroom_rules: Text = rules_file(bedroom)
+
+const stove_and_bed: Str = `{"kind": "stove", "at": [1, 1, 0]}, {"kind": "bed", "at": [3, 3, 0]}`
+
+// The map's layers are drawn side by side. It stands on earth, and the wind is from the north.
+fn building_file(
+  picture: Str,
+  furnishings: Str = stove_and_bed,
+  speed: Int = 4,
+  air: Int = -20,
+  buried_layers: Int = 0,
+) -> Text {
+  """
+    \{
+      "ground": "earth",
+      "buried_layers": {buried_layers},
+      "layers": {json.encode(layers_of(picture))},
+      "furnishings": [{furnishings}],
+      "wind": \{"from": "north", "speed": {speed}},
+      "temperatures": \{"air": {air}, "ground": 4}
+    }
+    """
 }
 
 test "the cabin isn't a bedroom while the wind blows at its crack" with scenarios {
@@ -49,12 +105,12 @@ test "the options replace the file's wind" with scenarios {
 
 test "--json prints the whole report" with scenarios {
   with_tool(() => {
-    printed = run_command("rules cabin --json").stdout
+    output = run_command("rules cabin --json").stdout
     rules = rulebook.parse(sample_rules)
     var expected = shelter.judge(plan.parse(sample_cabin, rules).site, rules.room_types)
     expected.sort()
-    expect json.decode_strict<Report>(printed) == expected
-    expect printed.contains(
+    expect json.decode_strict<Report>(output) == expected
+    expect output.contains(
       `{"room_type":"bedroom","failures":[{"reason":{"drafty":[100,50]},"blocks":[[4,2,0]],"furnishings":[]}],"flues":[]}`
     )
   })
@@ -88,74 +144,74 @@ test "a forbidden furnishing and a heater are blamed by name" with scenarios {
 test "a block that lets the warmth in is named, and not the next room's stove that's set into it"
     with scenarios {
   with_tool(() => {
-    write_file(
-      "larder",
+    building = building_file(
       """
-        \{
-          "ground": "earth",
-          "layers": [["#####", "#.=.w", "#####"], ["ttttt", "ttttt", "ttttt"]],
-          "furnishings": [
-            \{"kind": "shelf", "at": [1, 1, 0]},
-            \{"kind": "stove", "at": [2, 1, 0], "facing": "east"}
-          ],
-          "wind": \{"from": "north", "speed": 0},
-          "temperatures": \{"air": 30, "ground": 4}
-        }
+        ##### ttttt
+        #.=.w ttttt
+        ##### ttttt
         """,
+      `{"kind": "shelf", "at": [1, 1, 0]}, {"kind": "stove", "at": [2, 1, 0], "facing": "east"}`,
+      speed: 0,
+      air: 30,
     )
-    expect run_command("rules larder").stdout
+    expect printed(sample_rules, building)
       .contains("over the limit of 8\n        plank at (2,1,0)\n")
   })
 }
 
-// What the command prints for a calm summer's day, with candles added to the rulebook.
-fn printed_for(layers: Str, furnishings: Str) -> Text {
-  write_file("rules", sample_rules.replace(`"bed": {},`, `"bed": {}, "candle": {"heat": 1},`))
-  write_file(
-    "hut",
-    """
-      \{
-        "ground": "earth",
-        "layers": {layers},
-        "furnishings": [{furnishings}],
-        "wind": \{"from": "north", "speed": 0},
-        "temperatures": \{"air": 30, "ground": 4}
-      }
-      """,
-  )
-  run_command("rules hut").stdout
-}
+const candle_rules: Text = rules_file(kinds: `"candle": {"heat": 1}`)
 
 test "a stove is blamed for the warmth, even if a candle shares its cell" with scenarios {
   with_tool(() => {
-    printed = printed_for(
-      `[["###", "#.#", "###"], ["###", "#f#", "###"]]`,
-      ["candle", "stove", "shelf"]
-        .map(kind => "\{\"kind\": \"{kind}\", \"at\": [1, 1, 0]}")
-        .join(","),
+    building = building_file(
+      """
+        ### ###
+        #.# #f#
+        ### ###
+        """,
+      """
+        \{"kind": "candle", "at": [1, 1, 0]},
+        \{"kind": "stove", "at": [1, 1, 0]},
+        \{"kind": "shelf", "at": [1, 1, 0]}
+        """,
+      speed: 0,
+      air: 30,
     )
-    expect printed.ends_with("limit of 8\n        candle at (1,1,0)\n        stove at (1,1,0)\n")
+    expect printed(candle_rules, building)
+      .ends_with("limit of 8\n        candle at (1,1,0)\n        stove at (1,1,0)\n")
   })
 }
 
 test "a block that lets the warmth in is named, and not the candle that's set into it"
     with scenarios {
   with_tool(() => {
-    printed = printed_for(
-      `[["###", "#.=", "###"], ["###", "###", "###"]]`,
+    building = building_file(
+      """
+        ### ###
+        #.= ###
+        ### ###
+        """,
       `{"kind": "shelf", "at": [1, 1, 0]}, {"kind": "candle", "at": [2, 1, 0], "facing": "west"}`,
+      speed: 0,
+      air: 30,
     )
-    expect printed.ends_with("limit of 8\n        plank at (2,1,0)\n")
+    expect printed(candle_rules, building).ends_with("limit of 8\n        plank at (2,1,0)\n")
   })
 }
 
 test "a fire in the floor is named for its smoke, and not the block that holds it" with scenarios {
   with_tool(() => {
-    printed = printed_for(
-      `[["####", "##.#", "####"], ["####", "#.##", "####"], ["####", "####", "####"]]`,
+    building = building_file(
+      """
+        #### #### ####
+        ##.# #.## ####
+        #### #### ####
+        """,
       `{"kind": "bed", "at": [1, 1, 1]}, {"kind": "stove", "at": [1, 1, 0], "facing": "east"}`,
+      speed: 0,
+      air: 30,
     )
-    expect printed.contains("    - smoky\n        stove at (1,1,0)\n")
+    expect printed(sample_rules, building).contains("    - smoky\n        stove at (1,1,0)\n")
   })
 }
 
@@ -181,47 +237,6 @@ test "the door and the window aren't blamed for the cold in a cabin that has no 
   })
 }
 
-// A rulebook with only the bedroom.
-fn bedroom_rules(min_insulation: Int = 8) -> Text {
-  (materials_and_furnishings, _) = sample_rules.cut_text(`"room_types"`)
-  """
-    {materials_and_furnishings}"room_types": [\{
-      "name": "bedroom", "needs": \{"bed": 1}, "min_cells": 12, "min_insulation": {min_insulation},
-      "max_draft": 50, "min_temperature": 16, "max_temperature": 27
-    }]}
-    """
-}
-
-const stove_and_bed: Str = `{"kind": "stove", "at": [1, 1, 0]}, {"kind": "bed", "at": [3, 3, 0]}`
-
-// A building's file, from a map whose layers are drawn side by side. The wind is from the north.
-fn winter_cabin(
-  picture: Str,
-  furnishings: Str = stove_and_bed,
-  speed: Int = 4,
-  air: Int = -20,
-) -> Text {
-  rows = picture.lines().map(line => line.words().map(word => copy word))
-  layers = List.filled_by(rows[0].size, z => rows.map(row => row[z]))
-  """
-    \{
-      "ground": "earth",
-      "layers": {json.encode(layers)},
-      "furnishings": [{furnishings}],
-      "wind": \{"from": "north", "speed": {speed}},
-      "temperatures": \{"air": {air}, "ground": 4}
-    }
-    """
-}
-
-fn printed_as_bedroom(building: Str, min_insulation: Int = 8, options: Str = "") -> Text {
-  write_file("rules", bedroom_rules(min_insulation))
-  write_file("cabin", building)
-  ran = run_command("rules cabin {options}")
-  expect ran.exit_code == 0
-  ran.stdout
-}
-
 const with_smoke_hole: Str = """
   ##### ##### ttttt
   #...# #...# t.ttt
@@ -232,8 +247,8 @@ const with_smoke_hole: Str = """
 
 test "a smoke hole that's blamed is said to need a flue" with scenarios {
   with_tool(() => {
-    building = winter_cabin(with_smoke_hole)
-    expect printed_as_bedroom(building) == """
+    building = building_file(with_smoke_hole)
+    expect printed(bedroom_rules, building) == """
       Wind from the north at 4 m/s, air -20 °C, ground 4 °C
 
       Room 1: no type, cold (9 °C)
@@ -259,14 +274,14 @@ test "a smoke hole that's blamed is said to need a flue" with scenarios {
 
 test "the top of an open chimney is said to need a flue" with scenarios {
   with_tool(() => {
-    building = winter_cabin("""
+    building = building_file("""
       ##### ##### ttttt .#... .#...
       #...# #...# t.ttt #.#.. #.#..
       #...# w...# ttttt .#... .#...
       #...# #...# ttttt ..... .....
       ##D## ##D## ttttt ..... .....
       """)
-    expect printed_as_bedroom(building) == """
+    expect printed(bedroom_rules, building) == """
       Wind from the north at 4 m/s, air -20 °C, ground 4 °C
 
       Room 1: no type, cold (8 °C)
@@ -292,8 +307,9 @@ test "the top of an open chimney is said to need a flue" with scenarios {
 
 test "a working flue that's blamed for poor insulation is said to need a flue" with scenarios {
   with_tool(() => {
-    building = winter_cabin(with_smoke_hole.replace("t.t", "tft"))
-    expect printed_as_bedroom(building, min_insulation: 13) == """
+    building = building_file(with_smoke_hole.replace("t.t", "tft"))
+    rules = rules_file(bedroom.replace(`"min_insulation": 8`, `"min_insulation": 13`))
+    expect printed(rules, building) == """
       Wind from the north at 4 m/s, air -20 °C, ground 4 °C
 
       Room 1: no type, warm (22 °C)
@@ -315,14 +331,14 @@ test "a working flue that's blamed for poor insulation is said to need a flue" w
 
 test "a fire that would keep another way out needs no flue" with scenarios {
   with_tool(() => {
-    building = winter_cabin("""
+    building = building_file("""
       ##### ##### ttttt
       #...# #...# t.ttt
       #...# w...# ttttt
       #...# #...# tttft
       ##D## ##D## ttttt
       """)
-    expect printed_as_bedroom(building) == """
+    expect printed(bedroom_rules, building) == """
       Wind from the north at 4 m/s, air -20 °C, ground 4 °C
 
       Room 1: no type, cold (9 °C)
@@ -347,12 +363,12 @@ test "a fire that would keep another way out needs no flue" with scenarios {
 
 test "each fire is told of its own shortest way out, and not of the empty doorway" with scenarios {
   with_tool(() => {
-    building = winter_cabin(
+    building = building_file(
       with_smoke_hole.replace("D", "."),
       stove_and_bed + `, {"kind": "stove", "at": [2, 1, 0]}`,
       air: -30,
     )
-    expect printed_as_bedroom(building) == """
+    expect printed(bedroom_rules, building) == """
       Wind from the north at 4 m/s, air -30 °C, ground 4 °C
 
       Room 1: no type, chilly (13 °C)
@@ -379,7 +395,7 @@ test "each fire is told of its own shortest way out, and not of the empty doorwa
 
 test "a room is told of the flue that the stove next door needs" with scenarios {
   with_tool(() => {
-    building = winter_cabin(
+    building = building_file(
       """
         ######### ######### ttttttttt
         #...#...# #...f...# tttttt.tt
@@ -389,7 +405,7 @@ test "a room is told of the flue that the stove next door needs" with scenarios 
         """,
       stove_and_bed.replace("[3, 3, 0]", "[7, 3, 0]"),
     )
-    expect printed_as_bedroom(building) == """
+    expect printed(bedroom_rules, building) == """
       Wind from the north at 4 m/s, air -20 °C, ground 4 °C
 
       Room 1: no type, warm (19 °C)
@@ -424,7 +440,7 @@ test "a room is told of the flue that the stove next door needs" with scenarios 
 
 test "a fire whose smoke is blown back already needs no flue" with scenarios {
   with_tool(() => {
-    building = winter_cabin(
+    building = building_file(
       """
         ##### #.### ttttt
         #...# #...# ttttt
@@ -434,7 +450,7 @@ test "a fire whose smoke is blown back already needs no flue" with scenarios {
         """,
       speed: 6,
     )
-    expect printed_as_bedroom(building) == """
+    expect printed(bedroom_rules, building) == """
       Wind from the north at 6 m/s, air -20 °C, ground 4 °C
 
       Room 1: no type, freezing (-4 °C)
@@ -460,7 +476,7 @@ test "a fire whose smoke is blown back already needs no flue" with scenarios {
 
 test "--json lists the flues last in each check" with scenarios {
   with_tool(() => {
-    expect printed_as_bedroom(winter_cabin(with_smoke_hole), options: "--json")
+    expect printed(bedroom_rules, building_file(with_smoke_hole), "--json")
       == [
         `{"rooms":[{"verdict":{"comfort":"cold","temperature":9},`,
         `"cells":[[1,1,0],[2,1,0],[3,1,0],[1,2,0],[2,2,0],[3,2,0],[1,3,0],[2,3,0],[3,3,0],`,
@@ -482,9 +498,9 @@ test "--json lists the flues last in each check" with scenarios {
 
 test "a type that's dismissed in one line only has its flues in the JSON" with scenarios {
   with_tool(() => {
-    building = winter_cabin(with_smoke_hole, `{"kind": "stove", "at": [1, 1, 0]}`)
-    expect printed_as_bedroom(building).ends_with("Doesn't count as bedroom: it has no bed\n")
-    expect printed_as_bedroom(building, options: "--json")
+    building = building_file(with_smoke_hole, `{"kind": "stove", "at": [1, 1, 0]}`)
+    expect printed(bedroom_rules, building).ends_with("Doesn't count as bedroom: it has no bed\n")
+    expect printed(bedroom_rules, building, "--json")
       .contains(`"flues":[{"fire":0,"blocks":[[1,1,2]]}]`)
   })
 }
@@ -492,34 +508,26 @@ test "a type that's dismissed in one line only has its flues in the JSON" with s
 test "a long flue's places are listed in reading order, and counted after the sixth"
     with scenarios {
   with_tool(() => {
-    building = winter_cabin(
+    building = building_file(
       """
         ########### ########### ttttttttttt
-        ########.## ffffffff.## ttttttttttt
+        ########.## vvvvvvvv.## ttttttttttt
         ########### ########### ttttttttttt
         """,
       `{"kind": "stove", "at": [8, 1, 0]}, {"kind": "bed", "at": [8, 1, 0]}`,
     )
-    write_file("cabin", building)
-    write_file(
-      "rules",
-      bedroom_rules(270).replace(`"f", "insulation": 12,`, `"f", "insulation": 0, "leak": 1,`),
+    rules = rules_file(
+      bedroom.replace(`"min_insulation": 8`, `"min_insulation": 270`),
+      `"vent": {"symbol": "v", "insulation": 0, "leak": 1, "sheds_snow": true, "vents_smoke": true}`,
     )
-    expect run_command("rules cabin").stdout.lines().last()
+    expect printed(rules, building).lines().last()
       == "    Use a flue at (0,1,1) (1,1,1) (2,1,1) (3,1,1) (4,1,1) (5,1,1) and 2 more: "
         + "the stove at (8,1,0) needs that way out"
   })
 }
 
-// Like `printed_as_bedroom`, with a grate among the materials.
-fn printed_with_grates(building: Str, options: Str = "") -> Text {
-  grate = `"grate": {"symbol": "g", "insulation": 0, "leak": 100}`
-  write_file("rules", bedroom_rules().replace(`"materials": {`, `"materials": {` + grate + ","))
-  write_file("cabin", building)
-  ran = run_command("rules cabin {options}")
-  expect ran.exit_code == 0
-  ran.stdout
-}
+const grate_rules: Text =
+  rules_file(bedroom, `"grate": {"symbol": "g", "insulation": 0, "leak": 100}`)
 
 const kitchen_and_bedroom: Str = """
   ######### ######### ttttttttt
@@ -534,8 +542,8 @@ const two_stoves: Str = `{"kind": "stove", "at": [1, 1, 0]}, {"kind": "stove", "
 
 test "a kitchen warms the bedroom behind its inner door" with scenarios {
   with_tool(() => {
-    building = winter_cabin(kitchen_and_bedroom, "{two_stoves}, {far_bed}", air: -18)
-    expect printed_with_grates(building) == """
+    building = building_file(kitchen_and_bedroom, "{two_stoves}, {far_bed}", air: -18)
+    expect printed(bedroom_rules, building) == """
       Wind from the north at 4 m/s, air -18 °C, ground 4 °C
 
       Room 1: no type, hot (48 °C)
@@ -561,7 +569,7 @@ test "a kitchen warms the bedroom behind its inner door" with scenarios {
 
 test "a grate lets warm air into the bedroom" with scenarios {
   with_tool(() => {
-    building = winter_cabin(
+    building = building_file(
       """
         ######### ######### ttttttttt
         #...#...# #...g...# tfttttttt
@@ -572,7 +580,7 @@ test "a grate lets warm air into the bedroom" with scenarios {
       "{two_stoves}, {far_bed}",
       air: -18,
     )
-    expect printed_with_grates(building) == """
+    expect printed(grate_rules, building) == """
       Wind from the north at 4 m/s, air -18 °C, ground 4 °C
 
       Room 1: no type, hot (34 °C)
@@ -595,8 +603,8 @@ test "a grate lets warm air into the bedroom" with scenarios {
 
 test "--json lists the neighbors last in each room" with scenarios {
   with_tool(() => {
-    building = winter_cabin(kitchen_and_bedroom, "{two_stoves}, {far_bed}")
-    expect printed_with_grates(building, "--wind south --json")
+    building = building_file(kitchen_and_bedroom, "{two_stoves}, {far_bed}")
+    expect printed(bedroom_rules, building, "--wind south --json")
       == [
         `{"rooms":[{"verdict":{"comfort":"hot","temperature":45},"cells":[[1,1,0],[2,1,0],[3,1,`,
         `0],[1,2,0],[2,2,0],[3,2,0],[1,3,0],[2,3,0],[3,3,0],[1,1,1],[2,1,1],[3,1,1],[1,2,1],[2,`,
@@ -619,7 +627,7 @@ test "--json lists the neighbors last in each room" with scenarios {
 
 test "a cellar's warmth is blamed on the planks under a hot cabin" with scenarios {
   with_tool(() => {
-    building = winter_cabin(
+    building = building_file(
       """
         eeeee ##### ##### ##### ttttt
         e...e #===# #...# #...# tfttt
@@ -629,19 +637,15 @@ test "a cellar's warmth is blamed on the planks under a hot cabin" with scenario
         """,
       `{"kind": "shelf", "at": [2, 2, 0]}, {"kind": "stove", "at": [1, 1, 2]}`,
       air: -15,
+      buried_layers: 1,
     )
-    (materials_and_furnishings, _) = sample_rules.cut_text(`"room_types"`)
-    write_file(
-      "rules",
-      """
-        {materials_and_furnishings}"room_types": [\{
-          "name": "food cellar", "needs": \{"shelf": 1}, "forbids": ["stove"], "max_draft": 50,
-          "min_temperature": 0, "max_temperature": 8
-        }]}
-        """,
-    )
-    write_file("cabin", building.replace(`"layers"`, `"buried_layers": 1, "layers"`))
-    expect run_command("rules cabin").stdout == """
+    rules = rules_file("""
+      \{
+        "name": "food cellar", "needs": \{"shelf": 1}, "forbids": ["stove"], "max_draft": 50,
+        "min_temperature": 0, "max_temperature": 8
+      }
+      """)
+    expect printed(rules, building) == """
       Wind from the north at 4 m/s, air -15 °C, ground 4 °C
 
       Room 1: no type, chilly (13 °C)
@@ -666,7 +670,7 @@ test "a cellar's warmth is blamed on the planks under a hot cabin" with scenario
 
 test "a room between two others has a line for each" with scenarios {
   with_tool(() => {
-    building = winter_cabin(
+    building = building_file(
       """
         ############ ############ tttttttttttt
         #.D...gD...# #.#...##...# ttttttttttft
@@ -678,7 +682,7 @@ test "a room between two others has a line for each" with scenarios {
       speed: 2,
       air: -15,
     )
-    expect printed_with_grates(building, "--wind east") == """
+    expect printed(grate_rules, building, "--wind east") == """
       Wind from the east at 2 m/s, air -15 °C, ground 4 °C
 
       Room 1: no type, freezing (-1 °C)
@@ -709,8 +713,8 @@ test "a room between two others has a line for each" with scenarios {
 
 test "there's no line for 0 W, and no rounding below the air and the ground" with scenarios {
   with_tool(() => {
-    building = winter_cabin(kitchen_and_bedroom, far_bed, air: 4)
-    expect printed_with_grates(building) == """
+    building = building_file(kitchen_and_bedroom, far_bed, air: 4)
+    expect printed(bedroom_rules, building) == """
       Wind from the north at 4 m/s, air 4 °C, ground 4 °C
 
       Room 1: no type, cold (4 °C)
@@ -726,13 +730,13 @@ test "there's no line for 0 W, and no rounding below the air and the ground" wit
           - too cold: 4 °C with no heat, and it needs 16
 
       """
-    expect printed_with_grates(building, "--json").contains(`"neighbors":[{"room":1,"watts":0}]`)
+    expect printed(bedroom_rules, building, "--json").contains(`"neighbors":[{"room":1,"watts":0}]`)
   })
 }
 
 test "the wall to a colder room is blamed for the cold" with scenarios {
   with_tool(() => {
-    building = winter_cabin(
+    building = building_file(
       """
         ######### ######### ttttttttt
         #...=...# #...=...# tfttttttt
@@ -743,7 +747,7 @@ test "the wall to a colder room is blamed for the cold" with scenarios {
       stove_and_bed,
       air: -32,
     )
-    expect printed_with_grates(building) == """
+    expect printed(bedroom_rules, building) == """
       Wind from the north at 4 m/s, air -32 °C, ground 4 °C
 
       Room 1: no type, chilly (14 °C)
@@ -768,7 +772,7 @@ test "the wall to a colder room is blamed for the cold" with scenarios {
 
 test "rooms with the outdoors between them aren't neighbors" with scenarios {
   with_tool(() => {
-    building = winter_cabin(
+    building = building_file(
       """
         ##### ##### ttttt
         #...# #...# tfttt
@@ -784,7 +788,7 @@ test "rooms with the outdoors between them aren't neighbors" with scenarios {
         """,
       `{"kind": "stove", "at": [1, 1, 0]}, {"kind": "bed", "at": [3, 8, 0]}`,
     )
-    expect printed_with_grates(building) == """
+    expect printed(bedroom_rules, building) == """
       Wind from the north at 4 m/s, air -20 °C, ground 4 °C
 
       Room 1: no type, warm (22 °C)
@@ -806,28 +810,9 @@ test "rooms with the outdoors between them aren't neighbors" with scenarios {
   })
 }
 
-// What the command prints for a building that's dug in, with only a cellar in the rulebook.
-fn printed_as_cellar(building: Str, options: Str = "") -> Text {
-  with_lamp = sample_rules.replace(`"bed": {},`, `"bed": {}, "lamp": {"heat": 20},`)
-  (materials_and_furnishings, _) = with_lamp.cut_text(`"room_types"`)
-  write_file(
-    "rules",
-    """
-      {materials_and_furnishings}"room_types": [\{
-        "name": "food cellar", "needs": \{"shelf": 2}, "forbids": ["stove"],
-        "max_draft": 50, "min_temperature": 0, "max_temperature": 8
-      }]}
-      """,
-  )
-  write_file("cellar", building.replace(`"layers"`, `"buried_layers": 2, "layers"`))
-  ran = run_command("rules cellar {options}")
-  expect ran.exit_code == 0
-  ran.stdout
-}
-
 test "a stove in a wall heats the room without a facing" with scenarios {
   with_tool(() => {
-    building = winter_cabin(
+    building = building_file(
       """
         ##### ##### ttttt
         #...# #...# tfttt
@@ -837,7 +822,7 @@ test "a stove in a wall heats the room without a facing" with scenarios {
         """,
       `{"kind": "stove", "at": [0, 1, 0]}, {"kind": "bed", "at": [3, 3, 0]}`,
     )
-    expect printed_as_bedroom(building) == """
+    expect printed(bedroom_rules, building) == """
       Wind from the north at 4 m/s, air -20 °C, ground 4 °C
 
       Room 1: bedroom, warm (22 °C)
@@ -852,7 +837,7 @@ test "a stove in a wall heats the room without a facing" with scenarios {
 
 test "a hearth in the floor heats the room above it" with scenarios {
   with_tool(() => {
-    building = winter_cabin(
+    building = building_file(
       """
         ##### ##### ##### ttttt
         ##### #...# #...# tfttt
@@ -863,7 +848,7 @@ test "a hearth in the floor heats the room above it" with scenarios {
       `{"kind": "stove", "at": [2, 2, 0]}, {"kind": "bed", "at": [3, 3, 1]}`,
       air: -30,
     )
-    expect printed_as_bedroom(building) == """
+    expect printed(bedroom_rules, building) == """
       Wind from the north at 4 m/s, air -30 °C, ground 4 °C
 
       Room 1: bedroom, warm (22 °C)
@@ -878,7 +863,7 @@ test "a hearth in the floor heats the room above it" with scenarios {
 
 test "a hearth's smoke is trapped under the roof, and a bed in a wall still counts" with scenarios {
   with_tool(() => {
-    building = winter_cabin(
+    building = building_file(
       """
         ##### ##### ##### ttttt
         ##### #...# #...# ttttt
@@ -889,7 +874,7 @@ test "a hearth's smoke is trapped under the roof, and a bed in a wall still coun
       `{"kind": "stove", "at": [2, 2, 0]}, {"kind": "bed", "at": [4, 3, 1]}`,
       air: -32,
     )
-    expect printed_as_bedroom(building) == """
+    expect printed(bedroom_rules, building) == """
       Wind from the north at 4 m/s, air -32 °C, ground 4 °C
 
       Room 1: no type, warm (22 °C)
@@ -906,9 +891,19 @@ test "a hearth's smoke is trapped under the roof, and a bed in a wall still coun
   })
 }
 
+const cellar_rules: Text = rules_file(
+  """
+    \{
+      "name": "food cellar", "needs": \{"shelf": 2}, "forbids": ["stove"],
+      "max_draft": 50, "min_temperature": 0, "max_temperature": 8
+    }
+    """,
+  kinds: `"lamp": {"heat": 20}`,
+)
+
 test "--json lists shelves in the walls and a lamp in the ceiling with their room" with scenarios {
   with_tool(() => {
-    building = winter_cabin(
+    building = building_file(
       """
         eeeee eeeee ttttt
         e...e e...e ttttt
@@ -921,8 +916,9 @@ test "--json lists shelves in the walls and a lamp in the ceiling with their roo
         \{"kind": "lamp", "at": [2, 1, 2]}
         """,
       air: -10,
+      buried_layers: 2,
     )
-    expect printed_as_cellar(building, "--json")
+    expect printed(cellar_rules, building, "--json")
       == `{"rooms":[{"verdict":{"room_type":"food cellar","comfort":"cold","temperature":3},`
         + `"cells":[[1,1,0],[2,1,0],[3,1,0],[1,2,0],[2,2,0],[3,2,0],`
         + `[1,1,1],[2,1,1],[3,1,1],[1,2,1],[2,2,1],[3,2,1]],`
@@ -935,7 +931,7 @@ test "--json lists shelves in the walls and a lamp in the ceiling with their roo
 
 test "a stove in a wall is blamed at its own position" with scenarios {
   with_tool(() => {
-    building = winter_cabin(
+    building = building_file(
       """
         eeeee eeeee ttttt
         e...e e...e tfttt
@@ -944,8 +940,9 @@ test "a stove in a wall is blamed at its own position" with scenarios {
         """,
       `{"kind": "shelf", "at": [3, 2, 0]}, {"kind": "stove", "at": [1, 0, 0]}`,
       air: -10,
+      buried_layers: 2,
     )
-    expect printed_as_cellar(building) == """
+    expect printed(cellar_rules, building) == """
       Wind from the north at 4 m/s, air -10 °C, ground 4 °C
 
       Room 1: no type, hot (38 °C)
@@ -964,7 +961,7 @@ test "a stove in a wall is blamed at its own position" with scenarios {
 
 test "a stove in a pillar uses the flue over one of its sides" with scenarios {
   with_tool(() => {
-    building = winter_cabin(
+    building = building_file(
       """
         ####### ttttttt
         #.....# ttttttt
@@ -976,7 +973,7 @@ test "a stove in a pillar uses the flue over one of its sides" with scenarios {
       `{"kind": "stove", "at": [3, 3, 0]}, {"kind": "bed", "at": [1, 1, 0]}`,
       air: -35,
     )
-    expect printed_as_bedroom(building) == """
+    expect printed(bedroom_rules, building) == """
       Wind from the north at 4 m/s, air -35 °C, ground 4 °C
 
       Room 1: no type, chilly (11 °C)
@@ -995,7 +992,7 @@ test "a stove in a pillar uses the flue over one of its sides" with scenarios {
 test "nothing serves a room through a second block, across an edge or against its facing"
     with scenarios {
   with_tool(() => {
-    building = winter_cabin(
+    building = building_file(
       """
         ####### ####### ttttttt
         ####### ####### ttttttt
@@ -1011,7 +1008,7 @@ test "nothing serves a room through a second block, across an edge or against it
         """,
       air: -8,
     )
-    expect printed_as_bedroom(building) == """
+    expect printed(bedroom_rules, building) == """
       Wind from the north at 4 m/s, air -8 °C, ground 4 °C
 
       Room 1: no type, freezing (-3 °C)
@@ -1030,7 +1027,7 @@ test "nothing serves a room through a second block, across an edge or against it
 
 test "a stove in a wall is said to need a flue" with scenarios {
   with_tool(() => {
-    building = winter_cabin(
+    building = building_file(
       """
         ##### ##### ttttt
         #...# #...# t.ttt
@@ -1041,7 +1038,7 @@ test "a stove in a wall is said to need a flue" with scenarios {
       `{"kind": "stove", "at": [1, 0, 0]}, {"kind": "bed", "at": [3, 3, 0]}`,
       air: -8,
     )
-    expect printed_as_bedroom(building) == """
+    expect printed(bedroom_rules, building) == """
       Wind from the north at 4 m/s, air -8 °C, ground 4 °C
 
       Room 1: no type, warm (18 °C)
@@ -1063,23 +1060,9 @@ test "a stove in a wall is said to need a flue" with scenarios {
   })
 }
 
-// The sample rulebook, with just one room type.
-fn rules_for(room_type: Str) -> Text {
-  (materials_and_furnishings, _) = sample_rules.cut_text(`"room_types"`)
-  "{materials_and_furnishings}\"room_types\": [{room_type}]}"
-}
-
-fn printed_by(rules: Str, building: Str, options: Str = "") -> Text {
-  write_file("rules", rules)
-  write_file("cabin", building)
-  ran = run_command("rules cabin {options}")
-  expect ran.exit_code == 0
-  ran.stdout
-}
-
 test "a fireplace heats the cabin, and not its chimney" with scenarios {
   with_tool(() => {
-    building = winter_cabin(
+    building = building_file(
       """
         ####### ####### ttttttt .###... .###...
         ####### ##.#### tt.tttt .#.#... .#.#...
@@ -1091,7 +1074,7 @@ test "a fireplace heats the cabin, and not its chimney" with scenarios {
       `{"kind": "stove", "at": [2, 1, 0]}, {"kind": "bed", "at": [4, 4, 0]}`,
       air: -18,
     )
-    expect printed_by(sample_rules, building) == """
+    expect printed(sample_rules, building) == """
       Wind from the north at 4 m/s, air -18 °C, ground 4 °C
 
       Room 1: bedroom, warm (19 °C)
@@ -1118,7 +1101,7 @@ test "a fireplace heats the cabin, and not its chimney" with scenarios {
 test "a ceiling lamp serves the room below a tiny attic, and a hearth the one above its equal"
     with scenarios {
   with_tool(() => {
-    building = winter_cabin(
+    building = building_file(
       """
         eeeee ##### ##### ttttt ttttt ttttt
         e...e ##### #...# ttttt ttttt ttttt
@@ -1129,11 +1112,13 @@ test "a ceiling lamp serves the room below a tiny attic, and a hearth the one ab
       `{"kind": "lamp", "at": [2, 2, 3]}, {"kind": "brazier", "at": [1, 1, 1]}`,
       speed: 0,
       air: -8,
+      buried_layers: 1,
     )
-    rules = rules_for(`{"name": "den", "needs": {"lamp": 1, "brazier": 1}}`)
-      .replace(`"bed": {},`, `"lamp": {"heat": 20}, "brazier": {"heat": 400},`)
-    dug_in = building.replace(`"layers"`, `"buried_layers": 1, "layers"`)
-    expect printed_by(rules, dug_in) == """
+    rules = rules_file(
+      `{"name": "den", "needs": {"lamp": 1, "brazier": 1}}`,
+      kinds: `"lamp": {"heat": 20}, "brazier": {"heat": 400}`,
+    )
+    expect printed(rules, building) == """
       Wind from the north at 0 m/s, air -8 °C, ground 4 °C
 
       Room 1: no type, chilly (11 °C)
@@ -1158,7 +1143,7 @@ test "a ceiling lamp serves the room below a tiny attic, and a hearth the one ab
 
 test "a stove between twin rooms serves neither in any wind, and asks for a facing" with scenarios {
   with_tool(() => {
-    building = winter_cabin(
+    building = building_file(
       """
         ######### ######### ttttttttt
         #...#...# #...#...# tttfttttt
@@ -1174,7 +1159,7 @@ test "a stove between twin rooms serves neither in any wind, and asks for a faci
       air: -18,
     )
     wind = each("west", "north")
-    expect printed_by(sample_rules, building, "--wind {wind}") == """
+    expect printed(sample_rules, building, "--wind {wind}") == """
       Wind from the {wind} at 4 m/s, air -18 °C, ground 4 °C
 
       Room 1: no type, freezing (-8 °C)
@@ -1206,7 +1191,7 @@ test "a stove between twin rooms serves neither in any wind, and asks for a faci
 test "both storeys blame the roof that traps the smoke, and not the flue between them"
     with scenarios {
   with_tool(() => {
-    building = winter_cabin(
+    building = building_file(
       """
         ##### ##### ##### ##### ##### ttttt
         #...# #...# ##### #...# #...# ttttt
@@ -1221,8 +1206,8 @@ test "both storeys blame the roof that traps the smoke, and not the flue between
         """,
       speed: 0,
     )
-    rules = rules_for(`{"name": "bedroom", "needs": {"bed": 1}}`)
-    expect printed_by(rules, building) == """
+    rules = rules_file(`{"name": "bedroom", "needs": {"bed": 1}}`)
+    expect printed(rules, building) == """
       Wind from the north at 0 m/s, air -20 °C, ground 4 °C
 
       Room 1: no type, warm (26 °C)
@@ -1249,7 +1234,7 @@ test "both storeys blame the roof that traps the smoke, and not the flue between
 
 test "both storeys blame the outlet that the smoke is blown back at" with scenarios {
   with_tool(() => {
-    building = winter_cabin(
+    building = building_file(
       """
         ##### ##### ##### ##### ##f## ttttt
         #...# #...# ##### #...# #...# ttttt
@@ -1264,8 +1249,8 @@ test "both storeys blame the outlet that the smoke is blown back at" with scenar
         """,
       speed: 6,
     )
-    rules = rules_for(`{"name": "bedroom", "needs": {"bed": 1}}`)
-    expect printed_by(rules, building) == """
+    rules = rules_file(`{"name": "bedroom", "needs": {"bed": 1}}`)
+    expect printed(rules, building) == """
       Wind from the north at 6 m/s, air -20 °C, ground 4 °C
 
       Room 1: no type, warm (26 °C)
@@ -1292,7 +1277,7 @@ test "both storeys blame the outlet that the smoke is blown back at" with scenar
 
 test "smoke doesn't get out by a hole in the floor of an overhang" with scenarios {
   with_tool(() => {
-    building = winter_cabin(
+    building = building_file(
       """
         ..##### ..##### ####### ####### ttttttt
         ..#...# ..#...# #...### #.....# ttttttt
@@ -1302,7 +1287,7 @@ test "smoke doesn't get out by a hole in the floor of an overhang" with scenario
       `{"kind": "stove", "at": [3, 1, 0]}, {"kind": "bed", "at": [5, 2, 0]}`,
       speed: 0,
     )
-    expect printed_by(sample_rules, building) == """
+    expect printed(sample_rules, building) == """
       Wind from the north at 0 m/s, air -20 °C, ground 4 °C
 
       Room 1: no type, cold (6 °C)
@@ -1325,7 +1310,7 @@ test "smoke doesn't get out by a hole in the floor of an overhang" with scenario
 
 test "walls that no material would cure are said to be too thin" with scenarios {
   with_tool(() => {
-    building = winter_cabin(
+    building = building_file(
       """
         #####. #####. tttttt
         #...== #...== tttttt
@@ -1336,8 +1321,8 @@ test "walls that no material would cure are said to be too thin" with scenarios 
       speed: 0,
       air: -8,
     )
-    rules = rules_for(`{"name": "den", "min_insulation": 40}`)
-    expect printed_by(rules, building) == """
+    rules = rules_file(`{"name": "den", "min_insulation": 40}`)
+    expect printed(rules, building) == """
       Wind from the north at 0 m/s, air -8 °C, ground 4 °C
 
       Room 1: no type, freezing (-4 °C)
@@ -1356,7 +1341,7 @@ test "walls that no material would cure are said to be too thin" with scenarios 
 
 test "--json gives the reasons for thin walls and for a furnishing between rooms" with scenarios {
   with_tool(() => {
-    building = winter_cabin(
+    building = building_file(
       """
         ##### ttttt
         #.#.# ttttt
@@ -1366,8 +1351,8 @@ test "--json gives the reasons for thin walls and for a furnishing between rooms
       speed: 0,
       air: -8,
     )
-    rules = rules_for(`{"name": "den", "min_insulation": 40}`)
-    expect printed_by(rules, building, "--json")
+    rules = rules_file(`{"name": "den", "min_insulation": 40}`)
+    expect printed(rules, building, "--json")
       == `{"rooms":[{"verdict":{"comfort":"freezing","temperature":-3},`
         + `"cells":[[1,1,0]],"furnishings":[],"drafts":[],"smoke":[],`
         + `"checks":[{"room_type":"den","failures":[`
@@ -1407,13 +1392,13 @@ test "a reader that goes away ends the tool with 141" with scenarios {
 
 // Changes one byte of the two files, or cuts one short there.
 test "a damaged file is judged or refused" (in_rules: Bool, position: u16, new_byte: u8?) {
-  var rules_file = copy sample_rules.bytes, cabin_file = copy sample_cabin.bytes
-  edit damaged = if in_rules { rules_file } else { cabin_file }
+  var rules_bytes = copy sample_rules.bytes, cabin_bytes = copy sample_cabin.bytes
+  edit damaged = if in_rules { rules_bytes } else { cabin_bytes }
   index = Int(position) % damaged.size
   if new_byte is some(byte) { damaged[index] = byte } else { damaged.truncate(index) }
   _ = tasks.isolated(limits: tasks.Limits { cpu: :total(5s), memory: 1 << 28 }, () => {
-    rules = rulebook.parse(rules_file) catch _ { return 0 }
-    built = plan.parse(cabin_file, rules) catch _ { return 0 }
+    rules = rulebook.parse(rules_bytes) catch _ { return 0 }
+    built = plan.parse(cabin_bytes, rules) catch _ { return 0 }
     explain.lines(shelter.judge(built.site, rules.room_types), built, rules.room_types).size
   })
 }

@@ -22,11 +22,12 @@ pub const legend: Map<Char, Material> = Map.of_pairs([
 pub fn at(x: Int, y: Int, z: Int) -> Position { Position { x, y, z } }
 
 // Reads a map whose layers are drawn side by side, with the lowest on the left.
-pub fn drawn(picture: Str) -> Building {
+pub fn layers_of(picture: Str) -> List<List<Text>> {
   rows = picture.lines().map(line => line.words().map(word => copy word))
-  layers = List.filled_by(rows[0].size, z => rows.map(row => row[z]))
-  Building.from_layers(layers, legend, earth)
+  List.filled_by(rows[0].size, z => rows.map(row => row[z]))
 }
+
+pub fn drawn(picture: Str) -> Building { Building.from_layers(layers_of(picture), legend, earth) }
 
 pub fn layout_of(picture: Str) -> Layout {
   building = drawn(picture)
