@@ -105,6 +105,46 @@ test "the options replace the file's wind" with scenarios {
   })
 }
 
+test "a room is told which types it's the wrong size for, and which it would also count as"
+    with scenarios {
+  with_tool(() => {
+    building = building_file(
+      """
+        #### #### tttt
+        #..# #..# tftt
+        #..# #..# tttt
+        #D## #D## tttt
+        """,
+      `{"kind": "sauna stove", "at": [1, 1, 0]}, {"kind": "bench", "at": [2, 2, 0]}`,
+      air: -6,
+    )
+    rules = rules_file("""
+      \{"name": "hall", "min_cells": 9},
+      \{"name": "closet", "max_cells": 7},
+      \{
+        "name": "sauna", "needs": \{"sauna stove": 1, "bench": 1}, "max_cells": 24,
+        "min_insulation": 8, "max_draft": 50, "min_temperature": 60
+      },
+      \{"name": "shed", "min_cells": 8, "max_cells": 8}
+      """)
+    expect printed(rules, building, "--wind south --speed 1") == """
+      Wind from the south at 1 m/s, air -6 °C, ground 4 °C
+
+      Room 1: sauna, hot (60 °C)
+        8 cells, starting at (1,1,0)
+        Has sauna stove at (1,1,0), bench at (2,2,0)
+        Draft of 5 cm/s through the door at (1,3,0): from (1,4,0), 2 north
+        Draft of 5 cm/s through the door at (1,3,1): from (1,4,1), 2 north
+        Doesn't count as hall:
+          - too small: 8 of the 9 cells that it needs
+        Doesn't count as closet:
+          - too large: 8 cells, over the limit of 7
+        Would also count as shed
+
+      """
+  })
+}
+
 test "--json prints the whole report" with scenarios {
   with_tool(() => {
     output = run_command("rules cabin --json").stdout
@@ -126,6 +166,20 @@ test "a file that's missing or wrong is named, with exit code 2" with scenarios 
     expect run_command("rules bad") == CommandResult {
       exit_code: 2,
       stderr: "shelter: bad: no material has the symbol '?', which is at (3,2,1)\n",
+    }
+  })
+}
+
+test "a rulebook with a type that no room could meet is refused" with scenarios {
+  with_tool(() => {
+    write_file(
+      "rules",
+      rules_file(`{"name": "larder", "needs": {"shelf": 1}, "forbids": ["shelf"]}`),
+    )
+    write_file("cabin", building_file("#", "", air: -8))
+    expect run_command("rules cabin") == CommandResult {
+      exit_code: 2,
+      stderr: "shelter: rules: no room can count as larder: it both needs and forbids shelf\n",
     }
   })
 }

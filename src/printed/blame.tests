@@ -35,6 +35,36 @@ test "walls that no material would cure are said to be too thin" with scenarios 
   })
 }
 
+test "a hole is only poorly insulated if the block behind it would make up the rest"
+    with scenarios {
+  with_tool(() => {
+    building = building_file(
+      """
+        #### ##..
+        #..# ##..
+        #### ##..
+        """,
+      "",
+      speed: 0,
+      air: -8,
+    )
+    rules = rules_file(`{"name": "vault", "min_insulation": 60, "needs_roof": false}`)
+    expect printed(rules, building) == """
+      Wind from the north at 0 m/s, air -8 °C, ground 4 °C
+
+      Room 1: no type, freezing (-7 °C)
+        1 cell, starting at (1,1,0)
+        Doesn't count as vault:
+          - poorly insulated: 0 at worst, and it needs 60
+              hole at (2,1,0)
+          - too thin: 8 at worst, and it needs 60, so build it thicker
+              earth at (1,1,-1)
+              log at (1,0,0) (0,1,0) (1,2,0) (1,1,1)
+
+      """
+  })
+}
+
 test "--json gives the reasons for thin walls and for a furnishing between rooms" with scenarios {
   with_tool(() => {
     building = building_file(

@@ -96,6 +96,49 @@ test "a working flue that's blamed for poor insulation is said to need a flue" w
   })
 }
 
+test "a flue is only blamed for poor insulation if mending the grate over it isn't enough"
+    with scenarios {
+  with_tool(() => {
+    building = building_file(
+      """
+        ##### ##### ttttt .....
+        ##### ##### ttttt .....
+        ##.## ##.## ttftt ..g..
+        ##### ##### ttttt .....
+        ##### ##### ttttt .....
+        """,
+      `{"kind": "stove", "at": [2, 2, 0]}`,
+      speed: 0,
+      air: -8,
+    )
+    rules = rules_file(
+      `{"name": "vault", "min_insulation": 48}, {"name": "den", "min_insulation": 47}`,
+      `"grate": {"symbol": "g", "insulation": 0, "leak": 100, "vents_smoke": true}`,
+    )
+    expect printed(rules, building) == """
+      Wind from the north at 0 m/s, air -8 °C, ground 4 °C
+
+      Room 1: no type, hot (221 °C)
+        2 cells, starting at (2,2,0)
+        Has stove at (2,2,0)
+        Doesn't count as vault:
+          - poorly insulated: 12 at worst, and it needs 48
+              flue at (2,2,2)
+              grate at (2,2,3)
+          - too thin: 8 at worst, and it needs 48, so build it thicker
+              earth at (2,2,-1)
+          Use a flue at (2,2,2) (2,2,3): the stove at (2,2,0) needs that way out
+        Doesn't count as den:
+          - poorly insulated: 12 at worst, and it needs 47
+              grate at (2,2,3)
+          - too thin: 8 at worst, and it needs 47, so build it thicker
+              earth at (2,2,-1)
+          Use a flue at (2,2,3): the stove at (2,2,0) needs that way out
+
+      """
+  })
+}
+
 test "a stove in a wall is said to need a flue" with scenarios {
   with_tool(() => {
     building = building_file(

@@ -287,6 +287,44 @@ test "a stove between twin rooms serves neither in any wind, and asks for a faci
   })
 }
 
+test "a larger cellar wins over the room above, and a tiny attic doesn't break a tie"
+    with scenarios {
+  with_tool(() => {
+    building = building_file(
+      """
+        eeeeeee ####### ####### ttttttt ttttttt
+        e...eee ####### #..#..# ttt.ttt ttttttt
+        eeeeeee ####### ####### ttttttt ttttttt
+        """,
+      `{"kind": "lamp", "at": [1, 1, 1]}, {"kind": "bed", "at": [3, 1, 2]}`,
+      speed: 0,
+      air: -8,
+      buried_layers: 1,
+    )
+    rules = rules_file(`{"name": "den", "needs": {"lamp": 1}}`, kinds: `"lamp": {"heat": 20}`)
+    expect printed(rules, building, "--wind west --json")
+      == [
+        `{"rooms":[{"verdict":{"room_type":"den","comfort":"cold","temperature":5},`,
+        `"cells":[[1,1,0],[2,1,0],[3,1,0]],"furnishings":[0],"drafts":[],"smoke":[],`,
+        `"checks":[{"room_type":"den","failures":[],"flues":[]}],"neighbors":[{"room":1,`,
+        `"watts":-7},{"room":3,"watts":-2}]},{"verdict":{"comfort":"freezing",`,
+        `"temperature":-5},"cells":[[1,1,2],[2,1,2]],"furnishings":[],"drafts":[],"smoke":[],`,
+        `"checks":[{"room_type":"den","failures":[{"reason":{"lacks":["lamp",0,1]},"blocks":[],`,
+        `"furnishings":[]}],"flues":[]}],"neighbors":[{"room":0,"watts":7},{"room":2,`,
+        `"watts":0}]},{"verdict":{"comfort":"freezing","temperature":-6},`,
+        `"cells":[[4,1,2],[5,1,2]],"furnishings":[],"drafts":[],"smoke":[],`,
+        `"checks":[{"room_type":"den","failures":[{"reason":{"lacks":["lamp",0,1]},"blocks":[],`,
+        `"furnishings":[]}],"flues":[]}],"neighbors":[{"room":1,`,
+        `"watts":0}]},{"verdict":{"comfort":"freezing","temperature":-7},"cells":[[3,1,3]],`,
+        `"furnishings":[],"drafts":[],"smoke":[],"checks":[{"room_type":"den",`,
+        `"failures":[{"reason":{"lacks":["lamp",0,1]},"blocks":[],"furnishings":[]}],`,
+        `"flues":[]}],"neighbors":[{"room":0,"watts":2}]}],"strays":[{"furnishing":1,`,
+        `"reason":{"between_rooms":[3,1,2]}}]}`,
+        "\n",
+      ].join("")
+  })
+}
+
 test "a stove that's set into a wall the wrong way round is said to face the outdoors"
     with scenarios {
   with_tool(() => {
@@ -305,5 +343,37 @@ test "a cabin with no roof has no room, and its furnishings say why" with scenar
       "The stove at (1,1,0) serves no room: it's outdoors, with a way to the open sky from (1,1,0), 1 south",
       "The bed at (3,3,0) serves no room: it's under the open sky",
     ]
+  })
+}
+
+test "with a wall down, each furnishing gives its own reason for serving no room" with scenarios {
+  with_tool(() => {
+    building = building_file(
+      """
+        #####. #####. ttttt.
+        #...#. #...#. tfttt.
+        #..... w..... ttttt.
+        #..... #..... ttttt.
+        ##D##. ##D##. ttttt.
+        """,
+      """
+        \{"kind": "bed", "at": [3, 3, 0]},
+        \{"kind": "bench", "at": [5, 0, 0]},
+        \{"kind": "shelf", "at": [3, 3, 2], "facing": "east"},
+        \{"kind": "stove", "at": [0, 2, 0], "facing": "east"}
+        """,
+      air: -8,
+    )
+    expect printed(sample_rules, building) == """
+      Wind from the north at 4 m/s, air -8 °C, ground 4 °C
+
+      No air is enclosed, so there are no rooms.
+
+      The bed at (3,3,0) serves no room: it's outdoors, with a way to the open sky from (3,3,0), 2 east
+      The bench at (5,0,0) serves no room: it's under the open sky
+      The shelf at (3,3,2) serves no room: it's walled in by the turf at (4,3,2)
+      The stove at (0,2,0) serves no room: it faces the outdoors, with a way to the open sky from (1,2,0), 4 east
+
+      """
   })
 }

@@ -95,6 +95,40 @@ test "smoke doesn't get out by a hole in the floor of an overhang" with scenario
   })
 }
 
+test "smoke drifts into another room through a hole in the floor of an overhang" with scenarios {
+  with_tool(() => {
+    building = building_file(
+      """
+        ..### ..### ##### ##### ttttt
+        ..#.# ..#.# #...# #.### ttttt
+        ..### ..### ##### ##### ttttt
+        """,
+      `{"kind": "stove", "at": [3, 1, 0]}, {"kind": "bed", "at": [1, 1, 3]}`,
+      speed: 0,
+      air: -8,
+    )
+    rules = rules_file(`{"name": "bedroom", "needs": {"bed": 1}}`)
+    expect printed(rules, building) == """
+      Wind from the north at 0 m/s, air -8 °C, ground 4 °C
+
+      Room 1: no type, hot (58 °C)
+        4 cells, starting at (3,1,0)
+        Has stove at (3,1,0)
+        Smoke from the stove at (3,1,0) is trapped under the log at (3,1,3)
+        Doesn't count as bedroom: it has no bed
+
+      Room 2: no type, freezing (-8 °C)
+        1 cell, starting at (1,1,3)
+        Has bed at (1,1,3)
+        Smoke from the stove at (3,1,0) drifts in through the hole at (1,1,2)
+        Doesn't count as bedroom:
+          - smoky
+              log at (3,1,3)
+
+      """
+  })
+}
+
 test "both storeys blame the roof that traps the smoke, and not the flue between them"
     with scenarios {
   with_tool(() => {
@@ -195,5 +229,39 @@ test "a fire in the floor is named for its smoke, and not the block that holds i
       air: 30,
     )
     expect printed(sample_rules, building).contains("    - smoky\n        stove at (1,1,0)\n")
+  })
+}
+
+test "smoke from a fire in the floor is said to rise out of its block" with scenarios {
+  with_tool(() => {
+    building = building_file(
+      """
+        ##### ##### ttttt
+        ##..# #.### ttttt
+        ##### ##### ttttt
+        """,
+      `{"kind": "stove", "at": [1, 1, 0], "facing": "east"}, {"kind": "bed", "at": [1, 1, 1]}`,
+      speed: 0,
+      air: -8,
+    )
+    rules = rules_file(`{"name": "bedroom", "needs": {"bed": 1}}`)
+    expect printed(rules, building) == """
+      Wind from the north at 0 m/s, air -8 °C, ground 4 °C
+
+      Room 1: no type, hot (166 °C)
+        2 cells, starting at (2,1,0)
+        Has stove at (1,1,0)
+        Smoke from the stove at (1,1,0) is trapped under the log at (2,1,1)
+        Doesn't count as bedroom: it has no bed
+
+      Room 2: no type, freezing (-7 °C)
+        1 cell, starting at (1,1,1)
+        Has bed at (1,1,1)
+        Smoke from the stove at (1,1,0) rises out of the log at (1,1,0)
+        Doesn't count as bedroom:
+          - smoky
+              stove at (1,1,0)
+
+      """
   })
 }
