@@ -5,6 +5,7 @@ pub module
 import ./src/airflow
 import ./src/building
 import ./src/drafts
+import ./src/failures
 import ./src/flues
 import ./src/furnishings
 import ./src/grid
@@ -39,8 +40,8 @@ pub type Room = report.Room
 pub type Verdict = report.Verdict
 pub type Comfort = warmth.Comfort
 pub type Check = report.Check
-pub type Failure = room_types.Failure
-pub type Reason = room_types.Reason
+pub type Failure = failures.Failure
+pub type Reason = failures.Reason
 pub type Flue = flues.Flue
 pub type Neighbor = neighbors.Neighbor
 pub type Draft = drafts.Draft

@@ -1,11 +1,12 @@
 // Puts a report into words.
 import ./drafts { Draft }
+import ./failures { Failure, Reason }
 import ./flues { Flue }
 import ./furnishings { FurnishingNumber, Stray }
 import ./neighbors { Neighbor }
 import ./plan { Plan }
 import ./report { Check, Report, Room }
-import ./room_types { Failure, Reason, RoomType }
+import ./room_types { RoomType }
 import ./smoke { Smoke }
 import ./space { Direction, Position }
 

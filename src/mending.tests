@@ -4,11 +4,12 @@ import ./building { Building, Cell, Material }
 import ./cabins {
   cabin, cabin_types, fitted_house, house, overhung_cabin, pillared_cabin, vented_cabin,
 }
+import ./failures { Failure, Reason }
 import ./furnishings { Furnishing, FurnishingNumber }
 import ./grid { Grid }
 import ./outdoors { Outdoors }
 import ./report { Room }
-import ./room_types { Failure, Reason, RoomType }
+import ./room_types { RoomType }
 import ./samples { at, cloth, cracked, drawn, earth, flue, log }
 import ./shelter { judge }
 import ./site { Site, Wind }

@@ -6,10 +6,11 @@ import ./cabins {
   thick_walled, vented_cabin,
 }
 import ./drafts { Draft }
+import ./failures { Reason }
 import ./furnishings { Furnishing }
 import ./neighbors { Neighbor }
 import ./report { Check }
-import ./room_types { Reason, RoomType }
+import ./room_types { RoomType }
 import ./shelter
 import ./site { Site }
 import ./space { Position }

@@ -4,10 +4,11 @@ part sorting
 import json { Json }
 import ./building { Building }
 import ./drafts { Draft }
+import ./failures { Failure, is_to_be_filled }
 import ./flues { Flue }
 import ./furnishings { Furnishing, FurnishingNumber, Stray, are_those_serving }
 import ./neighbors { Neighbor, gives }
-import ./room_types { Failure, RoomType, is_to_be_filled }
+import ./room_types { RoomType }
 import ./site { Site }
 import ./smoke { Smoke }
 import ./space { Flood, Position, Turns, are_joined, has_no_repeats, is_unbroken, touch, undoing }

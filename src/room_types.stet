@@ -2,7 +2,8 @@
 import json { Json }
 import ./airflow { Speed }
 import ./envelope { Face }
-import ./furnishings { Furnishing, FurnishingNumber }
+import ./failures { Failure, Reason }
+import ./furnishings { Furnishing }
 import ./mending { Mender }
 import ./space { Position }
 import ./survey { Survey }
@@ -20,43 +21,6 @@ pub data RoomType is Json {
   allows_smoke: Bool = false,
   min_temperature: Celsius? = none,
   max_temperature: Celsius? = none,
-}
-
-pub type Reason =
-  | too_small(cells: Int, least: Int)
-  | too_large(cells: Int, most: Int)
-  | lacks(kind: Text, count: Int, least: Int)
-  | forbidden(kind: Text)
-  | unroofed
-  | poorly_insulated(weakest: Int, least: Int)
-  | too_thin(weakest: Int, least: Int)  // Of the faces that better blocks wouldn't cure.
-  | drafty(speed: Int, most: Int)
-  | smoky
-  | too_cold(temperature: Int, least: Int)
-  | too_warm(temperature: Int, most: Int)
-
-// No block is to blame for a room's size, for a furnishing that it lacks, or for a temperature that
-// mending wouldn't change.
-pub data Failure {
-  reason: Reason,
-  blocks: List<Position> = [],               // The blocks and holes to mend.
-  furnishings: List<FurnishingNumber> = [],  // The furnishings to take away.
-}
-
-pub spec fn is_to_be_filled(failures: [Failure], p: Position) -> Bool {
-  any failure in failures { failure.reason is not :smoky and failure.blocks.has(p) }
-}
-
-// What's blamed for smoke is left out, since its mend may be a flue or a windbreak.
-pub fn places_to_fill(failures: [Failure]) -> List<Position> {
-  claim every p in result { is_to_be_filled(failures, p) }
-
-  var places = List<Position>()
-  for failure in failures {
-    if failure.reason is not :smoky { places.extend(failure.blocks) }
-  }
-
-  places
 }
 
 // `all` are the building's furnishings.
@@ -109,17 +73,19 @@ internal fn RoomType.failures(
     + @temperature_failures(room, furnishings, mender)
 }
 
-fn blame(take reason: Reason, blocks: [Position]) -> Failure {
-  Failure { reason, blocks: Set.of(blocks).keys() }
-}
-
 fn RoomType.size_failures(self, room: Survey) -> List<Failure> {
   claim result.is_empty() == @fits_size(room)
 
   var failures = List<Failure>()
   cells = room.cells.size
-  if cells < @min_cells { failures.push(blame(:too_small(cells, @min_cells), [])) }
-  if @max_cells is some(most) and cells > most { failures.push(blame(:too_large(cells, most), [])) }
+  if cells < @min_cells {
+    failures.push(Failure { reason: :too_small(cells, @min_cells) })
+  }
+
+  if @max_cells is some(most) and cells > most {
+    failures.push(Failure { reason: :too_large(cells, most) })
+  }
+
   failures
 }
 
@@ -129,7 +95,9 @@ fn RoomType.furnishing_failures(self, room: Survey, all: [Furnishing]) -> List<F
   var failures = List<Failure>()
   for kind, least in @needs {
     count = room.furnishings.count(number => all[number].kind == kind)
-    if count < least { failures.push(blame(:lacks(kind, count, least), [])) }
+    if count < least {
+      failures.push(Failure { reason: :lacks(kind, count, least) })
+    }
   }
 
   for kind in @forbids {
@@ -147,14 +115,14 @@ fn RoomType.shelter_failures(self, room: Survey, mender: Mender) -> List<Failure
 
   var failures = List<Failure>()
   if @needs_roof and not room.bare_ceilings.is_empty() {
-    failures.push(blame(:unroofed, room.bare_ceilings))
+    failures.push(Failure.blaming(:unroofed, room.bare_ceilings))
   }
 
   failures += @insulation_failures(room, mender)
   if @max_draft is some(most) {
     strong = room.drafts.filter(draft => draft.speed > most)
     if strong.first() is some(worst) {
-      failures.push(blame(:drafty(worst.speed, most), strong.map(draft => draft.inlet)))
+      failures.push(Failure.blaming(:drafty(worst.speed, most), strong.map(draft => draft.inlet)))
     }
   }
 
@@ -163,7 +131,7 @@ fn RoomType.shelter_failures(self, room: Survey, mender: Mender) -> List<Failure
       .filter(smoke => smoke.cause is not :in_floor)
       .map(smoke => mender.for_smoke(smoke.fire))
     fires = room.smoke.filter(smoke => smoke.cause is :in_floor).map(smoke => smoke.fire)
-    failures.push(Failure { ..blame(:smoky, blocks), furnishings: fires })
+    failures.push(Failure { ..Failure.blaming(:smoky, blocks), furnishings: fires })
   }
 
   failures
@@ -185,12 +153,12 @@ fn RoomType.insulation_failures(self, room: Survey, mender: Mender) -> List<Fail
 
   var failures = List<Failure>()
   if poor.min_by(face => face.insulation) is some(weakest) {
-    failures.push(blame(:poorly_insulated(weakest.insulation, @min_insulation), to_mend))
+    failures.push(Failure.blaming(:poorly_insulated(weakest.insulation, @min_insulation), to_mend))
   }
 
   if thin.min_by(face => face.insulation) is some(weakest) {
     innermost = thin.map(face => face.block)
-    failures.push(blame(:too_thin(weakest.insulation, @min_insulation), innermost))
+    failures.push(Failure.blaming(:too_thin(weakest.insulation, @min_insulation), innermost))
   }
 
   failures
@@ -207,7 +175,7 @@ fn RoomType.temperature_failures(
   var failures = List<Failure>()
   if @min_temperature is some(least) and room.temperature < least {
     blocks = mender.for_cold(room, least)
-    failures.push(blame(:too_cold(room.temperature, least), blocks))
+    failures.push(Failure.blaming(:too_cold(room.temperature, least), blocks))
   }
 
   if @max_temperature is some(most) and room.temperature > most {
@@ -216,7 +184,7 @@ fn RoomType.temperature_failures(
       if mender.is_cooler_unheated(room) {
         Failure { reason, furnishings: room.furnishings.filter(number => all[number].heat > 0) }
       } else {
-        blame(reason, mender.for_warmth(room, most))
+        Failure.blaming(reason, mender.for_warmth(room, most))
       }
     )
   }

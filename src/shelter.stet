@@ -1,13 +1,14 @@
 // The library's entry point, which judges the rooms of a building.
 import ./airflow { Speed }
 import ./drafts { Winds }
+import ./failures { places_to_fill }
 import ./flues { WaysOut }
 import ./furnishings
 import ./layout { Layout }
 import ./mending { Mender }
 import ./outdoors { is_enclosed }
 import ./report { Check, Report, Room, Verdict }
-import ./room_types { RoomType, places_to_fill }
+import ./room_types { RoomType }
 import ./site as sites { Site }
 import ./space { Position, Turns, undoing }
 import ./survey { Survey }

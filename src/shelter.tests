@@ -1,6 +1,6 @@
 import ./cabins { cabin, cabin_types, fitted_house, thick_walled, vented_cabin }
+import ./failures { Failure }
 import ./furnishings { Furnishing, Stray }
-import ./room_types { Failure }
 import ./samples { at, drawn, lattice, log }
 import ./site { Wind }
 import ./smoke { Smoke }
