@@ -1,11 +1,9 @@
-// What a room needs to count as a type, and which blocks are to blame if it doesn't.
+// What a room needs to count as a type, and which of those requirements it fails.
 import json { Json }
 import ./airflow { Speed }
-import ./envelope { Face }
-import ./failures { Failure, Reason }
+import ./blame { Blame }
+import ./failures { Failure }
 import ./furnishings { Furnishing }
-import ./mending { Mender }
-import ./space { Position }
 import ./survey { Survey }
 import ./warmth { Celsius }
 
@@ -63,14 +61,14 @@ internal fn RoomType.failures(
   self,
   room: Survey,
   furnishings: [Furnishing],
-  mender: Mender,
+  blame: Blame,
 ) -> List<Failure> {
   claim result.is_empty() == @is_met_by(room, furnishings)
 
   @size_failures(room)
     + @furnishing_failures(room, furnishings)
-    + @shelter_failures(room, mender)
-    + @temperature_failures(room, furnishings, mender)
+    + @shelter_failures(room, blame)
+    + @temperature_failures(room, furnishings, blame)
 }
 
 fn RoomType.size_failures(self, room: Survey) -> List<Failure> {
@@ -110,7 +108,7 @@ fn RoomType.furnishing_failures(self, room: Survey, all: [Furnishing]) -> List<F
   failures
 }
 
-fn RoomType.shelter_failures(self, room: Survey, mender: Mender) -> List<Failure> {
+fn RoomType.shelter_failures(self, room: Survey, blame: Blame) -> List<Failure> {
   claim result.is_empty() == @is_sheltered(room)
 
   var failures = List<Failure>()
@@ -118,7 +116,7 @@ fn RoomType.shelter_failures(self, room: Survey, mender: Mender) -> List<Failure
     failures.push(Failure.blaming(:unroofed, room.bare_ceilings))
   }
 
-  failures += @insulation_failures(room, mender)
+  failures += blame.insulation.failures(room, @min_insulation)
   if @max_draft is some(most) {
     strong = room.drafts.filter(draft => draft.speed > most)
     if strong.first() is some(worst) {
@@ -126,41 +124,7 @@ fn RoomType.shelter_failures(self, room: Survey, mender: Mender) -> List<Failure
     }
   }
 
-  if not @allows_smoke and not room.smoke.is_empty() {
-    blocks = room.smoke
-      .filter(smoke => smoke.cause is not :in_floor)
-      .map(smoke => mender.for_smoke(smoke.fire))
-    fires = room.smoke.filter(smoke => smoke.cause is :in_floor).map(smoke => smoke.fire)
-    failures.push(Failure { ..Failure.blaming(:smoky, blocks), furnishings: fires })
-  }
-
-  failures
-}
-
-fn RoomType.insulation_failures(self, room: Survey, mender: Mender) -> List<Failure> {
-  claim result.is_empty() == every face in room.faces { face.insulation >= @min_insulation }
-
-  var poor = List<Face>(), thin = List<Face>(), to_mend = List<Position>()
-  for face in room.faces {
-    if face.insulation >= @min_insulation { continue }
-    if mender.for_insulation(room, face, @min_insulation) is some(blocks) {
-      poor.push(face)
-      to_mend.extend(blocks)
-    } else {
-      thin.push(face)
-    }
-  }
-
-  var failures = List<Failure>()
-  if poor.min_by(face => face.insulation) is some(weakest) {
-    failures.push(Failure.blaming(:poorly_insulated(weakest.insulation, @min_insulation), to_mend))
-  }
-
-  if thin.min_by(face => face.insulation) is some(weakest) {
-    innermost = thin.map(face => face.block)
-    failures.push(Failure.blaming(:too_thin(weakest.insulation, @min_insulation), innermost))
-  }
-
+  if not @allows_smoke and not room.smoke.is_empty() { failures.push(blame.smoke.failure(room)) }
   failures
 }
 
@@ -168,25 +132,17 @@ fn RoomType.temperature_failures(
   self,
   room: Survey,
   all: [Furnishing],
-  mender: Mender,
+  blame: Blame,
 ) -> List<Failure> {
   claim result.is_empty() == @fits_temperature(room)
 
   var failures = List<Failure>()
   if @min_temperature is some(least) and room.temperature < least {
-    blocks = mender.for_cold(room, least)
-    failures.push(Failure.blaming(:too_cold(room.temperature, least), blocks))
+    failures.push(blame.temperature.too_cold(room, least))
   }
 
   if @max_temperature is some(most) and room.temperature > most {
-    reason = Reason.too_warm(room.temperature, most)
-    failures.push(
-      if mender.is_cooler_unheated(room) {
-        Failure { reason, furnishings: room.furnishings.filter(number => all[number].heat > 0) }
-      } else {
-        Failure.blaming(reason, mender.for_warmth(room, most))
-      }
-    )
+    failures.push(blame.temperature.too_warm(room, most, all))
   }
 
   failures

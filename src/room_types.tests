@@ -1,5 +1,7 @@
 import ./drafts { Winds }
+import ./failures { Reason }
 import ./samples { at, layout_of }
+import ./space { Position }
 import ./warmth { Temperatures }
 
 const winter = Temperatures { air: -20, ground: 4 }
@@ -28,7 +30,7 @@ fn failures_of(
   layout = layout_of(picture)
   winds = Winds(layout, 800)
   rooms = survey.of_rooms(layout, contents, winds, outside)
-  room_type.failures(rooms[0], contents, Mender(layout, winds.fastest, rooms, contents, outside))
+  room_type.failures(rooms[0], contents, Blame(layout, winds.fastest, rooms, contents, outside))
 }
 
 fn only(take reason: Reason, take blocks: List<Position> = []) -> List<Failure> {

@@ -1,11 +1,11 @@
 // The library's entry point, which judges the rooms of a building.
 import ./airflow { Speed }
+import ./blame { Blame }
 import ./drafts { Winds }
 import ./failures { places_to_fill }
 import ./flues { WaysOut }
 import ./furnishings
 import ./layout { Layout }
-import ./mending { Mender }
 import ./outdoors { is_enclosed }
 import ./report { Check, Report, Room, Verdict }
 import ./room_types { RoomType }
@@ -103,17 +103,17 @@ fn judge_in_north_wind(site: Site, room_types: [RoomType]) -> Report {
   layout = Layout(site.building)
   winds = Winds(layout, Speed(site.wind.speed) * 100)
   surveys = survey.of_rooms(layout, site.furnishings, winds, site.temperatures)
-  mender = Mender(layout, winds.fastest, surveys, site.furnishings, site.temperatures)
+  blame = Blame(layout, winds.fastest, surveys, site.furnishings, site.temperatures)
   ways_out = WaysOut.find(layout, winds.fastest, site.furnishings)
   Report {
-    rooms: surveys.map(room => judge_room(room, mender, ways_out, site, room_types)),
+    rooms: surveys.map(room => judge_room(room, blame, ways_out, site, room_types)),
     strays: furnishings.strays(layout, site.furnishings),
   }
 }
 
 fn judge_room(
   room: Survey,
-  mender: Mender,
+  blame: Blame,
   ways_out: WaysOut?,
   site: Site,
   room_types: [RoomType],
@@ -125,7 +125,7 @@ fn judge_room(
   claim every check in result.checks { check.flues_are_blamed() }
 
   checks = room_types.map(room_type => {
-    failures = room_type.failures(room, site.furnishings, mender)
+    failures = room_type.failures(room, site.furnishings, blame)
     needed = if ways_out is some(ways) { ways.flues_among(places_to_fill(failures)) } else { [] }
     Check { room_type: room_type.name, failures, flues: needed }
   })

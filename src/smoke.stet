@@ -60,7 +60,7 @@ pub fn by_room(layout: Layout, airflow: Airflow, furnishings: [Furnishing]) -> L
 }
 
 // The tight blocks that the smoke of a room's fire could pass through, even if it got stuck.
-pub fn flues_in_use(layout: Layout, furnishings: [Furnishing]) -> Set<Position> {
+pub fn tight_vents_in_use(layout: Layout, furnishings: [Furnishing]) -> Set<Position> {
   fires = furnishings.filter(fire => is_room_fire(layout, fire))
   if fires.is_empty() { return Set() }
   map = layout.building.cells.bounds
