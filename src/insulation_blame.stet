@@ -38,36 +38,36 @@ pub fn InsulationBlame.failures(self, room: Survey, least: Size) -> List<Failure
 // A block or a hole on a face's line, and what mending it would add to the face's insulation.
 type Layer { block: Position, gain: Int }
 
-// Returns none if the face is too thin to reach `least`.
+// The innermost layer if mending that is enough, or else as many layers as it takes, from the
+// weakest. A vent that's in use is only among them if the face can't do without mending it. Returns
+// none if the face is too thin to reach `least`.
 fn InsulationBlame.blocks_to_mend(self, room: Survey, face: Face, least: Int) -> List<Position>? {
   lacking = least - face.insulation
-  if not @vents_in_use.has(face.block) and envelope.gain(@layout, face.block) >= lacking {
-    return [face.block]
-  }
+  is_innermost_enough = envelope.gain(@layout, face.block) >= lacking
+  if is_innermost_enough and not @vents_in_use.has(face.block) { return [face.block] }
 
   var layers =
     envelope.layers(@layout, face).map(p => Layer { block: p, gain: envelope.gain(@layout, p) })
+
+  // Once a hole is plugged, the face's line goes on behind it. If that leads back into the room,
+  // the face has no insulation to meet, so the plug is all that it takes.
   if edit layers.last_where(layer => @layout.at(layer.block) is :outdoors) is some(hole) {
-    hole.gain += envelope.insulation_behind(@layout, room.number, hole.block, face.outward)
-      else lacking
+    behind = envelope.insulation_behind(@layout, room.number, hole.block, face.outward)
+      else return [hole.block]
+    hole.gain += behind
   }
 
-  blocks = try enough_of(layers, face, lacking)
+  layers.retain(layer => layer.gain > 0)
+  layers.sort_by(layer => -layer.gain)
+  blocks = if is_innermost_enough { [face.block] } else { try enough_of(layers, lacking) }
   if not blocks.any(p => @vents_in_use.has(p)) { return blocks }
-
-  // A flue that's in use is only blamed if the face can't do without mending it.
-  enough_of(layers.filter(layer => not @vents_in_use.has(layer.block)), face, lacking) else blocks
+  enough_of(layers.filter(layer => not @vents_in_use.has(layer.block)), lacking) else blocks
 }
 
-// The innermost layer if that makes up what a face lacks, or else as many as it takes, from the
-// weakest.
-fn enough_of(layers: [Layer], face: Face, lacking: Int) -> List<Position>? {
-  if layers.any(layer => layer.block == face.block and layer.gain >= lacking) {
-    return [face.block]
-  }
-
+// As many of the first layers as it takes to make up what a face lacks, or none if they fall short.
+fn enough_of(layers: [Layer], lacking: Int) -> List<Position>? {
   var gained = 0, blocks = List<Position>()
-  for layer in layers.filter(layer => layer.gain > 0).sorted_by(layer => -layer.gain) {
+  for layer in layers {
     blocks.push(layer.block)
     gained += layer.gain
     if gained >= lacking { return blocks }

@@ -392,6 +392,22 @@ test "a hole isn't too thin if the block behind it makes up the rest once it's p
   expect failures[1].reason == :too_thin(8, 56) and not failures[1].blocks.has(at(2, 1, 0))
 }
 
+test "a hole isn't too thin for any limit if the face would look back into the room once it's plugged" {
+  site = site_of(
+    """
+      ###### ##..##
+      #..#.# ##..##
+      #.##.# ######
+      #....# ######
+      ###### ######
+      """,
+    [],
+  )
+  vault = RoomType { name: "vault", min_insulation: 1000 }
+  expect judge(site, [vault]).rooms[0].checks[0].failures[0]
+    == Failure { reason: :poorly_insulated(0, 1000), blocks: [at(2, 1, 0)] }
+}
+
 test "a flue that's in use is only blamed for poor insulation if the other layers aren't enough" {
   site = site_of("### ### ### ###\n#.# #.# #f# #+#\n### ### ### ###", [stove(at(1, 1, 0))])
   least = each(46, 47)
