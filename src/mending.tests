@@ -56,42 +56,39 @@ fn judged_again(room: Room, mended: Site, room_types: [RoomType] = []) -> Room {
 }
 
 fn expect_mending_helps(site: Site, room: Room, room_type: RoomType, failure: Failure) {
-  if failure.reason is :too_cold(_, _) | :too_warm(_, _) {
-    expect_temperature_improves(site, room, failure)
-    expect_no_flue_is_lost(site, failure.blocks)
-    return
+  match failure.reason {
+    :too_small(_, _) | :too_large(_, _) | :lacks(_, _, _) => {
+      expect failure.blocks.is_empty() and failure.furnishings.is_empty()
+    }
+    :forbidden(_) => {
+      expect failure.blocks.is_empty() and not failure.furnishings.is_empty()
+      expect_cure(room, without_furnishings(site, failure.furnishings), room_type, failure.reason)
+    }
+    :unroofed | :poorly_insulated(_, _) | :drafty(_, _) => {
+      expect not failure.blocks.is_empty() and failure.furnishings.is_empty()
+      expect_cure(room, with_blocks(site, failure.blocks, log), room_type, failure.reason)
+    }
+    :too_thin(_, _) => panic("one good block is enough for each of the cabins' types")
+    :smoky => {
+      expect_blame_follows_smoke(site, room, failure)
+      for smoke in room.smoke { expect_smoke_clears(site, room, smoke) }
+    }
+    :too_cold(_, _) | :too_warm(_, _) => {
+      expect_temperature_improves(site, room, failure)
+      expect_no_flue_is_lost(site, failure.blocks)
+    }
   }
+}
 
-  if failure.reason is :smoky {
-    fires = room.smoke.filter(smoke => is_from_the_floor(site, room, smoke))
-    expect failure.furnishings == fires.map(smoke => smoke.fire)
-    others = room.smoke.filter(smoke => not fires.has(smoke))
-    expect Set.of(failure.blocks)
-      == Set.of(others.map(smoke => in_own_room(site, smoke.fire).block))
-    for smoke in room.smoke { expect_smoke_clears(site, room, smoke) }
-    return
-  }
-
-  expect failure.blocks.is_empty()
-    == (failure.reason is :too_small(_, _) | :too_large(_, _) | :lacks(_, _, _) | :forbidden(_))
-  expect failure.furnishings.is_empty() != (failure.reason is :forbidden(_))
-  mended = match failure.reason {
-    :unroofed | :poorly_insulated(_, _) | :too_thin(_, _) | :drafty(_, _) =>
-      with_blocks(site, failure.blocks, log)
-    :forbidden(_) => without_furnishings(site, failure.furnishings)
-    :too_small(_, _) | :too_large(_, _) | :lacks(_, _, _) => return
-    :smoky | :too_cold(_, _) | :too_warm(_, _) => return
-  }
-
+fn expect_cure(room: Room, mended: Site, room_type: RoomType, reason: Reason) {
   left = judged_again(room, mended, [room_type]).checks[0].failures
-  expect left.all(other => is_cured(failure.reason, other.reason))
+  expect left.all(other => is_cured(reason, other.reason))
 }
 
 table is_cured(mended: Reason, left: Reason) -> Bool {
   :forbidden(kind)        | :forbidden(other)       => kind != other
   :unroofed               | :unroofed               => false
   :poorly_insulated(_, _) | :poorly_insulated(_, _) => false
-  :too_thin(_, _)         | :too_thin(_, _)         => false
   :drafty(before, _)      | :drafty(after, _)       => after < before
   _                       | _                       => true
 }
@@ -131,6 +128,13 @@ fn expect_no_flue_is_lost(site: Site, blocks: [Position]) {
   for number, room in judge(site, []).rooms {
     expect after[number].smoke.is_empty() or not room.smoke.is_empty()
   }
+}
+
+fn expect_blame_follows_smoke(site: Site, room: Room, failure: Failure) {
+  fires = room.smoke.filter(smoke => is_from_the_floor(site, room, smoke))
+  expect failure.furnishings == fires.map(smoke => smoke.fire)
+  others = room.smoke.filter(smoke => not fires.has(smoke))
+  expect Set.of(failure.blocks) == Set.of(others.map(smoke => in_own_room(site, smoke.fire).block))
 }
 
 // What's reported of a stuck fire's smoke in the room that it serves.
