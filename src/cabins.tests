@@ -1,5 +1,5 @@
-// Generated cabins. Random blocks would seldom enclose anything, so each begins as a sound cabin,
-// and is then damaged.
+// Sites that the tests share. Most are generated, and since random blocks would seldom enclose
+// anything, each of those begins as a sound cabin, and is then damaged.
 import random
 import ./building { Building, Cell }
 import ./furnishings { Furnishing }
@@ -31,6 +31,20 @@ pub const cabin_types: List<RoomType> = [
 
 // One block of the best material meets the limits above, so no wall is too thin for those.
 pub const thick_walled = RoomType { name: "vault", min_insulation: 40 }
+
+// In a strong winter wind from the north.
+pub fn site_of(picture: Str, take furnishings: List<Furnishing>) -> Site {
+  Site {
+    building: drawn(picture),
+    furnishings,
+    wind: Wind { from: :north, speed: 8 },
+    temperatures: Temperatures { air: -20, ground: 4 },
+  }
+}
+
+pub fn stove(place: Position) -> Furnishing {
+  Furnishing { kind: "stove", at: place, facing: :east, smokes: true }
+}
 
 pub fn cabin(seed: u64) -> Site {
   var rng = random.new(seed)

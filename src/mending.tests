@@ -2,7 +2,7 @@
 import random
 import ./building { Building, Cell, Material }
 import ./cabins {
-  cabin, cabin_types, fitted_house, house, overhung_cabin, pillared_cabin, vented_cabin,
+  cabin, cabin_types, house, overhung_cabin, pillared_cabin, site_of, stove, vented_cabin,
 }
 import ./failures { Failure, Reason }
 import ./furnishings { Furnishing, FurnishingNumber }
@@ -15,7 +15,6 @@ import ./shelter { judge }
 import ./site { Site, Wind }
 import ./smoke { Smoke }
 import ./space { Bounds, Compass, Direction, Position }
-import ./warmth { Temperatures }
 
 const margin = 3
 const kiln = RoomType { name: "kiln", min_temperature: 30_000 }
@@ -34,7 +33,7 @@ fn with_margin(site: Site) -> Site {
   Site { ..site, building: Building { ..before, cells, buried_layers: before.buried_layers + 1 } }
 }
 
-fn with_blocks(site: Site, blocks: [Position], material: Material) -> Site {
+pub fn with_blocks(site: Site, blocks: [Position], material: Material) -> Site {
   var mended = with_margin(site)
   for p in blocks { mended.building.cells.set(p, :block(material)) }
   mended
@@ -194,7 +193,7 @@ fn expect_smoke_clears(site: Site, room: Room, smoke: Smoke) {
   }
 }
 
-fn expect_no_wasted_work(site: Site) {
+pub fn expect_no_wasted_work(site: Site) {
   for room in judge(site, cabin_types).rooms {
     for i, check in room.checks {
       for failure in check.failures { expect_mending_helps(site, room, cabin_types[i], failure) }
@@ -206,98 +205,6 @@ test "a larger map around a site changes no verdict" (seed: u64) {
   site = cabin(seed)
   expect judge(with_margin(site), cabin_types).rooms.map(room => (room.verdict, room.cells))
     == judge(site, cabin_types).rooms.map(room => (room.verdict, room.cells))
-}
-
-fn stove(place: Position) -> Furnishing {
-  Furnishing { kind: "stove", at: place, facing: :east, smokes: true }
-}
-
-fn site_of(picture: Str, take furnishings: List<Furnishing>) -> Site {
-  Site {
-    building: drawn(picture),
-    furnishings,
-    wind: Wind { from: :north, speed: 8 },
-    temperatures: Temperatures { air: -20, ground: 4 },
-  }
-}
-
-// The generated cabins seldom have these.
-test "smoke that drifts in is traced to the vent, even one that holds the fire" {
-  site = site_of(
-    """
-      ##### ##### #####
-      #.#.# #.f.# #####
-      ##### ##### #####
-      """,
-    [stove(each(at(3, 1, 0), at(2, 1, 1)))],
-  )
-  expect judge(site, []).rooms[0].smoke
-    == [Smoke { fire: 0, cause: :drifts_in, block: at(2, 1, 1) }]
-  expect_no_wasted_work(site)
-}
-
-test "smoke from a fire in the floor is blamed on that fire" {
-  site = site_of("#### #### ####\n##.# #.## ####\n#### #### ####", [stove(at(1, 1, 0))])
-  expect judge(site, []).rooms[1].smoke == [Smoke { fire: 0, cause: :in_floor, block: at(1, 1, 0) }]
-  expect_no_wasted_work(site)
-}
-
-test "a fire in a vent in the floor is named, and then the vent, for another fire's smoke" {
-  var site = site_of(
-    """
-      ##### ##### #####
-      #f.## #.### #####
-      ##### ##### #####
-      """,
-    [stove(at(2, 1, 0)), stove(at(1, 1, 0))],
-  )
-  expect_no_wasted_work(site)
-  expect judge(site, []).rooms[1].smoke == [Smoke { fire: 1, cause: :in_floor, block: at(1, 1, 0) }]
-  site.furnishings[1].smokes = false
-  expect judge(site, []).rooms[1].smoke
-    == [Smoke { fire: 0, cause: :drifts_in, block: at(1, 1, 0) }]
-}
-
-test "a fire in the floor is blamed, even if its smoke also gets in lower down" {
-  site = site_of(
-    """
-      ###### ###### ######
-      #.f.## #..### ######
-      ###### ###### ######
-      """,
-    [stove(at(2, 1, 0))],
-  )
-  expect judge(site, []).rooms[0].smoke == [Smoke { fire: 0, cause: :in_floor, block: at(2, 1, 0) }]
-  expect_no_wasted_work(site)
-}
-
-test "a flue that a room's own fire needs isn't blamed for the smoke from next door" {
-  site = site_of(
-    """
-      ##### ##### ##### #####
-      #.### #.f.# ##f## ##f##
-      ##### ##### ##### #####
-      """,
-    [stove(at(1, 1, 0)), stove(at(3, 1, 1))],
-  )
-  expect judge(site, []).rooms.map(room => room.smoke)
-    == [[], [Smoke { fire: 1, cause: :trapped, block: at(3, 1, 2) }]]
-  expect_no_wasted_work(site)
-}
-
-test "smoke that's blown back is blamed on its outlet, however far that is from the fire" {
-  site = site_of(
-    """
-      ##### ###?# #####
-      #...# #...# #####
-      #...# #...# #####
-      ##### ##### #####
-      """.replace("?", each("f", ".")),
-    [stove(at(1, 2, 0))],
-  )
-  expect judge(site, []).rooms[0].smoke
-    == [Smoke { fire: 0, cause: :blown_back, block: at(3, 0, 1) }]
-  expect_no_wasted_work(site)
 }
 
 test "a hole isn't blamed for the warmth if plugging it would set a heater to work" {
@@ -421,14 +328,6 @@ test "a flue that's in use is only blamed for poor insulation if the other layer
   expect check.failures[0].blocks.has(at(1, 1, 2)) == (least == 47)
 }
 
-test "a hole that's too thin is said to need a flue" {
-  site = site_of("### ### ###\n#.# #.# #.#\n### ### ###", [stove(at(1, 1, 0))])
-  vault = RoomType { name: "vault", needs_roof: false, min_insulation: 40 }
-  check = judge(site, [vault]).rooms[0].checks[0]
-  expect check.failures.map(failure => failure.reason) == [:too_thin(0, 40)]
-  expect check.flues.map(advice => advice.blocks) == [[at(1, 1, 2)]]
-}
-
 test "a weak outer layer is blamed for the cold, if the log inside it can't be improved" {
   expect judge(hut_with("~."), [kiln]).rooms[0].checks[0].failures[0].blocks == [at(4, 2, 2)]
 }
@@ -453,73 +352,6 @@ test "mending what's blamed helps on a fixed run of cabins with fires in pillars
 test "mending what's blamed helps on a fixed run of cabins with overhangs" {
   set_time_limit(120s)
   for seed in 0..200 { expect_no_wasted_work(overhung_cabin(u64(seed))) }
-}
-
-fn blamed_for_smoke(rooms: [Room]) -> Set<Position> {
-  failures = rooms.flat_map(room => room.checks).flat_map(check => check.failures)
-  Set.of(failures.filter(failure => failure.reason is :smoky).flat_map(failure => failure.blocks))
-}
-
-// Rule 6. Each round puts in a new flue, so they come to an end. Returns how many rooms smoke
-// drifted into on the way.
-fn expect_flues_clear_the_smoke(take site: Site) -> Int {
-  site.wind.speed = 0
-  var put_in = Set<Position>(), drifts = 0
-  loop {
-    rooms = judge(site, [RoomType { name: "shed" }]).rooms
-    if rooms.all(room => room.smoke.is_empty()) { return drifts }
-    blamed = blamed_for_smoke(rooms)
-    expect not blamed.is_empty() and not blamed.has_any(put_in)
-    for p in blamed { site.building.cells.set(p, :block(flue)) }
-    put_in.add_all(blamed)
-    drifts += rooms.count(room => room.smoke.any(smoke => smoke.cause is :drifts_in))
-  }
-}
-
-test "in a calm, flues in all that's blamed for smoke clear it, and aren't blamed" (seed: u64) {
-  _ = expect_flues_clear_the_smoke(each(vented_cabin(seed), fitted_house(seed)))
-}
-
-test "in a calm, flues in all that's blamed for smoke clear it on a fixed run" {
-  set_time_limit(120s)
-  var drifts = 0
-  for seed in 0..200 {
-    drifts += expect_flues_clear_the_smoke(pillared_cabin(u64(seed)))
-    drifts += expect_flues_clear_the_smoke(fitted_house(u64(seed)))
-    drifts += expect_flues_clear_the_smoke(overhung_cabin(u64(seed)))
-  }
-
-  expect drifts >= 100
-}
-
-// Rule 7. Returns how many fires were said to need a flue.
-fn expect_advised_flues_work(take site: Site) -> Int {
-  site.wind.speed = 0
-  checks = judge(site, cabin_types).rooms.flat_map(room => room.checks)
-  for check in checks.filter(check => not check.flues.is_empty()) {
-    filled = with_blocks(site, check.failures.flat_map(failure => failure.blocks), log)
-    for advice in check.flues {
-      left = judge(with_blocks(filled, advice.blocks, flue), []).rooms.flat_map(room => room.smoke)
-      expect left.all(smoke => smoke.fire != advice.fire)
-    }
-  }
-
-  checks.sum(check => check.flues.size)
-}
-
-test "in a calm, flues where they're advised let the smoke out" (seed: u64) {
-  _ = expect_advised_flues_work(overhung_cabin(seed))
-}
-
-test "in a calm, flues where they're advised let the smoke out on a fixed run" {
-  set_time_limit(120s)
-  var named = 0
-  for seed in 0..150 {
-    named += expect_advised_flues_work(vented_cabin(u64(seed)))
-    named += expect_advised_flues_work(overhung_cabin(u64(seed)))
-  }
-
-  expect named >= 200
 }
 
 // Few of the generated fires have a flue, and the ground is usually thinner than one.
