@@ -3,11 +3,12 @@
 import random
 import ./building { Building, Cell }
 import ./furnishings { Furnishing }
+import ./grid { Grid }
 import ./outdoors { Outdoors }
 import ./room_types { RoomType }
-import ./samples { at, cracked, drawn, earth, flue, lattice, legend }
+import ./samples { at, cloth, cracked, drawn, earth, flue, lattice, legend, log }
 import ./site { Site, Wind }
-import ./space { Compass, Position }
+import ./space { Bounds, Compass, Position }
 import ./warmth { Temperatures }
 
 pub const cabin_types: List<RoomType> = [
@@ -44,6 +45,20 @@ pub fn site_of(picture: Str, take furnishings: List<Furnishing>) -> Site {
 
 pub fn stove(place: Position) -> Furnishing {
   Furnishing { kind: "stove", at: place, facing: :east, smokes: true }
+}
+
+// A cell in logs, which are the best material. Only the east side has no second log behind it.
+pub fn hut_with(east_side: Str) -> Site {
+  picture = """
+    ###### ###### ###### ###### ######
+    ###### ###### ###### ###### ######
+    ###### ###### ##.#?? ###### ######
+    ###### ###### ###### ###### ######
+    ###### ###### ###### ###### ######
+    """
+  site_of(picture.replace("??", east_side), [
+    Furnishing { kind: "lamp", at: at(2, 2, 2), heat: 30 },
+  ])
 }
 
 pub fn cabin(seed: u64) -> Site {
@@ -268,5 +283,20 @@ pub fn overhung_cabin(seed: u64) -> Site {
     site.building.cells.set(p, [Cell.air, :air, :block(flue), :block(lattice)][rng.below(4)])
   }
 
+  site
+}
+
+// Gives a cabin an outer shell of poor materials, so that every wall has several layers.
+pub fn clad(seed: u64) -> Site {
+  var rng = random.new(seed), site = Site { ..cabin(seed), furnishings: [] }
+  before = site.building
+  wider = before.cells.bounds.widened(1)
+  var cells =
+    Grid.filled_by(Bounds { low: wider.low.step(:down), high: wider.high }, p => before.at(p))
+  for p in cells.bounds.positions().filter(p => not before.cells.bounds.has(p)) {
+    cells.set(p, :block([cloth, earth, cracked, log][rng.below(4)]))
+  }
+
+  site.building = Building { ..before, cells, buried_layers: 0 }
   site
 }

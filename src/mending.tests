@@ -2,7 +2,7 @@
 import random
 import ./building { Building, Cell, Material }
 import ./cabins {
-  cabin, cabin_types, house, overhung_cabin, pillared_cabin, site_of, stove, vented_cabin,
+  cabin, cabin_types, clad, house, hut_with, overhung_cabin, pillared_cabin, site_of, stove,
 }
 import ./failures { Failure, Reason }
 import ./furnishings { Furnishing, FurnishingNumber }
@@ -10,9 +10,9 @@ import ./grid { Grid }
 import ./outdoors { Outdoors }
 import ./report { Room }
 import ./room_types { RoomType }
-import ./samples { at, cloth, cracked, drawn, earth, flue, log }
+import ./samples { at, cracked, flue, log }
 import ./shelter { judge }
-import ./site { Site, Wind }
+import ./site { Site }
 import ./smoke { Smoke }
 import ./space { Bounds, Compass, Direction, Position }
 
@@ -49,7 +49,7 @@ fn without_furnishings(site: Site, numbers: [FurnishingNumber]) -> Site {
 }
 
 // No mend changes a room's shape, so the same cells are still a room.
-fn judged_again(room: Room, mended: Site, room_types: [RoomType] = []) -> Room {
+pub fn judged_again(room: Room, mended: Site, room_types: [RoomType] = []) -> Room {
   judge(mended, room_types).rooms.first_where(other => other.cells == room.cells)
     else panic("the mend changed the room's shape")
 }
@@ -266,68 +266,6 @@ test "a hole is blamed for the cold if plugging it would set the room's only hea
   expect judge(site, [den]).rooms[0].checks[0].failures[0].blocks == [at(0, 1, 0)]
 }
 
-// A cell in logs, which are the best material. Only the east side has no second log behind it.
-fn hut_with(east_side: Str) -> Site {
-  picture = """
-    ###### ###### ###### ###### ######
-    ###### ###### ###### ###### ######
-    ###### ###### ##.#?? ###### ######
-    ###### ###### ###### ###### ######
-    ###### ###### ###### ###### ######
-    """
-  site_of(picture.replace("??", east_side), [
-    Furnishing { kind: "lamp", at: at(2, 2, 2), heat: 30 },
-  ])
-}
-
-test "a weak outer layer is blamed for poor insulation, and not the log inside it" {
-  vault = RoomType { name: "vault", min_insulation: 40 }
-  expect judge(hut_with("~."), [vault]).rooms[0].checks[0].failures
-    == [Failure { reason: :poorly_insulated(31, 40), blocks: [at(4, 2, 2)] }]
-}
-
-test "a face is only too thin once its best mend falls short" {
-  least = each(56, 57)
-  vault = RoomType { name: "vault", min_insulation: least }
-  failure = judge(hut_with("~."), [vault]).rooms[0].checks[0].failures[0]
-  expect failure.reason == if least == 56 { :poorly_insulated(31, 56) } else { :too_thin(31, 57) }
-  expect failure.blocks.has(at(4, 2, 2)) == (least == 56)
-  expect failure.blocks.has(at(3, 2, 2)) == (least == 57)
-}
-
-test "a hole isn't too thin if the block behind it makes up the rest once it's plugged" {
-  site = site_of("#### ##..\n#..# ##..\n#### ##..", [])
-  vault = RoomType { name: "vault", min_insulation: 56 }
-  failures = judge(site, [vault]).rooms[0].checks[0].failures
-  expect failures[0] == Failure { reason: :poorly_insulated(0, 56), blocks: [at(2, 1, 0)] }
-  expect failures[1].reason == :too_thin(8, 56) and not failures[1].blocks.has(at(2, 1, 0))
-}
-
-test "a hole isn't too thin for any limit if the face would look back into the room once it's plugged" {
-  site = site_of(
-    """
-      ###### ##..##
-      #..#.# ##..##
-      #.##.# ######
-      #....# ######
-      ###### ######
-      """,
-    [],
-  )
-  vault = RoomType { name: "vault", min_insulation: 1000 }
-  expect judge(site, [vault]).rooms[0].checks[0].failures[0]
-    == Failure { reason: :poorly_insulated(0, 1000), blocks: [at(2, 1, 0)] }
-}
-
-test "a flue that's in use is only blamed for poor insulation if the other layers aren't enough" {
-  site = site_of("### ### ### ###\n#.# #.# #f# #+#\n### ### ### ###", [stove(at(1, 1, 0))])
-  least = each(46, 47)
-  vault = RoomType { name: "vault", min_insulation: least }
-  check = judge(site, [vault]).rooms[0].checks[0]
-  expect check.failures[0].reason == :poorly_insulated(18, least)
-  expect check.failures[0].blocks.has(at(1, 1, 2)) == (least == 47)
-}
-
 test "a weak outer layer is blamed for the cold, if the log inside it can't be improved" {
   expect judge(hut_with("~."), [kiln]).rooms[0].checks[0].failures[0].blocks == [at(4, 2, 2)]
 }
@@ -523,76 +461,9 @@ test "a temperature is blamed on something whenever plugging the room's inlets w
   expect helped >= 50
 }
 
-// Gives a cabin an outer shell of poor materials, so that every wall has several layers.
-fn clad(seed: u64) -> Site {
-  var rng = random.new(seed), site = Site { ..cabin(seed), furnishings: [] }
-  before = site.building
-  wider = before.cells.bounds.widened(1)
-  var cells =
-    Grid.filled_by(Bounds { low: wider.low.step(:down), high: wider.high }, p => before.at(p))
-  for p in cells.bounds.positions().filter(p => not before.cells.bounds.has(p)) {
-    cells.set(p, :block([cloth, earth, cracked, log][rng.below(4)]))
-  }
-
-  site.building = Building { ..before, cells, buried_layers: 0 }
-  site
-}
-
-fn improvable_blocks(building: Building) -> List<Position> {
+pub fn improvable_blocks(building: Building) -> List<Position> {
   building.cells.bounds.positions()
     .filter(p => { building.at(p) is :block(_) and can_be_improved(building, p) })
-}
-
-test "poor insulation that better blocks could cure is cured by mending the blamed ones" {
-  set_time_limit(120s)
-  var cured = 0
-  for seed in 0..150 {
-    site = clad(u64(seed))
-    best = Material { insulation: site.building.best_insulation }
-    vault = RoomType { name: "vault", needs_roof: false, min_insulation: best.insulation + 10 }
-    rebuilt = judge(with_blocks(site, improvable_blocks(site.building), best), [vault]).rooms
-    for number, room in judge(site, [vault]).rooms {
-      if rebuilt[number].verdict.room_type is none { continue }
-      failure = room.checks[0].failures.first() else continue
-      expect failure.blocks.all(p => can_be_improved(site.building, p))
-      mended = with_blocks(site, failure.blocks, best)
-      expect judged_again(room, mended, [vault]).verdict.room_type == "vault"
-      cured += 1
-    }
-  }
-
-  expect cured >= 50
-}
-
-// Returns how many rooms were cured.
-fn expect_poor_insulation_is_curable(site: Site, least: Size) -> Int {
-  best = Material { insulation: site.building.best_insulation }
-  vault = RoomType { name: "vault", needs_roof: false, allows_smoke: true, min_insulation: least }
-  var cured = 0
-  for room in judge(site, [vault]).rooms {
-    failures = room.checks[0].failures
-    poor = failures.first_where(failure => failure.reason is :poorly_insulated(_, _)) else continue
-    expect poor.blocks.all(p => can_be_improved(site.building, p))
-    if failures.size > 1 { continue }
-    mended = with_blocks(site, poor.blocks, best)
-    expect judged_again(room, mended, [vault]).verdict.room_type == "vault"
-    cured += 1
-  }
-
-  cured
-}
-
-test "whatever the limit, mending what's blamed cures a room that's only poorly insulated" {
-  set_time_limit(120s)
-  var cured = 0
-  for seed in 0..150 {
-    least = Size(20 + seed % 60)
-    for site in [clad(u64(seed)), house(u64(seed)), vented_cabin(u64(seed))] {
-      cured += expect_poor_insulation_is_curable(site, least)
-    }
-  }
-
-  expect cured >= 100
 }
 
 test "the cold is blamed on something whenever mending one block, in any layer, would help" {
@@ -625,7 +496,7 @@ test "the cold is blamed on something whenever mending one block, in any layer, 
   expect helped >= 20
 }
 
-fn can_be_improved(building: Building, p: Position) -> Bool {
+pub fn can_be_improved(building: Building, p: Position) -> Bool {
   :block(material) = building.at(p) else return true
   building.is_ground(p) or material.insulation < building.best_insulation
 }
