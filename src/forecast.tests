@@ -1,27 +1,16 @@
 import random
 import ./building { Material }
-import ./cabins { house }
-import ./drafts { Winds }
-import ./samples { drawn }
-import ./site { Site, Wind }
-import ./survey
-
-fn temperatures_of(site: Site) -> List<Int> {
-  layout = Layout(site.building)
-  winds = Winds(layout, Speed(site.wind.speed) * 100)
-  survey.of_rooms(layout, site.furnishings, winds, site.temperatures).map(room => room.temperature)
-}
+import ./cabins { house, site_of }
+import ./survey { Surveyed, surveyed }
 
 // Mends some places all over a house, and returns how many rooms that helps by a degree, and how
 // many of those are foreseen when every room is taken to be crowded.
 fn expect_right_forecasts(seed: u64) -> (Int, Int) {
   var rng = random.new(seed)
   site = house(seed)
-  layout = Layout(site.building)
-  winds = Winds(layout, Speed(site.wind.speed) * 100)
-  rooms = survey.of_rooms(layout, site.furnishings, winds, site.temperatures)
-  exact = Forecast(layout, winds.fastest, rooms, site.temperatures)
-  crowded = Forecast(layout, winds.fastest, rooms, site.temperatures, most_rooms: 0)
+  Surveyed { layout, airflow, rooms } = surveyed(site)
+  exact = Forecast(layout, airflow, rooms, site.temperatures)
+  crowded = Forecast(layout, airflow, rooms, site.temperatures, most_rooms: 0)
   hurried = Forecast { ..crowded, shared_steps: 0 }
 
   one_in = [2, 5, 20][rng.below(3)]
@@ -35,7 +24,7 @@ fn expect_right_forecasts(seed: u64) -> (Int, Int) {
   for p in blocks { mended.building.cells.set(p, :block(best)) }
 
   var helped = 0, foreseen = 0
-  for number, after in temperatures_of(mended) {
+  for number, after in surveyed(mended).rooms.map(room => room.temperature) {
     room = rooms[number]
     for goal in Goal.all {
       helps = if goal is :warmer { after > room.temperature } else { after < room.temperature }
@@ -66,16 +55,9 @@ test "nearly every mend that helps is foreseen in a crowd too, on a fixed run of
 test "up to 100 joined rooms are all settled again" {
   count = each(100, 101)
   wall = "#".repeat(2 * count + 1)
-  site = Site {
-    building: drawn("{wall} {wall}\n{"#.".repeat(count)}# {wall}\n{wall} {wall}"),
-    furnishings: [],
-    wind: Wind { from: :north, speed: 0 },
-    temperatures: Temperatures { air: -20, ground: 4 },
-  }
-
-  layout = Layout(site.building)
-  winds = Winds(layout, 0)
-  rooms = survey.of_rooms(layout, [], winds, site.temperatures)
-  expect Forecast(layout, winds.fastest, rooms, site.temperatures).is_crowded
+  var site = site_of("{wall} {wall}\n{"#.".repeat(count)}# {wall}\n{wall} {wall}", [])
+  site.wind.speed = 0
+  Surveyed { layout, airflow, rooms } = surveyed(site)
+  expect Forecast(layout, airflow, rooms, site.temperatures).is_crowded
     == List.filled(count, count > 100)
 }

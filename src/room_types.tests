@@ -1,7 +1,9 @@
-import ./drafts { Winds }
+import ./cabins { site_of }
 import ./failures { Reason }
-import ./samples { at, layout_of }
+import ./samples { at }
+import ./site { Site }
 import ./space { Position }
+import ./survey { Surveyed, surveyed }
 import ./warmth { Temperatures }
 
 const winter = Temperatures { air: -20, ground: 4 }
@@ -27,10 +29,9 @@ fn failures_of(
   contents: [Furnishing] = [],
   outside: Temperatures = winter,
 ) -> List<Failure> {
-  layout = layout_of(picture)
-  winds = Winds(layout, 800)
-  rooms = survey.of_rooms(layout, contents, winds, outside)
-  room_type.failures(rooms[0], contents, Blame(layout, winds.fastest, rooms, contents, outside))
+  Surveyed { layout, airflow, rooms } =
+    surveyed(Site { ..site_of(picture, copy contents), temperatures: outside })
+  room_type.failures(rooms[0], contents, Blame(layout, airflow, rooms, contents, outside))
 }
 
 fn only(take reason: Reason, take blocks: List<Position> = []) -> List<Failure> {

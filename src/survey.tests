@@ -1,4 +1,17 @@
+import ./airflow { Airflow }
 import ./samples { at, layout_of }
+import ./site { Site }
+
+// What's known of a site before anything is blamed.
+pub data Surveyed { layout: Layout, airflow: Airflow, rooms: List<Survey> }
+
+// It doesn't turn the site as the judge does, so the wind is taken to be from the north.
+pub fn surveyed(site: Site) -> Surveyed {
+  layout = Layout(site.building)
+  winds = Winds(layout, Speed(site.wind.speed) * 100)
+  rooms = of_rooms(layout, site.furnishings, winds, site.temperatures)
+  Surveyed { layout, airflow: winds.fastest, rooms }
+}
 
 test "a stove serves only its own room, and its heat passes on to the others" {
   layout = layout_of("""
