@@ -21,67 +21,13 @@ pub fn Furnishing.turned(self, turns: Turns) -> Furnishing {
 // A furnishing is known by its place in the list that was given.
 pub type FurnishingNumber = Size
 
-// The cell that a furnishing is used from.
-internal fn Furnishing.front(self, layout: Layout) -> Position {
-  is_built_in = layout.at(@at) is :block(_) and not layout.building.is_ground(@at)
-  if is_built_in { @front_from_block(layout) } else { @at }
-}
-
-// Its front, and if it's set into a block with no facing, the room's other cells that the block
-// touches.
-internal fn Furnishing.fronts(self, layout: Layout) -> List<Position> {
-  front = @front(layout)
-  if @facing is not none or front == @at { return [front] }
-  room = layout.room_at(front)
-  Direction.all.map(direction => @at.step(direction)).filter(p => layout.room_at(p) == room)
-}
-
-// One that's set into a block serves the side that it faces, or if it has no facing, a room that
-// the block touches.
-fn Furnishing.front_from_block(self, layout: Layout) -> Position {
-  if @facing is some(side) { return @at.step(side.direction) }
-  cell_served_from(layout, @at) else @at
-}
-
-// The sides of a block. Those that a facing can't point at come first, since they win a tie.
-const sides: List<Direction> = [:up, :down, :north, :east, :south, :west]
-
-// Of several rooms, it's the largest. It's none if those tie and are all beside the block, since
-// only the wind could choose between them in a way that turns with the building.
-fn cell_served_from(layout: Layout, block: Position) -> Position? {
-  claim if result is some(p) {
-    touch(block, p) and layout.room_at(p) is not none and wins(layout, block, p)
-  }
-
-  claim if result is none {
-    every p: Position {
-      if touch(block, p) and layout.room_at(p) is not none { not wins(layout, block, p) }
-    }
-  }
-
-  var found: Position? = none, most_cells = 0, is_tied = false
-  for side in sides {
-    p = block.step(side)
-    room = layout.room_at(p) else continue
-    cells = layout.rooms[room].size
-    if cells > most_cells {
-      found = p
-      most_cells = cells
-      is_tied = false
-    } else if cells == most_cells and found is some(first) and first.z == block.z {
-      is_tied = is_tied or layout.room_at(first) != room
-    }
-  }
-
-  if is_tied { none } else { found }
-}
-
-// Whether one that serves no room would serve one if it had a facing to choose it by.
-fn Furnishing.is_between_rooms(self, layout: Layout) -> Bool {
-  @facing is none
-    and not layout.building.is_ground(@at)
-    and sides.any(side => layout.room_at(@at.step(side)) is not none)
-}
+// What a furnishing opens onto. Its front is the cell that it stands in, or if it's set into a
+// block, the one that it's used from.
+internal type Outlook =
+  | room(number: RoomNumber, front: Position)
+  | outdoors(front: Position)
+  | walled_in(block: Position)
+  | between_rooms
 
 internal fn Furnishing.room(self, layout: Layout) -> RoomNumber? {
   claim if result is some(room) { room < layout.rooms.size }
@@ -99,7 +45,61 @@ internal fn Furnishing.room(self, layout: Layout) -> RoomNumber? {
     serves_the_winner(self, layout, room)
   }
 
-  layout.room_at(@front(layout))
+  if @outlook(layout) is :room(number, _) { number } else { none }
+}
+
+internal fn Furnishing.outlook(self, layout: Layout) -> Outlook {
+  is_built_in = layout.at(@at) is :block(_) and not layout.building.is_ground(@at)
+  if is_built_in { @built_in_outlook(layout) } else { onto_cell(layout, @at) }
+}
+
+fn Furnishing.built_in_outlook(self, layout: Layout) -> Outlook {
+  side = @facing else return onto_largest_room(layout, @at)
+  onto_cell(layout, @at.step(side.direction))
+}
+
+fn onto_cell(layout: Layout, front: Position) -> Outlook {
+  match layout.at(front) {
+    :room(number) => :room(number, front)
+    :outdoors => :outdoors(front)
+    :block(_) => :walled_in(front)
+  }
+}
+
+// Of the rooms that a block touches, the largest wins, and then the one with the best tie break.
+fn onto_largest_room(layout: Layout, block: Position) -> Outlook {
+  claim if result is :room(number, p) {
+    touch(block, p) and layout.room_at(p) == number and wins(layout, block, p)
+  }
+
+  claim if result is not :room(_, _) {
+    every p: Position {
+      if touch(block, p) and layout.room_at(p) is not none { not wins(layout, block, p) }
+    }
+  }
+
+  var outlook = Outlook.walled_in(block), best_score = (0, 0)
+  for side in Direction.all {
+    front = block.step(side)
+    number = layout.room_at(front) else continue
+    score = (layout.rooms[number].size, tie_break(side))
+    if score > best_score {
+      outlook = :room(number, front)
+      best_score = score
+    } else if score == best_score and outlook is :room(leader, _) and leader != number {
+      outlook = :between_rooms
+    }
+  }
+
+  outlook
+}
+
+// A room above or below comes first, since no facing can point at it. The other four sides are
+// equal, since only the wind could choose between them in a way that turns with the building.
+table tie_break(side: Direction) -> Int {
+  :up   => 2
+  :down => 1
+  else  => 0
 }
 
 // Returns the furnishings that serve each room.
@@ -141,7 +141,7 @@ pub fn in_holes(layout: Layout, furnishings: [Furnishing]) -> Map<RoomNumber, Li
       continue
     }
 
-    room = layout.room_at(furnishing.front_from_block(layout)) else continue
+    :room(room, _) = furnishing.built_in_outlook(layout) else continue
     found.get_or_insert(room, []).push(furnishing)
   }
 
@@ -175,22 +175,23 @@ pub fn strays(layout: Layout, furnishings: [Furnishing]) -> List<Stray> {
     }
 
     if furnishing.room(layout) is not none { continue }
-    front = furnishing.front(layout)
-    reason: StrayReason = match layout.at(front) {
-      :room(_) => panic("it would serve that room")
-      :block(_) if furnishing.is_between_rooms(layout) => :between_rooms(front)
-      :block(_) => :walled_in(front)
-      :outdoors => {
-        // The search covers the map, and the open sky is over all that's beyond it.
-        path = weather.path_back(front) else [front]
-        if front == furnishing.at { :outdoors(path) } else { :faces_outdoors(path) }
-      }
-    }
-
-    found.push(Stray { furnishing: number, reason })
+    found.push(Stray { furnishing: number, reason: furnishing.stray_reason(layout, weather) })
   }
 
   found
+}
+
+fn Furnishing.stray_reason(self, layout: Layout, weather: Search) -> StrayReason {
+  match @outlook(layout) {
+    :room(_, _) => panic("it would serve that room")
+    :between_rooms => :between_rooms(@at)
+    :walled_in(block) => :walled_in(block)
+    :outdoors(front) => {
+      // The search covers the map, and the open sky is over all that's beyond it.
+      path = weather.path_back(front) else [front]
+      if front == @at { :outdoors(path) } else { :faces_outdoors(path) }
+    }
+  }
 }
 
 // Only goes on from cells that the weather fills, so a path shows the opening that lets the

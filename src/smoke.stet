@@ -28,8 +28,7 @@ pub fn by_room(layout: Layout, airflow: Airflow, furnishings: [Furnishing]) -> L
   var stuck_fires = Map<Position, FurnishingNumber>()  // By the cells where their smoke gathers.
   for number, fire in furnishings {
     if not fire.smokes { continue }
-    room = fire.room(layout) else continue
-    front = fire.front(layout)
+    :room(room, front) = fire.outlook(layout) else continue
     starts = starts_of(layout, fire)
     if starts.any(p => in_wind.has_reached(p)) { continue }
 
@@ -42,7 +41,7 @@ pub fn by_room(layout: Layout, airflow: Airflow, furnishings: [Furnishing]) -> L
       }
     )
 
-    for p in starts + fire.fronts(layout) { stuck_fires[p] = number }
+    for p in starts + cells_faced_by(layout, fire) { stuck_fires[p] = number }
   }
 
   // Smoke that gets to a way out takes it. So a vent that another fire needs is never blamed.
@@ -65,7 +64,7 @@ pub fn tight_vents_in_use(layout: Layout, furnishings: [Furnishing]) -> Set<Posi
   if fires.is_empty() { return Set() }
   map = layout.building.cells.bounds
   starts = fires
-    .flat_map(fire => starts_of(layout, fire) + fire.fronts(layout))
+    .flat_map(fire => starts_of(layout, fire) + cells_faced_by(layout, fire))
     .filter(p => is_indoor_passage(layout, p))
   reach = Search(map, starts, (p, direction) => {
     direction != :down and is_indoor_passage(layout, p.step(direction))
@@ -81,7 +80,17 @@ pub fn is_room_fire(layout: Layout, fire: Furnishing) -> Bool {
 }
 
 pub fn starts_of(layout: Layout, fire: Furnishing) -> List<Position> {
-  ([fire.at] + fire.fronts(layout)).map(p => p.step(:up)).filter(p => passes_smoke(layout, p))
+  ([fire.at] + cells_faced_by(layout, fire))
+    .map(p => p.step(:up))
+    .filter(p => passes_smoke(layout, p))
+}
+
+// A fire that's set into a block with no facing smokes as if it faced each cell of its room that
+// the block touches. Any other has just its front.
+fn cells_faced_by(layout: Layout, fire: Furnishing) -> List<Position> {
+  :room(room, front) = fire.outlook(layout) else panic("only a room's fire has its smoke followed")
+  if fire.facing is not none or front == fire.at { return [front] }
+  Direction.all.map(side => fire.at.step(side)).filter(p => layout.room_at(p) == room)
 }
 
 pub fn passes_smoke(layout: Layout, p: Position) -> Bool {
