@@ -1,5 +1,9 @@
 // Whether the smoke of each fire gets out. Smoke starts in the cell above its fire. It goes up or
 // sideways, through air and through blocks that vent it, and never down.
+//
+// Smoke is out once it reaches an exit. Until then it's in a passage, which is a room's air, a
+// block that vents it, or a hole that only opens downward. A way out leads through passages to an
+// exit.
 import ./airflow { Airflow, Speed, downwind }
 import ./furnishings { Furnishing, FurnishingNumber }
 import ./layout { Layout, RoomNumber }
@@ -22,7 +26,7 @@ pub type Cause =
 pub fn by_room(layout: Layout, airflow: Airflow, furnishings: [Furnishing]) -> List<List<Smoke>> {
   var smoke = List.filled(layout.rooms.size, List<Smoke>())
   if not furnishings.any(furnishing => furnishing.smokes) { return smoke }
-  in_calm = ways_out(layout, (p, direction) => can_move_in_calm(layout, p, direction))
+  in_calm = ways_out(layout, (p, direction) => can_pass(layout, p, direction))
   in_wind = ways_out_in_wind(layout, airflow)
 
   var stuck_fires = Map<Position, FurnishingNumber>()  // By the cells where their smoke gathers.
@@ -45,10 +49,7 @@ pub fn by_room(layout: Layout, airflow: Airflow, furnishings: [Furnishing]) -> L
   }
 
   // Smoke that gets to a way out takes it. So a vent that another fire needs is never blamed.
-  haze = Search(layout.building.cells.bounds, stuck_fires.keys(), (p, direction) => {
-    to = p.step(direction)
-    direction != :down and is_indoor_passage(layout, to) and not in_wind.has_reached(to)
-  })
+  haze = spread_from(layout, stuck_fires.keys(), p => not in_wind.has_reached(p))
 
   for room, edit reasons in smoke {
     if not reasons.is_empty() { continue }
@@ -62,15 +63,11 @@ pub fn by_room(layout: Layout, airflow: Airflow, furnishings: [Furnishing]) -> L
 pub fn tight_vents_in_use(layout: Layout, furnishings: [Furnishing]) -> Set<Position> {
   fires = furnishings.filter(fire => is_room_fire(layout, fire))
   if fires.is_empty() { return Set() }
-  map = layout.building.cells.bounds
   starts = fires
     .flat_map(fire => starts_of(layout, fire) + cells_faced_by(layout, fire))
-    .filter(p => is_indoor_passage(layout, p))
-  reach = Search(map, starts, (p, direction) => {
-    direction != :down and is_indoor_passage(layout, p.step(direction))
-  })
-
-  Set.of(map.positions().filter(p => {
+    .filter(p => is_passage(layout, p))
+  reach = spread_from(layout, starts, _ => true)
+  Set.of(layout.building.cells.bounds.positions().filter(p => {
     reach.has_reached(p) and layout.at(p) is :block(material) and material.leak == 0
   }))
 }
@@ -98,32 +95,43 @@ pub fn passes_smoke(layout: Layout, p: Position) -> Bool {
   material.vents_smoke and not layout.building.is_ground(p)
 }
 
-// Smoke can't sink out of a hole that only opens downward, so that's no more than a flue to it.
-pub fn is_way_out(layout: Layout, p: Position) -> Bool {
+// Any cell outdoors is one, except a hole that only opens downward, since smoke can't sink out of
+// that.
+pub fn is_exit(layout: Layout, p: Position) -> Bool {
   layout.at(p) is :outdoors and not layout.outdoors.only_touches_underside(p)
 }
 
-fn is_indoor_passage(layout: Layout, p: Position) -> Bool {
-  passes_smoke(layout, p) and not is_way_out(layout, p)
+fn is_passage(layout: Layout, p: Position) -> Bool {
+  passes_smoke(layout, p) and not is_exit(layout, p)
 }
 
-fn can_move_in_calm(layout: Layout, from: Position, direction: Direction) -> Bool {
-  direction != :down and is_indoor_passage(layout, from)
+// The rule for a step of smoke, whether that's into a cell or out of it.
+fn can_pass(layout: Layout, cell: Position, direction: Direction) -> Bool {
+  direction != :down and is_passage(layout, cell)
 }
 
-// Whether smoke can go from an indoor cell into its neighbor, given that smoke passes through that.
+// Whether smoke can go from a passage into its neighbor in this wind, given that smoke passes
+// through that.
 pub fn can_move(layout: Layout, airflow: Airflow, from: Position, direction: Direction) -> Bool {
   to = from.step(direction)
-  can_move_in_calm(layout, from, direction)
+  can_pass(layout, from, direction)
     and not (direction == downwind.opposite()
-      and is_way_out(layout, to)
+      and is_exit(layout, to)
       and airflow.speed_at(to) >= backdraft_speed)
 }
 
-// Searches backward from the outdoors, to reach each cell that smoke can get out from.
+// Follows smoke forward from the starts, into each passage that `may_enter` allows.
+fn spread_from(layout: Layout, starts: [Position], may_enter: fn(Position) -> Bool) -> Search {
+  Search(layout.building.cells.bounds, starts, (p, direction) => {
+    to = p.step(direction)
+    can_pass(layout, to, direction) and may_enter(to)
+  })
+}
+
+// Searches backward from the exits, to reach each cell that smoke can get out from.
 fn ways_out(layout: Layout, can_step: fn(Position, Direction) -> Bool) -> Search {
   bounds = layout.building.cells.bounds.widened(1)
-  exits = bounds.positions().filter(p => is_way_out(layout, p))
+  exits = bounds.positions().filter(p => is_exit(layout, p))
   Search(bounds, exits, (p, backward) => can_step(p.step(backward), backward.opposite()))
 }
 
@@ -144,7 +152,7 @@ pub fn outlets_sheltered_by(
     var p = hole.step(downwind)
     while layout.at(p) is :outdoors and layout.building.cells.bounds.has(p) and not plugs.has(p) {
       behind = p.step(downwind)
-      if is_way_out(layout, p) and is_indoor_passage(layout, behind) { outlets.push(behind) }
+      if is_exit(layout, p) and is_passage(layout, behind) { outlets.push(behind) }
       p = behind
     }
   }
@@ -152,16 +160,17 @@ pub fn outlets_sheltered_by(
   outlets
 }
 
-// The vent or the hole at the end of a way out.
+// The opening at the end of a way out. That's its last passage, unless that's a room's air, and
+// then it's the exit, which is a hole.
 fn outlet(layout: Layout, path: [Position]) -> Position {
-  [.., last_indoors, exit] = path else panic("a way out that can be blocked starts indoors")
-  if layout.room_at(last_indoors) is none { last_indoors } else { exit }
+  [.., last_passage, exit] = path else panic("a way out that can be blocked starts in a passage")
+  if layout.room_at(last_passage) is none { last_passage } else { exit }
 }
 
 // The block that stops smoke from rising straight out. The caller knows that there is one.
 fn ceiling_over(layout: Layout, cell: Position) -> Position {
   var p = cell
-  while is_indoor_passage(layout, p) { p = p.step(:up) }
+  while is_passage(layout, p) { p = p.step(:up) }
   p
 }
 

@@ -6,9 +6,9 @@ import ./search { Search }
 import ./smoke
 import ./space { Compass, Direction, Position }
 
-// A vent, a cell outdoors, or all of a room's air that's joined on one level.
+// All of a room's air that's joined on one level, or else a single passage or exit.
 type Stop {
-  is_way_out: Bool,
+  is_exit: Bool,
   onward: List<StopNumber> = [],  // With those on the shortest ways out last.
 }
 
@@ -16,7 +16,7 @@ type StopNumber = Size
 
 pub type SmokeMap { stops: List<Stop>, numbers: Grid<StopNumber?> }
 
-// `shortest` leads from each cell to the outdoors.
+// `shortest` leads from each passage to the nearest exit that its smoke can get to.
 pub fn SmokeMap.new(layout: Layout, airflow: Airflow, shortest: Search) -> SmokeMap {
   bounds = layout.building.cells.bounds.widened(1)
   var map = SmokeMap { stops: [], numbers: Grid.filled_by(bounds, _ => none) }
@@ -44,7 +44,7 @@ fn SmokeMap.number_at(self, p: Position) -> StopNumber? {
 
 fn SmokeMap.add_stop(edit self, layout: Layout, first: Position) {
   number = @stops.size
-  @stops.push(Stop { is_way_out: smoke.is_way_out(layout, first) })
+  @stops.push(Stop { is_exit: smoke.is_exit(layout, first) })
   @numbers.set(first, number)
   if layout.room_at(first) is none { return }
   var waiting: List<Position> = [first]
@@ -84,7 +84,7 @@ pub fn Trial.has_way_out(edit self, starts: [Position]) -> Bool {
     known = @gets_out.get(number)
     if known == false or came_from.has(number) { continue }
     came_from[number] = from
-    if known == true or @map.stops[number].is_way_out {
+    if known == true or @map.stops[number].is_exit {
       var passed: StopNumber? = number
       while passed is some(on_way) {
         @gets_out[on_way] = true
