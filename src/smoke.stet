@@ -26,37 +26,94 @@ pub type Cause =
 pub fn by_room(layout: Layout, airflow: Airflow, furnishings: [Furnishing]) -> List<List<Smoke>> {
   var smoke = List.filled(layout.rooms.size, List<Smoke>())
   if not furnishings.any(furnishing => furnishing.smokes) { return smoke }
-  in_calm = ways_out(layout, (p, direction) => can_pass(layout, p, direction))
   in_wind = ways_out_in_wind(layout, airflow)
+  stuck = stuck_fires(layout, furnishings, in_wind)
 
-  var stuck_fires = Map<Position, FurnishingNumber>()  // By the cells where their smoke gathers.
-  for number, fire in furnishings {
-    if not fire.smokes { continue }
-    :room(room, front) = fire.outlook(layout) else continue
-    starts = starts_of(layout, fire)
-    if starts.any(p => in_wind.has_reached(p)) { continue }
-
-    ways_in_calm = starts.filter_map(p => in_calm.path_back(p))
-    smoke[room].push(
-      if ways_in_calm.min_by(way => way.size) is some(path) {
-        Smoke { fire: number, cause: :blown_back, block: outlet(layout, path) }
-      } else {
-        Smoke { fire: number, cause: :trapped, block: ceiling_over(layout, front) }
-      }
-    )
-
-    for p in starts + cells_faced_by(layout, fire) { stuck_fires[p] = number }
+  in_calm = ways_out(layout, (p, direction) => can_pass(layout, p, direction))
+  for fire in stuck {
+    smoke[fire.room].push(fire.smoke_in_own_room(layout, in_calm))
   }
 
-  // Smoke that gets to a way out takes it. So a vent that another fire needs is never blamed.
-  haze = spread_from(layout, stuck_fires.keys(), p => not in_wind.has_reached(p))
-
+  haze = Haze(layout, stuck, in_wind)
   for room, edit reasons in smoke {
-    if not reasons.is_empty() { continue }
-    if drift_into(layout, room, haze, stuck_fires) is some(drift) { reasons.push(drift) }
+    if reasons.is_empty() and haze.drift_into(layout, room) is some(drift) { reasons.push(drift) }
   }
 
   smoke
+}
+
+// A room's fire whose smoke has no way out in the present wind.
+type StuckFire {
+  number: FurnishingNumber,
+  furnishing: read Furnishing,
+  room: RoomNumber,
+  front: Position,
+  starts: List<Position>,
+}
+
+fn stuck_fires(layout: Layout, furnishings: [Furnishing], in_wind: Search) -> List<StuckFire> {
+  var stuck = List<StuckFire>()
+  for number, furnishing in furnishings {
+    if not furnishing.smokes { continue }
+    :room(room, front) = furnishing.outlook(layout) else continue
+    starts = starts_of(layout, furnishing)
+    if starts.any(p => in_wind.has_reached(p)) { continue }
+    stuck.push(StuckFire { number, furnishing, room, front, starts })
+  }
+
+  stuck
+}
+
+// It's blown back if it would get out in a calm, and otherwise it's trapped.
+fn StuckFire.smoke_in_own_room(self, layout: Layout, in_calm: Search) -> Smoke {
+  ways = @starts.filter_map(p => in_calm.path_back(p))
+  if ways.min_by(way => way.size) is some(shortest) {
+    Smoke { fire: @number, cause: :blown_back, block: outlet(layout, shortest) }
+  } else {
+    Smoke { fire: @number, cause: :trapped, block: ceiling_over(layout, @front) }
+  }
+}
+
+// The opening at the end of a way out. That's its last passage, unless that's a room's air, and
+// then it's the exit, which is a hole.
+fn outlet(layout: Layout, path: [Position]) -> Position {
+  [.., last_passage, exit] = path else panic("a way out that can be blocked starts in a passage")
+  if layout.room_at(last_passage) is none { last_passage } else { exit }
+}
+
+// The block that stops smoke from rising straight out. The caller knows that there is one.
+fn ceiling_over(layout: Layout, cell: Position) -> Position {
+  var p = cell
+  while is_passage(layout, p) { p = p.step(:up) }
+  p
+}
+
+// Where the smoke of the stuck fires hangs.
+type Haze {
+  sources: Map<Position, FurnishingNumber>,  // The cells where each fire's smoke gathers first.
+  spread: Search,
+}
+
+fn Haze.new(layout: Layout, stuck: [StuckFire], in_wind: Search) -> Haze {
+  var sources = Map<Position, FurnishingNumber>()
+  for fire in stuck {
+    for p in fire.starts + cells_faced_by(layout, fire.furnishing) { sources[p] = fire.number }
+  }
+
+  // Smoke that gets to a way out takes it. So a vent that another fire needs is never blamed.
+  spread = spread_from(layout, sources.keys(), p => not in_wind.has_reached(p))
+  Haze { sources, spread }
+}
+
+// How the haze gets into a room that has no stuck fire of its own, if it does.
+fn Haze.drift_into(self, layout: Layout, room: RoomNumber) -> Smoke? {
+  if layout.rooms[room].first_where(p => @sources.has(p)) is some(source) {
+    return Smoke { fire: @sources[source], cause: :in_floor, block: source.step(:down) }
+  }
+
+  path = try @spread.path_back(try layout.rooms[room].first_where(p => @spread.has_reached(p)))
+  block = path.first_where(p => layout.room_at(p) != room) else panic("it began in another room")
+  Smoke { fire: @sources[path[path.size - 1]], cause: :drifts_in, block }
 }
 
 // The tight blocks that the smoke of a room's fire could pass through, even if it got stuck.
@@ -158,33 +215,4 @@ pub fn outlets_sheltered_by(
   }
 
   outlets
-}
-
-// The opening at the end of a way out. That's its last passage, unless that's a room's air, and
-// then it's the exit, which is a hole.
-fn outlet(layout: Layout, path: [Position]) -> Position {
-  [.., last_passage, exit] = path else panic("a way out that can be blocked starts in a passage")
-  if layout.room_at(last_passage) is none { last_passage } else { exit }
-}
-
-// The block that stops smoke from rising straight out. The caller knows that there is one.
-fn ceiling_over(layout: Layout, cell: Position) -> Position {
-  var p = cell
-  while is_passage(layout, p) { p = p.step(:up) }
-  p
-}
-
-fn drift_into(
-  layout: Layout,
-  room: RoomNumber,
-  haze: Search,
-  stuck_fires: Map<Position, FurnishingNumber>,
-) -> Smoke? {
-  if layout.rooms[room].first_where(p => stuck_fires.has(p)) is some(source) {
-    return Smoke { fire: stuck_fires[source], cause: :in_floor, block: source.step(:down) }
-  }
-
-  path = try haze.path_back(try layout.rooms[room].first_where(p => haze.has_reached(p)))
-  block = path.first_where(p => layout.room_at(p) != room) else panic("it began in another room")
-  Smoke { fire: stuck_fires[path[path.size - 1]], cause: :drifts_in, block }
 }
