@@ -27,24 +27,37 @@
 ## Other rules
 
 ### Rooms and furnishings
-- A gap one block wide (a missing log, an empty doorway) is a hole in a room, and an opening of 2 by 2
-  lets the outdoors in. So a deep alley one block wide is a room with no roof, and two cabins whose
-  empty doorways open on it are one room with it.
+- Air is outdoors if a cube two blocks wide can slide in from beyond the map and touch it. The rest is
+  enclosed, and enclosed cells that share a face are one room. So a deep alley one block wide is a room
+  with no roof, and two cabins whose empty doorways open on it are one room with it.
 - Furnishings take up no space, and several may share a cell. The command refuses one off the map.
-- A furnishing that's set into a block of the map, and has no facing, serves a room even if the
-  block also touches the outdoors. If it touches no room, it's walled in. So is one in the ground beyond
-  the map. One between rooms that tie serves none, even if a smaller room is above or below it.
+- A furnishing that's set into a block of the map, and has no facing, serves the room with the most cells
+  on the block's six sides, even if the block also touches the outdoors. So a hearth over a larger cellar
+  serves the cellar. If several tie for largest, the one above wins, and then the one below. If they're
+  all beside the block, it serves none until it's given a facing, even if a smaller room is above or
+  below it, and its reason is `between_rooms`. If it touches no room, it's walled in. So is one in the
+  ground beyond the map.
 - A hole is outdoors, so a furnishing that stands in an empty doorway serves no room.
   Once the hole is plugged it's set into a block, with or without a facing, and the blame allows for
   its heat.
 - A furnishing that serves no room is listed with the block that walls it in, or its way to the sky.
   One that's set into a block and faces out is said to face the outdoors.
 
-### Drafts and heat
-- The wind comes from the north, the east, the south or the west.
+### Drafts, insulation and heat
+- The wind comes from the north, the east, the south or the west. It has its full speed where it blows
+  straight in from the map's edge, and a quarter of it elsewhere outdoors. A draft keeps `leak` percent
+  in each block, and 90% after each cell of a room.
 - Neither drafts nor smoke pass through the ground beyond the map, whatever it's made of.
 - A room has one draft for each inlet. One that's hidden by a stronger one, as at an inner door that
   the room's own draft leaves by, is blamed once that one is plugged.
+- A face's insulation is the sum of the blocks on a straight line from it to the outdoors or the ground,
+  even across other rooms. It's too thin if it would still fall short with every layer mended that can be
+  improved. `poorly_insulated` and `too_thin` are two failures, and each gives the worst of its own faces.
+- A face loses 10 / (insulation + 2) W/K to the air or the ground, rounded up to a thousandth. The
+  strongest draft loses 5 W/K for each m/s.
+- For heat, a face's line stops at the first other room, which is then a neighbor. It passes heat to that
+  room instead, by the same formula for the blocks in between. If all of those leak, it adds 0.5 W/K for
+  each percent of the smallest leak.
 - A face that looks straight back into its own room, as a pillar's does, has no insulation to meet. It
   loses no heat, unless it meets another room first, and then it passes heat to that one.
 - All rooms settle together, and only then are their temperatures rounded down. Before that, a room
@@ -53,12 +66,18 @@
   and are rounded to the nearest, with halves away from zero.
 
 ### Smoke and flues
-- Smoke doesn't run along a ceiling from a fire that's right under it. So in a room one cell high, the
-  flue has to be straight above the fire.
-- Smoke that's stuck also spreads at its fire's own level, but not into a cell that has a way out.
+- Smoke starts in the cell above its fire, so it doesn't run along a ceiling from a fire that's right
+  under it. In a room one cell high, the flue has to be straight above the fire.
+- A hole is no way out if the cube of outdoor air touches only its underside. Smoke passes through that
+  as through a flue.
+- Smoke that's stuck fills its room. It also spreads at its fire's own level, but not into a cell that
+  has a way out.
 - A fire that's set into a block can use a flue above that block, or above the cell that it faces.
   With no facing, it smokes as if it faced each cell of its own room that the block touches. If it's
   trapped, the block over any one of those may be named.
+- Suppose that all that's blamed for a type, other than for smoke, were filled with blocks that pass no
+  smoke. A fire needs a flue if it serves a room, its smoke gets out now, and it then wouldn't. The places
+  that are named are the blamed ones on its shortest way out.
 - A check names the flues for any room's fire, even if its type allows smoke. A fire whose smoke is
   stuck already needs none. Of equally short ways out, any may be named, and it turns with the building.
 - A hole that smoke gets out by is named for a flue even if a flue there would be blown back. A fire
@@ -69,7 +88,8 @@
 ### Blame
 To mend is to put in the rulebook's best tight material, or to line the ground with it, and not to
 thicken a wall. If no material is tight, it's the best one, with its leak stopped. It needn't shed snow,
-or serve as a door. A cold room that's already built of it may have no block to blame.
+or serve as a door. The library takes it from the legend. A cold room that's already built of it may have
+no block to blame.
 
 - **No roof:** the ceiling block or the hole at the top of each bare column.
 - **Poor insulation:** the innermost block of each poor face, which may be the ground under the map.
@@ -103,8 +123,14 @@ or serve as a door. A cold room that's already built of it may have no block to 
 - The library's rooms come in an order that depends on the wind. The command sorts them by their
   lowest cell, so their numbers stay the same when the wind changes. It puts blamed blocks and a flue's
   places in reading order too, and a game can do the same with `Report.sort`.
-- Neighbors are listed in the order of their numbers. The text has no line for 0 W, and never says
-  "no heat" of a room with a "Gains" line.
+- A failure lists the `blocks` to mend, by position, and the `furnishings` to take away, by their place in
+  the list that was given. Each check lists its `flues`, with the `fire`'s number and the places as `blocks`.
+  The text gives those after the type's failures, as in
+  `Use a flue at (1,1,2): the stove at (1,1,0) needs that way out`.
+- Each room lists its `neighbors` in the order of their numbers, with the `room`'s place in `rooms` and the
+  `watts` that it gains from it, which are negative for a loss. `Report.sort` keeps those places right.
+  The text has `Gains 292 W from room 3`, but no line for 0 W, and it never says "no heat" of a room with a
+  "Gains" line.
 - The command's text lists six blamed blocks of each material, and counts the rest. For a type that a
   room has none of the furnishings for, it says only that, and names no flue. A flue's places are
   also counted after the sixth. `--json` leaves nothing out.

@@ -1,5 +1,6 @@
-// A slow and plain model of the rules in README.md. It shares only data types with the library, and
-// it doesn't turn the building, so it also checks that the rules are the same in every wind.
+// A slow and plain model of the rules in README.md and NOTES.md. It shares only data types with the
+// library, and it doesn't turn the building, so it also checks that the rules are the same in every
+// wind.
 import ./building { Material }
 import ./cabins {
   altered_grooved_hut, cabin, cabin_types, fitted_house, house, overhung_cabin, pillared_cabin,
