@@ -101,8 +101,8 @@ These are the basics, and [NOTES.md](NOTES.md) has the exact rules.
   the room that it faces, or with no `facing`, the largest room that the block touches.
 - **Roofing.** Each cell of a room needs a block that sheds snow somewhere above it.
 - **Insulation.** A face is one side of a cell, where the room meets a wall, its floor or its ceiling. The
-  blocks behind each face have to add up to `min_insulation`. A face that falls short is poorly insulated
-  if better blocks would cure it, and otherwise it's too thin.
+  blocks behind each face have to add up to at least `min_insulation`. A face that falls short is poorly
+  insulated if better blocks would cure it, and otherwise it's too thin.
 - **Drafts.** The wind gets in through holes and leaky blocks, and is strongest where it blows straight in.
 - **Smoke.** A fire's smoke goes up or sideways, through air and blocks that vent it. It can't leave
   into a wind of 5 m/s or more. If it can't get out, it spreads, and each room where it hangs is smoky.

@@ -1,5 +1,5 @@
-// Chooses what to blame where a failure doesn't name its own blocks, as a bare roof or a draft
-// does.
+// Chooses what to blame for a room's insulation, smoke and temperature. A bare roof or a draft
+// needs no choice, since the survey already names its blocks.
 //
 // To mend a block is to put a tight one in its place, with the building's `best_insulation`.
 import ./airflow { Airflow }

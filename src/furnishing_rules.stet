@@ -1,5 +1,5 @@
-// Which room a furnishing has to serve, in the terms that the claims use. None of this runs, and it
-// shares nothing with the code that finds the room, so one slip can't change both.
+// Which room a furnishing has to serve, in the terms that the claims use. None of this runs. It's
+// kept apart from the code that finds the room, so that one slip can't change both.
 part of furnishings
 
 spec fn Furnishing.is_set_into(self, building: Building) -> Bool {
